@@ -1,0 +1,101 @@
+// A client's lawn: its squares, the shelters that stand on it, and what it's worth at inspection.
+import json { Json }
+import ./grass { Height, Spot, Square, Vigor, tall }
+
+// Shears leave a tall patch at this height, which the staff will eat.
+pub const sheared_height = 6
+
+// A shelter reaches each square whose distance from it, squared, is at most `reach`. Prices are in
+// cents, as all money is.
+pub table Design | label: Str | reach: Int | price: Int {
+  box            | "Box"      | 2          | 500
+  igloo          | "Igloo"    | 5          | 1400
+  hutch          | "Hutch"    | 10         | 3000
+}
+
+pub Design is Json
+
+pub data Shelter { design: Design, spot: Spot }
+pub Shelter is Json
+
+pub fn Shelter.reaches(self, spot: Spot) -> Bool {
+  (across, down) = (spot.x - @spot.x, spot.y - @spot.y)
+  across * across + down * down <= @design.reach
+}
+
+pub data Lawn { wanted: Height, squares: List<Square>, shelters: List<Shelter> = [] }
+pub Lawn is Json
+
+pub fn Lawn.square_at(self, spot: Spot) -> Square? {
+  @squares.first_where(square => square.spot == spot)
+}
+
+pub fn Lawn.shelter_at(self, spot: Spot) -> Shelter? {
+  @shelters.first_where(shelter => shelter.spot == spot)
+}
+
+pub fn Lawn.has_room_at(self, spot: Spot) -> Bool {
+  @square_at(spot) is not none and @shelter_at(spot) is none
+}
+
+pub fn Lawn.is_sheltered(self, spot: Spot) -> Bool {
+  @shelters.any(shelter => shelter.reaches(spot))
+}
+
+// No square, however tasty, is worth being caught in the open for.
+pub fn Lawn.appeal(self, square: Square) -> Int {
+  if @is_sheltered(square.spot) { square.taste(@wanted) } else { 0 }
+}
+
+// The positions in `squares` of all those that tie for tastiest within reach of a shelter.
+pub fn Lawn.tastiest(self) -> List<Int> {
+  claim every at in result { @is_tastiest(at) }
+  claim every at in 0..@squares.size {
+    if @is_tastiest(at) { result.has(at) }
+  }
+
+  appeals = @squares.map(square => @appeal(square))
+  best = appeals.max() else 0
+  var found = List<Int>()
+  for at, appeal in appeals {
+    if appeal > 0 and appeal == best { found.push(at) }
+  }
+
+  found
+}
+
+pub spec fn Lawn.is_tastiest(self, at: Int) -> Bool {
+  0 <= at < @squares.size
+    and @is_sheltered(@squares[at].spot)
+    and @squares[at].taste(@wanted) > 0
+    and every other in @squares {
+      if @is_sheltered(other.spot) { other.taste(@wanted) <= @squares[at].taste(@wanted) }
+    }
+}
+
+// How the squares measure up to what the client asked for. `long` leaves out the tall ones.
+pub data Survey { right: Int, short: Int, long: Int, tall: Int }
+
+pub fn Lawn.survey(self) -> Survey {
+  Survey {
+    right: @squares.count(square => square.height == @wanted),
+    short: @squares.count(square => square.height < @wanted),
+    long: @squares.count(square => @wanted < square.height < tall),
+    tall: @squares.count(square => square.is_tall()),
+  }
+}
+
+pub fn Lawn.grow(edit self, vigor: Vigor) {
+  for edit square in @squares { square.grow(vigor) }
+}
+
+// Shears are only used within reach of a shelter, since elsewhere the grass would just grow back.
+pub fn Lawn.needs_shears(self, square: Square) -> Bool {
+  square.is_tall() and @is_sheltered(square.spot)
+}
+
+pub fn Lawn.shear(edit self) {
+  for at in 0..@squares.size {
+    if @needs_shears(@squares[at]) { @squares[at].height = sheared_height }
+  }
+}
