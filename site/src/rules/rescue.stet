@@ -1,0 +1,58 @@
+// The rescue center, where the company finds its staff.
+import json { Json }
+import ./luck
+import ./pigs { Character, Temper, coat_count }
+
+// A bonded pair or a single guinea pig, waiting for a job.
+pub data Applicant { characters: List<Character> } where 1 <= characters.size <= 2
+pub Applicant is Json
+
+pub fn Applicant.fee(self) -> Int {
+  if @characters.size == 2 { 2400 } else { 1000 }
+}
+
+pub fn Applicant.names(self) -> Text { @characters.map(it => it.name).join(" & ") }
+
+const pairs = """
+  Salt+Pepper Fish+Chips Bubble+Squeak Rhubarb+Custard Bangers+Mash Nook+Cranny Hither+Yon
+  Pomp+Circus Tea+Crumpet Mac+Cheese Sage+Onion Bits+Bobs Odds+Ends Spick+Span Rough+Tumble
+  Flotsam+Jetsam Hustle+Bustle Peaches+Cream Maple+Pecan Mochi+Matcha Bramble+Briar Nuts+Bolts
+  Chalk+Cheddar Ebb+Flo Gin+Tonic Mowgli+Baloo Lawna+Doone Sooty+Sweep Dribs+Drabs Prim+Proper
+  """
+
+const singles = """
+  Gerald Turnip Beans Nugget Waffles Mowzart Dumpling Parsnip Biscuit Truffle Doris Noodle
+  Sprout Clive Pickle Toffee Gnocchi Maud Radish Wheeker Conker Bernard Marmalade Tuft
+  """
+
+// Finds someone whose name isn't `taken`. Three in four applicants are pairs, while those last.
+pub fn applicant(keys: List<Int>, taken: [Text]) -> Applicant? {
+  (free_pairs, free_singles) = (free_names(pairs, taken), free_names(singles, taken))
+  is_pair = free_singles.is_empty() or luck.roll(keys + [0], 4) > 0
+  pool = if is_pair and not free_pairs.is_empty() { free_pairs } else { free_singles }
+  if pool.is_empty() { return none }
+
+  names = pool[luck.roll(keys + [1], pool.size)]
+  Applicant {
+    characters: List.filled_by(names.size, at => character(names[at], copy keys + [2, at])),
+  }
+}
+
+fn free_names(list: Str, taken: [Text]) -> List<List<Text>> {
+  households = list.words().list().map(word => word.split('+').list().map(name => "{name}"))
+  households.filter(names => not names.any(name => taken.has(name)))
+}
+
+fn character(name: Str, keys: List<Int>) -> Character {
+  temper = Temper.all[luck.roll(keys + [0], Temper.all.size)]
+  Character { name, temper, coat: luck.roll(keys + [1], coat_count) }
+}
+
+test "the rescue never runs out of different names before it has given out 84" (seed: u8) {
+  var taken = List<Text>()
+  while applicant([Int(seed), taken.size], taken) is some(found) {
+    taken += found.characters.map(it => it.name)
+  }
+
+  expect taken.size == 84 and Set.of(taken).size == 84
+}
