@@ -32,7 +32,7 @@ pub fn date(day: Day) -> Text { "{season(day).label} {day_of_season(day)}, year 
 
 // A working day is played in ticks. In winter there's nothing to watch, so the days are short.
 pub fn ticks_in(day: Day) -> Int {
-  if season(day) == :winter { 18 } else { 60 }
+  if season(day) == :winter { 25 } else { 100 }
 }
 
 pub table Weather | label: Str | effect: Str {

@@ -1,0 +1,190 @@
+// What a team does from one tick to the next: where each guinea pig goes, and what it bites.
+import json { Json }
+import ./gardens { Garden }
+import ./grass { Spot }
+import ./kitchen { Kitchen }
+import ./lawn { Lawn }
+import ./luck
+import ./pigs { Pig }
+
+// It takes this much chewing to get through a centimeter of one square.
+const chews_a_bite = 60
+
+const running_speed = 2
+
+// The kitchen end of a garden is this many columns wide.
+pub const kitchen_end = 2
+
+pub type Activity = resting | hiding | walking | waiting | grazing | running | begging
+pub Activity is Json
+
+// `goal` is the spot that it means to graze, and `bites` counts today's.
+pub data Motion {
+  at: Spot,
+  activity: Activity = :resting,
+  goal: Spot? = none,
+  chews: Int = 0,
+  bites: Int = 0,
+}
+
+pub Motion is Json
+
+// What everyone on a team has in common during one tick.
+pub data Shift { team: List<Pig>, garden: Garden, tick: Int, is_over: Bool = false }
+
+fn Shift.has(self, id: Int) -> Bool { @team.any(pig => pig.id == id) }
+
+// `motions` is indexed by id, and covers the whole staff.
+pub fn work(shift: Shift, edit lawn: Lawn, edit kitchen: Kitchen, edit motions: [Motion]) {
+  // While a fridge is open nothing is grazed, and everyone who isn't at the door gets nearer to it.
+  claim if old kitchen.is_fridge_open() { lawn == old lawn }
+  claim every id, before in old motions {
+    if old kitchen.is_fridge_open() and shift.has(id) {
+      has_come_nearer(before, motions[id], shift.garden.kitchen_door())
+    }
+  }
+
+  squealer = shift.team.first_where(pig => feels_like_squealing(pig, motions[pig.id], shift.tick))
+  if squealer is some(pig) { kitchen.hear_squeal(pig.id) }
+  if kitchen.call is not none { return stampede(shift, edit motions) }
+
+  for pig in shift.team {
+    motions[pig.id] = if shift.is_over {
+      retire(motions[pig.id], resting_place(pig, motions[pig.id], lawn, shift), :resting)
+    } else {
+      take_turn(pig, shift, edit lawn, motions)
+    }
+  }
+}
+
+spec fn has_come_nearer(before: Motion, after: Motion, door: Spot) -> Bool {
+  after.at == door or after.at.steps_to(door) < before.at.steps_to(door)
+}
+
+fn stampede(shift: Shift, edit motions: [Motion]) {
+  door = shift.garden.kitchen_door()
+  for id, edit motion in motions {
+    invariant every done in 0..id {
+      if shift.has(done) { has_come_nearer((old motions)[done], motions[done], door) }
+    }
+
+    invariant every later in id..motions.size { motions[later] == (old motions)[later] }
+
+    if shift.has(id) { motion = come_running(motion, door) }
+  }
+}
+
+fn feels_like_squealing(pig: Pig, motion: Motion, tick: Int) -> Bool {
+  pig.character.temper == :chatty
+    and motion.activity == :grazing
+    and motion.at.x < kitchen_end
+    and luck.roll([pig.id, tick, motion.bites], 8) == 0
+}
+
+fn come_running(motion: Motion, door: Spot) -> Motion {
+  claim result.at.steps_to(door) == max(motion.at.steps_to(door) - running_speed, 0)
+
+  at = step(motion.at, door, running_speed)
+  Motion { ..motion, at, goal: none, activity: if at == door { :begging } else { :running } }
+}
+
+fn step(from: Spot, to: Spot, speed: Size) -> Spot {
+  Spot {
+    x: from.x + (to.x - from.x).clamp(-speed, speed),
+    y: from.y + (to.y - from.y).clamp(-speed, speed),
+  }
+}
+
+spec fn is_beside_a_friend(pig: Pig, team: [Pig], motions: [Motion]) -> Bool {
+  any friend in team {
+    pig.is_friend_of(friend) and motions[friend.id].at.steps_to(motions[pig.id].at) <= 1
+  }
+}
+
+// Plays one guinea pig's tick, and returns what it's doing afterward.
+fn take_turn(pig: Pig, shift: Shift, edit lawn: Lawn, motions: [Motion]) -> Motion {
+  claim lawn.squares.size == old lawn.squares.size
+
+  // A bite takes a centimeter off a tastiest square in reach, and only ever with a friend beside.
+  claim every at, before in old lawn.squares {
+    lawn.squares[at] == before
+      or ((old lawn).is_tastiest(at)
+        and before.spot == motions[pig.id].at
+        and lawn.squares[at].height == before.height - 1
+        and is_beside_a_friend(pig, shift.team, motions))
+  }
+
+  // Nobody with a friend on the team stands idle while there's something to eat.
+  claim if (any friend in shift.team { pig.is_friend_of(friend) })
+      and (any at in 0..old lawn.squares.size { (old lawn).is_tastiest(at) }) {
+    any at, square in old lawn.squares { (old lawn).is_tastiest(at) and result.goal == square.spot }
+  }
+
+  me = motions[pig.id]
+  choices = lawn.tastiest()
+  friends = shift.team.filter(other => pig.is_friend_of(other)).map(friend => motions[friend.id])
+  if choices.is_empty() {
+    return retire(me, resting_place(pig, me, lawn, shift), :resting)
+  }
+
+  if friends.is_empty() {
+    return retire(me, resting_place(pig, me, lawn, shift), :hiding)
+  }
+
+  others = shift.team.filter(other => other.id != pig.id).map(other => motions[other.id])
+  chosen = choices[choose(choices.map(at => lawn.squares[at].spot), me, friends, others)]
+  goal = lawn.squares[chosen].spot
+  if me.at != goal {
+    return Motion { ..me, at: step(me.at, goal, 1), goal, activity: :walking }
+  }
+
+  if not friends.any(friend => friend.at.steps_to(goal) <= 1) {
+    return Motion { ..me, goal, activity: :waiting }
+  }
+
+  chews = me.chews + chewing_speed(pig, shift.team)
+  if chews < chews_a_bite { return Motion { ..me, goal, activity: :grazing, chews } }
+  lawn.squares[chosen].height -= 1
+  Motion { ..me, goal, activity: :grazing, chews: chews - chews_a_bite, bites: me.bites + 1 }
+}
+
+fn chewing_speed(pig: Pig, team: [Pig]) -> Int {
+  jaws = pig.character.temper.jaws
+  if pig.mood_in(team) == :quarreling { jaws / 2 } else { jaws }
+}
+
+// Picks among spots that are all equally tasty. It matters most to be beside a friend, then to have
+// the spot to oneself, then not to change one's mind, and least of all to save a walk.
+fn choose(spots: [Spot], me: Motion, friends: [Motion], others: [Motion]) -> Int {
+  require not spots.is_empty()
+  claim 0 <= result < spots.size
+
+  company = friends.filter_map(friend => friend.goal).filter(goal => spots.has(goal))
+  spots.find_min_by(spot => {
+    is_alone = not company.any(goal => goal.steps_to(spot) <= 1)
+    crowd = others.count(other => other.goal == spot)
+    (is_alone, crowd, me.goal != spot, me.at.steps_to(spot))
+  }) else panic("there's at least one spot")
+}
+
+fn retire(motion: Motion, place: Spot, activity: Activity) -> Motion {
+  at = step(motion.at, place, 1)
+  Motion {
+    ..motion,
+    at,
+    goal: none,
+    activity: if motion.at == place { activity } else { :walking },
+  }
+}
+
+// That's the nearest shelter, or the pen if there's none. In the shed, everyone potters about.
+fn resting_place(pig: Pig, motion: Motion, lawn: Lawn, shift: Shift) -> Spot {
+  if lawn.squares.is_empty() {
+    keys = [pig.bond, (shift.tick + pig.bond * 7) / 20]
+    x = luck.roll(keys + [0], shift.garden.columns - 1) + pig.id - pig.bond
+    return Spot { x, y: 1 + luck.roll(keys + [1], shift.garden.rows - 1) }
+  }
+
+  nearest = lawn.shelters.min_by(shelter => shelter.spot.steps_to(motion.at))
+  nearest?.spot else shift.garden.gate()
+}

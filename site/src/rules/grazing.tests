@@ -1,0 +1,121 @@
+import ./gardens
+import ./lawn { Shelter }
+import ./pigs { Character, Temper }
+import ./staff { Staff }
+
+// A team at Rose Cottage, with a hutch in the middle of the lawn.
+data Scene { team: List<Pig>, lawn: Lawn, kitchen: Kitchen = Kitchen {}, motions: List<Motion> }
+
+const cottage = gardens.garden(:cottage)
+
+fn scene(households: List<List<Temper>>, hutch: Spot = Spot { x: 5, y: 2 }) -> Scene {
+  var staff = Staff()
+  for tempers in households {
+    staff.hire(tempers.map(temper => Character { name: "", temper, coat: 0 }), :cottage, 0)
+  }
+
+  shelters: List<Shelter> = [Shelter { design: :hutch, spot: hutch }]
+  Scene {
+    team: staff.pigs,
+    lawn: Lawn { wanted: 3, squares: gardens.fresh_grass(:cottage), shelters },
+    motions: staff.pigs.map(_ => Motion { at: cottage.gate() }),
+  }
+}
+
+fn Scene.run(edit self, ticks: Int) {
+  for tick in 0..ticks {
+    work(Shift { team: @team, garden: cottage, tick }, edit @lawn, edit @kitchen, edit @motions)
+    @kitchen.pass_tick()
+  }
+}
+
+fn bites_in_a_day(households: List<List<Temper>>) -> List<Int> {
+  var day = scene(households)
+  day.run(100)
+  day.motions.map(motion => motion.bites)
+}
+
+test "a guinea pig with no friends hides in the shelter and eats nothing" {
+  var day = scene([[:bossy], [:shy]])
+  day.run(100)
+  expect day.lawn.squares == gardens.fresh_grass(:cottage)
+  expect day.motions.all(motion => motion.activity == :hiding and motion.at == Spot { x: 5, y: 2 })
+}
+
+test "dandelions go first, then clover, then ryegrass, then fescue, and last the finished clover" {
+  var day = scene([[:shy, :shy]])
+  var tastes = List<Int>()
+  for _ in 0..400 {
+    before = day.lawn
+    day.run(1)
+    for at, square in before.squares {
+      if day.lawn.squares[at] != square { tastes.push(square.taste(3)) }
+    }
+  }
+
+  expect tastes.reversed().is_sorted()
+  tastes.dedup()
+  expect tastes == [5, 4, 3, 2, 1]
+}
+
+test "given time, any team of friends finishes all that's in reach and nothing else" (
+  first: Temper,
+  second: Temper,
+  singles: [Temper; 3],
+) {
+  var day = scene([[first, second]] + singles.map(temper => [temper]))
+  day.run(900)
+  for at, before in gardens.fresh_grass(:cottage) {
+    finished = if before.plant == :clover { 2 } else { 3 }
+    expected = if day.lawn.is_sheltered(before.spot) { finished } else { before.height }
+    expect day.lawn.squares[at].height == expected
+  }
+}
+
+test "a quarrel slows down both sides" {
+  at_peace = bites_in_a_day([[:bossy, :mellow], [:mellow, :mellow]])
+  at_war = bites_in_a_day([[:bossy, :mellow], [:bossy, :mellow]])
+  expect at_peace[0] >= 12
+  expect 4 <= at_war[0] <= 10 and 4 <= at_war[2] <= 10
+}
+
+test "everyone runs to an open fridge, even the lonely, and goes back to work when it shuts" {
+  var day = scene([[:bossy, :bossy], [:shy]])
+  day.run(20)
+  before = day.lawn
+  day.kitchen.open_fridge()
+  day.run(9)
+  expect day.lawn == before
+  expect day.motions.all(
+    motion => motion.activity == :begging and motion.at == Spot { x: -1, y: 3 }
+  )
+  day.run(20)
+  expect day.lawn != before
+}
+
+fn squeals_in_a_day(households: List<List<Temper>>, hutch: Spot) -> Int {
+  var day = scene(households, hutch: hutch), squeals = 0
+  for tick in 0..200 {
+    work(
+      Shift { team: day.team, garden: cottage, tick },
+      edit day.lawn,
+      edit day.kitchen,
+      edit day.motions,
+    )
+    if day.kitchen.ticks_left == 1 {
+      squeals += 1
+      expect day.motions.all(motion => motion.activity == :begging)
+    }
+
+    day.kitchen.pass_tick()
+  }
+
+  squeals
+}
+
+test "a chatty guinea pig at the kitchen end draws the whole team away, once a day" {
+  (near, far) = (Spot { x: 1, y: 2 }, Spot { x: 6, y: 2 })
+  expect squeals_in_a_day([[:chatty, :chatty], [:mellow]], near) == 1
+  expect squeals_in_a_day([[:chatty, :chatty], [:mellow]], far) == 0
+  expect squeals_in_a_day([[:shy, :shy], [:mellow]], near) == 0
+}
