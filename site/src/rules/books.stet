@@ -15,7 +15,12 @@ pub fn Page.profit(self) -> Int { @fees - @food - @purchases }
 
 pub type Books { pub readonly cash: Int, pub readonly past: List<Page>, pub readonly today: Page }
   // Every cent is accounted for.
-  claim @cash == starting_cash + @past.sum(page => page.profit()) + @today.profit()
+  claim @cash
+    == starting_cash
+      + @past.sum(page => page.fees - page.food - page.purchases)
+      + @today.fees
+      - @today.food
+      - @today.purchases
 
 pub Books is Json
 

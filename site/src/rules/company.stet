@@ -1,0 +1,202 @@
+// The whole company, and how its days go by: breakfast, grazing, inspection and night.
+import json { Json }
+import ./books { Books, tab_limit }
+import ./calendar { Day, Season, Weather }
+import ./gardens
+import ./grass { Spot }
+import ./grazing { Motion, Shift }
+import ./kitchen
+import ./larder
+import ./lawn { Shelter }
+import ./pigs { Character, Pig }
+import ./places { Place }
+import ./rescue { Applicant }
+import ./site { Inspection, Site }
+import ./staff { Staff }
+
+// The evening comes after the working day, and lasts long enough to see what the clients paid.
+pub const evening_ticks = 16
+
+const empty_hutches: List<Applicant?> = [none, none, none, none]
+
+// `motions` is indexed by id. `loft` counts helpings of hay, and `reputation` counts every square
+// that a client has ever paid for. A hutch at the rescue is empty until the morning after a hire.
+pub type Company {
+  pub readonly seed: Int,
+  pub readonly tick: Int = 0,
+  pub readonly books: Books,
+  pub readonly staff: Staff,
+  pub motions: List<Motion>,
+  pub sites: List<Site>,
+  pub loft: Size = 0,
+  pub readonly reputation: Int = 0,
+  pub applicants: List<Applicant?> = [],
+  pub readonly warrant_day: Day? = none,
+}
+  // Whatever else has happened today, every animal has been fed.
+  claim every pig in @staff.pigs { pig.fed_on == @books.today.day }
+
+pub Company is Json
+
+// The company begins with one bonded pair, one client and one igloo.
+pub fn Company.new(seed: Int) -> Company {
+  var staff = Staff()
+  founders = [
+    Character { name: "Pip", temper: :bossy, coat: 0 },
+    Character { name: "Wheek", temper: :chatty, coat: 1 },
+  ]
+  staff.hire(founders, :cottage, 0)
+
+  var cottage = Site(:cottage, 0)
+  cottage.lawn.shelters.push(Shelter { design: :igloo, spot: Spot { x: 5, y: 3 } })
+  Company {
+    seed,
+    books: Books(),
+    staff,
+    motions: [Motion { at: Spot { x: 3, y: 3 } }, Motion { at: Spot { x: 4, y: 4 } }],
+    sites: [Site(:shed, 0), cottage],
+    applicants: refilled(empty_hutches, staff, seed, 0),
+  }
+}
+
+pub fn Company.day(self) -> Day { @books.today.day }
+
+pub fn Company.season(self) -> Season { calendar.season(@day()) }
+
+pub fn Company.weather(self) -> Weather { calendar.weather(@seed, @day()) }
+
+pub fn Company.is_evening(self) -> Bool { @tick >= calendar.ticks_in(@day()) }
+
+pub fn Company.has_folded(self) -> Bool { @books.cash < -tab_limit }
+
+pub fn Company.site(self, place: Place) -> edit Site? {
+  @sites.first_where(site => site.place == place)
+}
+
+pub fn Company.winter_bill(self) -> Int { larder.winter_bill(@day(), @staff.pigs.size, @loft) }
+
+// Teams keep their postings through the winter, but spend it in the shed.
+pub fn Company.whereabouts(self, pig: Pig) -> Place {
+  if @season() == :winter { :shed } else { pig.posting }
+}
+
+pub fn Company.present_at(self, place: Place) -> List<Pig> {
+  // Wherever a guinea pig is, its bonded companion is there too.
+  claim every pig in result {
+    every other in @staff.pigs {
+      if other.bond == pig.bond { result.has(other) }
+    }
+  }
+
+  claim every pig in @staff.pigs { result.has(pig) == (@whereabouts(pig) == place) }
+
+  @staff.pigs.filter(pig => @whereabouts(pig) == place)
+}
+
+// Plays one tick. Money moves only at the inspection and at breakfast.
+pub fn Company.advance(edit self) {
+  claim if old @has_folded() { identical(self, old self) }
+  claim if not old @has_folded() and @day() == old @day() {
+    is_inspection = @tick == calendar.ticks_in(@day())
+    @books.cash == old @books.cash + (if is_inspection { fees_due(@sites) } else { 0 })
+  }
+
+  if @has_folded() { return }
+  if @tick + 1 >= calendar.ticks_in(@day()) + evening_ticks { return @begin_next_day() }
+  for at in 0..@sites.size { @work_at(at) }
+  @tick += 1
+  if @tick == calendar.ticks_in(@day()) { @inspect() }
+}
+
+spec fn fees_due(sites: [Site]) -> Int {
+  sites.sum(site => site.place.rate * site.lawn.squares.count(it => it.height == site.lawn.wanted))
+}
+
+fn Company.work_at(edit self, at: Int) {
+  place = @sites[at].place
+  shift = Shift {
+    team: @present_at(place),
+    garden: gardens.garden(place),
+    tick: @tick,
+    is_over: @is_evening(),
+  }
+
+  is_snack_time = @snack_times(place).has(@tick)
+
+  edit site = @sites[at]
+  site.kitchen.pass_tick()
+  if is_snack_time { site.kitchen.open_fridge() }
+  grazing.work(shift, edit site.lawn, edit site.kitchen, edit @motions)
+}
+
+pub fn Company.snack_times(self, place: Place) -> List<Int> {
+  snacks = place.snacks + Int(@weather() == :heat)
+  kitchen.snack_times([@seed, @day(), Int(place)], snacks, calendar.ticks_in(@day()))
+}
+
+fn Company.inspect(edit self) {
+  claim @books.cash == old @books.cash + fees_due(@sites)
+
+  day = @day()
+  @sites = @sites.map(site => {
+    Site {
+      ..site,
+      inspection: Inspection { day, squares: site.lawn.survey().right, fee: site.fee() },
+    }
+  })
+
+  @books.collect(@sites.sum(site => site.fee()))
+  @reputation += @sites.sum(site => site.lawn.survey().right)
+  if @warrant_day is none and @sites.any(site => site.earns_warrant()) { @warrant_day = day }
+}
+
+fn Company.begin_next_day(edit self) {
+  claim @day() == old @day() + 1
+
+  was_winter = @season() == :winter
+  @serve_breakfast()
+  (seed, day) = (@seed, @day())
+  @tick = 0
+  for edit site in @sites { site.pass_night(seed, day) }
+  for edit motion in @motions { motion.bites = 0 }
+  if was_winter != (@season() == :winter) { @motions = @staff.pigs.map(pig => @arrival(pig)) }
+
+  if calendar.day_of_season(day) == 1 { @applicants = empty_hutches }
+  @applicants = refilled(@applicants, @staff, seed, day)
+}
+
+// Anyone who grazed yesterday can do without hay, except in winter.
+fn Company.serve_breakfast(edit self) {
+  claim @day() == old @day() + 1
+  claim @books.today.purchases == 0 and @books.cash == old @books.cash - @books.today.food
+  claim @books.today.food >= @staff.pigs.size * @season().cucumber
+
+  day = @day() + 1
+  is_winter = calendar.season(day) == :winter
+  needing_hay = @staff.pigs.count(pig => is_winter or @motions[pig.id].bites == 0)
+  meal = larder.breakfast(day, @staff.pigs.size, needing_hay, @loft)
+  @loft -= meal.from_loft
+  @books.open_next_day(meal.cost)
+  @staff.mark_fed(day)
+}
+
+// A guinea pig who has just been let out at the gate of wherever it should be.
+pub fn Company.arrival(self, pig: Pig) -> Motion {
+  Motion { at: gardens.garden(@whereabouts(pig)).gate() }
+}
+
+fn refilled(
+  take applicants: List<Applicant?>,
+  staff: Staff,
+  seed: Int,
+  day: Day,
+) -> List<Applicant?> {
+  for hutch in 0..applicants.size {
+    if applicants[hutch] is not none { continue }
+    waiting = applicants.filter_map(it => it).flat_map(it => it.characters)
+    taken = (staff.pigs.map(pig => pig.character) + waiting).map(it => it.name)
+    applicants[hutch] = rescue.applicant([seed, day, hutch], taken)
+  }
+
+  applicants
+}

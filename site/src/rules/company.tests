@@ -1,0 +1,96 @@
+import ./helpers { run_until, run_until_evening }
+
+fn heights(company: Company) -> List<Int> {
+  company.sites[1].lawn.squares.map(square => Int(square.height))
+}
+
+test "the client pays 30 cents for each square at 3 cm, once, in the evening" (seed: u8) {
+  var company = Company(seed)
+  for _ in 0..99 { company.advance() }
+  expect company.books.cash == 6000
+
+  company.advance()
+  squares = heights(company).count(height => height == 3)
+  expect squares >= 10 and company.reputation == squares
+  expect company.sites[1].inspection == Inspection { day: 0, squares, fee: squares * 30 }
+
+  at_inspection = heights(company)
+  for _ in 0..15 { company.advance() }
+  expect company.day() == 0 and company.books.cash == 6000 + squares * 30
+  expect heights(company) == at_inspection
+}
+
+test "those who grazed need only cucumber, and those who didn't need hay too" {
+  var busy = Company(1), idle = Company(1)
+  idle.sites[1].lawn.shelters.clear()
+  run_until(edit busy, 1)
+  run_until(edit idle, 1)
+  expect busy.books.today.food == 2 * 40
+  expect idle.books.today.food == 2 * (40 + 100)
+}
+
+test "grass that's out of reach grows tall" {
+  var company = Company(1)
+  run_until(edit company, 14)
+  lawn = company.sites[1].lawn
+  expect lawn.squares.all(square => square.is_tall() != lawn.is_sheltered(square.spot))
+}
+
+test "winter earns nothing, and costs exactly what was forecast" {
+  loft = each(0, 5, 40)
+  var company = Company(2)
+  run_until(edit company, 20)
+  run_until_evening(edit company)
+  company.loft = loft
+  (cash, forecast) = (company.books.cash, company.winter_bill())
+
+  run_until(edit company, 24)
+  expect company.present_at(:shed).size == 2 and company.present_at(:cottage).is_empty()
+  run_until(edit company, 28)
+  expect company.books.cash == cash - forecast and company.loft == max(loft - 16, 0)
+  expect company.present_at(:cottage).size == 2
+  expect company.sites[1].lawn.squares == gardens.fresh_grass(:cottage)
+}
+
+test "a company with no money still feeds everyone, until it owes too much and folds" {
+  var company = Company(1)
+  company.books.spend(6000)
+  company.sites[1].lawn.shelters.clear()
+  run_until(edit company, 28)
+
+  // Six spring breakfasts at $2.80 and seven summer ones at $1.80 come to $29.40. Two autumn ones
+  // at $3.60 leave the debt within $40, and the third doesn't.
+  expect company.has_folded() and company.day() == 16 and company.books.cash == -4020
+  expect company.staff.pigs.all(pig => pig.fed_on == 16)
+}
+
+test "each kitchen opens its fridge as often as the client said" {
+  var company = Company(5), openings = 0
+  company.sites.push(Site(:bistro, 0))
+  while company.day() == 0 {
+    was_open = company.sites[2].kitchen.ticks_left > 1
+    company.advance()
+    if company.sites[2].kitchen.is_fridge_open() and not was_open { openings += 1 }
+  }
+
+  expect openings == 4
+}
+
+test "the warrant takes nine squares in ten at the palace" {
+  short_by = each(0, 1)
+  var company = Company(1), palace = Site(:palace, 0)
+  expect palace.lawn.squares.size == 104
+  for at in 0..94 - short_by { palace.lawn.squares[at].height = 3 }
+  company.sites.push(palace)
+  run_until_evening(edit company)
+  expect company.warrant_day == (if short_by == 0 { some(0) } else { none })
+}
+
+test "a saved company carries on just as it would have" {
+  var company = Company(3)
+  for _ in 0..150 { company.advance() }
+  var restored = json.decode<Company>(json.encode(company))
+  run_until(edit company, 3)
+  run_until(edit restored, 3)
+  expect restored == company
+}

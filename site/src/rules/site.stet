@@ -1,0 +1,67 @@
+// A place where the company has set up, with its pens and the state of its lawn.
+import json { Json }
+import ./calendar { Day, season }
+import ./gardens
+import ./kitchen { Kitchen }
+import ./lawn { Lawn }
+import ./places { Place }
+
+pub const places_a_pen = 4
+pub const most_pens = 3
+pub const most_staff = 60
+
+// What the client counted and paid at the end of a day.
+pub data Inspection { day: Day, squares: Int, fee: Int }
+pub Inspection is Json
+
+pub data Site {
+  key place: Place,
+  lawn: Lawn,
+  pens: Int = 1,
+  kitchen: Kitchen = Kitchen {},
+  inspection: Inspection? = none,
+}
+
+pub Site is Json
+
+pub fn Site.new(place: Place, day: Day) -> Site {
+  var site = Site {
+    place,
+    lawn: Lawn { wanted: place.wanted, squares: gardens.fresh_grass(place) },
+  }
+
+  if season(day) == :winter { site.freeze() }
+  site
+}
+
+pub fn Site.capacity(self) -> Int {
+  if @place == :shed { most_staff } else { @pens * places_a_pen }
+}
+
+// What the client would pay if they came out to count now.
+pub fn Site.fee(self) -> Int { @lawn.survey().right * @place.rate }
+
+pub fn Site.best_fee(self) -> Int { @lawn.squares.size * @place.rate }
+
+pub fn Site.earns_warrant(self) -> Bool {
+  @place == :palace and @lawn.survey().right * 10 >= @lawn.squares.size * 9
+}
+
+// Gets the site ready for the morning of `day`.
+pub fn Site.pass_night(edit self, seed: Int, day: Day) {
+  require day > 0
+
+  @kitchen = Kitchen {}
+  if season(day) == :winter {
+    @freeze()
+  } else if season(day - 1) == :winter {
+    @lawn.squares = gardens.fresh_grass(@place)
+  } else {
+    @lawn.grow(calendar.vigor(seed, day - 1))
+  }
+}
+
+// The grass dies back, so all winter there's nothing to eat and nothing to be paid for.
+fn Site.freeze(edit self) {
+  for edit square in @lawn.squares { square.height = 0 }
+}
