@@ -73,6 +73,8 @@ pub fn Company.site(self, place: Place) -> edit Site? {
   @sites.first_where(site => site.place == place)
 }
 
+pub fn Company.applicant(self, hutch: Int) -> Applicant? { try @applicants.get(hutch) }
+
 pub fn Company.winter_bill(self) -> Int { larder.winter_bill(@day(), @staff.pigs.size, @loft) }
 
 // Teams keep their postings through the winter, but spend it in the shed.
@@ -180,8 +182,27 @@ fn Company.serve_breakfast(edit self) {
   @staff.mark_fed(day)
 }
 
+// The books and the roster are private, so orders change them through these three.
+pub fn Company.spend(edit self, price: Int) { @books.spend(price) }
+
+pub fn Company.hire(edit self, newcomers: [Character], posting: Place) {
+  @staff.hire(newcomers, posting, @day())
+  for pig in @staff.pigs[@motions.size..] { @motions.push(@arrival(pig)) }
+}
+
+pub fn Company.post(edit self, bond: Int, posting: Place) {
+  travelers = @staff.household(bond).map(pig => (pig.id, @whereabouts(pig)))
+  @staff.post(bond, posting)
+  for (id, origin) in travelers {
+    pig = @staff.pigs[id]
+    if @whereabouts(pig) != origin {
+      @motions[id] = Motion { ..@arrival(pig), bites: @motions[id].bites }
+    }
+  }
+}
+
 // A guinea pig who has just been let out at the gate of wherever it should be.
-pub fn Company.arrival(self, pig: Pig) -> Motion {
+fn Company.arrival(self, pig: Pig) -> Motion {
   Motion { at: gardens.garden(@whereabouts(pig)).gate() }
 }
 

@@ -90,9 +90,11 @@ pub fn Lawn.grow(edit self, vigor: Vigor) {
 }
 
 // Shears are only used within reach of a shelter, since elsewhere the grass would just grow back.
-pub fn Lawn.needs_shears(self, square: Square) -> Bool {
+fn Lawn.needs_shears(self, square: Square) -> Bool {
   square.is_tall() and @is_sheltered(square.spot)
 }
+
+pub fn Lawn.patches_to_shear(self) -> Int { @squares.count(square => @needs_shears(square)) }
 
 pub fn Lawn.shear(edit self) {
   for at in 0..@squares.size {

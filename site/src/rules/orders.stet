@@ -1,0 +1,169 @@
+// Everything that the player can do, what it costs, and when it's refused.
+import ./books { dollars }
+import ./company { Company }
+import ./grass { Spot }
+import ./larder { bale_price, helpings_a_bale }
+import ./lawn { Shelter }
+import ./places { Place }
+import ./site { Site, most_pens, most_staff }
+
+pub const pen_price = 2000
+pub const shearing_price = 50
+
+// A contract comes with its first pen.
+pub type Order =
+  | sign(Place)
+  | at(Place, Chore)
+  | buy_hay(bales: u8)
+  | hire(hutch: Int, posting: Place)
+  | post(bond: Int, posting: Place)
+
+// An order that concerns a single site.
+pub type Chore =
+  | buy_pen
+  | buy_shelter(Shelter)
+  | move_shelter(from: Spot, to: Spot)
+  | sell_shelter(Spot)
+  | shear
+  | open_fridge
+
+pub type Refusal =
+  | folded
+  | unavailable
+  | unknown_company
+  | no_room_for_pen
+  | no_room_for_shelter
+  | not_on_grass
+  | pens_full
+  | shed_full
+  | in_debt
+  | short_by(Int)
+
+pub fn Refusal.explanation(self) -> Text {
+  match self {
+    :folded => "The company has folded."
+    :unavailable => "That can't be done now."
+    :unknown_company => "They haven't heard of you yet."
+    :no_room_for_pen => "The client won't have another pen in the garden."
+    :no_room_for_shelter => "The client won't have another shelter on the lawn."
+    :not_on_grass => "A shelter needs a square of grass to itself."
+    :pens_full => "There's no room in that team's pens."
+    :shed_full => "The shed can't sleep any more than {most_staff}."
+    :in_debt => "The feed merchant has to be paid first."
+    :short_by(cents) => "You need {dollars(cents)} more."
+  }
+}
+
+// What an order costs, which is negative for a sale.
+pub fn price(company: Company, order: Order) -> Int {
+  match order {
+    :sign(_) => pen_price
+    :at(place, chore) => price_at(company.site(place) else return 0, chore)
+    :buy_hay(bales) => Int(bales) * bale_price(company.day())
+    :hire(hutch, _) => company.applicant(hutch)?.fee() else 0
+    :post(_, _) => 0
+  }
+}
+
+fn price_at(site: Site, chore: Chore) -> Int {
+  match chore {
+    :buy_pen => pen_price
+    :buy_shelter(shelter) => shelter.design.price
+    :sell_shelter(spot) => -(site.lawn.shelter_at(spot)?.design.price else 0) / 2
+    :shear => shearing_price * site.lawn.patches_to_shear()
+    :move_shelter(_, _) | :open_fridge => 0
+  }
+}
+
+// Why the order can't be carried out now, if it can't.
+pub fn refusal(company: Company, order: Order) -> Refusal? {
+  if company.has_folded() { return :folded }
+  if obstacle(company, order) is some(found) { return found }
+
+  cost = price(company, order)
+  if company.books.can_afford(cost) { return none }
+  if company.books.cash < 0 { :in_debt } else { :short_by(cost - company.books.cash) }
+}
+
+fn obstacle(company: Company, order: Order) -> Refusal? {
+  match order {
+    :sign(place) if company.site(place) is not none => :unavailable
+    :sign(place) => if company.reputation < place.reputation { :unknown_company } else { none }
+    :buy_hay(_) => none
+    :hire(hutch, posting) => {
+      newcomers = company.applicant(hutch)?.characters.size else return :unavailable
+      if company.staff.pigs.size + newcomers > most_staff { return :shed_full }
+      lack_of_room(company, posting, newcomers)
+    }
+    :post(bond, posting) => {
+      household = company.staff.household(bond)
+      if household.is_empty() { return :unavailable }
+      lack_of_room(company, posting, household.count(pig => pig.posting != posting))
+    }
+    :at(place, chore) => obstacle_at(company.site(place) else return :unavailable, chore)
+  }
+}
+
+fn obstacle_at(site: Site, chore: Chore) -> Refusal? {
+  lawn = site.lawn
+  match chore {
+    :buy_pen if site.place == :shed or site.pens >= most_pens => :no_room_for_pen
+    :buy_shelter(_) if lawn.shelters.size >= site.place.shelters => :no_room_for_shelter
+    :buy_shelter(shelter) if not lawn.has_room_at(shelter.spot) => :not_on_grass
+    :move_shelter(from, _) | :sell_shelter(from) if lawn.shelter_at(from) is none => :unavailable
+    :move_shelter(from, to) if from != to and not lawn.has_room_at(to) => :not_on_grass
+    :shear if lawn.patches_to_shear() == 0 => :unavailable
+    else => none
+  }
+}
+
+fn lack_of_room(company: Company, place: Place, arrivals: Int) -> Refusal? {
+  site = company.site(place) else return :unavailable
+  if company.staff.team(place).size + arrivals > site.capacity() { :pens_full } else { none }
+}
+
+pub fn carry_out(edit company: Company, order: Order) {
+  claim succeeds == (refusal(old company, order) is none)
+  claim if fails { identical(company, old company) }
+  claim if succeeds {
+    company.books.cash == old company.books.cash - price(old company, order)
+  }
+
+  // No order puts the company in debt, or adds to what it owes for food.
+  claim company.books.cash >= min(old company.books.cash, 0)
+
+  if refusal(company, order) is some(reason) { fail reason }
+  company.spend(price(company, order))
+  apply(edit company, order)
+}
+
+fn apply(edit company: Company, order: Order) {
+  claim company.books == old company.books
+
+  match order {
+    :sign(place) => company.sites.push(Site(place, company.day()))
+    :buy_hay(bales) => company.loft += Int(bales) * helpings_a_bale
+    :hire(hutch, posting) => {
+      applicant = company.applicants[hutch].take() else panic("the hutch was checked")
+      company.hire(applicant.characters, posting)
+    }
+    :post(bond, posting) => company.post(bond, posting)
+    :at(place, chore) => for edit site in company.sites {
+      if site.place == place { apply_at(edit site, chore) }
+    }
+  }
+}
+
+fn apply_at(edit site: Site, chore: Chore) {
+  match chore {
+    :buy_pen => site.pens += 1
+    :buy_shelter(shelter) => site.lawn.shelters.push(shelter)
+    :move_shelter(from, to) => for edit shelter in site.lawn.shelters {
+      if shelter.spot == from { shelter.spot = to }
+    }
+    :sell_shelter(spot) => site.lawn.shelters.retain(shelter => shelter.spot != spot)
+    :shear => site.lawn.shear()
+    :open_fridge => site.kitchen.open_fridge()
+    else => {}
+  }
+}

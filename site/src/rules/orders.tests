@@ -1,0 +1,133 @@
+import json
+import ./helpers { run_until }
+import ./lawn { Design }
+
+fn spot(x: Int, y: Int) -> Spot { Spot { x, y } }
+
+fn buying(design: Design, x: Int, y: Int) -> Order {
+  :at(:cottage, :buy_shelter(Shelter { design, spot: spot(x, y) }))
+}
+
+// A new company whose rescue center has a pair in every hutch.
+fn company_with_pairs() -> Company {
+  for seed in 0..100 {
+    company = Company(seed)
+    if company.applicants.all(it => it?.characters.size == 2) { return company }
+  }
+
+  panic("a third of seeds have four pairs")
+}
+
+test "shelters are bought, moved, and sold for half" {
+  var company = Company(1)
+  carry_out(edit company, buying(:hutch, 2, 2))
+  carry_out(edit company, :at(:cottage, :move_shelter(spot(2, 2), spot(1, 1))))
+  carry_out(edit company, :at(:cottage, :sell_shelter(spot(5, 3))))
+  expect company.sites[1].lawn.shelters == [Shelter { design: :hutch, spot: spot(1, 1) }]
+  expect company.books.cash == 6000 - 3000 + 700
+}
+
+test "a shelter needs free grass, and the client's patience" {
+  var company = Company(1)
+  expect carry_out(edit company, buying(:box, 0, 0)) fails Refusal.not_on_grass
+  expect carry_out(edit company, buying(:box, 5, 3)) fails Refusal.not_on_grass
+  carry_out(edit company, buying(:box, 1, 1))
+  carry_out(edit company, buying(:box, 2, 1))
+  expect carry_out(edit company, buying(:box, 3, 1)) fails Refusal.no_room_for_shelter
+  expect refusal(company, :at(:cottage, :move_shelter(spot(1, 1), spot(2, 1))))
+    == some(:not_on_grass)
+}
+
+test "a pen holds four, and a pair that doesn't fit isn't split" {
+  var company = company_with_pairs()
+  carry_out(edit company, :hire(0, :cottage))
+  expect carry_out(edit company, :hire(0, :shed)) fails Refusal.unavailable
+  expect carry_out(edit company, :hire(1, :cottage)) fails Refusal.pens_full
+  carry_out(edit company, :hire(1, :shed))
+  expect carry_out(edit company, :post(4, :cottage)) fails Refusal.pens_full
+  expect carry_out(edit company, :at(:cottage, :buy_pen)) fails Refusal.short_by(800)
+  expect company.staff.team(:shed).map(pig => pig.id) == [4, 5]
+}
+
+test "a client has to have heard of the company, and is signed only once" {
+  var company = Company(1)
+  expect carry_out(edit company, :sign(:semi)) fails Refusal.unknown_company
+  run_until(edit company, 10)
+  cash = company.books.cash
+  carry_out(edit company, :sign(:semi))
+  expect carry_out(edit company, :sign(:semi)) fails Refusal.unavailable
+  expect company.books.cash == cash - 2000 and company.sites.size == 3
+}
+
+test "hay is bought at today's price" {
+  var company = Company(1)
+  carry_out(edit company, :buy_hay(2))
+  expect company.loft == 20 and company.books.cash == 4000
+  run_until(edit company, 7)
+  expect price(company, :buy_hay(1)) == 600
+}
+
+test "nothing is bought while there's food on the tab" {
+  var company = Company(1)
+  carry_out(edit company, :at(:cottage, :sell_shelter(spot(5, 3))))
+  carry_out(edit company, :buy_hay(5))
+  company.loft = 0
+  run_until(edit company, 7)
+  expect company.books.cash < 0 and refusal(company, buying(:box, 1, 1)) == some(:in_debt)
+}
+
+type Small = Int where -1 <= it <= 9
+
+type Step =
+  | sign(Place)
+  | buy_pen(Place)
+  | buy_shelter(Place, Design, Small, Small)
+  | move_first_shelter(Place, Small, Small)
+  | shear(Place)
+  | open_fridge(Place)
+  | hire(Small, Place)
+  | post(Small, Place)
+  | wait(u8)
+
+fn take_step(edit company: Company, step: Step) {
+  order: Order = match step {
+    :sign(place) => :sign(place)
+    :buy_pen(place) => :at(place, :buy_pen)
+    :buy_shelter(place, design, x, y) =>
+      :at(place, :buy_shelter(Shelter { design, spot: spot(x, y) }))
+    :move_first_shelter(place, x, y) => {
+      from = company.site(place)?.lawn.shelters.first()?.spot else spot(0, 0)
+      :at(place, :move_shelter(from, spot(x, y)))
+    }
+    :shear(place) => :at(place, :shear)
+    :open_fridge(place) => :at(place, :open_fridge)
+    :hire(hutch, place) => :hire(hutch, place)
+    :post(bond, place) => :post(bond, place)
+    :wait(ticks) => {
+      for _ in 0..ticks { company.advance() }
+      return
+    }
+  }
+
+  if refusal(company, order) is none { carry_out(edit company, order) }
+}
+
+test "no run of orders overfills a pen, stacks two shelters or spoils the save" (
+  steps: [Step; 12],
+) {
+  var company = Company(1)
+  company.spend(-100_000)
+  company.sites += [Site(:semi, 0), Site(:students, 0)]
+  for step in steps { take_step(edit company, step) }
+
+  for site in company.sites {
+    shelters = site.lawn.shelters
+    expect company.staff.team(site.place).size <= site.capacity() and site.pens <= 3
+    expect Set.of(shelters.map(it => it.spot)).size == shelters.size <= site.place.shelters
+    expect shelters.all(it => site.lawn.square_at(it.spot) is not none)
+  }
+
+  expect company.staff.pigs.all(pig => company.site(pig.posting) is not none)
+  expect company.motions.size == company.staff.pigs.size
+  expect json.try_decode<Company>(json.encode(company)) == company
+}
