@@ -12,7 +12,7 @@ pub table Season | label: Str | vigor: Int | hay: Int | cucumber: Int {
   spring         | "Spring"   | 100        | 100      | 40
   summer         | "Summer"   | 125        | 60       | 30
   autumn         | "Autumn"   | 75         | 130      | 50
-  winter         | "Winter"   | 0          | 300      | 200
+  winter         | "Winter"   | 0          | 600      | 400
 }
 
 pub fn season(day: Day) -> Season {

@@ -31,6 +31,7 @@ pub type Company {
   pub loft: Size = 0,
   pub readonly reputation: Int = 0,
   pub applicants: List<Applicant?> = [],
+  adverts: Int = 0,
   pub readonly warrant_day: Day? = none,
 }
   // Whatever else has happened today, every animal has been fed.
@@ -55,7 +56,7 @@ pub fn Company.new(seed: Int) -> Company {
     staff,
     motions: [Motion { at: Spot { x: 3, y: 3 } }, Motion { at: Spot { x: 4, y: 4 } }],
     sites: [Site(:shed, 0), cottage],
-    applicants: refilled(empty_hutches, staff, seed, 0),
+    applicants: refilled(empty_hutches, staff, [seed]),
   }
 }
 
@@ -163,8 +164,7 @@ fn Company.begin_next_day(edit self) {
   for edit motion in @motions { motion.bites = 0 }
   if was_winter != (@season() == :winter) { @motions = @staff.pigs.map(pig => @arrival(pig)) }
 
-  if calendar.day_of_season(day) == 1 { @applicants = empty_hutches }
-  @applicants = refilled(@applicants, @staff, seed, day)
+  @applicants = refilled(@applicants, @staff, [seed, day, @adverts])
 }
 
 // Anyone who grazed yesterday can do without hay, except in winter.
@@ -206,17 +206,18 @@ fn Company.arrival(self, pig: Pig) -> Motion {
   Motion { at: gardens.garden(@whereabouts(pig)).gate() }
 }
 
-fn refilled(
-  take applicants: List<Applicant?>,
-  staff: Staff,
-  seed: Int,
-  day: Day,
-) -> List<Applicant?> {
+// Brings a new applicant to every hutch at the rescue.
+pub fn Company.advertise(edit self) {
+  @adverts += 1
+  @applicants = refilled(empty_hutches, @staff, [@seed, @day(), @adverts])
+}
+
+fn refilled(take applicants: List<Applicant?>, staff: Staff, keys: List<Int>) -> List<Applicant?> {
   for hutch in 0..applicants.size {
     if applicants[hutch] is not none { continue }
     waiting = applicants.filter_map(it => it).flat_map(it => it.characters)
     taken = (staff.pigs.map(pig => pig.character) + waiting).map(it => it.name)
-    applicants[hutch] = rescue.applicant([seed, day, hutch], taken)
+    applicants[hutch] = rescue.applicant(copy keys + [hutch], taken)
   }
 
   applicants

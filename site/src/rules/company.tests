@@ -4,7 +4,7 @@ fn heights(company: Company) -> List<Int> {
   company.sites[1].lawn.squares.map(square => Int(square.height))
 }
 
-test "the client pays 30 cents for each square at 3 cm, once, in the evening" (seed: u8) {
+test "the client pays 60 cents for each square at 3 cm, once, in the evening" (seed: u8) {
   var company = Company(seed)
   for _ in 0..99 { company.advance() }
   expect company.books.cash == 6000
@@ -12,11 +12,11 @@ test "the client pays 30 cents for each square at 3 cm, once, in the evening" (s
   company.advance()
   squares = heights(company).count(height => height == 3)
   expect squares >= 10 and company.reputation == squares
-  expect company.sites[1].inspection == Inspection { day: 0, squares, fee: squares * 30 }
+  expect company.sites[1].inspection == Inspection { day: 0, squares, fee: squares * 60 }
 
   at_inspection = heights(company)
   for _ in 0..15 { company.advance() }
-  expect company.day() == 0 and company.books.cash == 6000 + squares * 30
+  expect company.day() == 0 and company.books.cash == 6000 + squares * 60
   expect heights(company) == at_inspection
 }
 

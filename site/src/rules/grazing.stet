@@ -8,9 +8,11 @@ import ./luck
 import ./pigs { Pig }
 
 // It takes this much chewing to get through a centimeter of one square.
-const chews_a_bite = 60
+const chews_a_bite = 56
 
-const running_speed = 2
+// These are in squares a tick.
+const walking_speed = 2
+const running_speed = 3
 
 // The kitchen end of a garden is this many columns wide.
 pub const kitchen_end = 2
@@ -135,7 +137,7 @@ fn take_turn(pig: Pig, shift: Shift, edit lawn: Lawn, motions: [Motion]) -> Moti
   chosen = choices[choose(choices.map(at => lawn.squares[at].spot), me, friends, others)]
   goal = lawn.squares[chosen].spot
   if me.at != goal {
-    return Motion { ..me, at: step(me.at, goal, 1), goal, activity: :walking }
+    return Motion { ..me, at: step(me.at, goal, walking_speed), goal, activity: :walking }
   }
 
   if not friends.any(friend => friend.at.steps_to(goal) <= 1) {
@@ -153,8 +155,8 @@ fn chewing_speed(pig: Pig, team: [Pig]) -> Int {
   if pig.mood_in(team) == :quarreling { jaws / 2 } else { jaws }
 }
 
-// Picks among spots that are all equally tasty. It matters most to be beside a friend, then to have
-// the spot to oneself, then not to change one's mind, and least of all to save a walk.
+// Picks among spots that are all equally tasty. It matters most to be beside a friend. After that
+// the nearest wins, with a step added for a change of mind, and two for each who has to share it.
 fn choose(spots: [Spot], me: Motion, friends: [Motion], others: [Motion]) -> Int {
   require not spots.is_empty()
   claim 0 <= result < spots.size
@@ -163,7 +165,7 @@ fn choose(spots: [Spot], me: Motion, friends: [Motion], others: [Motion]) -> Int
   spots.find_min_by(spot => {
     is_alone = not company.any(goal => goal.steps_to(spot) <= 1)
     crowd = others.count(other => other.goal == spot)
-    (is_alone, crowd, me.goal != spot, me.at.steps_to(spot))
+    (is_alone, me.at.steps_to(spot) + 2 * crowd + Int(me.goal != spot))
   }) else panic("there's at least one spot")
 }
 

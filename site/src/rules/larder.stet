@@ -45,12 +45,12 @@ expect lean_days(27) == [28]
 expect lean_days(28).first() == 49
 
 test "breakfast takes hay from the loft before any is bought" {
-  expect breakfast(21, 4, 4, 3) == Breakfast { from_loft: 3, cost: 4 * 200 + 300 }
+  expect breakfast(21, 4, 4, 3) == Breakfast { from_loft: 3, cost: 4 * 400 + 600 }
   expect breakfast(7, 4, 1, 3) == Breakfast { from_loft: 1, cost: 4 * 30 }
 }
 
 test "hay in the loft makes the winter cheaper" {
-  expect winter_bill(3, 2, 0) == 2 * (7 * 500 + 140)
-  expect winter_bill(3, 2, 10) == 2 * (7 * 500 + 140) - 10 * 300
-  expect winter_bill(3, 2, 99) == 2 * (7 * 200 + 40)
+  expect winter_bill(3, 2, 0) == 2 * (7 * 1000 + 140)
+  expect winter_bill(3, 2, 10) == 2 * (7 * 1000 + 140) - 10 * 600
+  expect winter_bill(3, 2, 99) == 2 * (7 * 400 + 40)
 }

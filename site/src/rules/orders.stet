@@ -9,12 +9,14 @@ import ./site { Site, most_pens, most_staff }
 
 pub const pen_price = 2000
 pub const shearing_price = 50
+pub const advert_price = 200
 
 // A contract comes with its first pen.
 pub type Order =
   | sign(Place)
   | at(Place, Chore)
   | buy_hay(bales: u8)
+  | advertise
   | hire(hutch: Int, posting: Place)
   | post(bond: Int, posting: Place)
 
@@ -61,6 +63,7 @@ pub fn price(company: Company, order: Order) -> Int {
     :at(place, chore) => price_at(company.site(place) else return 0, chore)
     :buy_hay(bales) => Int(bales) * bale_price(company.day())
     :hire(hutch, _) => company.applicant(hutch)?.fee() else 0
+    :advertise => advert_price
     :post(_, _) => 0
   }
 }
@@ -89,7 +92,7 @@ fn obstacle(company: Company, order: Order) -> Refusal? {
   match order {
     :sign(place) if company.site(place) is not none => :unavailable
     :sign(place) => if company.reputation < place.reputation { :unknown_company } else { none }
-    :buy_hay(_) => none
+    :buy_hay(_) | :advertise => none
     :hire(hutch, posting) => {
       newcomers = company.applicant(hutch)?.characters.size else return :unavailable
       if company.staff.pigs.size + newcomers > most_staff { return :shed_full }
@@ -147,6 +150,7 @@ fn apply(edit company: Company, order: Order) {
       applicant = company.applicants[hutch].take() else panic("the hutch was checked")
       company.hire(applicant.characters, posting)
     }
+    :advertise => company.advertise()
     :post(bond, posting) => company.post(bond, posting)
     :at(place, chore) => for edit site in company.sites {
       if site.place == place { apply_at(edit site, chore) }
@@ -164,6 +168,5 @@ fn apply_at(edit site: Site, chore: Chore) {
     :sell_shelter(spot) => site.lawn.shelters.retain(shelter => shelter.spot != spot)
     :shear => site.lawn.shear()
     :open_fridge => site.kitchen.open_fridge()
-    else => {}
   }
 }

@@ -49,6 +49,19 @@ test "a pen holds four, and a pair that doesn't fit isn't split" {
   expect company.staff.team(:shed).map(pig => pig.id) == [4, 5]
 }
 
+test "an advert brings new applicants, and an empty hutch is filled by morning" {
+  var company = Company(1)
+  before = company.applicants
+  carry_out(edit company, :advertise)
+  expect company.applicants != before and company.books.cash == 5800
+
+  carry_out(edit company, :hire(2, :shed))
+  waiting = company.applicants
+  expect waiting[2] is none
+  run_until(edit company, 1)
+  expect company.applicants[2] is not none and company.applicants[..2] == waiting[..2]
+}
+
 test "a client has to have heard of the company, and is signed only once" {
   var company = Company(1)
   expect carry_out(edit company, :sign(:semi)) fails Refusal.unknown_company

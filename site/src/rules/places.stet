@@ -7,15 +7,15 @@ import ./grass { Height }
 // the fridge `snacks` times a day. It takes about `crew` guinea pigs to keep up with the lawn.
 pub table Place | title: Str | wanted: Height | rate: Int | reputation: Int | shelters: Int
     | snacks: Int | crew: Int {
-  shed     | "The Shed"      | 1 | 0  | 0    | 0 | 1 | 0
-  cottage  | "Rose Cottage"  | 3 | 30 | 0    | 3 | 1 | 2
-  semi     | "Number 14"     | 4 | 34 | 120  | 3 | 2 | 4
-  students | "Student House" | 5 | 40 | 450  | 4 | 3 | 4
-  vicarage | "The Vicarage"  | 3 | 42 | 1100 | 4 | 1 | 6
-  bistro   | "Chez Odile"    | 4 | 60 | 2200 | 4 | 4 | 6
-  bowls    | "Bowls Club"    | 2 | 45 | 3800 | 4 | 1 | 6
-  manor    | "Cavy Hall"     | 4 | 55 | 6000 | 5 | 2 | 8
-  palace   | "The Palace"    | 3 | 70 | 9000 | 5 | 2 | 10
+  shed     | "The Shed"      | 1 | 0   | 0    | 0 | 1 | 0
+  cottage  | "Rose Cottage"  | 3 | 60  | 0    | 3 | 1 | 3
+  semi     | "Number 14"     | 4 | 70  | 100  | 3 | 2 | 4
+  students | "Student House" | 5 | 80  | 350  | 4 | 3 | 6
+  vicarage | "The Vicarage"  | 3 | 80  | 800  | 4 | 1 | 6
+  bistro   | "Chez Odile"    | 4 | 120 | 1500 | 4 | 4 | 8
+  bowls    | "Bowls Club"    | 2 | 90  | 2500 | 4 | 1 | 4
+  manor    | "Cavy Hall"     | 4 | 100 | 4000 | 5 | 2 | 10
+  palace   | "The Palace"    | 3 | 125 | 6000 | 5 | 2 | 12
 }
 
 pub Place is Json

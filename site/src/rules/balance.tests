@@ -1,0 +1,104 @@
+// Whole games, played by a simple manager, to check that thrift pays and that the game can be won.
+import ./company { Company }
+import ./grass { Spot }
+import ./helpers { run_until }
+import ./lawn { Design, Lawn, Shelter }
+import ./orders { Order }
+import ./pigs { Pig }
+import ./places { Place }
+import ./rescue { Applicant }
+import ./site { Site }
+
+// A thrifty manager buys hay in summer, and then keeps back enough for the winter.
+type Manager = thrifty | reckless
+
+fn try_order(edit company: Company, manager: Manager, order: Order) -> ignorable Bool {
+  is_saving = manager == :thrifty and company.day() % 28 >= 14
+  reserve = if is_saving { company.winter_bill() } else { 0 }
+  if orders.refusal(company, order) is not none { return false }
+  if company.books.cash - orders.price(company, order) < reserve { return false }
+  orders.carry_out(edit company, order)
+  true
+}
+
+// The spot where a new shelter would reach the most squares that no other does, and how many.
+fn best_spot(lawn: Lawn, design: Design) -> (Spot, Int) {
+  exposed = lawn.squares.filter(square => not lawn.is_sheltered(square.spot))
+  options = lawn.squares.filter(square => lawn.has_room_at(square.spot)).map(square => {
+    (square.spot, exposed.count(it => Shelter { design, spot: square.spot }.reaches(it.spot)))
+  })
+
+  options.max_by(option => option.1) else panic("there's always some grass")
+}
+
+fn would_quarrel(applicant: Applicant, team: [Pig]) -> Bool {
+  applicant.characters.any(character => {
+    newcomer = Pig { id: -1, bond: -1, character, posting: :shed, fed_on: 0 }
+    team.any(pig => pig.is_rival_of(newcomer))
+  })
+}
+
+fn tend(edit company: Company, manager: Manager, site: Site) {
+  place = site.place
+  design: Design = if place == :cottage { :igloo } else { :hutch }
+  (spot, gain) = best_spot(site.lawn, design)
+  if gain >= 5 {
+    try_order(edit company, manager, :at(place, :buy_shelter(Shelter { design, spot })))
+  }
+
+  recruit(edit company, manager, place)
+  if site.lawn.survey().long < 20 or place == :palace {
+    try_order(edit company, manager, :at(place, :shear))
+  }
+}
+
+fn recruit(edit company: Company, manager: Manager, place: Place) {
+  for hutch in 0..4 {
+    team = company.staff.team(place)
+    if team.size >= place.crew { return }
+    applicant = company.applicant(hutch) else continue
+    if would_quarrel(applicant, team) { continue }
+    if orders.refusal(company, :hire(hutch, place)) == some(:pens_full) {
+      try_order(edit company, manager, :at(place, :buy_pen))
+    }
+
+    try_order(edit company, manager, :hire(hutch, place))
+  }
+
+  if company.books.cash > 3000 { try_order(edit company, manager, :advertise) }
+}
+
+fn manage_morning(edit company: Company, manager: Manager) {
+  if company.season() == :winter { return }
+  if manager == :thrifty and company.day() % 28 == 13 {
+    while company.loft < 8 * company.staff.pigs.size
+      and try_order(edit company, manager, :buy_hay(1)) {}
+  }
+
+  for site in copy company.sites[1..].list() { tend(edit company, manager, site) }
+  is_staffed = company.sites.all(site => company.staff.team(site.place).size >= site.place.crew)
+  if is_staffed and Place.all.get(company.sites.size) is some(next) {
+    try_order(edit company, manager, :sign(next))
+  }
+}
+
+fn play(seed: Int, manager: Manager) -> Company {
+  var company = Company(seed)
+  while company.day() < 4 * 28 and not company.has_folded() and company.warrant_day is none {
+    manage_morning(edit company, manager)
+    run_until(edit company, company.day() + 1)
+  }
+
+  company
+}
+
+test "a thrifty manager wins the Royal Warrant within four years, but not in the first" {
+  set_time_limit(120s)
+  company = play(each(1, 2, 3), :thrifty)
+  expect not company.has_folded() and (company.warrant_day else 0) >= 28
+}
+
+test "a manager who spends it all folds in the first winter" {
+  company = play(each(1, 2, 3), :reckless)
+  expect company.has_folded() and 21 <= company.day() <= 28
+}
