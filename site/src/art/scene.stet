@@ -1,15 +1,23 @@
 // Paints one frame of one place, from back to front.
 import browser
 import ../rules/company { Company }
-import ../rules/gardens
+import ../rules/gardens { Garden }
 import ../rules/site { Site }
 import ./camera { Camera, center_of }
 import ./grounds
+import ./herd { Figure }
+import ./house
 import ./props
 import ./shapes { stamp }
 import ./turf
 
-pub fn paint(pen: CanvasRenderingContext2D, company: Company, site: Site, seconds: F64) {
+pub fn paint(
+  pen: CanvasRenderingContext2D,
+  company: Company,
+  site: Site,
+  figures: [Figure],
+  seconds: F64,
+) {
   garden = gardens.garden(site.place)
   camera = Camera(garden)
   scale = camera.scale
@@ -22,9 +30,40 @@ pub fn paint(pen: CanvasRenderingContext2D, company: Company, site: Site, second
   grounds.paint_fence(pen, garden)
   grounds.paint_ground(pen, garden, is_snowy)
   turf.paint_lawn(pen, site.lawn, company.season(), seconds)
+  house.paint(pen, camera, site.place, garden, site.kitchen.is_fridge_open())
+  if site.kitchen.is_fridge_open() { house.paint_glow(pen, garden) }
   grounds.paint_plants(pen, garden, is_snowy)
-  for shelter in site.lawn.shelters {
-    center = center_of(shelter.spot)
-    stamp(pen, props.shelter(shelter.design), center.x, center.y + 20.0)
+  paint_pens(pen, site, garden)
+  paint_shelters_and_staff(pen, site, figures, seconds)
+  for figure in figures { figure.speak(pen, seconds, figures.size) }
+}
+
+// The pens are stacked at the gate.
+fn paint_pens(pen: CanvasRenderingContext2D, site: Site, garden: Garden) {
+  if site.place == :shed { return }
+  gate = center_of(garden.gate())
+  for level in 0..site.pens {
+    stamp(pen, props.pen, gate.x + 14.0, gate.y + 22.0 - 38.0 * F64(level), scale: 0.8)
   }
+}
+
+// Whatever is lower on the canvas is nearer, and is painted later.
+fn paint_shelters_and_staff(
+  pen: CanvasRenderingContext2D,
+  site: Site,
+  figures: [Figure],
+  seconds: F64,
+) {
+  var painted = 0
+  for shelter in site.lawn.shelters.sorted_by(shelter => shelter.spot.y) {
+    center = center_of(shelter.spot)
+    while figures.get(painted) is some(figure) and figure.at.y < center.y {
+      figure.paint(pen, seconds)
+      painted += 1
+    }
+
+    stamp(pen, props.shelter(shelter.design), center.x, center.y + 14.0)
+  }
+
+  for figure in figures[painted..] { figure.paint(pen, seconds) }
 }

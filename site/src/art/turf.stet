@@ -30,6 +30,12 @@ pub fn paint_lawn(pen: CanvasRenderingContext2D, lawn: Lawn, season: Season, sec
   }
 
   if season == :winter { return }
+  pen.stroke_style = "#17350f1c"
+  pen.line_width = 2
+  for square in lawn.squares {
+    pen.stroke_rect(F64(square.spot.x) * cell, F64(square.spot.y) * cell, cell, cell)
+  }
+
   for square in lawn.squares {
     paint_blades(pen, square, square.height - lawn.wanted, seconds)
     paint_weeds(pen, square, square.height > lawn.wanted)

@@ -48,7 +48,7 @@ pub fn work(shift: Shift, edit lawn: Lawn, edit kitchen: Kitchen, edit motions: 
 
   squealer = shift.team.first_where(pig => feels_like_squealing(pig, motions[pig.id], shift.tick))
   if squealer is some(pig) { kitchen.hear_squeal(pig.id) }
-  if kitchen.call is not none { return stampede(shift, edit motions) }
+  if kitchen.call is not :quiet { return stampede(shift, edit motions) }
 
   for pig in shift.team {
     motions[pig.id] = if shift.is_over {

@@ -6,13 +6,13 @@ pub const fridge_ticks = 9
 pub const squeal_ticks = 7
 
 // A squeal is a false alarm, and holds the id of the guinea pig who raised it.
-pub type Call = fridge | squeal(Int)
+pub type Call = quiet | fridge | squeal(Int)
 pub Call is Json
 
-pub data Kitchen { call: Call? = none, ticks_left: Int = 0, has_had_squeal: Bool = false }
+pub data Kitchen { call: Call = :quiet, ticks_left: Int = 0, has_had_squeal: Bool = false }
 pub Kitchen is Json
 
-pub fn Kitchen.is_fridge_open(self) -> Bool { @call == some(:fridge) }
+pub fn Kitchen.is_fridge_open(self) -> Bool { @call is :fridge }
 
 pub fn Kitchen.open_fridge(edit self) {
   claim @is_fridge_open()
@@ -23,7 +23,7 @@ pub fn Kitchen.open_fridge(edit self) {
 
 // A team falls for one squeal a day.
 pub fn Kitchen.hear_squeal(edit self, squealer: Int) {
-  if @call is not none or @has_had_squeal { return }
+  if @call is not :quiet or @has_had_squeal { return }
   @call = :squeal(squealer)
   @ticks_left = squeal_ticks
   @has_had_squeal = true
@@ -31,7 +31,7 @@ pub fn Kitchen.hear_squeal(edit self, squealer: Int) {
 
 pub fn Kitchen.pass_tick(edit self) {
   @ticks_left = max(@ticks_left - 1, 0)
-  if @ticks_left == 0 { @call = none }
+  if @ticks_left == 0 { @call = :quiet }
 }
 
 // The day is split evenly between the snacks, and each comes at a random time in its own share,
