@@ -1,12 +1,15 @@
-import ./ui/game
+import widgets/toasts
+import widgets/tooltips
+import ./ui/masthead { Masthead }
 import ./ui/stage { Stage }
 
 view Page() {
-  <main>
-    <h1>"The Guinea Pig Lawn Company"</h1>
-    <button on.click={game.toggle_clock()}>
-      if game.is_running { "Pause" } else { "Play" }
-    </button>
-    <Stage/>
-  </main>
+  <div class="company light">
+    <Masthead></Masthead>
+    <main>
+      <Stage/>
+    </main>
+    <toasts.ToastList/>
+    <tooltips.Tooltips/>
+  </div>
 }
