@@ -13,7 +13,7 @@
   --alarm: #b3362a;
 }
 
-body { background: var(--paper); }
+html, body, .company { background: var(--paper); }
 
 .in-spring { --season: #6fb844; }
 .in-summer { --season: #e9b31f; }
@@ -24,4 +24,62 @@ body { background: var(--paper); }
 
 .portrait { width: 2.6rem; flex: none; }
 
-canvas { width: 100%; }
+/* The canvas is as large as the window's height allows, and the office has the rest. */
+main {
+  display: grid;
+  grid-template-columns: minmax(0, max(36rem, (100dvh - 14.5rem) * 1.6)) minmax(24rem, 1fr);
+  gap: 1rem;
+}
+
+.outdoors { min-width: 0; }
+.grounds { display: grid; gap: 0.55rem; padding: 0; }
+
+.place-tabs { gap: 0.25rem; margin-bottom: 0.5rem; padding: 2px; overflow-x: auto; border: 0; box-shadow: none; }
+.place-tabs [role="tab"] {
+  display: grid;
+  flex: none;
+  align-content: center;
+  gap: 0.15rem;
+  height: 2.3rem;
+  margin: 0;
+  padding: 0 0.55rem;
+  border: 1px solid var(--rule);
+  border-radius: 0.55rem;
+  box-shadow: none;
+  background: var(--sheet);
+  color: var(--foreground);
+  font-size: 0.8rem;
+}
+.place-tabs [aria-selected="true"] { border-color: var(--lawn); background: var(--lawn); color: white; }
+
+.gauge { display: flex; height: 4px; overflow: hidden; border-radius: 2px; background: #00000024; }
+.gauge b { background: #8cc94f; }
+
+.office {
+  display: flex;
+  flex-direction: column;
+  height: max(30rem, 100dvh - 5.2rem);
+  overflow: hidden;
+  border: 1px solid var(--rule);
+  border-radius: 0.9rem;
+  background: var(--sheet);
+}
+
+.desk-tabs { flex: none; gap: 0; margin: 0; }
+.desk-tabs [role="tab"] { flex: 1; flex-direction: column; gap: 0.1rem; height: 3.4rem; padding: 0; font-size: 0.8rem; }
+.desk-tabs [aria-selected="true"] { color: var(--lawn); }
+
+.desk { flex: 1; display: grid; align-content: start; gap: 1rem; padding: 1rem; overflow-y: auto; }
+h2, h3 { font-family: var(--font-heading); }
+.desk h2 { font-size: 1.35rem; }
+.desk h3 { font-size: 1.05rem; }
+
+.letter { font-family: var(--font-heading); font-style: italic; color: var(--muted-foreground); }
+.letter cite { font-style: normal; white-space: nowrap; }
+.letter cite::before { content: "— "; }
+
+@media (max-width: 900px) {
+  .company { padding: 0 0.6rem 1rem; }
+  main { grid-template-columns: minmax(0, 1fr); }
+  .office { height: auto; min-height: 28rem; }
+}

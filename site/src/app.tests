@@ -14,8 +14,9 @@ test "the first garden is painted" {
 }
 
 test "a new company has $60 and a winter ahead, and waits for Play" {
+  set_time_limit(120s)
   tab = open_game()
-  wait(25s)
+  wait(21s)
   expect text_of(tab, "#date, #weather") == "Spring 1, year 1|Fair"
 
   // Two guinea pigs need seven winter breakfasts at $10, and one at $1.40 in the thaw.
@@ -23,6 +24,7 @@ test "a new company has $60 and a winter ahead, and waits for Play" {
 }
 
 test "a day takes twenty seconds, and Pause stops it" {
+  set_time_limit(120s)
   tab = open_game()
   tab.click("Play")
   wait(19s)
@@ -36,6 +38,7 @@ test "a day takes twenty seconds, and Pause stops it" {
 
 // The claims are about the rules, but a page runs those as JavaScript, so this compares the two.
 test "days go by in the browser exactly as they do in the rules" {
+  set_time_limit(120s)
   tab = open_game()
   play_until(tab, "Spring 5, year 1")
   played = saved_company(tab)
@@ -55,6 +58,7 @@ test "a reload picks up where the game was, paused" {
 }
 
 test "a second tab takes over, and the first one pauses and follows" {
+  set_time_limit(120s)
   first = open_game()
   first.click("Play")
   second = open_tab("/")

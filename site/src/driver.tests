@@ -26,3 +26,11 @@ pub fn play_until(tab: BrowserTab, date: Str) {
   if not becomes_true(60s, () => text_of(tab, "#date") == date) { panic("{date} never came") }
   tab.click("Pause")
 }
+
+// A company that's famous enough for any client, and has `cash` cents.
+pub fn famous_company(cash: Int) -> Company {
+  text = json.encode(Company(1)).replace(`"reputation":0`, `"reputation":9000`)
+  var company = json.try_decode<Company>(text) else panic("only the reputation was changed")
+  company.spend(company.books.cash - cash)
+  company
+}

@@ -2,8 +2,8 @@
 import ../rules/gardens { Garden }
 import ../rules/grass { Spot }
 
-pub const canvas_width = 1600.0
-pub const canvas_height = 1000.0
+// The canvas's width over its height, which stage.css also sets.
+pub const aspect = 1.6
 
 // The width of a square in the scene's own units, whose origin is the garden's top left corner.
 pub const cell = 100.0
@@ -27,16 +27,16 @@ pub fn Point.spot(self) -> Spot {
   }
 }
 
-// The part of the scene that shows, and how many of the canvas's pixels there are to a unit.
-pub data Camera { left: F64, top: F64, width: F64, height: F64, scale: F64 }
+// The part of the scene that shows.
+pub data Camera { left: F64, top: F64, width: F64, height: F64 }
 
 pub fn Camera.new(garden: Garden) -> Camera {
   needed_width = F64(garden.columns) * cell + left_margin + right_margin
   needed_height = F64(garden.rows) * cell + top_margin + bottom_margin
-  scale = min(canvas_width / needed_width, canvas_height / needed_height)
-  (width, height) = (canvas_width / scale, canvas_height / scale)
+  width = max(needed_width, needed_height * aspect)
+  height = width / aspect
   left = -left_margin - (width - needed_width) / 2.0
-  Camera { left, top: -top_margin - (height - needed_height) / 2.0, width, height, scale }
+  Camera { left, top: -top_margin - (height - needed_height) / 2.0, width, height }
 }
 
 // `across` and `down` run from 0 to 1 over the canvas.

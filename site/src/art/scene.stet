@@ -20,7 +20,7 @@ pub fn paint(
 ) {
   garden = gardens.garden(site.place)
   camera = Camera(garden)
-  scale = camera.scale
+  scale = F64(pen.canvas.width) / camera.width
   pen.set_transform(scale, 0, 0, scale, -camera.left * scale, -camera.top * scale)
   pen.line_cap = :round
   pen.line_join = :round

@@ -1,0 +1,43 @@
+import test_tabs { css }
+import ../driver { open_game, play_until, text_of }
+import ../rules/company { Company }
+import ../rules/helpers { run_until }
+
+with test_tabs
+
+test "the survey counts each kind of square, and the client pays for those that are just right" {
+  var company = Company(1)
+  edit lawn = company.sites[1].lawn
+  for at, edit square in lawn.squares {
+    square.height = if at < 7 { 3 } else if at < 9 { 2 } else if at < 12 { 8 } else { 4 }
+  }
+
+  lawn.shelters.clear()
+  tab = open_game(company: company)
+  expect text_of(tab, "#terms") == "Pays $0.60 each evening for every square at exactly 3 cm."
+  expect text_of(tab, "#fee") == "7 squares × $0.60 = $4.20"
+  expect text_of(tab, ".legend li") == "7 just right|2 too short|31 too long|3 too tall to eat"
+
+  // With no shelter nobody grazes, so the next breakfast is $2.80 of hay and cucumber.
+  play_until(tab, "Spring 2, year 1")
+  expect text_of(tab, "#cash") == "$61.40"
+  expect text_of(tab, "#coverage")
+    == "0 of 43 squares are within reach of shelter. Last paid $4.20."
+}
+
+test "each place lists who is there" {
+  tab = open_game()
+  expect text_of(tab, ".crew strong") == "Pip|Wheek"
+  tab.click("The Shed")
+  expect tab.count(css(".crew li")) == 0 and tab.is_visible("Everyone is out at work.")
+}
+
+test "in winter the lawn is under snow, and the staff are in the shed" {
+  var company = Company(1)
+  run_until(edit company, 21)
+  tab = open_game(company: company)
+  tab.click("Rose Cottage")
+  expect text_of(tab, "#fee") == "Under snow until spring" and tab.count(css(".crew li")) == 0
+  tab.click("The Shed")
+  expect text_of(tab, ".crew strong") == "Pip|Wheek"
+}
