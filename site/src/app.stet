@@ -1,18 +1,20 @@
 import widgets/tabs
 import widgets/toasts
 import widgets/tooltips
+import ./ui/hand
 import ./ui/masthead { Masthead }
 import ./ui/office { Office }
 import ./ui/place_tabs { PlaceTabs }
 import ./ui/stage { Stage }
+import ./ui/toolbar { Toolbar }
 
 view Page() {
-  <div class="company light">
+  <div class="company light" on.keydown.escape={hand.let_go()}>
     <Masthead></Masthead>
     <main>
       <section class="outdoors">
         <PlaceTabs/>
-        <tabs.Panel id="places" class="grounds"><Stage/></tabs.Panel>
+        <tabs.Panel id="places" class="grounds"><Stage/><Toolbar/></tabs.Panel>
       </section>
       <Office/>
     </main>

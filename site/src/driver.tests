@@ -1,6 +1,6 @@
 // What the page tests share: opening a prepared company, and letting its days go by.
 import json
-import test_tabs { BrowserTab, becomes_true, css, open_tab }
+import test_tabs { BrowserTab, TestColor, becomes_true, css, open_tab }
 import ./rules/company { Company }
 import ./ui/game { Saved }
 
@@ -33,4 +33,27 @@ pub fn famous_company(cash: Int) -> Company {
   var company = json.try_decode<Company>(text) else panic("only the reputation was changed")
   company.spend(company.books.cash - cash)
   company
+}
+
+// Where a point of Rose Cottage's garden is on the canvas, in squares from its top left corner. The
+// canvas shows 12.6 squares across, of which 3.2 are to the left of the grass and 1.1375 above it.
+fn on_canvas(tab: BrowserTab, x: F64, y: F64) -> (F64, F64) {
+  square = tab.bounding_box(css("canvas")).width / 12.6
+  ((x + 3.2) * square, (y + 1.1375) * square)
+}
+
+pub fn point_at_square(tab: BrowserTab, x: Int, y: Int) {
+  (left, top) = on_canvas(tab, F64(x) + 0.5, F64(y) + 0.2)
+  tab.point_at(css("canvas"), left, top)
+}
+
+pub fn click_square(tab: BrowserTab, x: Int, y: Int) {
+  point_at_square(tab, x, y)
+  tab.pointer_down()
+  tab.pointer_up()
+}
+
+pub fn color_at(tab: BrowserTab, x: F64, y: F64) -> TestColor {
+  (left, top) = on_canvas(tab, x, y)
+  tab.color_at(css("canvas"), left, top)
 }

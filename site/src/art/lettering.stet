@@ -21,3 +21,12 @@ pub fn bubble(pen: CanvasRenderingContext2D, words: Str, x: F64, y: F64) {
   pen.fill_style = "#4a3020"
   pen.fill_text(words, x, y - 26.0)
 }
+
+pub fn outlined(pen: CanvasRenderingContext2D, words: Str, x: F64, y: F64, size: Int, color: Str) {
+  set_font(pen, size)
+  pen.stroke_style = "#26351c"
+  pen.line_width = size / 5
+  pen.stroke_text(words, x, y)
+  pen.fill_style = color
+  pen.fill_text(words, x, y)
+}

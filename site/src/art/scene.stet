@@ -2,11 +2,13 @@
 import browser
 import ../rules/company { Company }
 import ../rules/gardens { Garden }
+import ../rules/lawn { Shelter }
 import ../rules/site { Site }
 import ./camera { Camera, center_of }
 import ./grounds
 import ./herd { Figure }
 import ./house
+import ./overlay { Overlay }
 import ./props
 import ./shapes { stamp }
 import ./turf
@@ -16,6 +18,7 @@ pub fn paint(
   company: Company,
   site: Site,
   figures: [Figure],
+  plan: Overlay,
   seconds: F64,
 ) {
   garden = gardens.garden(site.place)
@@ -34,7 +37,10 @@ pub fn paint(
   if site.kitchen.is_fridge_open() { house.paint_glow(pen, garden) }
   grounds.paint_plants(pen, garden, is_snowy)
   paint_pens(pen, site, garden)
-  paint_shelters_and_staff(pen, site, figures, seconds)
+  if not is_snowy or plan.held is not none { overlay.paint_under_staff(pen, plan, site.lawn) }
+  standing = site.lawn.shelters.filter(shelter => shelter.spot != plan.lifted or plan.held is none)
+  paint_shelters_and_staff(pen, standing, figures, seconds)
+  overlay.paint_over_staff(pen, plan, site.lawn)
   for figure in figures { figure.speak(pen, seconds, figures.size) }
 }
 
@@ -50,12 +56,12 @@ fn paint_pens(pen: CanvasRenderingContext2D, site: Site, garden: Garden) {
 // Whatever is lower on the canvas is nearer, and is painted later.
 fn paint_shelters_and_staff(
   pen: CanvasRenderingContext2D,
-  site: Site,
+  shelters: [Shelter],
   figures: [Figure],
   seconds: F64,
 ) {
   var painted = 0
-  for shelter in site.lawn.shelters.sorted_by(shelter => shelter.spot.y) {
+  for shelter in shelters.sorted_by(shelter => shelter.spot.y) {
     center = center_of(shelter.spot)
     while figures.get(painted) is some(figure) and figure.at.y < center.y {
       figure.paint(pen, seconds)

@@ -14,11 +14,11 @@ pub Spot is Json
 pub fn Spot.steps_to(self, other: Spot) -> Int { max((@x - other.x).abs(), (@y - other.y).abs()) }
 
 // `growth` is in hundredths of a centimeter, for an ordinary spring night.
-pub table Plant | label: Str  | flavor: Int | growth: Int {
-  fescue        | "Fescue"    | 2           | 30
-  ryegrass      | "Ryegrass"  | 3           | 55
-  clover        | "Clover"    | 4           | 75
-  dandelion     | "Dandelion" | 5           | 100
+pub table Plant | label: Str  | flavor: Int | growth: Int | habit: Str {
+  fescue        | "Fescue"    | 2           | 30          | "Dull, and slow to regrow."
+  ryegrass      | "Ryegrass"  | 3           | 55          | "Plain, honest grass."
+  clover        | "Clover"    | 4           | 75          | "So good that idle staff eat it too short."
+  dandelion     | "Dandelion" | 5           | 100         | "The tastiest of all, and the fastest to regrow."
 }
 
 pub Plant is Json

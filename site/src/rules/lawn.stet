@@ -23,6 +23,11 @@ pub fn Shelter.reaches(self, spot: Spot) -> Bool {
   across * across + down * down <= @design.reach
 }
 
+pub fn Design.squares_reached(self) -> Int {
+  shelter = Shelter { design: self, spot: Spot { x: 4, y: 4 } }
+  List.filled_by(81, at => Spot { x: at % 9, y: at / 9 }).count(spot => shelter.reaches(spot))
+}
+
 pub data Lawn { wanted: Height, squares: List<Square>, shelters: List<Shelter> = [] }
 pub Lawn is Json
 

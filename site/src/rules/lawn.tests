@@ -10,12 +10,7 @@ fn strip(squares: List<Square>) -> Lawn {
   Lawn { wanted: 3, squares, shelters: [Shelter { design: :igloo, spot: Spot { x: 0, y: 0 } }] }
 }
 
-fn squares_reached(design: Design) -> Int {
-  shelter = Shelter { design, spot: Spot { x: 5, y: 5 } }
-  List.filled_by(121, at => Spot { x: at % 11, y: at / 11 }).count(spot => shelter.reaches(spot))
-}
-
-expect Design.all.map(design => squares_reached(design)) == [9, 21, 37]
+expect Design.all.map(design => design.squares_reached()) == [9, 21, 37]
 
 test "the tastiest squares are the best of those in reach" {
   lawn = strip([

@@ -1,0 +1,128 @@
+// What the player is holding, and what a click, a drag or a key does on the canvas.
+import ../art/camera { Camera, Point, center_of }
+import ../art/house
+import ../rules/gardens
+import ../rules/grass { Spot }
+import ../rules/lawn { Design, Shelter }
+import ../rules/orders { Chore }
+import ./game
+
+// A new shelter isn't paid for until it's put down, and a lifted one works from where it was.
+type Grip = empty | buying(Design) | lifted(Spot)
+
+// A press that lifts a shelter may turn out to be a drag, or the first of two clicks.
+type Press = released | lifting | plain
+
+var grip = Grip.empty
+var press = Press.released
+pub var pointer: Point? = none
+
+live garden = gardens.garden(game.site.place)
+
+pub live buying: Design? = if @grip is :buying(design) { design } else { none }
+
+pub live lifted: Shelter? = if @grip is :lifted(spot) {
+  game.site.lawn.shelter_at(spot)
+} else {
+  none
+}
+
+pub live held: Design? = if @lifted is some(shelter) { shelter.design } else { @buying }
+pub live is_over_fridge = @pointer is some(point) and house.is_on_fridge(@garden, point)
+
+task let_go_on_leaving {
+  restart on game.viewing
+
+  let_go()
+}
+
+pub fn let_go() {
+  @grip = :empty
+  @press = :released
+}
+
+fn give(chore: Chore) -> ignorable Bool { game.give(:at(game.site.place, chore)) }
+
+pub fn choose(design: Design) {
+  if @buying == design { return let_go() }
+  @grip = :buying(design)
+  Window.focus("lawn")
+}
+
+pub fn sell() {
+  if @lifted is some(shelter) { give(:sell_shelter(shelter.spot)) }
+  let_go()
+}
+
+// Nobody can come running while the clock is stopped.
+pub fn open_fridge() {
+  if give(:open_fridge) and not game.is_running { game.toggle_clock() }
+}
+
+pub fn follow(event: PointerEvent) {
+  @pointer = Camera(@garden).point_at(event.x / event.width, event.y / event.height)
+}
+
+pub fn leave() { @pointer = none }
+
+pub fn press_down(event: PointerEvent) {
+  if event.button != 0 { return let_go() }
+  follow(event)
+  @press = if lift() { :lifting } else { :plain }
+}
+
+pub fn release(event: PointerEvent) {
+  follow(event)
+  match replace(edit @press, Press.released) {
+    :released => {}
+    :plain => act()
+    :lifting => if @pointer?.spot() != @lifted?.spot {
+      act()
+      let_go()
+    }
+  }
+}
+
+// The browser has taken the gesture over, as it does to scroll.
+pub fn cancel() {
+  if @press == :lifting { let_go() }
+  @press = :released
+}
+
+pub fn press_key(event: KeyEvent) {
+  match event.key {
+    "ArrowLeft" => move_cursor(-1, 0)
+    "ArrowRight" => move_cursor(1, 0)
+    "ArrowUp" => move_cursor(0, -1)
+    "ArrowDown" => move_cursor(0, 1)
+    "Enter" => if not lift() { act() }
+    else => return
+  }
+
+  event.prevent_default()
+}
+
+fn move_cursor(across: Int, down: Int) {
+  from = @pointer?.spot() else Spot { x: @garden.columns / 2, y: @garden.rows / 2 }
+  x = (from.x + across).clamp(0, @garden.columns - 1)
+  @pointer = center_of(Spot { x, y: (from.y + down).clamp(0, @garden.rows - 1) })
+}
+
+// Returns whether there was a shelter under the pointer, and a hand free to lift it.
+fn lift() -> Bool {
+  spot = @pointer?.spot() else return false
+  if @held is not none or game.site.lawn.shelter_at(spot) is none { return false }
+  @grip = :lifted(spot)
+  true
+}
+
+fn act() {
+  spot = @pointer?.spot() else return
+  if @lifted is some(shelter) {
+    if give(:move_shelter(shelter.spot, spot)) { let_go() }
+  } else if @buying is some(design) {
+    if give(:buy_shelter(Shelter { design, spot })) { let_go() }
+  } else if @is_over_fridge {
+    open_fridge()
+  }
+}

@@ -1,0 +1,103 @@
+import test_tabs { BrowserTab, css, wait }
+import ../driver { click_square, open_game, point_at_square, saved_company, text_of }
+import ../rules/company { Company }
+
+with test_tabs
+
+fn shelters(tab: BrowserTab) -> Text {
+  standing = saved_company(tab).sites[1].lawn.shelters
+  standing.map(it => "{it.design.name} {it.spot.x},{it.spot.y}").join(" ")
+}
+
+test "a shelter is paid for once, when it's put down on free grass" {
+  tab = open_game()
+  tab.click("Buy box")
+  click_square(tab, 0, 0)
+  expect tab.is_visible("A shelter needs a square of grass to itself.")
+  click_square(tab, 5, 3)
+  expect text_of(tab, "#cash") == "$60"
+  click_square(tab, 1, 2)
+  click_square(tab, 2, 1)
+  expect text_of(tab, "#cash") == "$55" and shelters(tab) == "igloo 5,3 box 1,2"
+  expect text_of(tab, "#coverage") == "29 of 43 squares are within reach of shelter."
+}
+
+test "Escape, a second press or a change of place gives up buying" {
+  tab = open_game()
+  tab.click("Buy hutch")
+  match each(0..3) {
+    0 => tab.press("escape")
+    1 => tab.click("Buy hutch")
+    else => {
+      tab.click("The Shed")
+      tab.click("Rose Cottage")
+    }
+  }
+
+  click_square(tab, 1, 2)
+  expect text_of(tab, "#cash") == "$60" and shelters(tab) == "igloo 5,3"
+}
+
+test "a shelter moves by a drag, by two clicks or by the keys" {
+  tab = open_game()
+  point_at_square(tab, 5, 3)
+  tab.pointer_down()
+  point_at_square(tab, 2, 2)
+  tab.pointer_up()
+  expect shelters(tab) == "igloo 2,2"
+
+  click_square(tab, 2, 2)
+  click_square(tab, 6, 1)
+  expect shelters(tab) == "igloo 6,1"
+
+  for key in ["enter", "down", "down", "left", "enter"] { tab.press_in(css("canvas"), key) }
+  expect shelters(tab) == "igloo 5,3" and text_of(tab, "#cash") == "$60"
+}
+
+test "a shelter that's dropped in the kitchen goes back, and doesn't open the fridge" {
+  tab = open_game()
+  point_at_square(tab, 5, 3)
+  tab.pointer_down()
+  point_at_square(tab, -2, 2)
+  tab.pointer_up()
+  click_square(tab, 1, 1)
+  expect shelters(tab) == "igloo 5,3" and tab.is_visible("Play")
+}
+
+test "a lifted shelter sells for half, and the client allows only three" {
+  tab = open_game()
+  for x in 1..=2 {
+    tab.click("Buy box")
+    click_square(tab, x, 1)
+  }
+
+  expect tab.is_disabled("Buy box")
+  click_square(tab, 5, 3)
+  tab.click("Sell for $7")
+  expect text_of(tab, "#cash") == "$57" and shelters(tab) == "box 1,1 box 2,1"
+  expect not tab.is_disabled("Buy box")
+}
+
+test "clicking the fridge brings the team to the door" {
+  tab = open_game()
+  click_square(tab, -2, 2)
+  wait(1s)
+  expect text_of(tab, ".crew small") == "Begging at the door|Begging at the door"
+  wait(2s)
+  expect text_of(tab, ".crew small") == "Busy|Busy"
+}
+
+test "the caption describes a square, and shears cut the tall ones in reach" {
+  var company = Company(1)
+  for edit square in company.sites[1].lawn.squares {
+    if square.plant == :dandelion { square.height = 8 }
+  }
+
+  tab = open_game(company: company)
+  point_at_square(tab, 2, 2)
+  expect text_of(tab, "#caption").starts_with("Dandelion, 8 cm: too tall to eat, and out of reach.")
+  tab.click("Shear 1 $0.50")
+  point_at_square(tab, 7, 4)
+  expect text_of(tab, "#caption").starts_with("Dandelion, 6 cm: 3 cm too long. ")
+  expect text_of(tab, "#cash") == "$59.50" and tab.is_disabled("Shear")
+}

@@ -1,0 +1,74 @@
+// The things that can be bought for, or done to, the lawn that's on the canvas.
+import icons { Icon }
+import ../art/props
+import ../art/shapes { Picture }
+import ../rules/books { dollars }
+import ../rules/lawn { Design }
+import ../rules/orders { Order }
+import ./game
+import ./hand
+
+pub var shows_heights = false
+
+pub view Toolbar() {
+  place = game.site.place
+
+  <div class="toolbar">
+    if hand.lifted is some(shelter) {
+      refund = -game.price(:at(place, :sell_shelter(shelter.spot)))
+      <button on.click={hand.let_go()}>"Put it back"</button>
+      <button on.click={hand.sell()}>"Sell for {dollars(refund)}"</button>
+    } else if place != :shed {
+      for design in Design.all { <ShelterButton design={design}/> }
+      <ShearsButton/>
+    }
+    <button class="end" data-tip="Everyone will come running" on.click={hand.open_fridge()}>
+      <Icon name={icons.refrigerator}/>"Open the fridge"
+    </button>
+    if place != :shed {
+      <button aria-pressed={@shows_heights} on.click={@shows_heights = not @shows_heights}>
+        <Icon name={icons.ruler}/>"Heights"
+      </button>
+    }
+  </div>
+}
+
+view ShelterButton(design: Design) {
+  live is_full = game.site.lawn.shelters.size >= game.site.place.shelters
+  live tip = if @is_full {
+    "This client allows {game.site.place.shelters} shelters. Pick one up to sell it."
+  } else {
+    "Reaches up to {design.squares_reached()} squares"
+  }
+
+  <button
+    aria-label="Buy {design.name}"
+    aria-pressed={hand.buying == design}
+    disabled={@is_full or not game.company.books.can_afford(design.price)}
+    data-tip={@tip}
+    on.click={hand.choose(design)}
+  >
+    <Picture class="shelter" shapes={props.shelter(design)} frame="-58 -92 116 104"/>
+    {design.label}
+    <small>{dollars(design.price)}</small>
+  </button>
+}
+
+view ShearsButton() {
+  live order: Order = :at(game.site.place, :shear)
+  live patches = game.site.lawn.patches_to_shear()
+
+  <button
+    id="shears"
+    disabled={game.objection(@order) is not none}
+    data-tip="Cuts the tall patches within reach of shelter, so that they'll be eaten"
+    on.click={game.give(@order)}
+  >
+    <Icon name={icons.scissors}/>
+    if @patches == 0 {
+      "Shear"
+    } else {
+      "Shear {@patches} " <small>{dollars(game.price(@order))}</small>
+    }
+  </button>
+}
