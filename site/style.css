@@ -24,6 +24,12 @@ html, body, .company { background: var(--paper); }
 
 .portrait { width: 2.6rem; flex: none; }
 
+/* Companions are drawn nose to nose. */
+.huddle { display: flex; }
+.huddle .portrait + .portrait { transform: scaleX(-1); }
+
+.price { font-weight: 400; opacity: 0.8; }
+
 /* The canvas is as large as the window's height allows, and the office has the rest. */
 main {
   display: grid;

@@ -2,6 +2,7 @@
 import json
 import test_tabs { BrowserTab, TestColor, becomes_true, css, open_tab }
 import ./rules/company { Company }
+import ./rules/pigs { Character, Temper }
 import ./ui/game { Saved }
 
 // Four frames a second is the fewest at which the clock keeps time.
@@ -57,3 +58,5 @@ pub fn color_at(tab: BrowserTab, x: F64, y: F64) -> TestColor {
   (left, top) = on_canvas(tab, x, y)
   tab.color_at(css("canvas"), left, top)
 }
+
+pub fn character(name: Str, temper: Temper) -> Character { Character { name, temper, coat: 2 } }

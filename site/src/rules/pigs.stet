@@ -53,3 +53,10 @@ pub fn Pig.mood_in(self, team: [Pig]) -> Mood {
   if not team.any(other => @is_friend_of(other)) { return :lonely }
   if team.any(other => @is_rival_of(other)) { :quarreling } else { :happy }
 }
+
+// Each quarrel is listed once, under whichever of the two was hired first.
+pub fn quarrels(team: [Pig]) -> List<(Pig, List<Pig>)> {
+  listed =
+    team.map(pig => (pig, team.filter(other => pig.id < other.id and pig.is_rival_of(other))))
+  listed.filter(((_, rivals)) => not rivals.is_empty())
+}

@@ -2,12 +2,12 @@
 import icons { Icon }
 import widgets/tabs
 import ./lawn_panel { LawnPanel }
+import ./teams_panel { TeamsPanel }
 
-pub table Desk | label: Str {
-  lawn         | "Lawn"
+table Desk | label: Str | icon: icons.Drawing {
+  lawn     | "Lawn"     | icons.sprout
+  teams    | "Teams"    | icons.users
 }
-
-table icon(desk: Desk) -> icons.Drawing { :lawn => icons.sprout }
 
 var desk = Desk.lawn
 
@@ -21,11 +21,12 @@ pub view Office() {
       selected={@desk}
       on.select={@desk = value}
     >
-      view label(item) { <Icon name={icon(item)}/>{item.label} }
+      view label(item) { <Icon name={item.icon}/>{item.label} }
     </tabs.Tabs>
     <tabs.Panel id="desks" class="desk" key={@desk}>
       match @desk {
         :lawn => <LawnPanel/>
+        :teams => <TeamsPanel/>
       }
     </tabs.Panel>
   </aside>

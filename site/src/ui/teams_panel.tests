@@ -1,0 +1,59 @@
+import test_tabs { BrowserTab, css, wait }
+import ../driver { character, famous_company, open_game, saved_company, text_of }
+
+with test_tabs
+
+// Pip is bossy and Wheek is chatty. The others start in the shed.
+fn open_board() -> BrowserTab {
+  var company = famous_company(3000)
+  company.sites.push(Site(:semi, 0))
+  company.hire([character("Fern", :shy)], :shed)
+  company.hire([character("Bits", :mellow), character("Bobs", :mellow)], :shed)
+  tab = open_game(company: company)
+  tab.set_frame_rate(20)
+  tab.click("Teams")
+  tab
+}
+
+fn send(tab: BrowserTab, names: Str, place: Place) {
+  tab.drag(css(".face strong", text: names), css("#team-{place.name} .cards"))
+  wait(300ms)
+}
+
+test "a bonded pair moves as one, and turns up on the new lawn" {
+  tab = open_board()
+  send(tab, "Pip & Wheek", :semi)
+  expect text_of(tab, ".team header small") == "0 of 4 places|2 of 4 places|3 eating hay"
+  expect saved_company(tab).staff.team(:semi).map(pig => pig.id) == [0, 1]
+  tab.click("Lawn")
+  tab.click("Number 14")
+  expect text_of(tab, ".crew strong") == "Pip|Wheek"
+}
+
+test "the board says who is lonely and who quarrels" {
+  tab = open_board()
+  expect tab.count(css(".trouble")) == 0
+  send(tab, "Fern", :semi)
+  expect text_of(tab, ".trouble") == "Fern has no friend here, and won't work."
+  send(tab, "Bits & Bobs", :semi)
+  expect tab.count(css(".trouble")) == 0
+  send(tab, "Fern", :cottage)
+  expect tab.texts(css(".trouble")) == [
+    "Fern has no friend here, and won't work.",
+    "Pip quarrels with Fern, which halves their pace.",
+    "Wheek quarrels with Fern, which halves their pace.",
+  ]
+}
+
+test "a pair that doesn't fit stays where it was, until there's another pen" {
+  tab = open_board()
+  send(tab, "Fern", :cottage)
+  send(tab, "Bits & Bobs", :cottage)
+  expect tab.is_visible("There's no room in that team's pens.")
+  expect text_of(tab, "#team-shed strong") == "Bits & Bobs"
+
+  tab.click("Add a pen at Rose Cottage")
+  send(tab, "Bits & Bobs", :cottage)
+  expect text_of(tab, "#team-cottage header small, #cash") == "$10|5 of 8 places"
+  expect tab.is_disabled("Add a pen at Rose Cottage")
+}
