@@ -75,6 +75,8 @@ main {
 .desk-tabs [role="tab"] { flex: 1; flex-direction: column; gap: 0.1rem; height: 3.4rem; padding: 0; font-size: 0.8rem; }
 .desk-tabs [aria-selected="true"] { color: var(--lawn); }
 
+.news { position: absolute; margin: -1.9rem 0 0 1.4rem; padding: 0.3rem; border-radius: 50%; background: var(--alarm); }
+
 .desk { flex: 1; display: grid; align-content: start; gap: 1rem; padding: 1rem; overflow-y: auto; }
 h2, h3 { font-family: var(--font-heading); }
 .desk h2 { font-size: 1.35rem; }

@@ -4,9 +4,7 @@ import ./grass { Spot }
 import ./helpers { run_until }
 import ./lawn { Design, Lawn, Shelter }
 import ./orders { Order }
-import ./pigs { Pig }
 import ./places { Place }
-import ./rescue { Applicant }
 import ./site { Site }
 
 // A thrifty manager buys hay in summer, and then keeps back enough for the winter.
@@ -31,13 +29,6 @@ fn best_spot(lawn: Lawn, design: Design) -> (Spot, Int) {
   options.max_by(option => option.1) else panic("there's always some grass")
 }
 
-fn would_quarrel(applicant: Applicant, team: [Pig]) -> Bool {
-  applicant.characters.any(character => {
-    newcomer = Pig { id: -1, bond: -1, character, posting: :shed, fed_on: 0 }
-    team.any(pig => pig.is_rival_of(newcomer))
-  })
-}
-
 fn tend(edit company: Company, manager: Manager, site: Site) {
   place = site.place
   design: Design = if place == :cottage { :igloo } else { :hutch }
@@ -57,7 +48,7 @@ fn recruit(edit company: Company, manager: Manager, place: Place) {
     team = company.staff.team(place)
     if team.size >= place.crew { return }
     applicant = company.applicant(hutch) else continue
-    if would_quarrel(applicant, team) { continue }
+    if not applicant.rivals_in(team).is_empty() { continue }
     if orders.refusal(company, :hire(hutch, place)) == some(:pens_full) {
       try_order(edit company, manager, :at(place, :buy_pen))
     }

@@ -13,7 +13,7 @@ pub table Temper | label: Str | jaws: Int | summary: Str {
 
 pub Temper is Json
 
-table tempers_agree(one: Temper, other: Temper) -> Bool {
+pub table tempers_agree(one: Temper, other: Temper) -> Bool {
   :bossy            | :bossy            => false
   :bossy or :chatty | :shy              => false
   :shy              | :bossy or :chatty => false

@@ -1,7 +1,7 @@
 // The rescue center, where the company finds its staff.
 import json { Json }
 import ./luck
-import ./pigs { Character, Temper, coat_count }
+import ./pigs { Character, Pig, Temper, coat_count, tempers_agree }
 
 // A bonded pair or a single guinea pig, waiting for a job.
 pub data Applicant { characters: List<Character> } where 1 <= characters.size <= 2
@@ -12,6 +12,11 @@ pub fn Applicant.fee(self) -> Int {
 }
 
 pub fn Applicant.names(self) -> Text { @characters.map(it => it.name).join(" & ") }
+
+// Those on a team who would quarrel with either of the newcomers.
+pub fn Applicant.rivals_in(self, team: [Pig]) -> List<Pig> {
+  team.filter(pig => @characters.any(it => not tempers_agree(it.temper, pig.character.temper)))
+}
 
 const pairs = """
   Salt+Pepper Fish+Chips Bubble+Squeak Rhubarb+Custard Bangers+Mash Nook+Cranny Hither+Yon

@@ -1,0 +1,17 @@
+.reputation, .offer { display: grid; gap: 0.5rem; }
+progress { width: 100%; }
+
+.offer { padding: 0.8rem; border-radius: 0.7rem; background: var(--paper); }
+.offer dl { display: grid; grid-template-columns: auto 1fr; gap: 0.15rem 0.8rem; margin: 0; }
+.offer dt { color: var(--muted-foreground); }
+.offer dd { margin: 0; }
+.offer small { color: var(--alarm); text-align: center; }
+
+.warrant {
+  padding: 0.8rem;
+  border: 3px double #b8902b;
+  color: #7d5f10;
+  font-family: var(--font-heading);
+  font-size: 1.1rem;
+  text-align: center;
+}

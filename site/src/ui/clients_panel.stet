@@ -1,0 +1,71 @@
+// The contracts on offer, and the reputation that brings in the next.
+import ../rules/books { dollars }
+import ../rules/gardens
+import ../rules/larder
+import ../rules/places { Place }
+import ./game
+import ../rules/calendar
+
+live unsigned = Place.all.filter(place => game.company.site(place) is none)
+pub live offers = @unsigned.filter(place => place.reputation <= game.company.reputation)
+
+pub view ClientsPanel(on.sign) {
+  live reputation = game.company.reputation
+
+  <section class="reputation">
+    <h2>"{@reputation.with_commas()} squares mown"</h2>
+    if @unsigned.first_where(place => place.reputation > @reputation) is some(next) {
+      <progress aria-label="Reputation" value={@reputation} max={next.reputation}></progress>
+      <p class="muted">
+        "Word is spreading. {next.title} will call at {next.reputation.with_commas()}."
+      </p>
+    } else {
+      <p class="muted">"There's nobody left who hasn't heard of you."</p>
+    }
+  </section>
+  for place in @offers { <Offer place={place} on.sign={on.sign()}/> }
+  if game.company.warrant_day is some(day) {
+    <p class="warrant">"By Royal Warrant since {calendar.date(day)}"</p>
+  } else {
+    <p class="muted">
+      "The Palace calls at {Place.palace.reputation.with_commas()}. Please it, and the Royal Warrant is yours."
+    </p>
+  }
+}
+
+view Offer(place: Place, on.sign) {
+  squares = gardens.fresh_grass(place).size
+  objection = game.objection(:sign(place))
+
+  fn sign() {
+    if not game.give(:sign(place)) { return }
+    game.look_at(place)
+    on.sign()
+  }
+
+  <article class="offer">
+    <h3>{place.title}</h3>
+    <p class="letter">"“{places.letter(place)}” " <cite>{places.client(place)}</cite></p>
+    <dl>
+      <dt>"Lawn"</dt>
+      <dd>"{squares} squares at {place.wanted} cm"</dd>
+      <dt>"Pay"</dt>
+      <dd>"{dollars(place.rate)} a square, up to {dollars(place.rate * squares)} a day"</dd>
+      <dt>"Fridge"</dt>
+      <dd>"Opened {place.snacks.with_noun("time", "times")} a day"</dd>
+      <dt>"Staff"</dt>
+      <dd>
+        "About {place.crew}, who eat up to {dollars(larder.winter_bill(0, place.crew, 0))} a winter"
+      </dd>
+    </dl>
+    <button
+      class="primary"
+      aria-label="Sign {place.title}"
+      disabled={objection is not none}
+      on.click={sign()}
+    >
+      "Sign, and buy a pen " <span class="price">{dollars(game.price(:sign(place)))}</span>
+    </button>
+    if objection is some(reason) { <small>{reason}</small> }
+  </article>
+}

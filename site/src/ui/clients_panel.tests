@@ -1,0 +1,30 @@
+import test_tabs { css }
+import ../driver { famous_company, open_game, text_of }
+
+with test_tabs
+
+test "an unknown company has no offers" {
+  tab = open_game()
+  tab.click("Clients")
+  expect tab.count(css(".offer, .news")) == 0
+  expect tab.is_visible("Word is spreading. Number 14 will call at 100.")
+}
+
+test "an offer gives its terms, and signing it leads on to hiring" {
+  tab = open_game(company: famous_company(3000))
+  tab.click(css(".news"))
+  expect tab.texts(css(".offer dd"))[..4] == [
+    "56 squares at 4 cm",
+    "$0.70 a square, up to $39.20 a day",
+    "Opened 2 times a day",
+    "About 4, who eat up to $285.60 a winter",
+  ]
+
+  tab.click("Sign Number 14")
+  expect text_of(tab, "#cash, #vacancies") == "$10|0 of 4 places"
+  expect text_of(tab, ".place-tabs [aria-selected=true]") == "Number 14"
+
+  tab.click(css(".news"))
+  expect tab.count(css(".offer")) == 6 and tab.is_disabled("Sign Student House")
+  expect tab.texts(css(".offer small"))[0] == "You need $10 more."
+}

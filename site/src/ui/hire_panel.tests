@@ -1,0 +1,54 @@
+import test_tabs { BrowserTab, css }
+import ../driver { character, famous_company, open_game, saved_company, text_of }
+import ../rules/site { Site }
+
+with test_tabs
+
+// The team at Rose Cottage is Pip, who is bossy, and Wheek, who is chatty.
+fn open_rescue(cash: Int) -> BrowserTab {
+  var company = famous_company(cash)
+  company.sites.push(Site(:semi, 0))
+  company.loft = 20
+  company.applicants = [
+    Applicant { characters: [character("Salt", :bossy), character("Pepper", :mellow)] },
+    Applicant { characters: [character("Fish", :chatty), character("Chips", :mellow)] },
+    Applicant { characters: [character("Maud", :shy)] },
+    none,
+  ]
+  tab = open_game(company: company)
+  tab.click("Hire")
+  tab
+}
+
+test "each applicant shows how they'd get on with the chosen team" {
+  tab = open_rescue(6000)
+  expect tab.texts(css(".fit"))
+    == ["Would quarrel with Pip", "Friends with the whole team", "Would quarrel with Pip, Wheek"]
+  tab.type("Hire for", "Number 14")
+  expect tab.texts(css(".fit"))
+    == ["Happy to start a team", "Happy to start a team", "Won't work until a friend joins"]
+}
+
+test "a double click hires once, and the winter bill rises by what was said" {
+  tab = open_rescue(6000)
+
+  // The loft has hay to spare for two. With four, it runs out after five mornings.
+  expect text_of(tab, "#winter-bill") == "$56.80"
+  expect tab.texts(css(".upkeep"))[1] == "Adds $108.80 to the winter bill"
+  tab.double_click("Hire Fish & Chips")
+  expect text_of(tab, "#cash, #winter-bill, #vacancies") == "$36|$165.60|4 of 4 places"
+  expect saved_company(tab).staff.team(:cottage).map(it => it.character.name)
+    == ["Pip", "Wheek", "Fish", "Chips"]
+
+  expect tab.is_disabled("Hire Maud")
+  tab.click("Add a pen $20")
+  expect not tab.is_disabled("Hire Maud") and tab.is_disabled("Hire Salt & Pepper")
+}
+
+test "an advert fills every hutch" {
+  tab = open_rescue(300)
+  expect tab.count(css(".vacant")) == 1
+  tab.click("Advertise for others $2")
+  expect tab.count(css(".vacant")) == 0 and text_of(tab, "#cash") == "$1"
+  expect tab.is_disabled("Advertise for others $2")
+}
