@@ -28,6 +28,8 @@ pub fn year(day: Day) -> Int { day / days_a_year + 1 }
 
 pub fn day_of_season(day: Day) -> Int { day % days_a_season + 1 }
 
+pub fn days_until_winter(day: Day) -> Int { max(3 * days_a_season - day % days_a_year, 0) }
+
 pub fn date(day: Day) -> Text { "{season(day).label} {day_of_season(day)}, year {year(day)}" }
 
 // A working day is played in ticks. In winter there's nothing to watch, so the days are short.

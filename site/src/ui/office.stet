@@ -1,16 +1,20 @@
 // The panel beside the canvas, where the company is run from.
 import icons { Icon }
 import widgets/tabs
+import ./books_panel { BooksPanel }
 import ./clients_panel { ClientsPanel }
 import ./hire_panel { HirePanel }
 import ./lawn_panel { LawnPanel }
 import ./teams_panel { TeamsPanel }
+import ./winter_panel { WinterPanel }
 
 table Desk | label: Str | icon: icons.Drawing {
   lawn     | "Lawn"     | icons.sprout
   teams    | "Teams"    | icons.users
   hire     | "Hire"     | icons.heart_handshake
   clients  | "Clients"  | icons.mail
+  winter   | "Winter"   | icons.snowflake
+  books    | "Books"    | icons.book_open
 }
 
 var desk = Desk.lawn
@@ -38,6 +42,8 @@ pub view Office() {
         :teams => <TeamsPanel/>
         :hire => <HirePanel/>
         :clients => <ClientsPanel on.sign={@desk = :hire}/>
+        :winter => <WinterPanel/>
+        :books => <BooksPanel/>
       }
     </tabs.Panel>
   </aside>

@@ -1,0 +1,29 @@
+import test_tabs { css }
+import ../driver { famous_company, open_game, text_of }
+import ../rules/helpers { run_until }
+
+with test_tabs
+
+test "hay that's bought in spring comes off the winter bill" {
+  tab = open_game(company: famous_company(8000))
+  tab.click("Winter")
+  expect text_of(tab, ".desk h2") == "Winter comes in 21 days"
+  expect text_of(tab, ".sums dd") == "$56.80|$86|$142.80"
+  expect text_of(tab, "#verdict").starts_with("You're $62.80 short.")
+  expect text_of(tab, ".prices li") == "Spring $10|Summer $6|Autumn $13|Winter $60"
+
+  tab.click("Buy 2 bales $20")
+  expect text_of(tab, "#loft") == "20 helpings in store, of the 16 needed."
+  expect text_of(tab, ".sums dd") == "$56.80|$0|$56.80"
+  expect text_of(tab, "#verdict") == "Your cash covers it, with $3.20 to spare."
+  expect tab.count(css(".loft button")) == 1
+}
+
+test "in winter only the mornings that are left are counted" {
+  var company = famous_company(50_000)
+  run_until(edit company, 25)
+  tab = open_game(company: company)
+  tab.click("Winter")
+  expect text_of(tab, ".desk h2") == "The thaw comes in 3 days"
+  expect text_of(tab, ".sums dd") == "$16.80|$26|$42.80"
+}
