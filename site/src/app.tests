@@ -1,17 +1,9 @@
-import test_tabs { css, open_tab, wait }
+import test_tabs { open_tab, wait }
 import ./driver { open_game, play_until, saved_company, text_of }
 import ./rules/books { dollars }
 import ./rules/company { Company }
 
 with test_tabs
-
-test "the first garden is painted" {
-  tab = open_tab("/")
-  wait(100ms)
-  box = tab.bounding_box(css("canvas"))
-  grass = tab.color_at(css("canvas"), box.width / 2.0, box.height / 2.0)
-  expect grass.g > grass.r and grass.g > grass.b
-}
 
 test "a new company has $60 and a winter ahead, and waits for Play" {
   set_time_limit(120s)

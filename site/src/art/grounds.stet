@@ -84,8 +84,8 @@ pub fn paint_ground(pen: CanvasRenderingContext2D, garden: Garden, is_snowy: Boo
 
     stamp(pen, tile, center.x, center.y)
     if is_snowy {
-      pen.fill_style = "#eef5fad8"
-      pen.fill_rect(center.x - 50.0, center.y - 50.0, cell, cell)
+      pen.fill_style = if scenery == :paving { "#eef5fac0" } else { "#dbe7f0" }
+      pen.fill_rect(center.x - 50.0, center.y - 50.0, cell + 1.0, cell + 1.0)
     }
   }
 }

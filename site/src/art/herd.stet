@@ -104,7 +104,7 @@ fn Figure.face(self, beat: F64) -> Face {
 
 // Only a few of a crowd speak at once, so that the rest can still be seen.
 pub fn Figure.speak(self, pen: CanvasRenderingContext2D, seconds: F64, team_size: Int) {
-  has_turn = ((seconds * 1.5).to_int_clamped() + @pig.id) % (team_size / 2 + 1) == 0
+  has_turn = ((seconds * 1.5).to_int_clamped() + @pig.id) % (team_size / 4 + 2) == 0
   words = if @is_squealer {
     "WHEEEEK!"
   } else if not has_turn {

@@ -44,6 +44,7 @@ pub fn paint(
   pen.fill_rect(wall - 22.0, door.y + 55.0, 22, camera.height)
   stamp(pen, doormat, wall - 22.0, door.y)
   stamp(pen, if is_open { open_fridge } else { shut_fridge }, fridge.x, fridge.y)
+  if is_open { paint_glow(pen, garden) }
 }
 
 fn paint_floor(pen: CanvasRenderingContext2D, camera: Camera, place: Place) {
@@ -59,7 +60,7 @@ fn paint_floor(pen: CanvasRenderingContext2D, camera: Camera, place: Place) {
 }
 
 // The light of the open fridge, falling across the patio and the lawn.
-pub fn paint_glow(pen: CanvasRenderingContext2D, garden: Garden) {
+fn paint_glow(pen: CanvasRenderingContext2D, garden: Garden) {
   door = center_of(garden.kitchen_door())
   glow = pen.create_linear_gradient(wall - 60.0, 0, 3.0 * cell, 0)
   glow.add_color_stop(0, "#fff6b0cc")

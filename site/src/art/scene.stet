@@ -11,6 +11,8 @@ import ./house
 import ./overlay { Overlay }
 import ./props
 import ./shapes { stamp }
+import ./shed
+import ./sky
 import ./turf
 
 pub fn paint(
@@ -28,25 +30,38 @@ pub fn paint(
   pen.line_cap = :round
   pen.line_join = :round
 
-  is_snowy = company.season() == :winter
-  grounds.paint_hedge(pen, camera, company.season())
-  grounds.paint_fence(pen, garden)
-  grounds.paint_ground(pen, garden, is_snowy)
-  turf.paint_lawn(pen, site.lawn, company.season(), seconds)
+  if site.place == :shed {
+    shed.paint_walls(pen, camera)
+    grounds.paint_ground(pen, garden, false)
+    shed.paint_furniture(pen, company.season(), company.loft)
+  } else {
+    paint_garden(pen, company, site, garden, seconds)
+  }
+
   house.paint(pen, camera, site.place, garden, site.kitchen.is_fridge_open())
-  if site.kitchen.is_fridge_open() { house.paint_glow(pen, garden) }
-  grounds.paint_plants(pen, garden, is_snowy)
-  paint_pens(pen, site, garden)
-  if not is_snowy or plan.held is not none { overlay.paint_under_staff(pen, plan, site.lawn) }
+  overlay.paint_under_staff(pen, plan, site.lawn)
   standing = site.lawn.shelters.filter(shelter => shelter.spot != plan.lifted or plan.held is none)
   paint_shelters_and_staff(pen, standing, figures, seconds)
+  if site.place != :shed { sky.paint_weather(pen, camera, company, seconds) }
+  sky.paint_evening(pen, camera, company, site)
   overlay.paint_over_staff(pen, plan, site.lawn)
   for figure in figures { figure.speak(pen, seconds, figures.size) }
 }
 
-// The pens are stacked at the gate.
-fn paint_pens(pen: CanvasRenderingContext2D, site: Site, garden: Garden) {
-  if site.place == :shed { return }
+fn paint_garden(
+  pen: CanvasRenderingContext2D,
+  company: Company,
+  site: Site,
+  garden: Garden,
+  seconds: F64,
+) {
+  season = company.season()
+  grounds.paint_hedge(pen, Camera(garden), season)
+  grounds.paint_fence(pen, garden)
+  grounds.paint_ground(pen, garden, season == :winter)
+  turf.paint_lawn(pen, site.lawn, season, seconds)
+  grounds.paint_plants(pen, garden, season == :winter)
+
   gate = center_of(garden.gate())
   for level in 0..site.pens {
     stamp(pen, props.pen, gate.x + 14.0, gate.y + 22.0 - 38.0 * F64(level), scale: 0.8)

@@ -29,6 +29,9 @@ live plan = Overlay {
 
 fn animate(canvas: HTMLCanvasElement) {
   pen = canvas.get_context("2d") else return
+
+  // With time standing still, nothing sways, falls or hops, though the staff still move about.
+  is_calm = Window.matches_media("(prefers-reduced-motion: reduce)")
   var last_frame = 0.0
   loop {
     now = await Window.next_frame()
@@ -36,7 +39,14 @@ fn animate(canvas: HTMLCanvasElement) {
     last_frame = now
     @figures = herd.follow(@figures, game.company, game.site, share)
     fit(canvas)
-    scene.paint(pen, game.company, game.site, @figures, @plan, now / 1000.0)
+    scene.paint(
+      pen,
+      game.company,
+      game.site,
+      @figures,
+      @plan,
+      if is_calm { 0.0 } else { now / 1000.0 },
+    )
   }
 }
 

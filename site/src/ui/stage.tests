@@ -1,0 +1,62 @@
+import test_tabs { BrowserTab, TestColor, wait }
+import ../driver { color_at, open_game }
+import ../rules/company { Company }
+import ../rules/helpers { run_until, run_until_evening }
+
+with test_tabs
+
+fn open_and_paint(company: Company) -> BrowserTab {
+  tab = open_game(company: company)
+  wait(500ms)
+  tab
+}
+
+fn is_near(color: TestColor, red: Int, green: Int, blue: Int) -> Bool {
+  (Int(color.r) - red).abs() <= 4
+    and (Int(color.g) - green).abs() <= 4
+    and (Int(color.b) - blue).abs() <= 4
+}
+
+// The four squares along the top of Rose Cottage's lawn are 2, 3, 4 and 8 cm high. Nobody grazes.
+fn striped_company() -> Company {
+  var company = Company(1)
+  company.sites[1].lawn.shelters.clear()
+  for at, height in [2, 3, 4, 8] { company.sites[1].lawn.squares[at].height = height }
+  company
+}
+
+test "each square has the color that the legend gives for its height" {
+  tab = open_and_paint(striped_company())
+  expect is_near(color_at(tab, 3.05, 0.05), 219, 217, 132)
+  expect is_near(color_at(tab, 4.05, 0.05), 145, 210, 96)
+  expect is_near(color_at(tab, 5.05, 0.05), 82, 156, 64)
+  expect is_near(color_at(tab, 6.03, 0.95), 99, 112, 46)
+}
+
+test "in the evening there's a coin on the square that was paid for, and not on its neighbors" {
+  var company = striped_company()
+  run_until_evening(edit company)
+  tab = open_and_paint(company)
+  expect [3.5, 4.5, 5.5, 6.5].map(x => is_near(color_at(tab, x, 0.27), 255, 210, 63))
+    == [false, true, false, false]
+}
+
+test "the igloo is painted where it stands, and the fridge lights up only when it's open" {
+  is_open = each(false, true)
+  var company = Company(1)
+  if is_open { company.sites[1].kitchen.open_fridge() }
+  tab = open_and_paint(company)
+  expect is_near(color_at(tab, 5.86, 3.5), 157, 127, 224)
+  expect is_near(color_at(tab, -1.84, 2.2), 255, 251, 214) == is_open
+}
+
+test "the shed shows a bale for every ten helpings" {
+  var company = Company(1)
+  run_until(edit company, 1)
+  company.loft = 20
+  tab = open_and_paint(company)
+  tab.click("The Shed")
+  wait(500ms)
+  expect [1.5, 2.34, 3.18].map(x => is_near(color_at(tab, x, 0.6), 236, 200, 94))
+    == [true, true, false]
+}
