@@ -78,6 +78,7 @@ main {
 .news { position: absolute; margin: -1.9rem 0 0 1.4rem; padding: 0.3rem; border-radius: 50%; background: var(--alarm); }
 
 .desk { flex: 1; display: grid; align-content: start; gap: 1rem; padding: 1rem; overflow-y: auto; }
+main :is(p, h2, h3) { margin: 0; }
 h2, h3 { font-family: var(--font-heading); }
 .desk h2 { font-size: 1.35rem; }
 .desk h3 { font-size: 1.05rem; }

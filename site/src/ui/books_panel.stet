@@ -39,11 +39,11 @@ live history = lines_of(@accounts)
 
 pub view BooksPanel() {
   live columns = [
-    data_table.column("day", "Day"),
-    data_table.column("food", "Food", numeric: true),
-    data_table.column("purchases", "Bought", numeric: true),
-    data_table.column("fees", "Fees", numeric: true),
-    data_table.column("cash", "Cash", numeric: true),
+    data_table.column("day", "Day", width: 104),
+    data_table.column("food", "Food", width: 76, numeric: true),
+    data_table.column("purchases", "Bought", width: 76, numeric: true),
+    data_table.column("fees", "Fees", width: 76, numeric: true),
+    data_table.column("cash", "Cash", width: 88, numeric: true),
   ]
   live ledger = data_table.table(
     @history,

@@ -52,7 +52,7 @@ view Offer(place: Place, on.sign) {
       <dt>"Pay"</dt>
       <dd>"{dollars(place.rate)} a square, up to {dollars(place.rate * squares)} a day"</dd>
       <dt>"Fridge"</dt>
-      <dd>"Opened {place.snacks.with_noun("time", "times")} a day"</dd>
+      <dd>"Opened {how_often(place.snacks)} a day"</dd>
       <dt>"Staff"</dt>
       <dd>
         "About {place.crew}, who eat up to {dollars(larder.winter_bill(0, place.crew, 0))} a winter"
@@ -68,4 +68,10 @@ view Offer(place: Place, on.sign) {
     </button>
     if objection is some(reason) { <small>{reason}</small> }
   </article>
+}
+
+table how_often(times: Int) -> Text {
+  1    => "once"
+  2    => "twice"
+  else => "{times} times"
 }

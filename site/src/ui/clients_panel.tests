@@ -16,7 +16,7 @@ test "an offer gives its terms, and signing it leads on to hiring" {
   expect tab.texts(css(".offer dd"))[..4] == [
     "56 squares at 4 cm",
     "$0.70 a square, up to $39.20 a day",
-    "Opened 2 times a day",
+    "Opened twice a day",
     "About 4, who eat up to $285.60 a winter",
   ]
 

@@ -23,4 +23,4 @@ li {
 .temper { margin-inline-end: 0.4rem; font-size: 0.85rem; text-decoration: underline dotted; cursor: help; }
 .fit { color: var(--lawn); }
 .bad { color: var(--alarm); }
-.upkeep { color: var(--muted-foreground); }
+.upkeep, .objection { color: var(--muted-foreground); }

@@ -58,7 +58,11 @@ view Application(hutch: Int, applicant: Applicant) {
         }
       </span>
       if @place != :shed { <Fit applicant={applicant}/> }
-      <small class="upkeep">"Adds {dollars(extra)} to the winter bill"</small>
+      if game.objection(order) is some(reason) {
+        <small class="objection">{reason}</small>
+      } else {
+        <small class="upkeep">"Adds {dollars(extra)} to the winter bill"</small>
+      }
     </div>
     <OrderButton class="primary small" aria-label="Hire {applicant.names()}" order={order}>
       "Hire "

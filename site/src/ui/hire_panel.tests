@@ -42,6 +42,7 @@ test "a double click hires once, and the winter bill rises by what was said" {
 
   expect tab.is_disabled("Hire Maud")
   tab.click("Add a pen $20")
+  expect text_of(tab, ".objection") == "You need $8 more."
   expect not tab.is_disabled("Hire Maud") and tab.is_disabled("Hire Salt & Pepper")
 }
 

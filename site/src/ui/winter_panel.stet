@@ -67,12 +67,18 @@ view Loft() {
         </li>
       }
     </ul>
-    <div class="row">
-      <OrderButton order={:buy_hay(1)}>"Buy a bale of {helpings_a_bale} "</OrderButton>
-      if bales > 1 {
-        <OrderButton class="primary" order={:buy_hay(bales)}>"Buy {bales} bales "</OrderButton>
-      }
-    </div>
+    if game.company.season() == :winter {
+      <p>
+        "There's nothing to be saved by buying now. Any hay that's missing is bought each morning."
+      </p>
+    } else {
+      <div class="row">
+        <OrderButton order={:buy_hay(1)}>"Buy a bale of {helpings_a_bale} "</OrderButton>
+        if bales > 1 {
+          <OrderButton class="primary" order={:buy_hay(bales)}>"Buy {bales} bales "</OrderButton>
+        }
+      </div>
+    }
     <small class="muted">
       "Anyone who didn't graze the day before eats from the loft, in any season."
     </small>

@@ -26,4 +26,5 @@ test "in winter only the mornings that are left are counted" {
   tab.click("Winter")
   expect text_of(tab, ".desk h2") == "The thaw comes in 3 days"
   expect text_of(tab, ".sums dd") == "$16.80|$26|$42.80"
+  expect tab.count(css(".loft button")) == 0
 }
