@@ -83,6 +83,19 @@ h2, h3 { font-family: var(--font-heading); }
 .desk h2 { font-size: 1.35rem; }
 .desk h3 { font-size: 1.05rem; }
 
+.foreman {
+  flex: none;
+  display: flex;
+  align-items: center;
+  gap: 0.7rem;
+  min-height: 4.6rem;
+  padding: 0.5rem 1rem;
+  border-top: 1px solid var(--rule);
+  background: #f0f5db;
+  line-height: 1.3;
+}
+.foreman .portrait { width: 3.2rem; }
+
 .letter { font-family: var(--font-heading); font-style: italic; color: var(--muted-foreground); }
 .letter cite { font-style: normal; white-space: nowrap; }
 .letter cite::before { content: "— "; }
@@ -91,4 +104,5 @@ h2, h3 { font-family: var(--font-heading); }
   .company { padding: 0 0.6rem 1rem; }
   main { grid-template-columns: minmax(0, 1fr); }
   .office { height: auto; min-height: 28rem; }
+  .foreman { order: -1; border-top: 0; }
 }

@@ -13,6 +13,7 @@ test "a new company has $60 and a winter ahead, and waits for Play" {
 
   // Two guinea pigs need seven winter breakfasts at $10, and one at $1.40 in the thaw.
   expect text_of(tab, "#cash, #winter-bill") == "$60|$142.80"
+  expect text_of(tab, "#advice").starts_with("Press Play")
 }
 
 test "a day takes twenty seconds, and Pause stops it" {

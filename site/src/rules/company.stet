@@ -76,6 +76,11 @@ pub fn Company.site(self, place: Place) -> edit Site? {
 
 pub fn Company.applicant(self, hutch: Int) -> Applicant? { try @applicants.get(hutch) }
 
+// The clients who have heard of the company, and haven't been signed yet.
+pub fn Company.offers(self) -> List<Place> {
+  Place.all.filter(place => place.reputation <= @reputation and @site(place) is none)
+}
+
 pub fn Company.winter_bill(self) -> Int { larder.winter_bill(@day(), @staff.pigs.size, @loft) }
 
 // Teams keep their postings through the winter, but spend it in the shed.

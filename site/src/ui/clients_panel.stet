@@ -6,15 +6,12 @@ import ../rules/places { Place }
 import ./game
 import ../rules/calendar
 
-live unsigned = Place.all.filter(place => game.company.site(place) is none)
-pub live offers = @unsigned.filter(place => place.reputation <= game.company.reputation)
-
 pub view ClientsPanel(on.sign) {
   live reputation = game.company.reputation
 
   <section class="reputation">
     <h2>"{@reputation.with_commas()} squares mown"</h2>
-    if @unsigned.first_where(place => place.reputation > @reputation) is some(next) {
+    if Place.all.first_where(place => place.reputation > @reputation) is some(next) {
       <progress aria-label="Reputation" value={@reputation} max={next.reputation}></progress>
       <p class="muted">
         "Word is spreading. {next.title} will call at {next.reputation.with_commas()}."
@@ -23,7 +20,7 @@ pub view ClientsPanel(on.sign) {
       <p class="muted">"There's nobody left who hasn't heard of you."</p>
     }
   </section>
-  for place in @offers { <Offer place={place} on.sign={on.sign()}/> }
+  for place in game.company.offers() { <Offer place={place} on.sign={on.sign()}/> }
   if game.company.warrant_day is some(day) {
     <p class="warrant">"By Royal Warrant since {calendar.date(day)}"</p>
   } else {

@@ -1,10 +1,13 @@
 // The panel beside the canvas, where the company is run from.
 import icons { Icon }
 import widgets/tabs
+import ../rules/advice { advice }
 import ./books_panel { BooksPanel }
 import ./clients_panel { ClientsPanel }
+import ./game
 import ./hire_panel { HirePanel }
 import ./lawn_panel { LawnPanel }
+import ./portrait { Portrait }
 import ./teams_panel { TeamsPanel }
 import ./winter_panel { WinterPanel }
 
@@ -31,7 +34,7 @@ pub view Office() {
     >
       view label(item) {
         <Icon name={item.icon}/>{item.label}
-        if item == :clients and not clients_panel.offers.is_empty() {
+        if item == :clients and not game.company.offers().is_empty() {
           <span class="news" role="img" aria-label="with an offer"></span>
         }
       }
@@ -46,5 +49,9 @@ pub view Office() {
         :books => <BooksPanel/>
       }
     </tabs.Panel>
+    <footer class="foreman">
+      <Portrait coat={0}/>
+      <p><strong>"Pip, the foreman: "</strong><span id="advice">{advice(game.company)}</span></p>
+    </footer>
   </aside>
 }

@@ -1,0 +1,99 @@
+// What the foreman thinks is most worth doing next.
+import ./books { dollars, tab_limit }
+import ./company { Company }
+import ./larder
+import ./pigs
+import ./site { Site }
+
+pub fn advice(company: Company) -> Text {
+  if company.has_folded() {
+    return "It was a good job while it lasted. I ate a great deal of it."
+  }
+
+  if company.day() == 0 and company.tick == 0 {
+    return "Press Play and we'll get eating. A second shelter would let us reach more of the lawn."
+  }
+
+  if company.books.cash < 0 {
+    return "We owe {dollars(-company.books.cash)} for food, and can't buy anything else. "
+      + "Past {dollars(tab_limit)}, we fold. Shelters can be sold."
+  }
+
+  if company.season() == :winter {
+    return "Nothing to do but eat. It's a fine time to rearrange the teams."
+  }
+
+  first_found(company, site => stoppage(company, site))
+    else winter_warning(company)
+    else first_found(company, site => inefficiency(company, site))
+    else opportunity(company)
+}
+
+fn first_found(company: Company, look: fn(Site) -> Text?) -> Text? {
+  for site in company.sites {
+    if site.place != :shed and look(site) is some(found) { return found }
+  }
+
+  none
+}
+
+// Something that stops work altogether.
+fn stoppage(company: Company, site: Site) -> Text? {
+  (title, team) = (site.place.title, company.staff.team(site.place))
+  if team.is_empty() {
+    return "Nobody is working at {title}. Hire a pair, or send one over."
+  }
+
+  if site.lawn.shelters.is_empty() {
+    return "We won't graze in the open. {title} needs a shelter."
+  }
+
+  lonely = try team.first_where(pig => pig.mood_in(team) == :lonely)
+  "{lonely.character.name} has no friend at {title}, and won't eat a blade without one."
+}
+
+fn winter_warning(company: Company) -> Text? {
+  needed = company.staff.pigs.size * larder.lean_days(company.day()).size
+  if company.season() == :summer and company.loft < needed {
+    return "Hay is never cheaper than in summer. It's ten times the price once the snow comes."
+  }
+
+  shortfall = company.winter_bill() - company.books.cash
+  if company.season() != :autumn or shortfall <= 0 { return none }
+  "We're {dollars(shortfall)} short of the winter bill. Hay would shrink it, and new mouths would swell it."
+}
+
+fn inefficiency(company: Company, site: Site) -> Text? {
+  (title, team, lawn) = (site.place.title, company.staff.team(site.place), site.lawn)
+  if not pigs.quarrels(team).is_empty() {
+    return "There's a quarrel at {title}, and it's slowing the work."
+  }
+
+  exposed = lawn.squares.count(square => not lawn.is_sheltered(square.spot))
+  if exposed * 4 > lawn.squares.size {
+    return "{exposed} squares at {title} are out of reach. We need more shelter, or better placed."
+  }
+
+  if lawn.patches_to_shear() >= 4 {
+    return "Some of {title} has grown too tall for us. Fetch the shears!"
+  }
+
+  if team.size >= site.place.crew { return none }
+  "{title} is a lot of lawn for {team.size}. About {site.place.crew} of us could keep up with it."
+}
+
+fn opportunity(company: Company) -> Text {
+  if not company.staff.team(:shed).is_empty() {
+    return "There are staff in the shed, eating hay that we pay for."
+  }
+
+  if company.offers().first() is some(place) {
+    return "{place.title} would like a word. See Clients."
+  }
+
+  if company.site(:palace) is not none and company.warrant_day is none {
+    return "Nine squares in ten at the Palace wins the Royal Warrant. It will take our fastest eaters."
+  }
+
+  "All is well. If we finish early and start on the clover, you could always open the fridge."
+}
