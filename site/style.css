@@ -38,7 +38,7 @@ main {
 }
 
 .outdoors { min-width: 0; }
-.grounds { display: grid; gap: 0.55rem; padding: 0; }
+.grounds { position: relative; display: grid; gap: 0.55rem; padding: 0; }
 
 .place-tabs { gap: 0.25rem; margin-bottom: 0.5rem; padding: 2px; overflow-x: auto; border: 0; box-shadow: none; }
 .place-tabs [role="tab"] {

@@ -1,6 +1,8 @@
 import widgets/tabs
 import widgets/toasts
 import widgets/tooltips
+import ./ui/endings { Closure, Warrant }
+import ./ui/game
 import ./ui/hand
 import ./ui/masthead { Masthead }
 import ./ui/office { Office }
@@ -14,10 +16,11 @@ view Page() {
     <main>
       <section class="outdoors">
         <PlaceTabs/>
-        <tabs.Panel id="places" class="grounds"><Stage/><Toolbar/></tabs.Panel>
+        <tabs.Panel id="places" class="grounds"><Stage/><Toolbar/><Closure/></tabs.Panel>
       </section>
       <Office/>
     </main>
+    if game.is_celebrating { <Warrant/> }
     <toasts.ToastList/>
     <tooltips.Tooltips/>
   </div>

@@ -2,6 +2,7 @@
 import json { Json }
 import storage
 import widgets/toasts
+import ../rules/calendar { Season }
 import ../rules/company { Company }
 import ../rules/orders { Order, Refusal }
 import ../rules/places { Place }
@@ -15,12 +16,15 @@ pub table Speed | label: Str | times: F64 {
   zoom          | "8×"       | 8.0
 }
 
-pub data Saved { company: Company? = none }
+// `last_spring` is the company as it was on the first morning of this year.
+pub data Saved { company: Company? = none, last_spring: Company? = none }
 pub Saved is Json
 
 live saved = storage.slot("company", Saved {}, on.outside_change: follow_other_tab())
 
 pub var company = @saved.value.company else new_company()
+var last_spring = @saved.value.last_spring
+pub var is_celebrating = false
 pub var is_running = false
 pub var speed = Speed.stroll
 pub var viewing = Place.cottage
@@ -29,22 +33,37 @@ pub live site = @company.site(@viewing) else @company.sites[0]
 
 fn new_company() -> Company { Company(Random.below(1_000_000)) }
 
-fn save() { @saved.set(Saved { company: @company }) }
+fn save() { @saved.set(Saved { company: @company, last_spring: @last_spring }) }
 
 // Two clocks would keep overwriting each other's days, so the tab that saved last takes over.
 fn follow_other_tab() {
   @company = @saved.value.company else return
+  @last_spring = @saved.value.last_spring
   @is_running = false
 }
 
+pub fn start_afresh() {
+  @last_spring = none
+  take_over(new_company())
+}
+
+pub fn retry_year() { take_over(@last_spring else Company(@company.seed)) }
+
+fn take_over(take next: Company) {
+  @company = next
+  @viewing = :cottage
+  @is_running = false
+  save()
+}
+
 pub fn toggle_clock() {
-  @is_running = not @is_running
+  @is_running = not @is_running and not @company.has_folded()
   save()
 }
 
 pub fn set_speed(chosen: Speed) {
   @speed = chosen
-  @is_running = true
+  @is_running = not @company.has_folded()
 }
 
 pub fn look_at(place: Place) { @viewing = place }
@@ -83,7 +102,38 @@ task run_clock {
 }
 
 fn play_tick() {
-  was_evening = @company.is_evening()
+  (was_evening, reputation, had_warrant) = (@company.is_evening(), @company.reputation, @company.warrant_day is not none)
   @company.advance()
-  if @company.is_evening() != was_evening { save() }
+  if @company.is_evening() == was_evening { return }
+
+  if was_evening { greet_morning() }
+  for place in @company.offers() {
+    if place.reputation > reputation { toasts.show("{place.title} would like to hire you.", kind: :success) }
+  }
+
+  if not had_warrant and @company.warrant_day is not none { @is_celebrating = true }
+  if @is_celebrating or @company.has_folded() { @is_running = false }
+  save()
+}
+
+pub fn stop_celebrating() { @is_celebrating = false }
+
+fn greet_morning() {
+  if @company.has_folded() or calendar.day_of_season(@company.day()) != 1 { return }
+  season = @company.season()
+  toasts.show(greeting(season), duration: 8s)
+
+  // The view follows the staff indoors, and out again.
+  if season == :winter { @viewing = :shed }
+  if season == :spring {
+    @last_spring = @company
+    if @viewing == :shed { @viewing = :cottage }
+  }
+}
+
+table greeting(season: Season) -> Str {
+  :spring => "The thaw! Every lawn starts afresh, and every team is back at work."
+  :summer => "Summer. The grass is at its fastest, and hay is at its cheapest."
+  :autumn => "Autumn. There's one week of fees left before the snow."
+  :winter => "Winter. The lawns are asleep, and the staff are not."
 }

@@ -1,0 +1,85 @@
+import json
+import test_tabs { BrowserTab, css, wait }
+import ../driver { famous_company, open_game, play_until, saved_company, text_of }
+import ../rules/company { Company }
+import ../rules/helpers { run_until, run_until_evening }
+import ../rules/site { Site }
+
+with test_tabs
+
+fn on_the_eve_of(morning: Int, cash: Int) -> Company {
+  var company = famous_company(100_000)
+  run_until(edit company, morning - 1)
+  run_until_evening(edit company)
+  company.spend(company.books.cash - cash)
+  company
+}
+
+// Three winter breakfasts at $20 leave a penniless company owing too much.
+fn fold() -> BrowserTab {
+  tab = open_game(company: on_the_eve_of(21, 0))
+  tab.click("8×")
+  wait(3s)
+  tab
+}
+
+test "a company that can't pay for the winter folds, and then nothing more happens" {
+  tab = fold()
+  expect text_of(tab, ".closure p")
+    == "Breakfast on Winter 3, year 1 took the tab to $60. All 2 staff were fed, and have been "
+      + "adopted by your clients."
+  expect tab.is_disabled("Play")
+  tab.click("3×")
+  wait(2s)
+  expect text_of(tab, "#date, #cash") == "Winter 3, year 1|−$60"
+
+  tab.reload()
+  tab.click("Start a new company")
+  expect text_of(tab, "#date, #cash") == "Spring 1, year 1|$60" and tab.count(css(".closure")) == 0
+}
+
+test "in the first year, going back to spring replays the same game" {
+  tab = fold()
+  tab.click("Go back to last spring")
+  expect saved_company(tab) == Company(1)
+}
+
+test "in a later year, going back to spring restores that year's first morning" {
+  set_time_limit(120s)
+  tab = open_game(company: on_the_eve_of(28, 1000))
+  play_until(tab, "Spring 1, year 2")
+
+  // Another tab plays on until the company folds, and keeps the same spring.
+  saved = json.try_decode<game.Saved>(tab.stored(:local, "company") else "") else panic("no save")
+  var doomed = on_the_eve_of(49, 0)
+  run_until(edit doomed, 56)
+  tab.store(:local, "company", json.encode(game.Saved { ..saved, company: doomed }))
+  tab.click("Go back to last spring")
+  expect text_of(tab, "#date, #cash") == "Spring 1, year 2|$7.20"
+}
+
+test "the view follows the staff into the shed when winter comes" {
+  tab = open_game(company: on_the_eve_of(21, 50_000))
+  play_until(tab, "Winter 1, year 1")
+  expect text_of(tab, ".desk h2") == "The Shed" and text_of(tab, ".crew strong") == "Pip|Wheek"
+  expect tab.is_visible("Winter. The lawns are asleep, and the staff are not.")
+}
+
+test "a perfect palace wins the warrant, once, and the game goes on" {
+  var company = famous_company(6000), palace = Site(:palace, 0)
+  for edit square in palace.lawn.squares {
+    (square.plant, square.height, square.sprout) = (:fescue, 3, 0)
+  }
+
+  company.sites.push(palace)
+  tab = open_game(company: company)
+  tab.click("8×")
+  wait(3s)
+  expect tab.is_visible("By Royal Appointment") and text_of(tab, "#date") == "Spring 1, year 1"
+
+  tab.click("Keep on mowing")
+  play_until(tab, "Spring 3, year 1")
+  expect not tab.is_visible("By Royal Appointment")
+  tab.click(css(".news"))
+  expect tab.is_visible("By Royal Warrant since Spring 1, year 1")
+}
