@@ -1,4 +1,4 @@
-import test_tabs { open_tab, wait }
+import test_tabs { css, open_tab, wait }
 import ./driver { open_game, play_until, saved_company, text_of }
 import ./rules/books { dollars }
 import ./rules/company { Company }
@@ -67,4 +67,50 @@ test "a save that can't be read gives a new company" {
   tab.store(:local, "company", `{"company": {"seed": "?"}}`)
   tab.reload()
   expect text_of(tab, "#cash") == "$60"
+}
+
+test "the keys work the clock, the fridge, the heights and the sound" {
+  tab = open_game()
+  tab.press("f")
+  wait(1s)
+  tab.press("p")
+  expect tab.is_visible("Play") and text_of(tab, ".crew small").starts_with("Begging")
+  tab.press("h")
+  expect tab.attribute("Heights", "aria-pressed") == "true"
+  tab.press("m")
+  tab.press("3")
+  wait(3s)
+  tab.reload()
+  expect text_of(tab, "#date") == "Spring 2, year 1"
+    and tab.attribute("Sound", "aria-pressed") == "false"
+}
+
+test "the handbook stops the clock, and starting over has to be confirmed" {
+  tab = open_game()
+  tab.click("8×")
+  wait(3s)
+  tab.click("Handbook")
+  wait(3s)
+  tab.click("Start a new company")
+  tab.click("Cancel")
+  expect text_of(tab, "#date") == "Spring 2, year 1"
+  tab.click("Start a new company")
+  tab.click("Start over")
+  expect text_of(tab, "#date, #cash") == "Spring 1, year 1|$60" and tab.count(css("dialog")) == 0
+}
+
+test "every part of the office fits a phone" {
+  tab = open_game(company: driver.famous_company(123_456))
+  tab.resize(375, 740)
+  for desk in 1..=6 {
+    tab.click(css(".desk-tabs [role=tab]:nth-of-type({desk})"))
+    expect not tab.overflows_horizontally(css("html"))
+      and not tab.overflows_horizontally(css(".desk"))
+  }
+}
+
+test "random clicking breaks nothing" {
+  set_time_limit(120s)
+  tab = open_game(company: driver.famous_company(50_000))
+  tab.run_random_steps(60)
 }

@@ -44,6 +44,8 @@ dd { margin: 0; font-size: 1.3rem; font-weight: 700; line-height: 1.1; font-vari
 .clock { display: flex; gap: 0.5rem; }
 .play { width: 6rem; }
 
+.extras { display: flex; margin-inline-start: -1rem; }
+
 @media (max-width: 700px) {
   .masthead { gap: 0.6rem 1rem; }
   h1 { font-size: 1.25rem; }

@@ -11,7 +11,7 @@ pub view Masthead(children: view()) {
     <Almanac/>
     <Accounts/>
     <Clock/>
-    children()
+    <div class="extras">children()</div>
   </header>
 }
 

@@ -10,6 +10,8 @@ import ./hand
 
 pub var shows_heights = false
 
+pub fn toggle_heights() { @shows_heights = not @shows_heights }
+
 pub view Toolbar() {
   place = game.site.place
 
@@ -26,7 +28,7 @@ pub view Toolbar() {
       <Icon name={icons.refrigerator}/>"Open the fridge"
     </button>
     if place != :shed {
-      <button aria-pressed={@shows_heights} on.click={@shows_heights = not @shows_heights}>
+      <button aria-pressed={@shows_heights} on.click={toggle_heights()}>
         <Icon name={icons.ruler}/>"Heights"
       </button>
     }
