@@ -100,7 +100,11 @@ h2, h3 { font-family: var(--font-heading); }
 .letter cite { font-style: normal; white-space: nowrap; }
 .letter cite::before { content: "— "; }
 
+/* Toasts stay clear of the foreman. */
+.toasts { --toasts-inset: auto 1.6rem 6.2rem auto; }
+
 @media (max-width: 900px) {
+  .toasts { --toasts-inset: auto 0.6rem 0.6rem auto; }
   .company { padding: 0 0.6rem 1rem; }
   main { grid-template-columns: minmax(0, 1fr); }
   .office { height: auto; min-height: 28rem; }

@@ -45,7 +45,7 @@ view Handbook(on.close) {
       }
     </ul>
     <h3>"Keys"</h3>
-    <shortcuts.Sheet commands={keys.commands}/>
+    <shortcuts.Sheet class="keys" commands={keys.commands}/>
     <footer>
       <button on.click={start_over()}>"Start a new company"</button>
       <button class="primary" on.click={on.close()}>"Back to work"</button>

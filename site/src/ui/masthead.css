@@ -47,12 +47,14 @@ dd { margin: 0; font-size: 1.3rem; font-weight: 700; line-height: 1.1; font-vari
 .extras { display: flex; margin-inline-start: -1rem; }
 
 @media (max-width: 700px) {
-  .masthead { gap: 0.6rem 1rem; }
+  .masthead { gap: 0.6rem 0.25rem; }
   h1 { font-size: 1.25rem; }
   .almanac { order: 1; width: 100%; }
   .accounts, .clock { order: 2; }
   .accounts { gap: 0.5rem; margin-inline-end: auto; }
-  .accounts div { min-width: 4rem; }
+  .accounts div { min-width: 3.4rem; }
   dd { font-size: 1rem; }
-  .play { width: 5.2rem; }
+  .clock { gap: 0.3rem; }
+  .clock button { padding-inline: 0.5rem; }
+  .play { width: 5rem; }
 }
