@@ -10,7 +10,7 @@ test "an unknown company has no offers" {
   expect tab.is_visible("Word is spreading. Number 14 will call at 100.")
 }
 
-test "an offer gives its terms, and signing it leads on to hiring" {
+test "an offer gives its terms, and signing it goes to the new lawn" {
   tab = open_game(company: famous_company(3000))
   tab.click(css(".news"))
   expect tab.texts(css(".offer dd"))[..4] == [
@@ -20,8 +20,8 @@ test "an offer gives its terms, and signing it leads on to hiring" {
     "About 4, who eat up to $285.60 a winter",
   ]
 
-  tab.click("Sign Number 14")
-  expect text_of(tab, "#cash, #vacancies") == "$10|0 of 4 places"
+  tab.double_click("Sign Number 14")
+  expect text_of(tab, "#cash, .desk h2") == "$10|Number 14"
   expect text_of(tab, ".place-tabs [aria-selected=true]") == "Number 14"
 
   tab.click(css(".news"))

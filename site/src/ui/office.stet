@@ -44,7 +44,7 @@ pub view Office() {
         :lawn => <LawnPanel/>
         :teams => <TeamsPanel/>
         :hire => <HirePanel/>
-        :clients => <ClientsPanel on.sign={@desk = :hire}/>
+        :clients => <ClientsPanel on.sign={@desk = :lawn}/>
         :winter => <WinterPanel/>
         :books => <BooksPanel/>
       }
