@@ -1,7 +1,12 @@
 import test_tabs { css, open_tab, wait }
-import ./driver { open_game, play_until, saved_company, text_of }
+import ./driver { character, open_game, play_until, saved_company, text_of }
 import ./rules/books { dollars }
 import ./rules/company { Company }
+import ./rules/grass { Spot }
+import ./rules/helpers { run_until }
+import ./rules/lawn { Shelter }
+import ./rules/orders
+import ./rules/places { Place }
 
 with test_tabs
 
@@ -29,13 +34,30 @@ test "a day takes twenty seconds, and Pause stops it" {
   expect text_of(tab, "#date") == "Spring 2, year 1"
 }
 
+// Two more lawns, one with a quarrel and a squealer at the kitchen end, and one with a lonely pig.
+fn busy_company(day: Int) -> Company {
+  var company = driver.famous_company(90_000)
+  run_until(edit company, day)
+  for place in [Place.semi, Place.bistro] {
+    orders.carry_out(edit company, :sign(place))
+    hutch = Shelter { design: :hutch, spot: Spot { x: 1, y: 2 } }
+    orders.carry_out(edit company, :at(place, :buy_shelter(hutch)))
+  }
+
+  company.hire([character("Fish", :chatty), character("Chips", :chatty)], :semi)
+  company.hire([character("Nook", :shy), character("Cranny", :mellow)], :semi)
+  company.hire([character("Clive", :bossy)], :bistro)
+  company
+}
+
 // The claims are about the rules, but a page runs those as JavaScript, so this compares the two.
 test "days go by in the browser exactly as they do in the rules" {
   set_time_limit(120s)
-  tab = open_game()
-  play_until(tab, "Spring 5, year 1")
+  (start, end) = each((0, "Spring 4, year 1"), (20, "Spring 2, year 2"))
+  var expected = busy_company(start)
+  tab = open_game(company: expected)
+  play_until(tab, end)
   played = saved_company(tab)
-  var expected = Company(1)
   while (expected.day(), expected.tick) < (played.day(), played.tick) { expected.advance() }
   expect played == expected
   expect text_of(tab, "#cash") == dollars(expected.books.cash)

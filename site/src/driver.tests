@@ -54,6 +54,11 @@ pub fn click_square(tab: BrowserTab, x: Int, y: Int) {
   tab.pointer_up()
 }
 
+pub fn touch_square(tab: BrowserTab, x: Int, y: Int) {
+  (left, top) = on_canvas(tab, F64(x) + 0.5, F64(y) + 0.5)
+  tab.finger_down(css("canvas"), left, top)
+}
+
 pub fn color_at(tab: BrowserTab, x: F64, y: F64) -> TestColor {
   (left, top) = on_canvas(tab, x, y)
   tab.color_at(css("canvas"), left, top)

@@ -137,7 +137,7 @@ fn Company.work_at(edit self, at: Int) {
   grazing.work(shift, edit site.lawn, edit site.kitchen, edit @motions)
 }
 
-pub fn Company.snack_times(self, place: Place) -> List<Int> {
+fn Company.snack_times(self, place: Place) -> List<Int> {
   snacks = place.snacks + Int(@weather() == :heat)
   kitchen.snack_times([@seed, @day(), Int(place)], snacks, calendar.ticks_in(@day()))
 }

@@ -94,3 +94,16 @@ test "a saved company carries on just as it would have" {
   run_until(edit restored, 3)
   expect restored == company
 }
+
+test "each client counts their own height, and pays their own rate" {
+  var company = Company(1)
+  company.sites = [Site(:shed, 0), Site(:students, 0), Site(:bowls, 0)]
+  for at in 1..=2 {
+    for position, height in [5, 5, 5, 2, 2, 3] {
+      company.sites[at].lawn.squares[position].height = height
+    }
+  }
+
+  run_until_evening(edit company)
+  expect company.books.today.fees == 3 * 80 + 2 * 90 and company.reputation == 5
+}

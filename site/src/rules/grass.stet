@@ -54,3 +54,7 @@ pub fn Square.grow(edit self, vigor: Vigor) {
   @height = min(@height + grown / 100, tall)
   @sprout = grown % 100
 }
+
+expect Spot { x: 2, y: 5 }.steps_to(Spot { x: 3, y: 4 }) == 1
+expect Spot { x: 2, y: 5 }.steps_to(Spot { x: 2, y: 3 }) == 2
+expect Spot { x: 2, y: 5 }.steps_to(Spot { x: -1, y: 6 }) == 3

@@ -15,7 +15,7 @@ const walking_speed = 2
 const running_speed = 3
 
 // The kitchen end of a garden is this many columns wide.
-pub const kitchen_end = 2
+const kitchen_end = 2
 
 pub type Activity = resting | hiding | walking | waiting | grazing | running | begging
 pub Activity is Json

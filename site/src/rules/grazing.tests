@@ -119,3 +119,13 @@ test "a chatty guinea pig at the kitchen end draws the whole team away, once a d
   expect squeals_in_a_day([[:chatty, :chatty], [:mellow]], far) == 0
   expect squeals_in_a_day([[:shy, :shy], [:mellow]], near) == 0
 }
+
+test "a guinea pig on the best square waits there until its friend is beside it" {
+  var day = scene([[:shy, :shy]])
+  day.lawn.squares.retain(square => square.spot == Spot { x: 2, y: 2 })
+  day.motions[0].at = Spot { x: 2, y: 2 }
+  day.run(3)
+  expect day.motions[0].activity == :waiting and day.motions[0].chews == 0
+  day.run(1)
+  expect day.motions[0].activity == :grazing
+}

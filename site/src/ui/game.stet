@@ -33,7 +33,9 @@ pub live site = @company.site(@viewing) else @company.sites[0]
 
 fn new_company() -> Company { Company(Random.below(1_000_000)) }
 
-fn save() { @saved.set(Saved { company: @company, last_spring: @last_spring }) }
+fn save() {
+  @saved.set(Saved { company: @company, last_spring: @last_spring })
+}
 
 // Two clocks would keep overwriting each other's days, so the tab that saved last takes over.
 fn follow_other_tab() {
@@ -102,13 +104,16 @@ task run_clock {
 }
 
 fn play_tick() {
-  (was_evening, reputation, had_warrant) = (@company.is_evening(), @company.reputation, @company.warrant_day is not none)
+  (was_evening, reputation, had_warrant) =
+    (@company.is_evening(), @company.reputation, @company.warrant_day is not none)
   @company.advance()
   if @company.is_evening() == was_evening { return }
 
   if was_evening { greet_morning() }
   for place in @company.offers() {
-    if place.reputation > reputation { toasts.show("{place.title} would like to hire you.", kind: :success) }
+    if place.reputation > reputation {
+      toasts.show("{place.title} would like to hire you.", kind: :success)
+    }
   }
 
   if not had_warrant and @company.warrant_day is not none { @is_celebrating = true }

@@ -1,5 +1,5 @@
 import test_tabs { BrowserTab, css, wait }
-import ../driver { click_square, open_game, point_at_square, saved_company, text_of }
+import ../driver { click_square, open_game, point_at_square, saved_company, text_of, touch_square }
 import ../rules/company { Company }
 
 with test_tabs
@@ -100,4 +100,20 @@ test "the caption describes a square, and shears cut the tall ones in reach" {
   point_at_square(tab, 7, 4)
   expect text_of(tab, "#caption").starts_with("Dandelion, 6 cm: 3 cm too long. ")
   expect text_of(tab, "#cash") == "$59.50" and tab.is_disabled("Shear")
+}
+
+test "a finger moves a shelter by two taps, and one that scrolls the page leaves it alone" {
+  tab = open_game()
+  tab.resize(390, 600)
+  touch_square(tab, 5, 3)
+  tab.finger_move(css("canvas"), 265.0, -60.0)
+  tab.finger_up()
+  expect not tab.is_visible("Put it back") and shelters(tab) == "igloo 5,3"
+
+  touch_square(tab, 5, 3)
+  tab.finger_up()
+  expect tab.is_visible("Put it back")
+  touch_square(tab, 2, 2)
+  tab.finger_up()
+  expect shelters(tab) == "igloo 2,2"
 }

@@ -16,7 +16,9 @@ pub view HandbookButton() {
     @is_open = true
   }
 
-  <button class="ghost icon" aria-label="Handbook" on.click={open()}><Icon name={icons.circle_question_mark}/></button>
+  <button class="ghost icon" aria-label="Handbook" on.click={open()}>
+    <Icon name={icons.circle_question_mark}/>
+  </button>
   if @is_open { <Handbook on.close={@is_open = false}/> }
 }
 
@@ -25,7 +27,12 @@ view Handbook(on.close) {
     skip if running
 
     detail = "This company and its books will be lost."
-    if await dialog.confirm("Start a new company?", detail: detail, accept: "Start over", is_destructive: true) {
+    if await dialog.confirm(
+      "Start a new company?",
+      detail: detail,
+      accept: "Start over",
+      is_destructive: true,
+    ) {
       game.start_afresh()
       await on.close()
     }

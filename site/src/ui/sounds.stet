@@ -50,7 +50,9 @@ task nibble {
   restart on @bites
 
   if @bites == 0 { return }
-  for bite in 0..2 { chirp(F64(bite) * 0.06, 0.04, 420.0 + F64(Random.below(120)), 180.0, 0.04) }
+  for bite in 0..2 {
+    chirp(F64(bite) * 0.06, 0.04, 420.0 + F64(Random.below(120)), 180.0, 0.04)
+  }
 }
 
 task ring_till {
