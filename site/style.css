@@ -20,7 +20,7 @@ html, body, .company { background: var(--paper); }
 .in-autumn { --season: #d06f2c; }
 .in-winter { --season: #5c9fd0; }
 
-.company { max-width: 100rem; margin: 0 auto; padding: 0 1rem 1rem; }
+.company { max-width: 118rem; margin: 0 auto; padding: 0 1rem 1rem; }
 
 .portrait { width: 2.6rem; flex: none; }
 
@@ -48,7 +48,7 @@ main {
   gap: 0.15rem;
   height: 2.3rem;
   margin: 0;
-  padding: 0 0.55rem;
+  padding: 0 0.38rem;
   border: 1px solid var(--rule);
   border-radius: 0.55rem;
   box-shadow: none;
@@ -77,7 +77,7 @@ main {
 
 .news { position: absolute; margin: -1.9rem 0 0 1.4rem; padding: 0.3rem; border-radius: 50%; background: var(--alarm); }
 
-.desk { flex: 1; display: grid; align-content: start; gap: 1rem; padding: 1rem; overflow-y: auto; }
+.desk { flex: 1; display: grid; grid-template-columns: minmax(0, 1fr); align-content: start; gap: 1rem; padding: 1rem; overflow-y: auto; }
 main :is(p, h2, h3) { margin: 0; }
 h2, h3 { font-family: var(--font-heading); }
 .desk h2 { font-size: 1.35rem; }

@@ -129,6 +129,8 @@ test "every part of the office fits a phone" {
     expect not tab.overflows_horizontally(css("html"))
       and not tab.overflows_horizontally(css(".desk"))
   }
+
+  expect not tab.overflows_horizontally(css(".ledger"))
 }
 
 test "random clicking breaks nothing" {

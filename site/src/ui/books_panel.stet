@@ -39,11 +39,11 @@ live history = lines_of(@accounts)
 
 pub view BooksPanel() {
   live columns = [
-    data_table.column("day", "Day", width: 104),
-    data_table.column("food", "Food", width: 76, numeric: true),
-    data_table.column("purchases", "Bought", width: 76, numeric: true),
-    data_table.column("fees", "Fees", width: 76, numeric: true),
-    data_table.column("cash", "Cash", width: 88, numeric: true),
+    data_table.column("day", "Day", width: 84),
+    data_table.column("food", "Food", sortable: false, width: 52, numeric: true),
+    data_table.column("purchases", "Other", sortable: false, width: 56, numeric: true),
+    data_table.column("fees", "Fees", sortable: false, width: 56, numeric: true),
+    data_table.column("cash", "Cash", sortable: false, width: 72, numeric: true),
   ]
   live ledger = data_table.table(
     @history,
