@@ -101,6 +101,6 @@ pub fn paint_plants(pen: CanvasRenderingContext2D, garden: Garden, is_snowy: Boo
     }
 
     center = center_of(spot)
-    stamp(pen, drawing, center.x, center.y + 28.0)
+    stamp(pen, drawing, center.x, center.y + 35.0)
   }
 }

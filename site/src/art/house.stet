@@ -26,16 +26,9 @@ pub fn is_on_fridge(garden: Garden, point: Point) -> Bool {
   (point.x - fridge.x).abs() < 52.0 and fridge.y - 170.0 < point.y < fridge.y
 }
 
-pub fn paint(
-  pen: CanvasRenderingContext2D,
-  camera: Camera,
-  place: Place,
-  garden: Garden,
-  is_open: Bool,
-) {
+pub fn paint_room(pen: CanvasRenderingContext2D, camera: Camera, place: Place, garden: Garden) {
   paint_floor(pen, camera, place)
   door = center_of(garden.kitchen_door())
-  fridge = fridge_position(garden)
   stamp(pen, counter, wall - 22.0, camera.top + 150.0)
   stamp(pen, if place == :shed { sacks } else { table_for_tea }, wall - 122.0, door.y + 215.0)
 
@@ -43,6 +36,10 @@ pub fn paint(
   pen.fill_rect(wall - 22.0, camera.top, 22, door.y - 55.0 - camera.top)
   pen.fill_rect(wall - 22.0, door.y + 55.0, 22, camera.height)
   stamp(pen, doormat, wall - 22.0, door.y)
+}
+
+pub fn paint_fridge(pen: CanvasRenderingContext2D, garden: Garden, is_open: Bool) {
+  fridge = fridge_position(garden)
   stamp(pen, if is_open { open_fridge } else { shut_fridge }, fridge.x, fridge.y)
   if is_open { paint_glow(pen, garden) }
 }

@@ -4,41 +4,34 @@ import ../rules/company { Company }
 import ../rules/gardens { Garden }
 import ../rules/lawn { Shelter }
 import ../rules/site { Site }
+import ./backdrop { Backdrop, Setting }
 import ./camera { Camera, center_of }
-import ./grounds
 import ./herd { Figure }
 import ./house
 import ./overlay { Overlay }
 import ./props
 import ./shapes { stamp }
-import ./shed
 import ./sky
 import ./turf
 
 pub fn paint(
   pen: CanvasRenderingContext2D,
+  edit behind: Backdrop,
   company: Company,
   site: Site,
   figures: [Figure],
   plan: Overlay,
   seconds: F64,
 ) {
+  (season, width, height) = (company.season(), pen.canvas.width, pen.canvas.height)
+  behind.copy_to(pen, Setting { place: site.place, season, loft: company.loft, width, height })
+
   garden = gardens.garden(site.place)
   camera = Camera(garden)
-  scale = F64(pen.canvas.width) / camera.width
-  pen.set_transform(scale, 0, 0, scale, -camera.left * scale, -camera.top * scale)
-  pen.line_cap = :round
-  pen.line_join = :round
-
-  if site.place == :shed {
-    shed.paint_walls(pen, camera)
-    grounds.paint_ground(pen, garden, false)
-    shed.paint_furniture(pen, company.season(), company.loft)
-  } else {
-    paint_garden(pen, company, site, garden, seconds)
-  }
-
-  house.paint(pen, camera, site.place, garden, site.kitchen.is_fridge_open())
+  backdrop.aim(pen, camera)
+  turf.paint_lawn(pen, site.lawn, season, seconds)
+  house.paint_fridge(pen, garden, site.kitchen.is_fridge_open())
+  if site.place != :shed { paint_pens(pen, garden, site.pens) }
   overlay.paint_under_staff(pen, plan, site.lawn)
   standing = site.lawn.shelters.filter(shelter => shelter.spot != plan.lifted or plan.held is none)
   paint_shelters_and_staff(pen, standing, figures, seconds)
@@ -48,22 +41,10 @@ pub fn paint(
   for figure in figures { figure.speak(pen, seconds, figures.size) }
 }
 
-fn paint_garden(
-  pen: CanvasRenderingContext2D,
-  company: Company,
-  site: Site,
-  garden: Garden,
-  seconds: F64,
-) {
-  season = company.season()
-  grounds.paint_hedge(pen, Camera(garden), season)
-  grounds.paint_fence(pen, garden)
-  grounds.paint_ground(pen, garden, season == :winter)
-  turf.paint_lawn(pen, site.lawn, season, seconds)
-  grounds.paint_plants(pen, garden, season == :winter)
-
+// The pens are stacked at the gate.
+fn paint_pens(pen: CanvasRenderingContext2D, garden: Garden, pens: Int) {
   gate = center_of(garden.gate())
-  for level in 0..site.pens {
+  for level in 0..pens {
     stamp(pen, props.pen, gate.x + 14.0, gate.y + 22.0 - 38.0 * F64(level), scale: 0.8)
   }
 }

@@ -1,5 +1,6 @@
 // The canvas, and the caption that says what's under the pointer.
 import browser
+import ../art/backdrop { Backdrop }
 import ../art/camera { aspect }
 import ../art/herd { Figure }
 import ../art/overlay { Overlay }
@@ -32,21 +33,15 @@ fn animate(canvas: HTMLCanvasElement) {
 
   // With time standing still, nothing sways, falls or hops, though the staff still move about.
   is_calm = Window.matches_media("(prefers-reduced-motion: reduce)")
-  var last_frame = 0.0
+  var backdrop = Backdrop(), last_frame = 0.0
   loop {
     now = await Window.next_frame()
     share = 1.0 - (-(now - last_frame) / 120.0 * game.speed.times).exp()
     last_frame = now
     @figures = herd.follow(@figures, game.company, game.site, share)
     fit(canvas)
-    scene.paint(
-      pen,
-      game.company,
-      game.site,
-      @figures,
-      @plan,
-      if is_calm { 0.0 } else { now / 1000.0 },
-    )
+    seconds = if is_calm { 0.0 } else { now / 1000.0 }
+    scene.paint(pen, edit backdrop, game.company, game.site, @figures, @plan, seconds)
   }
 }
 
