@@ -26,7 +26,7 @@ The game is saved in the browser each morning and evening, and at every order an
 |-|-|-|
 | Bonded companions are never sent to different lawns. | No roster parts them, and wherever a guinea pig is, in any season, its companion is too. | That the board and the lawn's crew list show this. |
 | Every animal is fed daily, before other spending. | In every state of the company, everyone is marked as fed today. A day opens by paying for breakfast, with at least a cucumber's price for each, and with nothing else bought. No order puts the company in debt or adds to its debt. | Who needs hay, and that the winter bill is what winter then costs. |
-| Each grazes the tastiest patch within reach of shelter. | In a guinea pig's turn, the only change to the lawn is a centimeter off the square it's on, which is in reach and as tasty as any that is. Tall squares have no taste. One with a friend on the team always aims for such a square, if there is one. | Which squares a shelter reaches, and that a team does in the end eat them all. |
+| Each grazes the tastiest patch within reach of shelter. | In a guinea pig's turn, the only change to the grass's height is a centimeter off the square it's on, which is in reach and as tasty as any that is. Tall squares have no taste. One with a friend on the team always aims for such a square, if there is one. | Which squares a shelter reaches, and that a team does in the end eat them all. |
 | They work only beside their friends. | No bite is taken unless a friend is within one step. Friendship is mutual, and companions are always friends. | Which tempers agree, how steps are counted, and that each lawn's turns are given to the right team. |
 | They come running for the fridge. | In a tick of a team's work with the fridge open, nothing is grazed, and each of them is at the door or gets nearer to it. | When fridges open, and squeals. |
 | Clients pay for the exact count of squares at their height. | Within a day, the clock changes the cash only at inspection, and by each client's rate times that count. Cash always equals what the books add up to. | That each lawn is set to its client's height. |

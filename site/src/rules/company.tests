@@ -64,16 +64,44 @@ test "a company with no money still feeds everyone, until it owes too much and f
   expect company.staff.pigs.all(pig => pig.fed_on == 16)
 }
 
-test "each kitchen opens its fridge as often as the client said" {
-  var company = Company(5), openings = 0
-  company.sites.push(Site(:bistro, 0))
-  while company.day() == 0 {
+// A new company on the morning of its first day of this weather.
+fn on_a_day_of(weather: Weather) -> Company {
+  var company = Company(5)
+  while company.weather() != weather { run_until(edit company, company.day() + 1) }
+  company
+}
+
+test "each kitchen opens its fridge as often as the client said, and once more in a heatwave" {
+  (weather, expected) = each((Weather.fair, 4), (Weather.heat, 5))
+  var company = on_a_day_of(weather), openings = 0
+  company.sites.push(Site(:bistro, company.day()))
+  while not company.is_evening() {
     was_open = company.sites[2].kitchen.ticks_left > 1
     company.advance()
     if company.sites[2].kitchen.is_fridge_open() and not was_open { openings += 1 }
   }
 
-  expect openings == 4
+  expect openings == expected
+}
+
+test "rain makes the grass grow in the night that follows it" {
+  var company = on_a_day_of(:rain)
+  expect company.season() == :spring and calendar.weather(5, company.day() + 1) != :rain
+  run_until_evening(edit company)
+  company.sites[1].lawn.squares[0].height = 1
+  company.sites[1].lawn.squares[0].sprout = 0
+  run_until(edit company, company.day() + 1)
+
+  // That's fescue, which grows 30 hundredths of a centimeter in a dry spring night.
+  expect company.sites[1].lawn.squares[0].sprout == 45
+}
+
+test "grazing on one day doesn't stand in for hay after the next" {
+  var company = Company(1)
+  run_until(edit company, 1)
+  company.sites[1].lawn.shelters.clear()
+  run_until(edit company, 2)
+  expect company.books.today.food == 2 * (40 + 100)
 }
 
 test "the warrant takes nine squares in ten at the palace" {

@@ -1,5 +1,7 @@
-import test_tabs { css }
+import test_tabs { css, wait }
 import ../driver { famous_company, open_game, text_of }
+import ../rules/company { Company }
+import ../rules/helpers { run_until }
 
 with test_tabs
 
@@ -27,4 +29,18 @@ test "an offer gives its terms, and signing it goes to the new lawn" {
   tab.click(css(".news"))
   expect tab.count(css(".offer")) == 6 and tab.is_disabled("Sign Student House")
   expect tab.texts(css(".offer small"))[0] == "You need $10 more."
+}
+
+test "a client's call is announced once, on the evening that they hear of the company" {
+  set_time_limit(120s)
+  var company = Company(1)
+  while company.reputation < 90 { run_until(edit company, company.day() + 1) }
+  expect company.reputation < 100
+  tab = open_game(company: company)
+  tab.click("8×")
+  wait(3s)
+  expect tab.is_visible("Number 14 would like to hire you.")
+  wait(6s)
+  expect not tab.is_visible("Number 14 would like to hire you.")
+  expect tab.count(css(".news")) == 1
 }

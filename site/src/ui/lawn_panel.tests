@@ -17,6 +17,7 @@ test "the survey counts each kind of square, and the client pays for those that 
   expect text_of(tab, "#terms") == "Pays $0.60 each evening for every square at exactly 3 cm."
   expect text_of(tab, "#fee") == "7 squares × $0.60 = $4.20"
   expect text_of(tab, ".legend li") == "7 just right|2 too short|31 too long|3 too tall to eat"
+  expect (tab.attribute(css(".gauge b"), "style") else "").contains("width: 16%")
 
   // With no shelter nobody grazes, so the next breakfast is $2.80 of hay and cucumber.
   play_until(tab, "Spring 2, year 1")

@@ -60,3 +60,27 @@ test "the shed shows a bale for every ten helpings" {
   expect [1.5, 2.34, 3.18].map(x => is_near(color_at(tab, x, 0.6), 236, 200, 94))
     == [true, true, false]
 }
+
+test "a guinea pig is painted on its own square, and only in its own garden" {
+  tab = open_and_paint(Company(1))
+
+  // That's Pip's ginger rump.
+  expect is_near(color_at(tab, 3.25, 3.55), 229, 140, 60)
+  tab.click("The Shed")
+  wait(500ms)
+  expect not is_near(color_at(tab, 3.25, 3.55), 229, 140, 60)
+}
+
+test "the dashed line runs round the squares that are in reach" {
+  tab = open_and_paint(Company(1))
+
+  // The igloo reaches three rows of column 3, and none of column 2.
+  edges = [(3.0, 2.0), (3.0, 4.0), (3.0, 1.0), (2.0, 3.0), (4.0, 3.0)]
+  is_dashed = edges.map(((x, top)) => {
+    List
+      .filled_by(8, at => color_at(tab, x, top + 0.3 + F64(at) * 0.04))
+      .any(color => color.r > 190)
+  })
+
+  expect is_dashed == [true, true, false, false, false]
+}

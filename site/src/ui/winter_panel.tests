@@ -12,7 +12,10 @@ test "hay that's bought in spring comes off the winter bill" {
   expect text_of(tab, "#verdict").starts_with("You're $62.80 short.")
   expect text_of(tab, ".prices li") == "Spring $10|Summer $6|Autumn $13|Winter $60"
 
+  expect tab.count(css("#winter-bill.covered")) == 0
+
   tab.click("Buy 2 bales $20")
+  expect tab.count(css("#winter-bill.covered")) == 1
   expect text_of(tab, "#loft") == "20 helpings in store, of the 16 needed."
   expect text_of(tab, ".sums dd") == "$56.80|$0|$56.80"
   expect text_of(tab, "#verdict") == "Your cash covers it, with $3.20 to spare."
