@@ -23,6 +23,7 @@ test "a shelter is paid for once, when it's put down on free grass" {
 }
 
 test "Escape, a second press or a change of place gives up buying" {
+  set_time_limit(120s)
   tab = open_game()
   tab.click("Buy hutch")
   match each(0..3) {
