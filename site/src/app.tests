@@ -1,11 +1,10 @@
 import test_tabs { css, open_tab, wait }
 import ./driver { character, open_game, play_until, saved_company, text_of }
 import ./rules/books { dollars }
-import ./rules/company { Company }
+import ./rules/company { Company, rig_hire }
 import ./rules/grass { Spot }
 import ./rules/helpers { run_until }
 import ./rules/lawn { Shelter }
-import ./rules/orders
 import ./rules/places { Place }
 
 with test_tabs
@@ -39,14 +38,14 @@ fn busy_company(day: Int) -> Company {
   var company = driver.famous_company(90_000)
   run_until(edit company, day)
   for place in [Place.semi, Place.bistro] {
-    orders.carry_out(edit company, :sign(place))
+    company.carry_out(:sign(place))
     hutch = Shelter { design: :hutch, spot: Spot { x: 1, y: 2 } }
-    orders.carry_out(edit company, :at(place, :buy_shelter(hutch)))
+    company.carry_out(:at(place, :buy_shelter(hutch)))
   }
 
-  company.hire([character("Fish", :chatty), character("Chips", :chatty)], :semi)
-  company.hire([character("Nook", :shy), character("Cranny", :mellow)], :semi)
-  company.hire([character("Clive", :bossy)], :bistro)
+  rig_hire(edit company, [character("Fish", :chatty), character("Chips", :chatty)], :semi)
+  rig_hire(edit company, [character("Nook", :shy), character("Cranny", :mellow)], :semi)
+  rig_hire(edit company, [character("Clive", :bossy)], :bistro)
   company
 }
 

@@ -1,7 +1,7 @@
 // What the page tests share: opening a prepared company, and letting its days go by.
 import json
 import test_tabs { BrowserTab, TestColor, becomes_true, css, open_tab }
-import ./rules/company { Company }
+import ./rules/company { Company, rig_cash }
 import ./rules/pigs { Character, Temper }
 import ./ui/game { Saved }
 
@@ -32,7 +32,7 @@ pub fn play_until(tab: BrowserTab, date: Str) {
 pub fn famous_company(cash: Int) -> Company {
   text = json.encode(Company(1)).replace(`"reputation":0`, `"reputation":9000`)
   var company = json.try_decode<Company>(text) else panic("only the reputation was changed")
-  company.spend(company.books.cash - cash)
+  rig_cash(edit company, cash)
   company
 }
 

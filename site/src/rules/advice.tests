@@ -1,3 +1,4 @@
+import ./company { rig_cash, rig_cottage, rig_hire }
 import ./helpers { run_until }
 import ./lawn { Shelter }
 import ./pigs { Character }
@@ -9,16 +10,17 @@ test "the foreman's advice follows a new company through its first troubles" {
   company.advance()
   expect advice(company).starts_with("22 squares at Rose Cottage are out of reach.")
 
-  company.sites[1].lawn.shelters.push(Shelter { design: :hutch, spot: grass.Spot { x: 2, y: 2 } })
+  rig_cottage(edit company).lawn.shelters
+    .push(Shelter { design: :hutch, spot: grass.Spot { x: 2, y: 2 } })
   expect advice(company).starts_with("Rose Cottage is a lot of lawn for 2.")
 
-  company.hire([Character { name: "Fern", temper: :shy, coat: 0 }], :cottage)
+  rig_hire(edit company, [Character { name: "Fern", temper: :shy, coat: 0 }], :cottage)
   expect advice(company).starts_with("Fern has no friend at Rose Cottage")
 
-  company.hire([Character { name: "Maud", temper: :mellow, coat: 0 }], :cottage)
+  rig_hire(edit company, [Character { name: "Maud", temper: :mellow, coat: 0 }], :cottage)
   expect advice(company).starts_with("There's a quarrel at Rose Cottage")
 
-  company.post(2, :shed)
+  company.carry_out(:post(2, :shed))
   expect advice(company).starts_with("There are staff in the shed")
 }
 
@@ -27,6 +29,6 @@ test "the foreman warns of winter in summer and in autumn" {
   run_until(edit company, 7)
   expect advice(company).starts_with("Hay is never cheaper")
   run_until(edit company, 14)
-  company.spend(company.books.cash - 4000)
+  rig_cash(edit company, 4000)
   expect advice(company).starts_with("We're $102.80 short of the winter bill.")
 }

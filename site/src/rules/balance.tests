@@ -15,7 +15,7 @@ fn try_order(edit company: Company, manager: Manager, order: Order) -> ignorable
   reserve = if is_saving { company.winter_bill() } else { 0 }
   if orders.refusal(company, order) is not none { return false }
   if company.books.cash - orders.price(company, order) < reserve { return false }
-  orders.carry_out(edit company, order)
+  company.carry_out(order)
   true
 }
 

@@ -6,8 +6,9 @@ import ./gardens
 import ./grass { Spot }
 import ./grazing { Motion, Shift }
 import ./kitchen
-import ./larder
+import ./larder { helpings_a_bale }
 import ./lawn { Shelter }
+import ./orders { Order }
 import ./pigs { Character, Pig }
 import ./places { Place }
 import ./rescue { Applicant }
@@ -26,16 +27,22 @@ pub type Company {
   pub readonly tick: Int = 0,
   pub readonly books: Books,
   pub readonly staff: Staff,
-  pub motions: List<Motion>,
-  pub sites: List<Site>,
-  pub loft: Size = 0,
+  pub readonly motions: List<Motion>,
+  pub readonly sites: List<Site>,
+  pub readonly loft: Size = 0,
   pub readonly reputation: Int = 0,
-  pub applicants: List<Applicant?> = [],
+  pub readonly applicants: List<Applicant?> = [],
   adverts: Int = 0,
   pub readonly warrant_day: Day? = none,
 }
   // Whatever else has happened today, every animal has been fed.
   claim every pig in @staff.pigs { pig.fed_on == @books.today.day }
+  // Only a tick moves the clock, and only an order leaves it still. No third method could keep both
+  // of these claims, so those two are the only ways for another module to change a company.
+  claim every pub method except [advance] { @day() == old @day() and @tick == old @tick }
+  claim every pub method except [carry_out] {
+    if old @has_folded() { identical(self, old self) } else { is_a_tick_later(old self, self) }
+  }
 
 pub Company is Json
 
@@ -70,7 +77,7 @@ pub fn Company.is_evening(self) -> Bool { @tick >= calendar.ticks_in(@day()) }
 
 pub fn Company.has_folded(self) -> Bool { @books.cash < -tab_limit }
 
-pub fn Company.site(self, place: Place) -> edit Site? {
+pub fn Company.site(self, place: Place) -> read Site? {
   @sites.first_where(site => site.place == place)
 }
 
@@ -103,7 +110,6 @@ pub fn Company.present_at(self, place: Place) -> List<Pig> {
 
 // Plays one tick. Money moves only at the inspection and at breakfast.
 pub fn Company.advance(edit self) {
-  claim if old @has_folded() { identical(self, old self) }
   claim if not old @has_folded() and @day() == old @day() {
     is_inspection = @tick == calendar.ticks_in(@day())
     @books.cash == old @books.cash + (if is_inspection { fees_due(@sites) } else { 0 })
@@ -114,6 +120,14 @@ pub fn Company.advance(edit self) {
   for at in 0..@sites.size { @work_at(at) }
   @tick += 1
   if @tick == calendar.ticks_in(@day()) { @inspect() }
+}
+
+spec fn is_a_tick_later(before: Company, after: Company) -> Bool {
+  if before.tick + 1 < calendar.ticks_in(before.day()) + evening_ticks {
+    after.day() == before.day() and after.tick == before.tick + 1
+  } else {
+    after.day() == before.day() + 1 and after.tick == 0
+  }
 }
 
 spec fn fees_due(sites: [Site]) -> Int {
@@ -187,15 +201,45 @@ fn Company.serve_breakfast(edit self) {
   @staff.mark_fed(day)
 }
 
-// The books and the roster are private, so orders change them through these three.
-pub fn Company.spend(edit self, price: Int) { @books.spend(price) }
+pub fn Company.carry_out(edit self, order: Order) {
+  claim succeeds == (orders.refusal(old self, order) is none)
+  claim if fails { identical(self, old self) }
+  claim if succeeds {
+    @books.cash == old @books.cash - orders.price(old self, order)
+  }
 
-pub fn Company.hire(edit self, newcomers: [Character], posting: Place) {
+  // No order puts the company in debt, or adds to what it owes for food.
+  claim @books.cash >= min(old @books.cash, 0)
+
+  if orders.refusal(self, order) is some(reason) { fail reason }
+  @books.spend(orders.price(self, order))
+  @apply(order)
+}
+
+fn Company.apply(edit self, order: Order) {
+  claim @books == old @books
+
+  match order {
+    :sign(place) => @sites.push(Site(place, @day()))
+    :buy_hay(bales) => @loft += Int(bales) * helpings_a_bale
+    :hire(hutch, posting) => {
+      applicant = @applicants[hutch].take() else panic("the hutch was checked")
+      @hire(applicant.characters, posting)
+    }
+    :advertise => @advertise()
+    :post(bond, posting) => @post(bond, posting)
+    :at(place, chore) => for edit site in @sites {
+      if site.place == place { chore.apply(edit site) }
+    }
+  }
+}
+
+fn Company.hire(edit self, newcomers: [Character], posting: Place) {
   @staff.hire(newcomers, posting, @day())
   for pig in @staff.pigs[@motions.size..] { @motions.push(@arrival(pig)) }
 }
 
-pub fn Company.post(edit self, bond: Int, posting: Place) {
+fn Company.post(edit self, bond: Int, posting: Place) {
   travelers = @staff.household(bond).map(pig => (pig.id, @whereabouts(pig)))
   @staff.post(bond, posting)
   for (id, origin) in travelers {
@@ -212,7 +256,7 @@ fn Company.arrival(self, pig: Pig) -> Motion {
 }
 
 // Brings a new applicant to every hutch at the rescue.
-pub fn Company.advertise(edit self) {
+fn Company.advertise(edit self) {
   @adverts += 1
   @applicants = refilled(empty_hutches, @staff, [@seed, @day(), @adverts])
 }

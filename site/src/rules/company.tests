@@ -1,5 +1,22 @@
 import ./helpers { run_until, run_until_evening }
 
+// Only this module may write a company's fields, so other tests set their scenes through these.
+pub fn rig_cash(edit company: Company, cash: Int) { company.books.spend(company.books.cash - cash) }
+
+pub fn rig_loft(edit company: Company, helpings: Size) { company.loft = helpings }
+
+pub fn rig_site(edit company: Company, site: Site) { company.sites.push(site) }
+
+pub fn rig_hire(edit company: Company, newcomers: [Character], posting: Place) {
+  company.hire(newcomers, posting)
+}
+
+pub fn rig_applicants(edit company: Company, applicants: List<Applicant?>) {
+  company.applicants = applicants
+}
+
+pub fn rig_cottage(company: Company) -> edit Site { company.sites[1] }
+
 fn heights(company: Company) -> List<Int> {
   company.sites[1].lawn.squares.map(square => Int(square.height))
 }

@@ -2,7 +2,7 @@
 import ./books { dollars }
 import ./company { Company }
 import ./grass { Spot }
-import ./larder { bale_price, helpings_a_bale }
+import ./larder { bale_price }
 import ./lawn { Shelter }
 import ./places { Place }
 import ./site { Site, most_pens, most_staff }
@@ -125,41 +125,8 @@ fn lack_of_room(company: Company, place: Place, arrivals: Int) -> Refusal? {
   if company.staff.team(place).size + arrivals > site.capacity() { :pens_full } else { none }
 }
 
-pub fn carry_out(edit company: Company, order: Order) {
-  claim succeeds == (refusal(old company, order) is none)
-  claim if fails { identical(company, old company) }
-  claim if succeeds {
-    company.books.cash == old company.books.cash - price(old company, order)
-  }
-
-  // No order puts the company in debt, or adds to what it owes for food.
-  claim company.books.cash >= min(old company.books.cash, 0)
-
-  if refusal(company, order) is some(reason) { fail reason }
-  company.spend(price(company, order))
-  apply(edit company, order)
-}
-
-fn apply(edit company: Company, order: Order) {
-  claim company.books == old company.books
-
-  match order {
-    :sign(place) => company.sites.push(Site(place, company.day()))
-    :buy_hay(bales) => company.loft += Int(bales) * helpings_a_bale
-    :hire(hutch, posting) => {
-      applicant = company.applicants[hutch].take() else panic("the hutch was checked")
-      company.hire(applicant.characters, posting)
-    }
-    :advertise => company.advertise()
-    :post(bond, posting) => company.post(bond, posting)
-    :at(place, chore) => for edit site in company.sites {
-      if site.place == place { apply_at(edit site, chore) }
-    }
-  }
-}
-
-fn apply_at(edit site: Site, chore: Chore) {
-  match chore {
+pub fn Chore.apply(self, edit site: Site) {
+  match self {
     :buy_pen => site.pens += 1
     :buy_shelter(shelter) => site.lawn.shelters.push(shelter)
     :move_shelter(from, to) => for edit shelter in site.lawn.shelters {

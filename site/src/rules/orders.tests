@@ -1,4 +1,5 @@
 import json
+import ./company { rig_cash, rig_loft, rig_site }
 import ./helpers { run_until }
 import ./lawn { Design }
 
@@ -20,42 +21,42 @@ fn company_with_pairs() -> Company {
 
 test "shelters are bought, moved, and sold for half" {
   var company = Company(1)
-  carry_out(edit company, buying(:hutch, 2, 2))
-  carry_out(edit company, :at(:cottage, :move_shelter(spot(2, 2), spot(1, 1))))
-  carry_out(edit company, :at(:cottage, :sell_shelter(spot(5, 3))))
+  company.carry_out(buying(:hutch, 2, 2))
+  company.carry_out(:at(:cottage, :move_shelter(spot(2, 2), spot(1, 1))))
+  company.carry_out(:at(:cottage, :sell_shelter(spot(5, 3))))
   expect company.sites[1].lawn.shelters == [Shelter { design: :hutch, spot: spot(1, 1) }]
   expect company.books.cash == 6000 - 3000 + 700
 }
 
 test "a shelter needs free grass, and the client's patience" {
   var company = Company(1)
-  expect carry_out(edit company, buying(:box, 0, 0)) fails Refusal.not_on_grass
-  expect carry_out(edit company, buying(:box, 5, 3)) fails Refusal.not_on_grass
-  carry_out(edit company, buying(:box, 1, 1))
-  carry_out(edit company, buying(:box, 2, 1))
-  expect carry_out(edit company, buying(:box, 3, 1)) fails Refusal.no_room_for_shelter
+  expect company.carry_out(buying(:box, 0, 0)) fails Refusal.not_on_grass
+  expect company.carry_out(buying(:box, 5, 3)) fails Refusal.not_on_grass
+  company.carry_out(buying(:box, 1, 1))
+  company.carry_out(buying(:box, 2, 1))
+  expect company.carry_out(buying(:box, 3, 1)) fails Refusal.no_room_for_shelter
   expect refusal(company, :at(:cottage, :move_shelter(spot(1, 1), spot(2, 1))))
     == some(:not_on_grass)
 }
 
 test "a pen holds four, and a pair that doesn't fit isn't split" {
   var company = company_with_pairs()
-  carry_out(edit company, :hire(0, :cottage))
-  expect carry_out(edit company, :hire(0, :shed)) fails Refusal.unavailable
-  expect carry_out(edit company, :hire(1, :cottage)) fails Refusal.pens_full
-  carry_out(edit company, :hire(1, :shed))
-  expect carry_out(edit company, :post(4, :cottage)) fails Refusal.pens_full
-  expect carry_out(edit company, :at(:cottage, :buy_pen)) fails Refusal.short_by(800)
+  company.carry_out(:hire(0, :cottage))
+  expect company.carry_out(:hire(0, :shed)) fails Refusal.unavailable
+  expect company.carry_out(:hire(1, :cottage)) fails Refusal.pens_full
+  company.carry_out(:hire(1, :shed))
+  expect company.carry_out(:post(4, :cottage)) fails Refusal.pens_full
+  expect company.carry_out(:at(:cottage, :buy_pen)) fails Refusal.short_by(800)
   expect company.staff.team(:shed).map(pig => pig.id) == [4, 5]
 }
 
 test "an advert brings new applicants, and an empty hutch is filled by morning" {
   var company = Company(1)
   before = company.applicants
-  carry_out(edit company, :advertise)
+  company.carry_out(:advertise)
   expect company.applicants != before and company.books.cash == 5800
 
-  carry_out(edit company, :hire(2, :shed))
+  company.carry_out(:hire(2, :shed))
   waiting = company.applicants
   expect waiting[2] is none
   run_until(edit company, 1)
@@ -64,17 +65,17 @@ test "an advert brings new applicants, and an empty hutch is filled by morning" 
 
 test "a client has to have heard of the company, and is signed only once" {
   var company = Company(1)
-  expect carry_out(edit company, :sign(:semi)) fails Refusal.unknown_company
+  expect company.carry_out(:sign(:semi)) fails Refusal.unknown_company
   run_until(edit company, 10)
   cash = company.books.cash
-  carry_out(edit company, :sign(:semi))
-  expect carry_out(edit company, :sign(:semi)) fails Refusal.unavailable
+  company.carry_out(:sign(:semi))
+  expect company.carry_out(:sign(:semi)) fails Refusal.unavailable
   expect company.books.cash == cash - 2000 and company.sites.size == 3
 }
 
 test "hay is bought at today's price" {
   var company = Company(1)
-  carry_out(edit company, :buy_hay(2))
+  company.carry_out(:buy_hay(2))
   expect company.loft == 20 and company.books.cash == 4000
   run_until(edit company, 7)
   expect price(company, :buy_hay(1)) == 600
@@ -82,9 +83,9 @@ test "hay is bought at today's price" {
 
 test "nothing is bought while there's food on the tab" {
   var company = Company(1)
-  carry_out(edit company, :at(:cottage, :sell_shelter(spot(5, 3))))
-  carry_out(edit company, :buy_hay(5))
-  company.loft = 0
+  company.carry_out(:at(:cottage, :sell_shelter(spot(5, 3))))
+  company.carry_out(:buy_hay(5))
+  rig_loft(edit company, 0)
   run_until(edit company, 7)
   expect company.books.cash < 0 and refusal(company, buying(:box, 1, 1)) == some(:in_debt)
 }
@@ -122,15 +123,15 @@ fn take_step(edit company: Company, step: Step) {
     }
   }
 
-  if refusal(company, order) is none { carry_out(edit company, order) }
+  if refusal(company, order) is none { company.carry_out(order) }
 }
 
 test "no run of orders overfills a pen, stacks two shelters or spoils the save" (
   steps: [Step; 12],
 ) {
   var company = Company(1)
-  company.spend(-100_000)
-  company.sites += [Site(:semi, 0), Site(:students, 0)]
+  rig_cash(edit company, 106_000)
+  for place in [Place.semi, Place.students] { rig_site(edit company, Site(place, 0)) }
   for step in steps { take_step(edit company, step) }
 
   for site in company.sites {

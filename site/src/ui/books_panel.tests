@@ -1,6 +1,6 @@
 import test_tabs { css }
 import ../driver { open_game, text_of }
-import ../rules/company { Company }
+import ../rules/company { Company, rig_cash, rig_cottage }
 import ../rules/helpers { run_until }
 
 with test_tabs
@@ -8,11 +8,14 @@ with test_tabs
 test "the books list each day, newest first, and the chart shows the same cash" {
   // Five squares of fescue are just right for two evenings, and nobody grazes.
   var company = Company(1)
-  company.sites[1].lawn.shelters.clear()
-  for edit square in company.sites[1].lawn.squares[..5] { (square.height, square.sprout) = (3, 0) }
-  company.spend(5980)
+  rig_cottage(edit company).lawn.shelters.clear()
+  for edit square in rig_cottage(edit company).lawn.squares[..5] {
+    (square.height, square.sprout) = (3, 0)
+  }
+
+  rig_cash(edit company, 20)
   run_until(edit company, 1)
-  company.sites[1].lawn.squares.truncate(1)
+  rig_cottage(edit company).lawn.squares.truncate(1)
   run_until(edit company, 2)
 
   tab = open_game(company: company)

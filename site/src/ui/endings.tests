@@ -1,7 +1,7 @@
 import json
 import test_tabs { BrowserTab, css, wait }
 import ../driver { famous_company, open_game, play_until, saved_company, text_of }
-import ../rules/company { Company }
+import ../rules/company { Company, rig_cash, rig_site }
 import ../rules/helpers { run_until, run_until_evening }
 import ../rules/site { Site }
 
@@ -11,7 +11,7 @@ fn on_the_eve_of(morning: Int, cash: Int) -> Company {
   var company = famous_company(100_000)
   run_until(edit company, morning - 1)
   run_until_evening(edit company)
-  company.spend(company.books.cash - cash)
+  rig_cash(edit company, cash)
   company
 }
 
@@ -71,7 +71,7 @@ test "a perfect palace wins the warrant, once, and the game goes on" {
     (square.plant, square.height, square.sprout) = (:fescue, 3, 0)
   }
 
-  company.sites.push(palace)
+  rig_site(edit company, palace)
   tab = open_game(company: company)
   tab.click("8×")
   wait(3s)

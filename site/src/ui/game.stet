@@ -77,7 +77,7 @@ pub fn objection(order: Order) -> Text? { orders.refusal(@company, order)?.expla
 
 // Returns whether the order was carried out. If it wasn't, the player has been told why.
 pub fn give(order: Order) -> ignorable Bool {
-  orders.carry_out(edit @company, order) catch Refusal(reason) {
+  @company.carry_out(order) catch Refusal(reason) {
     toasts.show(reason.explanation(), kind: :warning)
     return false
   }

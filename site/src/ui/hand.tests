@@ -1,6 +1,6 @@
 import test_tabs { BrowserTab, css, wait }
 import ../driver { click_square, open_game, point_at_square, saved_company, text_of, touch_square }
-import ../rules/company { Company }
+import ../rules/company { Company, rig_cottage }
 
 with test_tabs
 
@@ -90,7 +90,7 @@ test "clicking the fridge brings the team to the door" {
 
 test "the caption describes a square, and shears cut the tall ones in reach" {
   var company = Company(1)
-  for edit square in company.sites[1].lawn.squares {
+  for edit square in rig_cottage(edit company).lawn.squares {
     if square.plant == :dandelion { square.height = 8 }
   }
 

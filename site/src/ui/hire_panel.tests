@@ -1,5 +1,6 @@
 import test_tabs { BrowserTab, css }
 import ../driver { character, famous_company, open_game, saved_company, text_of }
+import ../rules/company { rig_applicants, rig_loft, rig_site }
 import ../rules/site { Site }
 
 with test_tabs
@@ -7,14 +8,14 @@ with test_tabs
 // The team at Rose Cottage is Pip, who is bossy, and Wheek, who is chatty.
 fn open_rescue(cash: Int) -> BrowserTab {
   var company = famous_company(cash)
-  company.sites.push(Site(:semi, 0))
-  company.loft = 20
-  company.applicants = [
+  rig_site(edit company, Site(:semi, 0))
+  rig_loft(edit company, 20)
+  rig_applicants(edit company, [
     Applicant { characters: [character("Salt", :bossy), character("Pepper", :mellow)] },
     Applicant { characters: [character("Fish", :chatty), character("Chips", :mellow)] },
     Applicant { characters: [character("Maud", :shy)] },
     none,
-  ]
+  ])
   tab = open_game(company: company)
   tab.click("Hire")
   tab

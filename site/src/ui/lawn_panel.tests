@@ -1,13 +1,13 @@
 import test_tabs { css }
 import ../driver { open_game, play_until, text_of }
-import ../rules/company { Company }
+import ../rules/company { Company, rig_cottage }
 import ../rules/helpers { run_until }
 
 with test_tabs
 
 test "the survey counts each kind of square, and the client pays for those that are just right" {
   var company = Company(1)
-  edit lawn = company.sites[1].lawn
+  edit lawn = rig_cottage(edit company).lawn
   for at, edit square in lawn.squares {
     square.height = if at < 7 { 3 } else if at < 9 { 2 } else if at < 12 { 8 } else { 4 }
   }

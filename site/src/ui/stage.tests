@@ -1,6 +1,6 @@
 import test_tabs { BrowserTab, TestColor, wait }
 import ../driver { color_at, open_game }
-import ../rules/company { Company }
+import ../rules/company { Company, rig_cottage, rig_loft }
 import ../rules/helpers { run_until, run_until_evening }
 
 with test_tabs
@@ -20,8 +20,8 @@ fn is_near(color: TestColor, red: Int, green: Int, blue: Int) -> Bool {
 // The four squares along the top of Rose Cottage's lawn are 2, 3, 4 and 8 cm high. Nobody grazes.
 fn striped_company() -> Company {
   var company = Company(1)
-  company.sites[1].lawn.shelters.clear()
-  for at, height in [2, 3, 4, 8] { company.sites[1].lawn.squares[at].height = height }
+  rig_cottage(edit company).lawn.shelters.clear()
+  for at, height in [2, 3, 4, 8] { rig_cottage(edit company).lawn.squares[at].height = height }
   company
 }
 
@@ -44,7 +44,7 @@ test "in the evening there's a coin on the square that was paid for, and not on 
 test "the igloo is painted where it stands, and the fridge lights up only when it's open" {
   is_open = each(false, true)
   var company = Company(1)
-  if is_open { company.sites[1].kitchen.open_fridge() }
+  if is_open { rig_cottage(edit company).kitchen.open_fridge() }
   tab = open_and_paint(company)
   expect is_near(color_at(tab, 5.86, 3.5), 157, 127, 224)
   expect is_near(color_at(tab, -1.84, 2.2), 255, 251, 214) == is_open
@@ -53,7 +53,7 @@ test "the igloo is painted where it stands, and the fridge lights up only when i
 test "the shed shows a bale for every ten helpings" {
   var company = Company(1)
   run_until(edit company, 1)
-  company.loft = 20
+  rig_loft(edit company, 20)
   tab = open_and_paint(company)
   tab.click("The Shed")
   wait(500ms)

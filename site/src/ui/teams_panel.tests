@@ -1,14 +1,15 @@
 import test_tabs { BrowserTab, css, wait }
 import ../driver { character, famous_company, open_game, saved_company, text_of }
+import ../rules/company { rig_hire, rig_site }
 
 with test_tabs
 
 // Pip is bossy and Wheek is chatty. The others start in the shed.
 fn open_board() -> BrowserTab {
   var company = famous_company(3000)
-  company.sites.push(Site(:semi, 0))
-  company.hire([character("Fern", :shy)], :shed)
-  company.hire([character("Bits", :mellow), character("Bobs", :mellow)], :shed)
+  rig_site(edit company, Site(:semi, 0))
+  rig_hire(edit company, [character("Fern", :shy)], :shed)
+  rig_hire(edit company, [character("Bits", :mellow), character("Bobs", :mellow)], :shed)
   tab = open_game(company: company)
   tab.set_frame_rate(20)
   tab.click("Teams")
