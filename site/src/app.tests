@@ -1,3 +1,4 @@
+import json
 import test_tabs { css, open_tab, wait }
 import ./driver { character, open_game, play_until, saved_company, text_of }
 import ./rules/books { dollars }
@@ -83,9 +84,18 @@ test "a second tab takes over, and the first one pauses and follows" {
   expect text_of(first, "#date, #cash") == text_of(second, "#date, #cash")
 }
 
-test "a save that can't be read gives a new company" {
-  tab = open_game()
-  tab.store(:local, "company", `{"company": {"seed": "?"}}`)
+test "a save that can't be read, or breaks a rule, gives a new company" {
+  tab = open_game(company: driver.famous_company(9900))
+  saved = tab.stored(:local, "company") else ""
+  expect text_of(tab, "#cash") == "$99"
+  damaged: Text = each(
+    `{"company": {"seed": "?"}}`,
+    saved.replace(`"wanted":3`, `"wanted":4`),
+    saved.replace(`"posting":"cottage"`, `"posting":"palace"`),
+    saved.replace(",{json.encode(Company(1).motions[1])}", ""),
+  )
+
+  tab.store(:local, "company", damaged)
   tab.reload()
   expect text_of(tab, "#cash") == "$60"
 }

@@ -37,6 +37,21 @@ pub type Company {
 }
   // Whatever else has happened today, every animal has been fed.
   claim every pig in @staff.pigs { pig.fed_on == @books.today.day }
+  // Everyone is somewhere: in the shed, or with a client who has been signed.
+  claim @motions.size == @staff.pigs.size
+  claim @sites.size > 0 and @sites[0].place == :shed
+  // allow(slow-guard): There are only nine places.
+  claim every pig in @staff.pigs {
+    any site in @sites { site.place == pig.posting }
+  }
+  // No client is signed twice, and so none pays twice, and no team gets two turns in a tick.
+  // allow(slow-guard): There are only nine places.
+  claim every later, site in @sites {
+    every earlier in 0..later { @sites[earlier].place != site.place }
+  }
+  // Each lawn is grazed to the height that its client asks for, and counted at that height.
+  claim every site in @sites { site.lawn.wanted == site.place.wanted }
+  claim 0 <= @tick < calendar.ticks_in(@books.today.day) + evening_ticks
   // Only a tick moves the clock, and only an order leaves it still. No third method could keep both
   // of these claims, so those two are the only ways for another module to change a company.
   claim every pub method except [advance] { @day() == old @day() and @tick == old @tick }
@@ -91,9 +106,11 @@ pub fn Company.offers(self) -> List<Place> {
 pub fn Company.winter_bill(self) -> Int { larder.winter_bill(@day(), @staff.pigs.size, @loft) }
 
 // Teams keep their postings through the winter, but spend it in the shed.
-pub fn Company.whereabouts(self, pig: Pig) -> Place {
-  if @season() == :winter { :shed } else { pig.posting }
+fn Company.quarters(self, posting: Place) -> Place {
+  if @season() == :winter { :shed } else { posting }
 }
+
+pub fn Company.whereabouts(self, pig: Pig) -> Place { @quarters(pig.posting) }
 
 pub fn Company.present_at(self, place: Place) -> List<Pig> {
   // Wherever a guinea pig is, its bonded companion is there too.
@@ -131,7 +148,7 @@ spec fn is_a_tick_later(before: Company, after: Company) -> Bool {
 }
 
 spec fn fees_due(sites: [Site]) -> Int {
-  sites.sum(site => site.place.rate * site.lawn.squares.count(it => it.height == site.lawn.wanted))
+  sites.sum(site => site.place.rate * site.lawn.squares.count(it => it.height == site.place.wanted))
 }
 
 fn Company.work_at(edit self, at: Int) {
@@ -176,18 +193,21 @@ fn Company.begin_next_day(edit self) {
   claim @day() == old @day() + 1
 
   was_winter = @season() == :winter
+  @tick = 0
   @serve_breakfast()
   (seed, day) = (@seed, @day())
-  @tick = 0
   for edit site in @sites { site.pass_night(seed, day) }
   for edit motion in @motions { motion.bites = 0 }
-  if was_winter != (@season() == :winter) { @motions = @staff.pigs.map(pig => @arrival(pig)) }
+  if was_winter != (@season() == :winter) {
+    @motions = @staff.pigs.map(pig => @arrival(pig.posting))
+  }
 
   @applicants = refilled(@applicants, @staff, [seed, day, @adverts])
 }
 
 // Anyone who grazed yesterday can do without hay, except in winter.
 fn Company.serve_breakfast(edit self) {
+  proved require @tick == 0
   claim @day() == old @day() + 1
   claim @books.today.purchases == 0 and @books.cash == old @books.cash - @books.today.food
   claim @books.today.food >= @staff.pigs.size * @season().cucumber
@@ -217,6 +237,7 @@ pub fn Company.carry_out(edit self, order: Order) {
 }
 
 fn Company.apply(edit self, order: Order) {
+  proved require orders.obstacle(self, order) is none
   claim @books == old @books
 
   match order {
@@ -235,24 +256,29 @@ fn Company.apply(edit self, order: Order) {
 }
 
 fn Company.hire(edit self, newcomers: [Character], posting: Place) {
+  proved require any site in @sites { site.place == posting }
+
+  arrivals = List.filled(newcomers.size, @arrival(posting))
   @staff.hire(newcomers, posting, @day())
-  for pig in @staff.pigs[@motions.size..] { @motions.push(@arrival(pig)) }
+  @motions += arrivals
 }
 
 fn Company.post(edit self, bond: Int, posting: Place) {
+  proved require any site in @sites { site.place == posting }
+
   travelers = @staff.household(bond).map(pig => (pig.id, @whereabouts(pig)))
   @staff.post(bond, posting)
   for (id, origin) in travelers {
     pig = @staff.pigs[id]
     if @whereabouts(pig) != origin {
-      @motions[id] = Motion { ..@arrival(pig), bites: @motions[id].bites }
+      @motions[id] = Motion { ..@arrival(posting), bites: @motions[id].bites }
     }
   }
 }
 
 // A guinea pig who has just been let out at the gate of wherever it should be.
-fn Company.arrival(self, pig: Pig) -> Motion {
-  Motion { at: gardens.garden(@whereabouts(pig)).gate() }
+fn Company.arrival(self, posting: Place) -> Motion {
+  Motion { at: gardens.garden(@quarters(posting)).gate() }
 }
 
 // Brings a new applicant to every hutch at the rescue.

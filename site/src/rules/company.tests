@@ -142,6 +142,7 @@ test "a saved company carries on just as it would have" {
 
 test "each client counts their own height, and pays their own rate" {
   var company = Company(1)
+  company.carry_out(:post(0, :shed))
   company.sites = [Site(:shed, 0), Site(:students, 0), Site(:bowls, 0)]
   for at in 1..=2 {
     for position, height in [5, 5, 5, 2, 2, 3] {

@@ -88,7 +88,7 @@ pub fn refusal(company: Company, order: Order) -> Refusal? {
   if company.books.cash < 0 { :in_debt } else { :short_by(cost - company.books.cash) }
 }
 
-fn obstacle(company: Company, order: Order) -> Refusal? {
+pub fn obstacle(company: Company, order: Order) -> Refusal? {
   match order {
     :sign(place) if company.site(place) is not none => :unavailable
     :sign(place) => if company.reputation < place.reputation { :unknown_company } else { none }

@@ -6,7 +6,9 @@ import ./places { Place }
 
 // Nobody ever leaves, so a guinea pig's id is its position in the list.
 pub type Staff { pub readonly pigs: List<Pig> = [] }
-  claim every at, pig in @pigs { pig.id == at and pig.bond <= at }
+  claim every at, pig in @pigs { pig.id == at }
+  // A household's bond is the id of its first member, by which the board lists it.
+  claim every at, pig in @pigs { 0 <= pig.bond <= at and @pigs[pig.bond].bond == pig.bond }
   // Bonded companions are never posted to different places.
   // allow(slow-guard): A company has a few dozen staff at most.
   claim every one in @pigs {
