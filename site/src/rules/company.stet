@@ -51,7 +51,17 @@ pub type Company {
   }
   // Each lawn is grazed to the height that its client asks for, and counted at that height.
   claim every site in @sites { site.lawn.wanted == site.place.wanted }
+  // A save may have been edited by hand, so its numbers have to be ones that play could reach.
   claim 0 <= @tick < calendar.ticks_in(@books.today.day) + evening_ticks
+  claim every motion in @motions { motion.is_in_range() }
+  // allow(slow-guard): Each square and shelter is looked at once.
+  claim every site in @sites { site.is_in_range() }
+  claim 0 <= @reputation <= Size.largest() and 0 <= @adverts <= Size.largest()
+  // No team is larger than its pens.
+  // allow(slow-guard): There are only nine places.
+  claim every site in @sites {
+    @staff.pigs.count(pig => pig.posting == site.place) <= site.capacity()
+  }
   // Only a tick moves the clock, and only an order leaves it still. No third method could keep both
   // of these claims, so those two are the only ways for another module to change a company.
   claim every pub method except [advance] { @day() == old @day() and @tick == old @tick }
@@ -185,7 +195,7 @@ fn Company.inspect(edit self) {
   })
 
   @books.collect(@sites.sum(site => site.fee()))
-  @reputation += @sites.sum(site => site.lawn.survey().right)
+  @reputation = Size(@reputation + @sites.sum(site => site.lawn.survey().right))
   if @warrant_day is none and @sites.any(site => site.earns_warrant()) { @warrant_day = day }
 }
 
@@ -255,8 +265,15 @@ fn Company.apply(edit self, order: Order) {
   }
 }
 
+spec fn Company.has_room(self, place: Place, arrivals: Int) -> Bool {
+  any site in @sites {
+    site.place == place
+      and @staff.pigs.count(pig => pig.posting == place) + arrivals <= site.capacity()
+  }
+}
+
 fn Company.hire(edit self, newcomers: [Character], posting: Place) {
-  proved require any site in @sites { site.place == posting }
+  proved require @has_room(posting, newcomers.size)
 
   arrivals = List.filled(newcomers.size, @arrival(posting))
   @staff.hire(newcomers, posting, @day())
@@ -264,7 +281,10 @@ fn Company.hire(edit self, newcomers: [Character], posting: Place) {
 }
 
 fn Company.post(edit self, bond: Int, posting: Place) {
-  proved require any site in @sites { site.place == posting }
+  proved require @has_room(
+    posting,
+    @staff.pigs.count(pig => pig.bond == bond and pig.posting != posting),
+  )
 
   travelers = @staff.household(bond).map(pig => (pig.id, @whereabouts(pig)))
   @staff.post(bond, posting)
@@ -283,7 +303,7 @@ fn Company.arrival(self, posting: Place) -> Motion {
 
 // Brings a new applicant to every hutch at the rescue.
 fn Company.advertise(edit self) {
-  @adverts += 1
+  @adverts = Size(@adverts + 1)
   @applicants = refilled(empty_hutches, @staff, [@seed, @day(), @adverts])
 }
 

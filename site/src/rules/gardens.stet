@@ -1,12 +1,14 @@
 // The layout of each garden. The kitchen is always just beyond its left edge.
-import ./grass { Plant, Spot, Square, tall }
+import ./grass { Coordinate, Plant, Spot, Square, tall }
 import ./luck
 import ./places { Place }
 
 // What a square holds if it isn't grass. Guinea pigs are small enough to go through any of it.
 pub type Scenery = flowers | vegetables | paving | shrub | ornament | straw
 
-pub data Garden { columns: Int, rows: Int, scenery: List<(Spot, Scenery)> }
+type Extent = Coordinate where it > 0
+
+pub data Garden { columns: Extent, rows: Extent, scenery: List<(Spot, Scenery)> }
 
 pub fn garden(place: Place) -> Garden {
   rows = plan(place).lines()
@@ -24,6 +26,8 @@ pub fn Garden.gate(self) -> Spot { Spot { x: @columns - 1, y: @rows - 1 } }
 
 // The grass as it is when a contract begins, and again after each thaw: a little too long all over.
 pub fn fresh_grass(place: Place) -> List<Square> {
+  claim every square in result { square.spot.is_in_range() }
+
   marks(place).filter_map(((spot, mark)) => {
     plant = try plant_for(mark)
     extra = 1 + luck.roll([Int(place), spot.x, spot.y], 4) / 3
@@ -33,9 +37,13 @@ pub fn fresh_grass(place: Place) -> List<Square> {
 }
 
 fn marks(place: Place) -> List<(Spot, u8)> {
+  claim every (spot, _) in result { spot.is_in_range() }
+
   var found = List<(Spot, u8)>()
   for y, row in plan(place).lines() {
-    for x, mark in row.bytes { found.push((Spot { x, y }, mark)) }
+    for x, mark in row.bytes {
+      found.push((Spot { x: Coordinate(x), y: Coordinate(y) }, mark))
+    }
   }
 
   found

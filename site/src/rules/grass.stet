@@ -10,6 +10,11 @@ pub type Height = Int where 0 <= it <= tall
 pub data Spot { x: Int, y: Int }
 pub Spot is Json
 
+// Every garden fits well within this, with its kitchen door.
+pub type Coordinate = Int where -99 <= it <= 99
+
+pub spec fn Spot.is_in_range(self) -> Bool { -99 <= @x <= 99 and -99 <= @y <= 99 }
+
 // How many steps apart two spots are, for someone who can also walk diagonally.
 pub fn Spot.steps_to(self, other: Spot) -> Int { max((@x - other.x).abs(), (@y - other.y).abs()) }
 

@@ -1,7 +1,7 @@
 // What a team does from one tick to the next: where each guinea pig goes, and what it bites.
 import json { Json }
 import ./gardens { Garden }
-import ./grass { Spot }
+import ./grass { Coordinate, Spot }
 import ./kitchen { Kitchen }
 import ./lawn { Lawn }
 import ./luck
@@ -31,6 +31,10 @@ pub data Motion {
 
 pub Motion is Json
 
+pub spec fn Motion.is_in_range(self) -> Bool {
+  @at.is_in_range() and 0 <= @chews < chews_a_bite and 0 <= @bites <= Size.largest()
+}
+
 // What everyone on a team has in common during one tick.
 pub data Shift { team: List<Pig>, garden: Garden, tick: Int, is_over: Bool = false }
 
@@ -38,6 +42,9 @@ fn Shift.has(self, id: Int) -> Bool { @team.any(pig => pig.id == id) }
 
 // `motions` is indexed by id, and covers the whole staff.
 pub fn work(shift: Shift, edit lawn: Lawn, edit kitchen: Kitchen, edit motions: [Motion]) {
+  proved require lawn.is_in_range() and every motion in motions { motion.is_in_range() }
+  claim lawn.is_in_range() and every motion in motions { motion.is_in_range() }
+
   // While a fridge is open nothing is grazed, and everyone who isn't at the door gets nearer to it.
   claim if old kitchen.is_fridge_open() { lawn == old lawn }
   claim every id, before in old motions {
@@ -51,6 +58,8 @@ pub fn work(shift: Shift, edit lawn: Lawn, edit kitchen: Kitchen, edit motions: 
   if kitchen.call is not :quiet { return stampede(shift, edit motions) }
 
   for pig in shift.team {
+    invariant lawn.is_in_range() and every motion in motions { motion.is_in_range() }
+
     motions[pig.id] = if shift.is_over {
       retire(motions[pig.id], resting_place(pig, motions[pig.id], lawn, shift), :resting)
     } else {
@@ -64,12 +73,15 @@ spec fn has_come_nearer(before: Motion, after: Motion, door: Spot) -> Bool {
 }
 
 fn stampede(shift: Shift, edit motions: [Motion]) {
+  proved require every motion in motions { motion.is_in_range() }
+
   door = shift.garden.kitchen_door()
   for id, edit motion in motions {
     invariant every done in 0..id {
       if shift.has(done) { has_come_nearer((old motions)[done], motions[done], door) }
     }
 
+    invariant every it in motions { it.is_in_range() }
     invariant every later in id..motions.size { motions[later] == (old motions)[later] }
 
     if shift.has(id) { motion = come_running(motion, door) }
@@ -84,6 +96,7 @@ fn feels_like_squealing(pig: Pig, motion: Motion, tick: Int) -> Bool {
 }
 
 fn come_running(motion: Motion, door: Spot) -> Motion {
+  proved require motion.at.is_in_range() and door.is_in_range()
   claim result.at.steps_to(door) == max(motion.at.steps_to(door) - running_speed, 0)
 
   at = step(motion.at, door, running_speed)
@@ -105,6 +118,8 @@ spec fn is_beside_a_friend(pig: Pig, team: [Pig], motions: [Motion]) -> Bool {
 
 // Plays one guinea pig's tick, and returns what it's doing afterward.
 fn take_turn(pig: Pig, shift: Shift, edit lawn: Lawn, motions: [Motion]) -> Motion {
+  proved require lawn.is_in_range() and every motion in motions { motion.is_in_range() }
+  claim lawn.is_in_range() and result.is_in_range()
   claim lawn.squares.size == old lawn.squares.size
 
   // A bite takes a centimeter off a tastiest square in reach, and only ever with a friend beside.
@@ -147,7 +162,7 @@ fn take_turn(pig: Pig, shift: Shift, edit lawn: Lawn, motions: [Motion]) -> Moti
   chews = me.chews + chewing_speed(pig, shift.team)
   if chews < chews_a_bite { return Motion { ..me, goal, activity: :grazing, chews } }
   lawn.squares[chosen].height -= 1
-  Motion { ..me, goal, activity: :grazing, chews: chews - chews_a_bite, bites: me.bites + 1 }
+  Motion { ..me, goal, activity: :grazing, chews: chews - chews_a_bite, bites: Size(me.bites + 1) }
 }
 
 fn chewing_speed(pig: Pig, team: [Pig]) -> Int {
@@ -184,7 +199,7 @@ fn resting_place(pig: Pig, motion: Motion, lawn: Lawn, shift: Shift) -> Spot {
   if lawn.squares.is_empty() {
     keys = [pig.bond, (shift.tick + pig.bond * 7) / 20]
     x = luck.roll(keys + [0], shift.garden.columns - 1) + pig.id - pig.bond
-    return Spot { x, y: 1 + luck.roll(keys + [1], shift.garden.rows - 1) }
+    return Spot { x: Coordinate(x), y: 1 + luck.roll(keys + [1], shift.garden.rows - 1) }
   }
 
   nearest = lawn.shelters.min_by(shelter => shelter.spot.steps_to(motion.at))

@@ -31,6 +31,11 @@ pub fn Design.squares_reached(self) -> Int {
 pub data Lawn { wanted: Height, squares: List<Square>, shelters: List<Shelter> = [] }
 pub Lawn is Json
 
+pub spec fn Lawn.is_in_range(self) -> Bool {
+  (every square in @squares { square.spot.is_in_range() })
+    and (every shelter in @shelters { shelter.spot.is_in_range() })
+}
+
 pub fn Lawn.square_at(self, spot: Spot) -> Square? {
   @squares.first_where(square => square.spot == spot)
 }

@@ -1,8 +1,9 @@
 // Which saved games are taken up, and which are refused.
 import json
 import ./advice { advice }
-import ./company { Company }
+import ./company { Company, rig_hire }
 import ./helpers { run_until }
+import ./pigs { Character }
 import ./orders { Order }
 import ./places { Place }
 import ./site { Site }
@@ -28,6 +29,7 @@ test "a save whose parts don't fit together is refused" {
     (`"posting":"cottage"`, `"posting":"palace"`),
     ("{shed},", ""),
     (cottage, "{cottage},{cottage}"),
+    (`"pens":1`, `"pens":4`),
     (`"tick":0`, `"tick":-1`),
     (`"tick":0`, `"tick":116`),
     (`"fed_on":0`, `"fed_on":1`),
@@ -38,4 +40,47 @@ test "a save whose parts don't fit together is refused" {
   saved = json.encode(company)
   expect json.try_decode<Company>(saved) == company
   expect saved.contains(from) and json.try_decode<Company>(saved.replace(from, to)) is none
+}
+
+// Where each number in a save begins and ends.
+fn numbers_in(saved: Str) -> List<(Int, Int)> {
+  digits = ascii_set("0123456789")
+  var found = List<(Int, Int)>()
+  for at in 1..saved.size {
+    if saved[at - 1] == ':' and saved[at].is_digit() {
+      found.push((at, saved.bytes.skip(at, digits)))
+    }
+  }
+
+  found
+}
+
+test "a save with any one number changed is refused, or else can be played" {
+  set_time_limit(120s)
+  var company = Company(1)
+  for _ in 0..226 { company.advance() }
+  company.carry_out(:at(:cottage, :open_fridge))
+  saved = json.encode(company)
+  number = each("-1", "0", "9", "1000000", "9223372036854775807", "-9223372036854775808")
+  var taken_up = 0
+  for (from, to) in numbers_in(saved) {
+    var changed = json.try_decode<Company>("{saved[..from]}{number}{saved[to..]}") else continue
+    taken_up += 1
+    for order in [Order.advertise, :buy_hay(1), :hire(0, :cottage), :at(:cottage, :shear)] {
+      if orders.refusal(changed, order) is none { changed.carry_out(order) }
+    }
+
+    for _ in 0..125 { changed.advance() }
+    expect not advice(changed).is_empty()
+  }
+
+  expect taken_up > 0
+}
+
+test "a save that puts five in a pen for four is refused" {
+  var company = Company(1)
+  rig_hire(edit company, List.filled(3, Character { name: "", temper: :shy, coat: 0 }), :shed)
+  saved = json.encode(company)
+  expect json.try_decode<Company>(saved) == company
+  expect json.try_decode<Company>(saved.replace(`"posting":"shed"`, `"posting":"cottage"`)) is none
 }

@@ -2,7 +2,7 @@
 import json { Json }
 import ./calendar { Day, season }
 import ./gardens
-import ./kitchen { Kitchen }
+import ./kitchen { Kitchen, fridge_ticks }
 import ./lawn { Lawn }
 import ./places { Place }
 
@@ -23,6 +23,10 @@ pub data Site {
 }
 
 pub Site is Json
+
+pub spec fn Site.is_in_range(self) -> Bool {
+  1 <= @pens <= most_pens and 0 <= @kitchen.ticks_left <= fridge_ticks and @lawn.is_in_range()
+}
 
 pub fn Site.new(place: Place, day: Day) -> Site {
   var site = Site {
