@@ -6,11 +6,12 @@ import ./gardens
 import ./grass { Spot }
 import ./grazing { Motion, Shift }
 import ./kitchen
-import ./larder { helpings_a_bale }
+import ./larder { Breakfast, helpings_a_bale }
 import ./lawn { Shelter }
 import ./orders { Order }
 import ./pigs { Character, Pig }
 import ./places { Place }
+import ./promises
 import ./rescue { Applicant }
 import ./site { Inspection, Site }
 import ./staff { Staff }
@@ -51,6 +52,10 @@ pub type Company {
   }
   // Each lawn is grazed to the height that its client asks for, and counted at that height.
   claim every site in @sites { site.lawn.wanted == site.place.wanted }
+  // allow(slow-guard): Each square is looked at once.
+  claim if calendar.season(@books.today.day) == :winter {
+    every site in @sites { site.lawn.is_bare() }
+  }
   // A save may have been edited by hand, so its numbers have to be ones that play could reach.
   claim 0 <= @tick < calendar.ticks_in(@books.today.day) + evening_ticks
   claim every motion in @motions { motion.is_in_range() }
@@ -66,7 +71,11 @@ pub type Company {
   // of these claims, so those two are the only ways for another module to change a company.
   claim every pub method except [advance] { @day() == old @day() and @tick == old @tick }
   claim every pub method except [carry_out] {
-    if old @has_folded() { identical(self, old self) } else { is_a_tick_later(old self, self) }
+    if old @has_folded() {
+      identical(self, old self)
+    } else {
+      promises.is_a_tick_later(old self, self)
+    }
   }
 
 pub Company is Json
@@ -137,28 +146,22 @@ pub fn Company.present_at(self, place: Place) -> List<Pig> {
 
 // Plays one tick. Money moves only at the inspection and at breakfast.
 pub fn Company.advance(edit self) {
-  claim if not old @has_folded() and @day() == old @day() {
-    is_inspection = @tick == calendar.ticks_in(@day())
-    @books.cash == old @books.cash + (if is_inspection { fees_due(@sites) } else { 0 })
-  }
+  spec is_last_tick = old @tick + 1 == calendar.ticks_in(old @day()) + evening_ticks
+  spec is_night = not old @has_folded() and is_last_tick
+  spec is_daytime = not old @has_folded() and not is_last_tick
+  claim if is_night { promises.serves_breakfast(old self, self) }
+  claim if is_night { promises.passes_night(old self, self) }
+  claim if is_daytime { promises.collects_fees(old self, self) }
+
+  // Nobody goes hungry, whatever the company owes, and no client pays for a lawn under snow.
+  claim if is_night { @books.today.food >= @staff.pigs.size * @season().cucumber }
+  claim if @season() == :winter { @books.cash <= old @books.cash }
 
   if @has_folded() { return }
   if @tick + 1 >= calendar.ticks_in(@day()) + evening_ticks { return @begin_next_day() }
   for at in 0..@sites.size { @work_at(at) }
   @tick += 1
   if @tick == calendar.ticks_in(@day()) { @inspect() }
-}
-
-spec fn is_a_tick_later(before: Company, after: Company) -> Bool {
-  if before.tick + 1 < calendar.ticks_in(before.day()) + evening_ticks {
-    after.day() == before.day() and after.tick == before.tick + 1
-  } else {
-    after.day() == before.day() + 1 and after.tick == 0
-  }
-}
-
-spec fn fees_due(sites: [Site]) -> Int {
-  sites.sum(site => site.place.rate * site.lawn.squares.count(it => it.height == site.place.wanted))
 }
 
 fn Company.work_at(edit self, at: Int) {
@@ -184,7 +187,7 @@ fn Company.snack_times(self, place: Place) -> List<Int> {
 }
 
 fn Company.inspect(edit self) {
-  claim @books.cash == old @books.cash + fees_due(@sites)
+  claim @books.cash == old @books.cash + promises.fees_due(@sites)
 
   day = @day()
   @sites = @sites.map(site => {
@@ -201,12 +204,20 @@ fn Company.inspect(edit self) {
 
 fn Company.begin_next_day(edit self) {
   claim @day() == old @day() + 1
+  claim promises.serves_breakfast(old self, self) and promises.passes_night(old self, self)
 
-  was_winter = @season() == :winter
+  (seed, day, was_winter) = (@seed, @day() + 1, @season() == :winter)
+  meal = @breakfast_on(day)
   @tick = 0
-  @serve_breakfast()
-  (seed, day) = (@seed, @day())
-  for edit site in @sites { site.pass_night(seed, day) }
+  @loft -= meal.from_loft
+  @books.open_next_day(meal.cost)
+  @staff.mark_fed(day)
+  for at, edit site in @sites {
+    invariant every done in 0..at { promises.wakes_on(day, (old @sites)[done], @sites[done]) }
+
+    site.pass_night(seed, day)
+  }
+
   for edit motion in @motions { motion.bites = 0 }
   if was_winter != (@season() == :winter) {
     @motions = @staff.pigs.map(pig => @arrival(pig.posting))
@@ -216,19 +227,10 @@ fn Company.begin_next_day(edit self) {
 }
 
 // Anyone who grazed yesterday can do without hay, except in winter.
-fn Company.serve_breakfast(edit self) {
-  proved require @tick == 0
-  claim @day() == old @day() + 1
-  claim @books.today.purchases == 0 and @books.cash == old @books.cash - @books.today.food
-  claim @books.today.food >= @staff.pigs.size * @season().cucumber
-
-  day = @day() + 1
+fn Company.breakfast_on(self, day: Day) -> Breakfast {
   is_winter = calendar.season(day) == :winter
   needing_hay = @staff.pigs.count(pig => is_winter or @motions[pig.id].bites == 0)
-  meal = larder.breakfast(day, @staff.pigs.size, needing_hay, @loft)
-  @loft -= meal.from_loft
-  @books.open_next_day(meal.cost)
-  @staff.mark_fed(day)
+  larder.breakfast(day, @staff.pigs.size, needing_hay, @loft)
 }
 
 pub fn Company.carry_out(edit self, order: Order) {

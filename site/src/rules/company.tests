@@ -1,4 +1,5 @@
 import ./helpers { run_until, run_until_evening }
+import ./pigs { Temper }
 
 // Only this module may write a company's fields, so other tests set their scenes through these.
 pub fn rig_cash(edit company: Company, cash: Int) { company.books.spend(company.books.cash - cash) }
@@ -67,6 +68,29 @@ test "winter earns nothing, and costs exactly what was forecast" {
   expect company.books.cash == cash - forecast and company.loft == max(loft - 16, 0)
   expect company.present_at(:cottage).size == 2
   expect company.sites[1].lawn.squares == gardens.fresh_grass(:cottage)
+}
+
+test "on any evening from the last of autumn, the bill is what the rest of winter costs" (
+  singles: [Temper; 5],
+  loft: u8,
+) {
+  set_time_limit(120s)
+  var company = Company(2)
+  rig_cash(edit company, 100_000)
+  run_until(edit company, 20)
+  for at, temper in singles {
+    company.hire([Character { name: "", temper, coat: 0 }], if at < 2 { :cottage } else { :shed })
+  }
+
+  company.loft = loft / 4
+  var expected = List<Int>()
+  for morning in 21..=28 {
+    run_until_evening(edit company)
+    expected.push(company.books.cash - company.winter_bill())
+    run_until(edit company, morning)
+  }
+
+  expect expected == List.filled(8, company.books.cash)
 }
 
 test "a company with no money still feeds everyone, until it owes too much and folds" {

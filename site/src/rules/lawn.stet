@@ -36,6 +36,10 @@ pub spec fn Lawn.is_in_range(self) -> Bool {
     and (every shelter in @shelters { shelter.spot.is_in_range() })
 }
 
+pub spec fn Lawn.is_bare(self) -> Bool {
+  every square in @squares { square.height == 0 }
+}
+
 pub fn Lawn.square_at(self, spot: Spot) -> Square? {
   @squares.first_where(square => square.spot == spot)
 }

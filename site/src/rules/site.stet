@@ -5,6 +5,7 @@ import ./gardens
 import ./kitchen { Kitchen, fridge_ticks }
 import ./lawn { Lawn }
 import ./places { Place }
+import ./promises
 
 pub const places_a_pen = 4
 pub const most_pens = 3
@@ -54,6 +55,7 @@ pub fn Site.earns_warrant(self) -> Bool {
 // Gets the site ready for the morning of `day`.
 pub fn Site.pass_night(edit self, seed: Int, day: Day) {
   require day > 0
+  claim promises.wakes_on(day, old self, self)
 
   @kitchen = Kitchen {}
   if season(day) == :winter {
