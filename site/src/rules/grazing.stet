@@ -2,6 +2,7 @@
 import json { Json }
 import ./gardens { Garden }
 import ./grass { Coordinate, Spot }
+import ./grazing_promises { are_friends, steps }
 import ./kitchen { Kitchen }
 import ./lawn { Lawn }
 import ./luck
@@ -69,7 +70,7 @@ pub fn work(shift: Shift, edit lawn: Lawn, edit kitchen: Kitchen, edit motions: 
 }
 
 spec fn has_come_nearer(before: Motion, after: Motion, door: Spot) -> Bool {
-  after.at == door or after.at.steps_to(door) < before.at.steps_to(door)
+  after.at == door or steps(after.at, door) < steps(before.at, door)
 }
 
 fn stampede(shift: Shift, edit motions: [Motion]) {
@@ -96,8 +97,7 @@ fn feels_like_squealing(pig: Pig, motion: Motion, tick: Int) -> Bool {
 }
 
 fn come_running(motion: Motion, door: Spot) -> Motion {
-  proved require motion.at.is_in_range() and door.is_in_range()
-  claim result.at.steps_to(door) == max(motion.at.steps_to(door) - running_speed, 0)
+  claim steps(result.at, door) == max(steps(motion.at, door) - running_speed, 0)
 
   at = step(motion.at, door, running_speed)
   Motion { ..motion, at, goal: none, activity: if at == door { :begging } else { :running } }
@@ -112,7 +112,7 @@ fn step(from: Spot, to: Spot, speed: Size) -> Spot {
 
 spec fn is_beside_a_friend(pig: Pig, team: [Pig], motions: [Motion]) -> Bool {
   any friend in team {
-    pig.is_friend_of(friend) and motions[friend.id].at.steps_to(motions[pig.id].at) <= 1
+    are_friends(pig, friend) and steps(motions[friend.id].at, motions[pig.id].at) <= 1
   }
 }
 
@@ -132,7 +132,7 @@ fn take_turn(pig: Pig, shift: Shift, edit lawn: Lawn, motions: [Motion]) -> Moti
   }
 
   // Nobody with a friend on the team stands idle while there's something to eat.
-  claim if (any friend in shift.team { pig.is_friend_of(friend) })
+  claim if (any friend in shift.team { are_friends(pig, friend) })
       and (any at in 0..old lawn.squares.size { (old lawn).is_tastiest(at) }) {
     any at, square in old lawn.squares { (old lawn).is_tastiest(at) and result.goal == square.spot }
   }

@@ -1,6 +1,7 @@
 // A client's lawn: its squares, the shelters that stand on it, and what it's worth at inspection.
 import json { Json }
 import ./grass { Height, Spot, Square, Vigor, tall }
+import ./grazing_promises { is_best_on, is_in_reach }
 
 // Shears leave a tall patch at this height, which the staff will eat.
 pub const sheared_height = 6
@@ -53,6 +54,8 @@ pub fn Lawn.has_room_at(self, spot: Spot) -> Bool {
 }
 
 pub fn Lawn.is_sheltered(self, spot: Spot) -> Bool {
+  claim result == is_in_reach(self, spot)
+
   @shelters.any(shelter => shelter.reaches(spot))
 }
 
@@ -79,12 +82,7 @@ pub fn Lawn.tastiest(self) -> List<Int> {
 }
 
 pub spec fn Lawn.is_tastiest(self, at: Int) -> Bool {
-  0 <= at < @squares.size
-    and @is_sheltered(@squares[at].spot)
-    and @squares[at].taste(@wanted) > 0
-    and every other in @squares {
-      if @is_sheltered(other.spot) { other.taste(@wanted) <= @squares[at].taste(@wanted) }
-    }
+  0 <= at < @squares.size and is_best_on(self, @squares[at], @squares[at].height)
 }
 
 // How the squares measure up to what the client asked for. `long` leaves out the tall ones.

@@ -1,6 +1,7 @@
 // A guinea pig, and whom it gets along with.
 import json { Json }
 import ./calendar { Day }
+import ./grazing_promises { are_friends }
 import ./places { Place }
 
 // `jaws` is how much chewing a guinea pig gets done in a tick.
@@ -33,6 +34,7 @@ pub data Pig { key id: Int, bond: Int, character: Character, posting: Place, fed
 pub Pig is Json
 
 pub fn Pig.is_friend_of(self, other: Pig) -> Bool {
+  claim result == are_friends(self, other)
   claim if @id == other.id { not result }
   claim if @id != other.id and @bond == other.bond { result }
 
