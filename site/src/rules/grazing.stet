@@ -2,7 +2,10 @@
 import json { Json }
 import ./gardens { Garden }
 import ./grass { Coordinate, Spot }
-import ./grazing_promises { are_friends, steps }
+import ./grazing_promises {
+  Sight, are_friends, bites_beside_a_friend, bites_of, grass_on, is_a_team, is_eaten_by,
+  loses_only_the_tastiest, steps,
+}
 import ./kitchen { Kitchen }
 import ./lawn { Lawn }
 import ./luck
@@ -44,7 +47,18 @@ fn Shift.has(self, id: Int) -> Bool { @team.any(pig => pig.id == id) }
 // `motions` is indexed by id, and covers the whole staff.
 pub fn work(shift: Shift, edit lawn: Lawn, edit kitchen: Kitchen, edit motions: [Motion]) {
   proved require lawn.is_in_range() and every motion in motions { motion.is_in_range() }
+  proved require is_a_team(shift.team, motions)
+  spec start = Sight { lawn: old lawn, motions: old motions }
   claim lawn.is_in_range() and every motion in motions { motion.is_in_range() }
+  claim every id, before in old motions { shift.has(id) or motions[id] == before }
+  claim loses_only_the_tastiest(old lawn, lawn)
+  claim is_eaten_by(shift.team, start, Sight { lawn, motions })
+  claim every pig in shift.team {
+    bites_beside_a_friend(pig, shift.team, start, Sight { lawn, motions })
+  }
+
+  claim grass_on(lawn) + bites_of(motions) == grass_on(old lawn) + bites_of(old motions)
+  claim if shift.is_over { lawn == old lawn }
 
   // While a fridge is open nothing is grazed, and everyone who isn't at the door gets nearer to it.
   claim if old kitchen.is_fridge_open() { lawn == old lawn }
@@ -58,8 +72,21 @@ pub fn work(shift: Shift, edit lawn: Lawn, edit kitchen: Kitchen, edit motions: 
   if squealer is some(pig) { kitchen.hear_squeal(pig.id) }
   if kitchen.call is not :quiet { return stampede(shift, edit motions) }
 
-  for pig in shift.team {
+  for turn, pig in shift.team {
     invariant lawn.is_in_range() and every motion in motions { motion.is_in_range() }
+    invariant every id, before in old motions { shift.has(id) or motions[id] == before }
+    invariant every later in turn..shift.team.size {
+      motions[shift.team[later].id] == (old motions)[shift.team[later].id]
+    }
+
+    invariant loses_only_the_tastiest(old lawn, lawn)
+    invariant is_eaten_by(shift.team, start, Sight { lawn, motions })
+    invariant every done in 0..turn {
+      bites_beside_a_friend(shift.team[done], shift.team, start, Sight { lawn, motions })
+    }
+
+    invariant grass_on(lawn) + bites_of(motions) == grass_on(old lawn) + bites_of(old motions)
+    invariant if shift.is_over { lawn == old lawn }
 
     motions[pig.id] = if shift.is_over {
       retire(motions[pig.id], resting_place(pig, motions[pig.id], lawn, shift), :resting)
@@ -73,17 +100,31 @@ spec fn has_come_nearer(before: Motion, after: Motion, door: Spot) -> Bool {
   after.at == door or steps(after.at, door) < steps(before.at, door)
 }
 
+// Those on the team make for the door, with nothing eaten, and the rest of the staff are left
+// alone.
+spec fn has_answered(shift: Shift, id: Int, before: Motion, after: Motion) -> Bool {
+  if shift.has(id) {
+    has_come_nearer(before, after, shift.garden.kitchen_door()) and after.bites == before.bites
+  } else {
+    after == before
+  }
+}
+
 fn stampede(shift: Shift, edit motions: [Motion]) {
   proved require every motion in motions { motion.is_in_range() }
+  claim every motion in motions { motion.is_in_range() }
+  claim every id, before in old motions { has_answered(shift, id, before, motions[id]) }
+  claim bites_of(motions) == bites_of(old motions)
 
   door = shift.garden.kitchen_door()
   for id, edit motion in motions {
     invariant every done in 0..id {
-      if shift.has(done) { has_come_nearer((old motions)[done], motions[done], door) }
+      has_answered(shift, done, (old motions)[done], motions[done])
     }
 
     invariant every it in motions { it.is_in_range() }
     invariant every later in id..motions.size { motions[later] == (old motions)[later] }
+    invariant bites_of(motions) == bites_of(old motions)
 
     if shift.has(id) { motion = come_running(motion, door) }
   }
@@ -116,6 +157,19 @@ spec fn is_beside_a_friend(pig: Pig, team: [Pig], motions: [Motion]) -> Bool {
   }
 }
 
+spec fn is_one_bite(before: Lawn, after: Lawn, bitten: Int) -> Bool {
+  after.wanted == before.wanted
+    and after.shelters == before.shelters
+    and after.squares.size == before.squares.size
+    and every at, was in before.squares {
+      now = after.squares[at]
+      now.spot == was.spot
+        and now.plant == was.plant
+        and now.sprout == was.sprout
+        and now.height == was.height - Int(at == bitten)
+    }
+}
+
 // Plays one guinea pig's tick, and returns what it's doing afterward.
 fn take_turn(pig: Pig, shift: Shift, edit lawn: Lawn, motions: [Motion]) -> Motion {
   proved require lawn.is_in_range() and every motion in motions { motion.is_in_range() }
@@ -129,6 +183,14 @@ fn take_turn(pig: Pig, shift: Shift, edit lawn: Lawn, motions: [Motion]) -> Moti
         and before.spot == motions[pig.id].at
         and lawn.squares[at].height == before.height - 1
         and is_beside_a_friend(pig, shift.team, motions))
+  }
+
+  // A bite is counted just when one is taken, and it's the only change to the lawn.
+  claim result.bites == motions[pig.id].bites + (grass_on(old lawn) - grass_on(lawn))
+  claim lawn == old lawn or any at in 0..old lawn.squares.size {
+    is_one_bite(old lawn, lawn, at)
+      and result.at == motions[pig.id].at
+      and result.bites == motions[pig.id].bites + 1
   }
 
   // Nobody with a friend on the team stands idle while there's something to eat.

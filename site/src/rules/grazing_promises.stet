@@ -1,6 +1,7 @@
 // The rules of README.md about one team and one lawn, over a tick. These are only for proofs. They
 // say each rule afresh, so that a slip in the code isn't also here.
 import ./grass { Plant, Spot, Square }
+import ./grazing { Motion }
 import ./lawn { Lawn }
 import ./pigs { Pig, Temper }
 
@@ -46,4 +47,62 @@ pub spec fn is_best_on(lawn: Lawn, square: Square, height: Int) -> Bool {
   is_in_reach(lawn, square.spot) and best > 0 and every other in lawn.squares {
     if is_in_reach(lawn, other.spot) { taste(other.plant, other.height, lawn.wanted) <= best }
   }
+}
+
+// Several bites may be taken in a tick, so each square is judged at its last one, against all
+// that's left afterward. Nothing else about the lawn changes.
+pub spec fn loses_only_the_tastiest(before: Lawn, after: Lawn) -> Bool {
+  after.wanted == before.wanted
+    and after.shelters == before.shelters
+    and after.squares.size == before.squares.size
+    and every at, was in before.squares {
+      now = after.squares[at]
+      now.spot == was.spot
+        and now.plant == was.plant
+        and now.sprout == was.sprout
+        and (now.height == was.height
+          or (now.height < was.height < 8 and is_best_on(after, was, now.height + 1)))
+    }
+}
+
+// A lawn, and the motions of the whole staff, at one moment.
+pub spec data Sight { lawn: Lawn, motions: [Motion] }
+
+pub spec fn grass_on(lawn: Lawn) -> Int { lawn.squares.sum(square => square.height) }
+
+pub spec fn bites_of(motions: [Motion]) -> Int { motions.sum(motion => motion.bites) }
+
+// Whoever is on the team has to be on the staff, and is listed once.
+pub spec fn is_a_team(team: [Pig], motions: [Motion]) -> Bool {
+  every later, pig in team {
+    0 <= pig.id < motions.size and every earlier in 0..later { team[earlier].id != pig.id }
+  }
+}
+
+// If a square is shorter, then someone on the team was standing on it, and has taken a bite.
+pub spec fn is_eaten_by(team: [Pig], before: Sight, after: Sight) -> Bool {
+  every at, square in before.lawn.squares {
+    after.lawn.squares[at].height == square.height or any pig in team {
+      before.motions[pig.id].at == square.spot
+        and after.motions[pig.id].bites > before.motions[pig.id].bites
+    }
+  }
+}
+
+// Each bite that's counted was taken from the square underfoot, beside a friend, one to a tick.
+// They take turns, so a friend counts if it's within a step as the tick begins or as it ends.
+pub spec fn bites_beside_a_friend(pig: Pig, team: [Pig], before: Sight, after: Sight) -> Bool {
+  (was, now) = (before.motions[pig.id], after.motions[pig.id])
+  is_underfoot = any at, square in before.lawn.squares {
+    square.spot == was.at and after.lawn.squares[at].height < square.height
+  }
+
+  has_company = any friend in team {
+    are_friends(pig, friend)
+      and (steps(before.motions[friend.id].at, was.at) <= 1
+        or steps(after.motions[friend.id].at, was.at) <= 1)
+  }
+
+  now.bites == was.bites
+    or (now.bites == was.bites + 1 and now.at == was.at and is_underfoot and has_company)
 }
