@@ -3,8 +3,9 @@ import json { Json }
 import ./gardens { Garden }
 import ./grass { Coordinate, Spot }
 import ./grazing_promises {
-  Sight, are_friends, bites_beside_a_friend, bites_of, grass_on, is_a_team, is_eaten_by,
-  loses_only_the_tastiest, steps,
+  Sight, are_friends, bites_beside_a_friend, bites_of, comes_nearer, comes_running, has_food,
+  is_a_squeal, keeps_busy, makes_for, grass_on, is_a_team, is_eaten_by, loses_only_the_tastiest,
+  steps,
 }
 import ./kitchen { Kitchen }
 import ./lawn { Lawn }
@@ -59,13 +60,14 @@ pub fn work(shift: Shift, edit lawn: Lawn, edit kitchen: Kitchen, edit motions: 
 
   claim grass_on(lawn) + bites_of(motions) == grass_on(old lawn) + bites_of(old motions)
   claim if shift.is_over { lawn == old lawn }
+  claim kitchen == old kitchen
+    or (old kitchen.call is :quiet and is_a_squeal(shift.team, old motions, old kitchen, kitchen))
+  claim if kitchen.call is not :quiet {
+    comes_running(shift.team, shift.garden.kitchen_door(), start, Sight { lawn, motions })
+  }
 
-  // While a fridge is open nothing is grazed, and everyone who isn't at the door gets nearer to it.
-  claim if old kitchen.is_fridge_open() { lawn == old lawn }
-  claim every id, before in old motions {
-    if old kitchen.is_fridge_open() and shift.has(id) {
-      has_come_nearer(before, motions[id], shift.garden.kitchen_door())
-    }
+  claim if kitchen.call is :quiet and not shift.is_over {
+    every pig in shift.team { keeps_busy(pig, shift.team, start, Sight { lawn, motions }) }
   }
 
   squealer = shift.team.first_where(pig => feels_like_squealing(pig, motions[pig.id], shift.tick))
@@ -87,6 +89,9 @@ pub fn work(shift: Shift, edit lawn: Lawn, edit kitchen: Kitchen, edit motions: 
 
     invariant grass_on(lawn) + bites_of(motions) == grass_on(old lawn) + bites_of(old motions)
     invariant if shift.is_over { lawn == old lawn }
+    invariant every done in 0..turn {
+      shift.is_over or keeps_busy(shift.team[done], shift.team, start, Sight { lawn, motions })
+    }
 
     motions[pig.id] = if shift.is_over {
       retire(motions[pig.id], resting_place(pig, motions[pig.id], lawn, shift), :resting)
@@ -96,15 +101,11 @@ pub fn work(shift: Shift, edit lawn: Lawn, edit kitchen: Kitchen, edit motions: 
   }
 }
 
-spec fn has_come_nearer(before: Motion, after: Motion, door: Spot) -> Bool {
-  after.at == door or steps(after.at, door) < steps(before.at, door)
-}
-
 // Those on the team make for the door, with nothing eaten, and the rest of the staff are left
 // alone.
 spec fn has_answered(shift: Shift, id: Int, before: Motion, after: Motion) -> Bool {
   if shift.has(id) {
-    has_come_nearer(before, after, shift.garden.kitchen_door()) and after.bites == before.bites
+    comes_nearer(shift.garden.kitchen_door(), before, after) and after.bites == before.bites
   } else {
     after == before
   }
@@ -194,9 +195,16 @@ fn take_turn(pig: Pig, shift: Shift, edit lawn: Lawn, motions: [Motion]) -> Moti
   }
 
   // Nobody with a friend on the team stands idle while there's something to eat.
-  claim if (any friend in shift.team { are_friends(pig, friend) })
-      and (any at in 0..old lawn.squares.size { (old lawn).is_tastiest(at) }) {
-    any at, square in old lawn.squares { (old lawn).is_tastiest(at) and result.goal == square.spot }
+  claim if (any friend in shift.team { are_friends(pig, friend) }) and has_food(old lawn) {
+    any at, square in old lawn.squares {
+      (old lawn).is_tastiest(at)
+        and makes_for(
+          square.spot,
+          motions[pig.id],
+          result,
+          is_beside_a_friend(pig, shift.team, motions),
+        )
+    }
   }
 
   me = motions[pig.id]

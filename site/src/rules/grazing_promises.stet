@@ -2,6 +2,7 @@
 // say each rule afresh, so that a slip in the code isn't also here.
 import ./grass { Plant, Spot, Square }
 import ./grazing { Motion }
+import ./kitchen { Kitchen }
 import ./lawn { Lawn }
 import ./pigs { Pig, Temper }
 
@@ -105,4 +106,53 @@ pub spec fn bites_beside_a_friend(pig: Pig, team: [Pig], before: Sight, after: S
 
   now.bites == was.bites
     or (now.bites == was.bites + 1 and now.at == was.at and is_underfoot and has_company)
+}
+
+// Nobody with a friend on the team stands idle while there's something to eat. It aims for a
+// tastiest square and gets nearer to it. Once it's there, it chews if a friend stays beside it.
+pub spec fn keeps_busy(pig: Pig, team: [Pig], before: Sight, after: Sight) -> Bool {
+  (was, now) = (before.motions[pig.id], after.motions[pig.id])
+  has_friend = any friend in team { are_friends(pig, friend) }
+  has_company = any friend in team {
+    are_friends(pig, friend)
+      and steps(before.motions[friend.id].at, was.at) <= 1
+      and steps(after.motions[friend.id].at, was.at) <= 1
+  }
+
+  not has_friend or not has_food(after.lawn) or any square in before.lawn.squares {
+    is_best_on(after.lawn, square, square.height) and makes_for(square.spot, was, now, has_company)
+  }
+}
+
+pub spec fn has_food(lawn: Lawn) -> Bool {
+  any square in lawn.squares {
+    is_in_reach(lawn, square.spot) and taste(square.plant, square.height, lawn.wanted) > 0
+  }
+}
+
+pub spec fn makes_for(goal: Spot, was: Motion, now: Motion, has_company: Bool) -> Bool {
+  is_chewing = now.chews > was.chews or now.bites > was.bites
+  now.goal == goal
+    and (if was.at == goal { is_chewing or not has_company } else { comes_nearer(goal, was, now) })
+}
+
+pub spec fn comes_nearer(spot: Spot, was: Motion, now: Motion) -> Bool {
+  now.at == spot or steps(now.at, spot) < steps(was.at, spot)
+}
+
+// Nothing is grazed, and everyone who isn't at the door gets nearer to it.
+pub spec fn comes_running(team: [Pig], door: Spot, before: Sight, after: Sight) -> Bool {
+  after.lawn == before.lawn and every pig in team {
+    comes_nearer(door, before.motions[pig.id], after.motions[pig.id])
+  }
+}
+
+// A squeal comes from someone chatty who is grazing at the kitchen end, and works once a day.
+pub spec fn is_a_squeal(team: [Pig], motions: [Motion], before: Kitchen, after: Kitchen) -> Bool {
+  not before.has_had_squeal and after.has_had_squeal and any pig in team {
+    after.call == :squeal(pig.id)
+      and pig.character.temper == :chatty
+      and motions[pig.id].activity == :grazing
+      and motions[pig.id].at.x < 2
+  }
 }

@@ -1,7 +1,7 @@
 // A client's lawn: its squares, the shelters that stand on it, and what it's worth at inspection.
 import json { Json }
 import ./grass { Height, Spot, Square, Vigor, tall }
-import ./grazing_promises { is_best_on, is_in_reach }
+import ./grazing_promises { has_food, is_best_on, is_in_reach }
 
 // Shears leave a tall patch at this height, which the staff will eat.
 pub const sheared_height = 6
@@ -70,6 +70,8 @@ pub fn Lawn.tastiest(self) -> List<Int> {
   claim every at in 0..@squares.size {
     if @is_tastiest(at) { result.has(at) }
   }
+
+  claim if has_food(self) { not result.is_empty() }
 
   appeals = @squares.map(square => @appeal(square))
   best = appeals.max() else 0
