@@ -152,6 +152,14 @@ pub fn Company.advance(edit self) {
   claim if is_night { promises.serves_breakfast(old self, self) }
   claim if is_night { promises.passes_night(old self, self) }
   claim if is_daytime { promises.collects_fees(old self, self) }
+  claim if is_daytime {
+    @sites.size == old @sites.size
+      and every at, site in @sites { promises.is_worked(old self, at, site, @motions) }
+  }
+
+  claim if is_daytime {
+    promises.grass_and_bites(self) == promises.grass_and_bites(old self)
+  }
 
   // Nobody goes hungry, whatever the company owes, and no client pays for a lawn under snow.
   claim if is_night { @books.today.food >= @staff.pigs.size * @season().cucumber }
@@ -159,12 +167,62 @@ pub fn Company.advance(edit self) {
 
   if @has_folded() { return }
   if @tick + 1 >= calendar.ticks_in(@day()) + evening_ticks { return @begin_next_day() }
-  for at in 0..@sites.size { @work_at(at) }
+  @work_everywhere()
   @tick += 1
   if @tick == calendar.ticks_in(@day()) { @inspect() }
 }
 
+fn Company.work_everywhere(edit self) {
+  claim @sites.size == old @sites.size
+  claim every at, site in @sites {
+    site.place == (old @sites)[at].place and promises.is_worked(old self, at, site, @motions)
+  }
+
+  claim promises.grass_and_bites(self) == promises.grass_and_bites(old self)
+
+  for at in 0..@sites.size {
+    invariant @sites.size == old @sites.size
+    invariant every done in 0..at {
+      @sites[done].place == (old @sites)[done].place
+        and promises.is_worked(old self, done, @sites[done], @motions)
+    }
+
+    invariant every later in at..@sites.size { @sites[later] == (old @sites)[later] }
+    invariant every later in at..@sites.size {
+      every pig in promises.team_at(old self, @sites[later].place) {
+        @motions[pig.id] == (old @motions)[pig.id]
+      }
+    }
+
+    invariant promises.grass_and_bites(self) == promises.grass_and_bites(old self)
+
+    spec meanwhile = self
+    @work_at(at)
+    proof promises.other_teams_dont_matter(old self, meanwhile, at, @sites[at], @motions, @motions)
+    prove every done in 0..at { promises.is_worked(old self, done, @sites[done], @motions) } by {
+      promises.other_teams_dont_matter(
+        old self,
+        old self,
+        done,
+        @sites[done],
+        meanwhile.motions,
+        @motions,
+      )
+    }
+  }
+}
+
 fn Company.work_at(edit self, at: Int) {
+  proved require 0 <= at < @sites.size
+  claim @sites.size == old @sites.size and @sites[at].place == (old @sites)[at].place
+  claim every other, site in @sites { other == at or site == (old @sites)[other] }
+  claim every pig in @staff.pigs {
+    @whereabouts(pig) == @sites[at].place or @motions[pig.id] == (old @motions)[pig.id]
+  }
+
+  claim promises.is_worked(old self, at, @sites[at], @motions)
+  claim promises.grass_and_bites(self) == promises.grass_and_bites(old self)
+
   place = @sites[at].place
   shift = Shift {
     team: @present_at(place),

@@ -3,9 +3,8 @@ import json { Json }
 import ./gardens { Garden }
 import ./grass { Coordinate, Spot }
 import ./grazing_promises {
-  Sight, are_friends, bites_beside_a_friend, bites_of, comes_nearer, comes_running, has_food,
-  is_a_squeal, keeps_busy, makes_for, grass_on, is_a_team, is_eaten_by, loses_only_the_tastiest,
-  steps,
+  Sight, are_friends, bites_beside_a_friend, bites_of, comes_nearer, has_food, is_a_squeal, works,
+  keeps_busy, makes_for, grass_on, is_a_team, is_eaten_by, loses_only_the_tastiest, steps,
 }
 import ./kitchen { Kitchen }
 import ./lawn { Lawn }
@@ -52,23 +51,14 @@ pub fn work(shift: Shift, edit lawn: Lawn, edit kitchen: Kitchen, edit motions: 
   spec start = Sight { lawn: old lawn, motions: old motions }
   claim lawn.is_in_range() and every motion in motions { motion.is_in_range() }
   claim every id, before in old motions { shift.has(id) or motions[id] == before }
-  claim loses_only_the_tastiest(old lawn, lawn)
-  claim is_eaten_by(shift.team, start, Sight { lawn, motions })
-  claim every pig in shift.team {
-    bites_beside_a_friend(pig, shift.team, start, Sight { lawn, motions })
-  }
+  claim works(shift.team, shift.garden.kitchen_door(), kitchen.call, shift.is_over, start, Sight {
+    lawn,
+    motions,
+  })
 
   claim grass_on(lawn) + bites_of(motions) == grass_on(old lawn) + bites_of(old motions)
-  claim if shift.is_over { lawn == old lawn }
   claim kitchen == old kitchen
     or (old kitchen.call is :quiet and is_a_squeal(shift.team, old motions, old kitchen, kitchen))
-  claim if kitchen.call is not :quiet {
-    comes_running(shift.team, shift.garden.kitchen_door(), start, Sight { lawn, motions })
-  }
-
-  claim if kitchen.call is :quiet and not shift.is_over {
-    every pig in shift.team { keeps_busy(pig, shift.team, start, Sight { lawn, motions }) }
-  }
 
   squealer = shift.team.first_where(pig => feels_like_squealing(pig, motions[pig.id], shift.tick))
   if squealer is some(pig) { kitchen.hear_squeal(pig.id) }

@@ -2,7 +2,7 @@
 // say each rule afresh, so that a slip in the code isn't also here.
 import ./grass { Plant, Spot, Square }
 import ./grazing { Motion }
-import ./kitchen { Kitchen }
+import ./kitchen { Call, Kitchen, squeal_ticks }
 import ./lawn { Lawn }
 import ./pigs { Pig, Temper }
 
@@ -80,6 +80,29 @@ pub spec fn is_a_team(team: [Pig], motions: [Motion]) -> Bool {
   }
 }
 
+// All that a team does in a tick. `call` is what's to be heard from the kitchen during it.
+pub spec fn works(
+  team: [Pig],
+  door: Spot,
+  call: Call,
+  is_over: Bool,
+  before: Sight,
+  after: Sight,
+) -> Bool {
+  is_fair = loses_only_the_tastiest(before.lawn, after.lawn)
+    and is_eaten_by(team, before, after)
+    and every pig in team { bites_beside_a_friend(pig, team, before, after) }
+
+  is_fair
+    and if call is not :quiet {
+      comes_running(team, door, before, after)
+    } else if is_over {
+      after.lawn == before.lawn
+    } else {
+      every pig in team { keeps_busy(pig, team, before, after) }
+    }
+}
+
 // If a square is shorter, then someone on the team was standing on it, and has taken a bite.
 pub spec fn is_eaten_by(team: [Pig], before: Sight, after: Sight) -> Bool {
   every at, square in before.lawn.squares {
@@ -149,10 +172,13 @@ pub spec fn comes_running(team: [Pig], door: Spot, before: Sight, after: Sight) 
 
 // A squeal comes from someone chatty who is grazing at the kitchen end, and works once a day.
 pub spec fn is_a_squeal(team: [Pig], motions: [Motion], before: Kitchen, after: Kitchen) -> Bool {
-  not before.has_had_squeal and after.has_had_squeal and any pig in team {
-    after.call == :squeal(pig.id)
-      and pig.character.temper == :chatty
-      and motions[pig.id].activity == :grazing
-      and motions[pig.id].at.x < 2
-  }
+  not before.has_had_squeal
+    and after.has_had_squeal
+    and after.ticks_left == squeal_ticks
+    and any pig in team {
+      after.call == :squeal(pig.id)
+        and pig.character.temper == :chatty
+        and motions[pig.id].activity == :grazing
+        and motions[pig.id].at.x < 2
+    }
 }

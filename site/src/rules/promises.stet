@@ -3,7 +3,14 @@
 import ./calendar { season, ticks_in }
 import ./company { Company, evening_ticks }
 import ./gardens
+import ./grazing { Motion }
+import ./grazing_promises {
+  Sight, bites_beside_a_friend, is_eaten_by, keeps_busy, bites_of, grass_on, is_a_squeal, works,
+}
+import ./kitchen { Kitchen, fridge_ticks }
 import ./lawn { Lawn }
+import ./pigs { Pig }
+import ./places { Place }
 import ./site { Site }
 
 pub spec fn is_a_tick_later(before: Company, after: Company) -> Bool {
@@ -68,4 +75,89 @@ pub spec fn collects_fees(before: Company, after: Company) -> Bool {
 
 pub spec fn fees_due(sites: [Site]) -> Int {
   sites.sum(site => site.place.rate * site.lawn.squares.count(it => it.height == site.place.wanted))
+}
+
+// Those who are really at a place, which all winter is the shed for everyone.
+pub spec fn team_at(company: Company, place: Place) -> [Pig] {
+  company.staff.pigs.filter(
+    pig => place == (if company.day() % 28 >= 21 { :shed } else { pig.posting })
+  )
+}
+
+// What goes on at a site is the work of those who are there, and of nobody else.
+pub spec fn is_worked(before: Company, at: Int, site: Site, motions: [Motion]) -> Bool {
+  opaque
+
+  was = before.sites[at]
+  team = team_at(before, was.place)
+  door = gardens.garden(was.place).kitchen_door()
+  is_over = before.tick >= ticks_in(before.day())
+  (start, end) =
+    (Sight { lawn: was.lawn, motions: before.motions }, Sight { lawn: site.lawn, motions })
+  works(team, door, site.kitchen.call, is_over, start, end)
+    and rings_on(
+      was.kitchen,
+      site.kitchen,
+      is_a_squeal(team, before.motions, was.kitchen, site.kitchen),
+    )
+}
+
+// What the staff do elsewhere, earlier or later in the tick, makes no difference to a site.
+pub proof fn other_teams_dont_matter(
+  before: Company,
+  meanwhile: Company,
+  at: Int,
+  site: Site,
+  motions: [Motion],
+  later: [Motion],
+) {
+  require 0 <= at < before.sites.size == meanwhile.sites.size
+    and meanwhile.sites[at] == before.sites[at]
+  require meanwhile.staff == before.staff
+    and meanwhile.day() == before.day()
+    and meanwhile.tick == before.tick
+  require motions.size == later.size == before.motions.size
+  require every pig in team_at(before, before.sites[at].place) {
+    meanwhile.motions[pig.id] == before.motions[pig.id] and later[pig.id] == motions[pig.id]
+  }
+
+  require is_worked(meanwhile, at, site, motions)
+  claim is_worked(before, at, site, later)
+
+  was = before.sites[at]
+  team = team_at(before, was.place)
+  prove team == team_at(meanwhile, was.place)
+  (start, end) =
+    (Sight { lawn: was.lawn, motions: before.motions }, Sight { lawn: site.lawn, motions: later })
+  (start2, end2) =
+    (Sight { lawn: was.lawn, motions: meanwhile.motions }, Sight { lawn: site.lawn, motions })
+  prove is_eaten_by(team, start2, end2)
+  prove is_eaten_by(team, start, end)
+  prove every pig in team {
+    bites_beside_a_friend(pig, team, start, end) == bites_beside_a_friend(pig, team, start2, end2)
+  }
+
+  prove every pig in team {
+    keeps_busy(pig, team, start, end) == keeps_busy(pig, team, start2, end2)
+  }
+}
+
+// A call lasts as long as it was meant to, unless the fridge is opened afresh.
+pub spec fn rings_on(before: Kitchen, after: Kitchen, has_squealed: Bool) -> Bool {
+  if after.call is :fridge and after.ticks_left == fridge_ticks {
+    return after.has_had_squeal == before.has_had_squeal
+  }
+
+  if before.call is not :quiet and before.ticks_left > 1 {
+    return after.call == before.call
+      and after.ticks_left == before.ticks_left - 1
+      and after.has_had_squeal == before.has_had_squeal
+  }
+
+  has_squealed or (after.call is :quiet and after.has_had_squeal == before.has_had_squeal)
+}
+
+// Every centimeter that's eaten is counted as one bite, and no other bite is.
+pub spec fn grass_and_bites(company: Company) -> Int {
+  company.sites.sum(site => grass_on(site.lawn)) + bites_of(company.motions)
 }
