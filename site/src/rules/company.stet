@@ -8,6 +8,7 @@ import ./grazing { Motion, Shift }
 import ./kitchen
 import ./larder { Breakfast, helpings_a_bale }
 import ./lawn { Shelter }
+import ./order_promises
 import ./orders { Order }
 import ./pigs { Character, Pig }
 import ./places { Place }
@@ -77,6 +78,7 @@ pub type Company {
       promises.is_a_tick_later(old self, self)
     }
   }
+  claim every pub method { promises.keeps_its_commitments(old self, self) }
 
 pub Company is Json
 
@@ -152,6 +154,7 @@ pub fn Company.advance(edit self) {
   claim if is_night { promises.serves_breakfast(old self, self) }
   claim if is_night { promises.passes_night(old self, self) }
   claim if is_daytime { promises.collects_fees(old self, self) }
+  claim @staff.pigs.map(pig => pig.posting) == (old @staff.pigs).map(pig => pig.posting)
   claim if is_daytime {
     @sites.size == old @sites.size
       and every at, site in @sites { promises.is_worked(old self, at, site, @motions) }
@@ -298,6 +301,11 @@ pub fn Company.carry_out(edit self, order: Order) {
     @books.cash == old @books.cash - orders.price(old self, order)
   }
 
+  claim order_promises.leaves_the_day_alone(old self, self)
+  claim if succeeds { order_promises.stocks_the_loft(order, old self, self) }
+  claim if succeeds { order_promises.moves_the_staff(order, old self, self) }
+  claim if succeeds { order_promises.tends_the_sites(order, old self, self) }
+
   // No order puts the company in debt, or adds to what it owes for food.
   claim @books.cash >= min(old @books.cash, 0)
 
@@ -309,6 +317,7 @@ pub fn Company.carry_out(edit self, order: Order) {
 fn Company.apply(edit self, order: Order) {
   proved require orders.obstacle(self, order) is none
   claim @books == old @books
+  claim order_promises.tends_the_sites(order, old self, self)
 
   match order {
     :sign(place) => @sites.push(Site(place, @day()))
@@ -319,7 +328,11 @@ fn Company.apply(edit self, order: Order) {
     }
     :advertise => @advertise()
     :post(bond, posting) => @post(bond, posting)
-    :at(place, chore) => for edit site in @sites {
+    :at(place, chore) => for at, edit site in @sites {
+      invariant every done in 0..at {
+        order_promises.tends(order, (old @sites)[done], @sites[done])
+      }
+
       if site.place == place { chore.apply(edit site) }
     }
   }

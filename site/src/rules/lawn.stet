@@ -2,6 +2,7 @@
 import json { Json }
 import ./grass { Height, Spot, Square, Vigor, tall }
 import ./grazing_promises { has_food, is_best_on, is_in_reach }
+import ./order_promises { is_sheared }
 
 // Shears leave a tall patch at this height, which the staff will eat.
 pub const sheared_height = 6
@@ -111,7 +112,15 @@ fn Lawn.needs_shears(self, square: Square) -> Bool {
 pub fn Lawn.patches_to_shear(self) -> Int { @squares.count(square => @needs_shears(square)) }
 
 pub fn Lawn.shear(edit self) {
+  claim is_sheared(old self, self)
+
   for at in 0..@squares.size {
+    invariant @squares.size == old @squares.size
+    invariant every it, was in old @squares {
+      is_cut = it < at and was.height == 8 and is_in_reach(old self, was.spot)
+      @squares[it] == (if is_cut { Square { ..was, height: 6 } } else { was })
+    }
+
     if @needs_shears(@squares[at]) { @squares[at].height = sheared_height }
   }
 }

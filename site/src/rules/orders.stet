@@ -4,6 +4,7 @@ import ./company { Company }
 import ./grass { Spot }
 import ./larder { bale_price }
 import ./lawn { Shelter }
+import ./order_promises
 import ./places { Place }
 import ./site { Site, most_pens, most_staff }
 
@@ -126,6 +127,8 @@ fn lack_of_room(company: Company, place: Place, arrivals: Int) -> Refusal? {
 }
 
 pub fn Chore.apply(self, edit site: Site) {
+  claim order_promises.tends(:at(site.place, self), old site, site)
+
   match self {
     :buy_pen => site.pens += 1
     :buy_shelter(shelter) => site.lawn.shelters.push(shelter)

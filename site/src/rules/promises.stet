@@ -21,6 +21,17 @@ pub spec fn is_a_tick_later(before: Company, after: Company) -> Bool {
   }
 }
 
+// Nobody is let go or given another companion, and no contract is canceled.
+pub spec fn keeps_its_commitments(before: Company, after: Company) -> Bool {
+  (were, are) = (before.staff.pigs, after.staff.pigs)
+  are.size >= were.size
+    and (every id, was in were {
+      are[id].bond == was.bond and are[id].character == was.character
+    })
+    and after.sites.size >= before.sites.size
+    and every at, was in before.sites { after.sites[at].place == was.place }
+}
+
 // Everyone gets cucumber. Whoever didn't graze yesterday gets hay too, as everyone does in winter.
 // That comes from the loft while it lasts, and the rest is paid for, before anything else is.
 pub spec fn serves_breakfast(before: Company, after: Company) -> Bool {

@@ -1,0 +1,91 @@
+// What an order may and may not change, so that none can get around a rule that the clock keeps.
+// These are only for proofs.
+import ./company { Company }
+import ./gardens
+import ./grass { Square }
+import ./grazing_promises { is_in_reach }
+import ./kitchen { fridge_ticks }
+import ./lawn { Lawn }
+import ./orders { Order }
+import ./places { Place }
+import ./site { Site }
+
+// Food isn't refunded, fees aren't made up, and nobody is made to look as if they had grazed.
+pub spec fn leaves_the_day_alone(before: Company, after: Company) -> Bool {
+  after.books.today.food == before.books.today.food
+    and after.books.today.fees == before.books.today.fees
+    and after.books.past == before.books.past
+    and after.reputation == before.reputation
+    and after.motions.size >= before.motions.size
+    and every id, motion in after.motions {
+      motion.bites == (if id < before.motions.size { before.motions[id].bites } else { 0 })
+    }
+}
+
+// The loft gains ten helpings for each bale that's bought.
+pub spec fn stocks_the_loft(order: Order, before: Company, after: Company) -> Bool {
+  after.loft == before.loft + (if order is :buy_hay(bales) { 10 * bales } else { 0 })
+}
+
+// Those who are hired together are bonded, and a posting moves the whole household that it names.
+pub spec fn moves_the_staff(order: Order, before: Company, after: Company) -> Bool {
+  (were, are) = (before.staff.pigs, after.staff.pigs)
+  match order {
+    :hire(hutch, posting) => before.applicant(hutch) is some(applicant)
+      and are.size == were.size + applicant.characters.size
+      and every id, pig in are {
+        if id < were.size {
+          pig == were[id]
+        } else {
+          pig.character == applicant.characters[id - were.size]
+            and pig.bond == were.size
+            and pig.posting == posting
+        }
+      }
+    :post(bond, posting) => are.size == were.size and every id, was in were {
+      are[id].posting == (if was.bond == bond { posting } else { was.posting })
+    }
+    else => are == were
+  }
+}
+
+pub spec fn tends_the_sites(order: Order, before: Company, after: Company) -> Bool {
+  count = before.sites.size
+  is_right_in_number = if order is :sign(place) {
+    after.sites.size == count + 1 and is_new(after.sites[count], place, before.day())
+  } else {
+    after.sites.size == count
+  }
+
+  is_right_in_number and every at, was in before.sites { tends(order, was, after.sites[at]) }
+}
+
+spec fn is_new(site: Site, place: Place, day: Int) -> Bool {
+  site.place == place and (day % 28 >= 21 or site.lawn.squares == gardens.fresh_grass(place))
+}
+
+// Only shears change the grass, and only the fridge's own order changes what's heard in the
+// kitchen.
+pub spec fn tends(order: Order, before: Site, after: Site) -> Bool {
+  is_grass_right = if order == :at(before.place, :shear) {
+    is_sheared(before.lawn, after.lawn)
+  } else {
+    after.lawn.squares == before.lawn.squares
+  }
+
+  is_kitchen_right = if order == :at(before.place, :open_fridge) {
+    after.kitchen.call is :fridge and after.kitchen.ticks_left == fridge_ticks
+  } else {
+    after.kitchen == before.kitchen
+  }
+
+  is_grass_right and is_kitchen_right
+}
+
+// Each tall square in reach is cut to 6 cm.
+pub spec fn is_sheared(before: Lawn, after: Lawn) -> Bool {
+  after.squares.size == before.squares.size and every at, was in before.squares {
+    is_cut = was.height == 8 and is_in_reach(before, was.spot)
+    after.squares[at] == (if is_cut { Square { ..was, height: 6 } } else { was })
+  }
+}
