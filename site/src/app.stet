@@ -2,6 +2,7 @@ import widgets/dialog
 import widgets/tabs
 import widgets/toasts
 import widgets/tooltips
+import ./rules/company { Company }
 import ./ui/endings { Closure, Warrant }
 import ./ui/game
 import ./ui/handbook { HandbookButton }
@@ -12,6 +13,16 @@ import ./ui/place_tabs { PlaceTabs }
 import ./ui/sounds { SoundButton }
 import ./ui/stage { Stage }
 import ./ui/toolbar { Toolbar }
+
+// A company changes only by an order or a tick (company.stet), and each has one way in.
+claim never uses Company.carry_out except [game.give]
+claim never uses Company.advance except [game.run_clock]
+
+// A game is given up only from the notice that it has folded, or from the handbook.
+claim never uses Company.new except [game.opening_company, game.start_afresh, game.retry_year]
+claim never uses game.take_over except [game.start_afresh, game.retry_year]
+claim never uses game.start_afresh except [Closure, HandbookButton]
+claim never uses game.retry_year except [Closure]
 
 view Page() {
   <div class="company light" on.keydown={keys.press(event)}>

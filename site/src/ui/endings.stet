@@ -3,11 +3,15 @@ import icons { Icon }
 import widgets/dialog
 import ../rules/books { dollars }
 import ../rules/calendar
+import ../rules/company { Company }
 import ./game
 import ./portrait { Portrait }
 
 // This covers only the canvas, so that the books can still be read.
 pub view Closure() {
+  claim before game.start_afresh() { Company.has_folded returned true }
+  claim before game.retry_year() { Company.has_folded returned true }
+
   company = game.company
 
   if not company.has_folded() { return }

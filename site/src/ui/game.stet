@@ -22,7 +22,7 @@ pub Saved is Json
 
 live saved = storage.slot("company", Saved {}, on.outside_change: follow_other_tab())
 
-pub var company = @saved.value.company else new_company()
+pub var company = opening_company()
 var last_spring = @saved.value.last_spring
 pub var is_celebrating = false
 pub var is_running = false
@@ -30,6 +30,8 @@ pub var speed = Speed.stroll
 pub var viewing = Place.cottage
 
 pub live site = @company.site(@viewing) else @company.sites[0]
+
+fn opening_company() -> Company { @saved.value.company else new_company() }
 
 fn new_company() -> Company { Company(Random.below(1_000_000)) }
 
@@ -77,6 +79,10 @@ pub fn objection(order: Order) -> Text? { orders.refusal(@company, order)?.expla
 
 // Returns whether the order was carried out. If it wasn't, the player has been told why.
 pub fn give(order: Order) -> ignorable Bool {
+  claim Company.carry_out.calls.size == 1
+  claim before Company.carry_out(_, given) { given == order }
+  claim after Company.carry_out returned _ { save called }
+
   @company.carry_out(order) catch Refusal(reason) {
     toasts.show(reason.explanation(), kind: :warning)
     return false
