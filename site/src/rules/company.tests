@@ -74,10 +74,9 @@ test "on any evening from the last of autumn, the bill is what the rest of winte
   singles: [Temper; 5],
   loft: u8,
 ) {
-  set_time_limit(120s)
   var company = Company(2)
   rig_cash(edit company, 100_000)
-  run_until(edit company, 20)
+  for _ in 0..20 { company.begin_next_day() }
   for at, temper in singles {
     company.hire([Character { name: "", temper, coat: 0 }], if at < 2 { :cottage } else { :shed })
   }

@@ -1,0 +1,120 @@
+// The claims are about the rules, but a page runs those as JavaScript. Here the same orders are
+// given in the browser and to the native rules, and the two companies have to stay the same.
+import test_tabs { BrowserTab, css, wait }
+import ./driver { character, click_square, famous_company, open_game, saved_company, text_of }
+import ./rules/books { dollars }
+import ./rules/company { Company, rig_applicants }
+import ./rules/grass { Spot }
+import ./rules/helpers { run_until }
+import ./rules/lawn { Shelter }
+import ./rules/orders { Order, Refusal }
+import ./rules/rescue { Applicant }
+
+with test_tabs
+
+// Stops the browser's clock, and runs the native one up to the same tick.
+fn catch_up(tab: BrowserTab, edit native: Company) {
+  if tab.is_visible("Pause") { tab.click("Pause") }
+  played = saved_company(tab)
+  while (native.day(), native.tick) < (played.day(), played.tick) { native.advance() }
+  expect played == native
+  expect text_of(tab, "#cash") == dollars(native.books.cash)
+}
+
+// The order has just been given in the browser. Time passes before the next.
+fn mirror(tab: BrowserTab, edit native: Company, order: Order) {
+  native.carry_out(order)
+  tab.click("8×")
+  wait(750ms)
+  catch_up(tab, edit native)
+}
+
+// The order has just been tried in the browser, which has to have refused it for the same reason.
+fn mirror_refusal(tab: BrowserTab, edit native: Company, order: Order, reason: Refusal) {
+  expect orders.refusal(native, order) == reason and tab.is_visible(reason.explanation())
+  catch_up(tab, edit native)
+}
+
+fn company_on(day: Int) -> Company {
+  var company = famous_company(90_000)
+  run_until(edit company, day)
+  company
+}
+
+test "each chore at a lawn comes out in the browser exactly as it does in the rules" {
+  set_time_limit(120s)
+  var native = company_on(12)
+  tab = open_game(company: native)
+  (near, far) = (Spot { x: 1, y: 2 }, Spot { x: 7, y: 1 })
+
+  tab.click("Buy hutch")
+  click_square(tab, 0, 0)
+  on_a_shrub = Shelter { design: :hutch, spot: Spot { x: 0, y: 0 } }
+  mirror_refusal(tab, edit native, :at(:cottage, :buy_shelter(on_a_shrub)), :not_on_grass)
+  click_square(tab, near.x, near.y)
+  mirror(tab, edit native, :at(:cottage, :buy_shelter(Shelter { design: :hutch, spot: near })))
+
+  tab.click(css("#shears"))
+  mirror(tab, edit native, :at(:cottage, :shear))
+
+  click_square(tab, 5, 3)
+  click_square(tab, far.x, far.y)
+  mirror(tab, edit native, :at(:cottage, :move_shelter(Spot { x: 5, y: 3 }, far)))
+
+  tab.click("Open the fridge")
+  mirror(tab, edit native, :at(:cottage, :open_fridge))
+
+  click_square(tab, far.x, far.y)
+  tab.click("Sell for $7")
+  mirror(tab, edit native, :at(:cottage, :sell_shelter(far)))
+  expect native.day() > 12
+}
+
+fn send_to_number_14(tab: BrowserTab, names: Str) {
+  tab.set_frame_rate(20)
+  tab.click("Teams")
+  tab.drag(css(".face strong", text: names), css("#team-semi .cards"))
+  wait(300ms)
+  tab.set_frame_rate(4)
+}
+
+test "each order from the office comes out in the browser exactly as it does in the rules" {
+  set_time_limit(120s)
+
+  // From the later day, the hay is bought in autumn and the last orders are given in winter.
+  start = each(0, 20)
+  var native = company_on(start)
+  rig_applicants(edit native, [
+    Applicant { characters: [character("Fish", :chatty), character("Chips", :shy)] },
+    Applicant { characters: [character("Clive", :bossy)] },
+    none,
+    none,
+  ])
+  tab = open_game(company: native)
+
+  tab.click("Winter")
+  tab.click("Buy a bale of 10 {dollars(orders.price(native, :buy_hay(1)))}")
+  mirror(tab, edit native, :buy_hay(1))
+
+  tab.click(css(".news"))
+  tab.click("Sign Number 14")
+  mirror(tab, edit native, :sign(:semi))
+
+  tab.click("Hire")
+  for hutch, names in ["Fish & Chips", "Clive"] {
+    tab.type("Hire for", "Number 14")
+    tab.click("Hire {names}")
+    mirror(tab, edit native, :hire(hutch, :semi))
+  }
+
+  tab.click("Advertise for others $2")
+  mirror(tab, edit native, :advertise)
+
+  send_to_number_14(tab, "Pip & Wheek")
+  mirror_refusal(tab, edit native, :post(0, :semi), :pens_full)
+  tab.click("Add a pen at Number 14")
+  mirror(tab, edit native, :at(:semi, :buy_pen))
+  send_to_number_14(tab, "Pip & Wheek")
+  mirror(tab, edit native, :post(0, :semi))
+  expect native.day() > start
+}
