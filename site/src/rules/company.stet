@@ -53,11 +53,12 @@ pub type Company {
   }
   // Each lawn is grazed to the height that its client asks for, and counted at that height.
   claim every site in @sites { site.lawn.wanted == site.place.wanted }
+  // All winter there's nothing to graze, and no square to be paid for.
   // allow(slow-guard): Each square is looked at once.
   claim if calendar.season(@books.today.day) == :winter {
     every site in @sites { site.lawn.is_bare() }
   }
-  // A save may have been edited by hand, so its numbers have to be ones that play could reach.
+  // A save may have been edited by hand, so its numbers have to be in range.
   claim 0 <= @tick < calendar.ticks_in(@books.today.day) + evening_ticks
   claim every motion in @motions { motion.is_in_range() }
   // allow(slow-guard): Each square and shelter is looked at once.
@@ -154,7 +155,6 @@ pub fn Company.advance(edit self) {
   claim if is_night { promises.serves_breakfast(old self, self) }
   claim if is_night { promises.passes_night(old self, self) }
   claim if is_daytime { promises.collects_fees(old self, self) }
-  claim @staff.pigs.map(pig => pig.posting) == (old @staff.pigs).map(pig => pig.posting)
   claim if is_daytime {
     @sites.size == old @sites.size
       and every at, site in @sites { promises.is_worked(old self, at, site, @motions) }
@@ -163,6 +163,9 @@ pub fn Company.advance(edit self) {
   claim if is_daytime {
     promises.grass_and_bites(self) == promises.grass_and_bites(old self)
   }
+
+  // The clock sends nobody to another team.
+  claim @staff.pigs.map(pig => pig.posting) == (old @staff.pigs).map(pig => pig.posting)
 
   // Nobody goes hungry, whatever the company owes, and no client pays for a lawn under snow.
   claim if is_night { @books.today.food >= @staff.pigs.size * @season().cucumber }
@@ -249,6 +252,7 @@ fn Company.snack_times(self, place: Place) -> List<Int> {
 
 fn Company.inspect(edit self) {
   claim @books.cash == old @books.cash + promises.fees_due(@sites)
+  claim promises.grass_and_bites(self) == promises.grass_and_bites(old self)
 
   day = @day()
   @sites = @sites.map(site => {
@@ -332,6 +336,8 @@ fn Company.apply(edit self, order: Order) {
       invariant every done in 0..at {
         order_promises.tends(order, (old @sites)[done], @sites[done])
       }
+
+      invariant every later in at..@sites.size { @sites[later] == (old @sites)[later] }
 
       if site.place == place { chore.apply(edit site) }
     }

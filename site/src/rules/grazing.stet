@@ -3,8 +3,8 @@ import json { Json }
 import ./gardens { Garden }
 import ./grass { Coordinate, Spot }
 import ./grazing_promises {
-  Sight, are_friends, bites_beside_a_friend, bites_of, comes_nearer, has_food, is_a_squeal, works,
-  keeps_busy, makes_for, grass_on, is_a_team, is_eaten_by, loses_only_the_tastiest, steps,
+  Sight, are_friends, bites_beside_a_friend, bites_of, comes_nearer, grass_on, has_food,
+  is_a_squeal, is_a_team, is_eaten_by, keeps_busy, loses_only_the_tastiest, makes_for, steps, works,
 }
 import ./kitchen { Kitchen }
 import ./lawn { Lawn }
@@ -48,14 +48,11 @@ fn Shift.has(self, id: Int) -> Bool { @team.any(pig => pig.id == id) }
 pub fn work(shift: Shift, edit lawn: Lawn, edit kitchen: Kitchen, edit motions: [Motion]) {
   proved require lawn.is_in_range() and every motion in motions { motion.is_in_range() }
   proved require is_a_team(shift.team, motions)
+  spec door = shift.garden.kitchen_door()
   spec start = Sight { lawn: old lawn, motions: old motions }
   claim lawn.is_in_range() and every motion in motions { motion.is_in_range() }
   claim every id, before in old motions { shift.has(id) or motions[id] == before }
-  claim works(shift.team, shift.garden.kitchen_door(), kitchen.call, shift.is_over, start, Sight {
-    lawn,
-    motions,
-  })
-
+  claim works(shift.team, door, kitchen.call, shift.is_over, start, Sight { lawn, motions })
   claim grass_on(lawn) + bites_of(motions) == grass_on(old lawn) + bites_of(old motions)
   claim kitchen == old kitchen
     or (old kitchen.call is :quiet and is_a_squeal(shift.team, old motions, old kitchen, kitchen))
@@ -91,8 +88,7 @@ pub fn work(shift: Shift, edit lawn: Lawn, edit kitchen: Kitchen, edit motions: 
   }
 }
 
-// Those on the team make for the door, with nothing eaten, and the rest of the staff are left
-// alone.
+// The team makes for the door with nothing eaten, and the rest of the staff are left alone.
 spec fn has_answered(shift: Shift, id: Int, before: Motion, after: Motion) -> Bool {
   if shift.has(id) {
     comes_nearer(shift.garden.kitchen_door(), before, after) and after.bites == before.bites
@@ -109,14 +105,6 @@ fn stampede(shift: Shift, edit motions: [Motion]) {
 
   door = shift.garden.kitchen_door()
   for id, edit motion in motions {
-    invariant every done in 0..id {
-      has_answered(shift, done, (old motions)[done], motions[done])
-    }
-
-    invariant every it in motions { it.is_in_range() }
-    invariant every later in id..motions.size { motions[later] == (old motions)[later] }
-    invariant bites_of(motions) == bites_of(old motions)
-
     if shift.has(id) { motion = come_running(motion, door) }
   }
 }

@@ -115,12 +115,6 @@ pub fn Lawn.shear(edit self) {
   claim is_sheared(old self, self)
 
   for at in 0..@squares.size {
-    invariant @squares.size == old @squares.size
-    invariant every it, was in old @squares {
-      is_cut = it < at and was.height == 8 and is_in_reach(old self, was.spot)
-      @squares[it] == (if is_cut { Square { ..was, height: 6 } } else { was })
-    }
-
     if @needs_shears(@squares[at]) { @squares[at].height = sheared_height }
   }
 }

@@ -67,6 +67,8 @@ spec fn is_new(site: Site, place: Place, day: Int) -> Bool {
 // Only shears change the grass, and only the fridge's own order changes what's heard in the
 // kitchen.
 pub spec fn tends(order: Order, before: Site, after: Site) -> Bool {
+  opaque
+
   is_grass_right = if order == :at(before.place, :shear) {
     is_sheared(before.lawn, after.lawn)
   } else {

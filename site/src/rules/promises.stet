@@ -113,6 +113,26 @@ pub spec fn is_worked(before: Company, at: Int, site: Site, motions: [Motion]) -
     )
 }
 
+// A call lasts as long as it was meant to, unless the fridge is opened afresh.
+pub spec fn rings_on(before: Kitchen, after: Kitchen, has_squealed: Bool) -> Bool {
+  if after.call is :fridge and after.ticks_left == fridge_ticks {
+    return after.has_had_squeal == before.has_had_squeal
+  }
+
+  if before.call is not :quiet and before.ticks_left > 1 {
+    return after.call == before.call
+      and after.ticks_left == before.ticks_left - 1
+      and after.has_had_squeal == before.has_had_squeal
+  }
+
+  has_squealed or (after.call is :quiet and after.has_had_squeal == before.has_had_squeal)
+}
+
+// Every centimeter that's eaten is counted as one bite, and no other bite is.
+pub spec fn grass_and_bites(company: Company) -> Int {
+  company.sites.sum(site => grass_on(site.lawn)) + bites_of(company.motions)
+}
+
 // What the staff do elsewhere, earlier or later in the tick, makes no difference to a site.
 pub proof fn other_teams_dont_matter(
   before: Company,
@@ -140,35 +160,16 @@ pub proof fn other_teams_dont_matter(
   prove team == team_at(meanwhile, was.place)
   (start, end) =
     (Sight { lawn: was.lawn, motions: before.motions }, Sight { lawn: site.lawn, motions: later })
-  (start2, end2) =
+  (resumed, paused) =
     (Sight { lawn: was.lawn, motions: meanwhile.motions }, Sight { lawn: site.lawn, motions })
-  prove is_eaten_by(team, start2, end2)
+  prove is_eaten_by(team, resumed, paused)
   prove is_eaten_by(team, start, end)
   prove every pig in team {
-    bites_beside_a_friend(pig, team, start, end) == bites_beside_a_friend(pig, team, start2, end2)
+    bites_beside_a_friend(pig, team, start, end)
+      == bites_beside_a_friend(pig, team, resumed, paused)
   }
 
   prove every pig in team {
-    keeps_busy(pig, team, start, end) == keeps_busy(pig, team, start2, end2)
+    keeps_busy(pig, team, start, end) == keeps_busy(pig, team, resumed, paused)
   }
-}
-
-// A call lasts as long as it was meant to, unless the fridge is opened afresh.
-pub spec fn rings_on(before: Kitchen, after: Kitchen, has_squealed: Bool) -> Bool {
-  if after.call is :fridge and after.ticks_left == fridge_ticks {
-    return after.has_had_squeal == before.has_had_squeal
-  }
-
-  if before.call is not :quiet and before.ticks_left > 1 {
-    return after.call == before.call
-      and after.ticks_left == before.ticks_left - 1
-      and after.has_had_squeal == before.has_had_squeal
-  }
-
-  has_squealed or (after.call is :quiet and after.has_had_squeal == before.has_had_squeal)
-}
-
-// Every centimeter that's eaten is counted as one bite, and no other bite is.
-pub spec fn grass_and_bites(company: Company) -> Int {
-  company.sites.sum(site => grass_on(site.lawn)) + bites_of(company.motions)
 }
