@@ -1,6 +1,7 @@
 import ./gardens
 import ./lawn { Shelter }
 import ./pigs { Character, Temper }
+import ./places { Place }
 import ./staff { Staff }
 
 // A team at Rose Cottage, with a hutch in the middle of the lawn.
@@ -128,4 +129,26 @@ test "a guinea pig on the best square waits there until its friend is beside it"
   expect day.motions[0].activity == :waiting and day.motions[0].chews == 0
   day.run(1)
   expect day.motions[0].activity == :grazing
+}
+
+// It's proved that they get nearer at each tick, but not that they're quick enough.
+test "from any corner of any garden, a team is at the door before even a squeal dies away" {
+  garden = gardens.garden(Place.all[each(0..Place.all.size)])
+  var day = scene([[:shy, :shy], [:bossy, :bossy]])
+  for id, edit motion in day.motions {
+    motion.at = Spot { x: id % 2 * (garden.columns - 1), y: id / 2 * (garden.rows - 1) }
+  }
+
+  day.kitchen.hear_squeal(0)
+  while day.kitchen.call is not :quiet {
+    work(
+      Shift { team: day.team, garden, tick: 0 },
+      edit day.lawn,
+      edit day.kitchen,
+      edit day.motions,
+    )
+    day.kitchen.pass_tick()
+  }
+
+  expect day.motions.all(motion => motion.activity == :begging and motion.at.x == -1)
 }
