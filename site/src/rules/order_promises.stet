@@ -4,7 +4,7 @@ import ./company { Company }
 import ./gardens
 import ./grass { Square }
 import ./grazing_promises { is_in_reach }
-import ./kitchen { fridge_ticks }
+import ./kitchen { Kitchen, fridge_ticks }
 import ./lawn { Lawn }
 import ./orders { Order }
 import ./places { Place }
@@ -76,7 +76,7 @@ pub spec fn tends(order: Order, before: Site, after: Site) -> Bool {
   }
 
   is_kitchen_right = if order == :at(before.place, :open_fridge) {
-    after.kitchen.call is :fridge and after.kitchen.ticks_left == fridge_ticks
+    after.kitchen == Kitchen { ..before.kitchen, call: :fridge, ticks_left: fridge_ticks }
   } else {
     after.kitchen == before.kitchen
   }

@@ -55,8 +55,10 @@ pub spec fn passes_night(before: Company, after: Company) -> Bool {
     and every at, site in after.sites { wakes_on(after.day(), before.sites[at], site) }
 }
 
-// The grass dies back in winter and starts afresh at the thaw. On other nights none gets shorter.
+// The kitchen is quiet again. The grass dies back in winter and starts afresh at the thaw, and on
+// other nights none gets shorter.
 pub spec fn wakes_on(day: Int, before: Site, after: Site) -> Bool {
+  if after.kitchen != Kitchen {} { return false }
   if day % 28 >= 21 {
     after.lawn.is_bare()
   } else if day % 28 == 0 {
