@@ -22,18 +22,31 @@ The game is saved in the browser each morning and evening, and at every order an
 
 ## The rules, and how each is checked
 
+A company changes in just two ways: by a tick of the clock (`Company.advance`), or by an order (`Company.carry_out`). The proofs below are about those two, which the page calls, and so cover every lawn and every team.
+
 | Rule | Proved | Only tested |
 |-|-|-|
-| Bonded companions are never sent to different lawns. | No roster parts them, and wherever a guinea pig is, in any season, its companion is too. | That the board and the lawn's crew list show this. |
-| Every animal is fed daily, before other spending. | In every state of the company, everyone is marked as fed today. A day opens by paying for breakfast, with at least a cucumber's price for each, and with nothing else bought. No order puts the company in debt or adds to its debt. | Who needs hay, and that the winter bill is what winter then costs. |
-| Each grazes the tastiest patch within reach of shelter. | In a guinea pig's turn, the only change to the grass's height is a centimeter off the square it's on, which is in reach and as tasty as any that is. Tall squares have no taste. One with a friend on the team always aims for such a square, if there is one. | Which squares a shelter reaches, and that a team does in the end eat them all. |
-| They work only beside their friends. | No bite is taken unless a friend is within one step. Friendship is mutual, and companions are always friends. | Which tempers agree, how steps are counted, and that each lawn's turns are given to the right team. |
-| They come running for the fridge. | In a tick of a team's work with the fridge open, nothing is grazed, and each of them is at the door or gets nearer to it. | When fridges open, and squeals. |
-| Clients pay for the exact count of squares at their height. | Within a day, the clock changes the cash only at inspection, and by each client's rate times that count. Cash always equals what the books add up to. | That each lawn is set to its client's height. |
+| Bonded companions are never sent to different lawns. | No roster parts them, and wherever a guinea pig is, in any season, its companion is too. Those who are hired together are bonded, and no bond ever changes. A posting moves the household that it names, and nobody else. | That the board and the lawn's crew list show this. |
+| Every animal is fed daily, before other spending. | A day opens with breakfast, and with nothing else bought. Each gets a cucumber. Each who took no bite yesterday gets hay too, and in winter all do. The hay comes from the loft while it lasts, and the cash falls by exactly the price of the rest and of the cucumbers. No order takes a breakfast back, puts the company in debt, or adds to its debt. Newcomers and the founders count as fed on their first day, at no cost. | That the winter bill is what winter then costs. |
+| Each grazes the tastiest patch within reach of shelter. | In a tick of the day, a square gets shorter only under a guinea pig who is really at that lawn and takes a bite. Nobody takes two, and the centimeters lost add up to the bites taken. It was in reach and not tall, and nothing tastier is left in reach when the tick ends. In working hours, with the kitchen quiet, anyone with a friend on the team makes for such a square, and chews if the friend stays beside it. Otherwise only shears and the seasons shorten grass. | How far each design of shelter reaches, the pace of eating, and that a team does in the end eat it all. |
+| They work only beside their friends. | No bite is taken unless a friend at the same lawn is within one step, as the tick begins or as it ends. Friendship is mutual, companions are always friends, and otherwise it goes by the tempers. | That a rival halves the pace. |
+| They come running for the fridge, and for a squeal. | While either is heard at a lawn, nothing is grazed there, and everyone there is at the door or gets nearer to it with each tick. The order to open the fridge opens it, and a call lasts its full time, unless the day ends or the fridge is opened afresh. A squeal comes only from someone chatty who is grazing at the kitchen end, and a team falls for no more than one a day. Each morning starts quiet. | When clients open their fridges, that anyone does squeal, where the door is, and that the team gets there in time. |
+| Clients pay for the exact count of squares at their height. | Within a day, the clock changes the cash only at inspection, and by each client's rate times the count of squares at the height that this client asks for. No client is signed twice, and none pays in winter. Cash always equals what the books add up to. | That a fresh lawn has its garden's squares. |
 
-It's also proved that an order costs exactly its price, and that a refused one changes nothing. The prices themselves, which orders are refused, regrowth and the seasons are only tested. A proof covers calls that return, and says nothing about one that panics.
+It's also proved that:
 
-Nothing about the page itself is proved. Its tests read back the figures, the lists and some of the canvas's colors, and check that days played in the browser come out the same as in the rules. Whole games are played too, in which a thrifty manager wins and a reckless one folds. The sound is run by the tests, but nobody has listened to it.
+- An order costs exactly its price, and a refused one changes nothing. No order changes the count of anyone's bites, and only buying hay adds to the loft.
+- Everyone has a position, and is posted to the shed or to a client who has been signed. No team is larger than its pens.
+- Nobody is let go and no contract is canceled. Once a company has folded, the clock changes nothing.
+- On the page, orders go through one function, which passes on what it's given and then saves, and only the clock's task plays ticks. A game can be started over only from the handbook or from the notice that it has folded, which shows only then.
+
+**Where the proofs stop.** The prices, which orders are refused, how fast grass regrows, the weather and the calendar are only tested. A proof covers calls that return, and says nothing about one that panics. No other module can change a company in a third way, but a new plain function in company.stet could. In the same way, game.stet can replace the whole company, as it does to take up a save, and no claim says when. That the handbook asks before starting over is only tested. The page's claims rest on Stet's experimental model of a page.
+
+**Checked at run time.** A save is tested against the claims on the company, its roster and its books as it's read. One that breaks any is set aside, and the player gets a new company. So a lawn set to the wrong height, a missing position or a posting to an unsigned client is refused, but a save that's been edited within the rules, say to mow a lawn, is taken up. Guards check that each garden fits in 99 squares a side, and that no count or sum overflows.
+
+**The browser.** What the page draws isn't proved. Its tests read back the figures, the lists and some of the canvas's colors. The sound is run by the tests, but nobody has listened to it. Whole games are played too, in which a thrifty manager wins and a reckless one folds.
+
+The proofs are about the source, and players get JavaScript, which Stet 56 can get wrong. There, `x == some(:first)` gives the wrong answer if `:first` is the first case of a variant whose other cases hold values. So a script refuses that form, and runs all of the rules' tests as JavaScript. Page tests also give every kind of order in Chromium, let time pass, and check that the whole company is the same as in the native rules.
 
 ## What the brief left open
 
@@ -48,9 +61,10 @@ Nothing about the page itself is proved. Its tests read back the figures, the li
 
 | Folder | What it has |
 |-|-|
-| site/src/rules | The game, with no vars or views. Start at company.stet, then grazing.stet and orders.stet. |
+| site/src/rules | The game, with no vars or views. Start at company.stet, then grazing.stet and orders.stet. The three files of promises state the rules for the prover, apart from the code. |
 | site/src/art | Painting on the canvas. Start at scene.stet. |
 | site/src/ui | The state and the views. Start at game.stet. |
+| test | The script that tries the rules as JavaScript, which `stet test --scripts` runs. |
 | saved | The layout of a saved game. Run `stet accept` after changing it. |
 
 The page uses Stet's look, icons, tabs, dialogs, toasts, tooltips, shortcuts, extra/sortable and extra/data_table. It leaves out extra/zoomable, since a garden always fits and a drag on it moves a shelter; extra/panes, since the canvas has a fixed shape and the office takes the rest; and menus, since its one choice is a short plain list.
