@@ -38,6 +38,15 @@ test "a company that can't pay for the winter folds, and then nothing more happe
   expect text_of(tab, "#date, #cash") == "Spring 1, year 1|$60" and tab.count(css(".closure")) == 0
 }
 
+test "the notice asks before it starts a new company, and Cancel keeps the old one" {
+  tab = fold()
+  folded = saved_company(tab)
+  tab.click("Start a new company")
+  expect saved_company(tab) == folded
+  tab.click("Cancel")
+  expect saved_company(tab) == folded and tab.is_visible("Go back to last spring")
+}
+
 test "in the first year, going back to spring replays the same game" {
   tab = fold()
   tab.click("Go back to last spring")
