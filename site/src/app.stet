@@ -18,10 +18,11 @@ import ./ui/toolbar { Toolbar }
 claim never uses Company.carry_out except [game.give]
 claim never uses Company.advance except [game.run_clock]
 
-// A game is given up only from the notice that it has folded, or from the handbook.
+// A game is given up only by going back once it has folded, or if the player agrees to start over.
 claim never uses Company.new except [game.opening_company, game.start_afresh, game.retry_year]
 claim never uses game.take_over except [game.start_afresh, game.retry_year]
-claim never uses game.start_afresh except [Closure, HandbookButton]
+claim never uses game.start_afresh except [game.offer_fresh_start]
+claim never uses game.offer_fresh_start except [Closure, HandbookButton]
 claim never uses game.retry_year except [Closure]
 
 view Page() {

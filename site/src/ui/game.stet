@@ -1,6 +1,7 @@
 // The game that's being played, its clock, and its copy in the browser's storage.
 import json { Json }
 import storage
+import widgets/dialog
 import widgets/toasts
 import ../rules/calendar { Season }
 import ../rules/company { Company }
@@ -44,6 +45,21 @@ fn follow_other_tab() {
   @company = @saved.value.company else return
   @last_spring = @saved.value.last_spring
   @is_running = false
+}
+
+// Returns whether the player agreed to it.
+pub fn offer_fresh_start() -> ignorable Bool {
+  claim before start_afresh() { dialog.confirm returned true }
+
+  is_agreed = await dialog.confirm(
+    "Start a new company?",
+    detail: "This company and its books will be lost.",
+    accept: "Start over",
+    is_destructive: true,
+  )
+
+  if is_agreed { start_afresh() }
+  is_agreed
 }
 
 pub fn start_afresh() {

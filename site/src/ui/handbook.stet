@@ -26,16 +26,7 @@ view Handbook(on.close) {
   action start_over() {
     skip if running
 
-    detail = "This company and its books will be lost."
-    if await dialog.confirm(
-      "Start a new company?",
-      detail: detail,
-      accept: "Start over",
-      is_destructive: true,
-    ) {
-      game.start_afresh()
-      await on.close()
-    }
+    if await game.offer_fresh_start() { await on.close() }
   }
 
   <dialog.Dialog class="handbook" aria-label="Staff handbook" on.close={on.close()}>
