@@ -21,9 +21,10 @@ claim never uses Company.advance except [game.run_clock]
 // A game is given up only by going back once it has folded, or if the player agrees to start over.
 claim never uses Company.new except [game.opening_company, game.start_afresh, game.retry_year]
 claim never uses game.take_over except [game.start_afresh, game.retry_year]
-claim never uses game.start_afresh except [game.offer_fresh_start]
-claim never uses game.offer_fresh_start except [Closure, HandbookButton]
+claim never uses game.start_afresh except [Closure, HandbookButton]
 claim never uses game.retry_year except [Closure]
+claim before game.start_afresh() { dialog.confirm returned true }
+claim before game.retry_year() { Company.has_folded returned true }
 
 view Page() {
   <div class="company light" on.keydown={keys.press(event)}>

@@ -9,9 +9,6 @@ import ./portrait { Portrait }
 
 // This covers only the canvas, so that the books can still be read.
 pub view Closure() {
-  claim before game.start_afresh() { Company.has_folded returned true }
-  claim before game.retry_year() { Company.has_folded returned true }
-
   company = game.company
 
   if not company.has_folded() { return }
@@ -25,7 +22,7 @@ pub view Closure() {
       </p>
       <div class="row">
         <button class="primary" on.click={game.retry_year()}>"Go back to last spring"</button>
-        <button on.click={game.start_afresh()}>"Start a new company"</button>
+        <button on.click={await game.offer_fresh_start()}>"Start a new company"</button>
       </div>
     </section>
   </div>

@@ -35,6 +35,7 @@ test "a company that can't pay for the winter folds, and then nothing more happe
 
   tab.reload()
   tab.click("Start a new company")
+  tab.click("Start over")
   expect text_of(tab, "#date, #cash") == "Spring 1, year 1|$60" and tab.count(css(".closure")) == 0
 }
 

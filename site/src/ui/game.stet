@@ -49,8 +49,6 @@ fn follow_other_tab() {
 
 // Returns whether the player agreed to it.
 pub fn offer_fresh_start() -> ignorable Bool {
-  claim before start_afresh() { dialog.confirm returned true }
-
   is_agreed = await dialog.confirm(
     "Start a new company?",
     detail: "This company and its books will be lost.",
@@ -62,7 +60,7 @@ pub fn offer_fresh_start() -> ignorable Bool {
   is_agreed
 }
 
-pub fn start_afresh() {
+fn start_afresh() {
   @last_spring = none
   take_over(new_company())
 }

@@ -7,7 +7,8 @@ import ./toolbar
 
 pub type Action = play | speed(Speed) | fridge | heights | sound | let_go
 
-pub const commands: List<Command<Action>> = [
+// As a const, this would stop the prover from following the page's claims through `press`.
+pub live commands: List<Command<Action>> = [
   Command { id: :play, label: "Play or pause", keys: "p" },
   Command { id: :speed(:stroll), label: "Ordinary speed", keys: "1" },
   Command { id: :speed(:trot), label: "Faster", keys: "2" },
@@ -21,7 +22,7 @@ pub const commands: List<Command<Action>> = [
 var listener = shortcuts.Listener()
 
 pub fn press(event: KeyEvent) {
-  action = @listener.press(event, commands) else return
+  action = @listener.press(event, @commands) else return
   match action {
     :play => game.toggle_clock()
     :speed(speed) => game.set_speed(speed)
