@@ -1,7 +1,8 @@
 // What the page tests share: opening a prepared company, and letting its days go by.
 import json
 import test_tabs { BrowserTab, TestColor, becomes_true, css, open_tab }
-import ./rules/company { Company, rig_cash }
+import ./rules/company { Company, rig_cash, rig_cottage }
+import ./rules/helpers { run_until }
 import ./rules/pigs { Character, Temper }
 import ./ui/game { Saved }
 
@@ -33,6 +34,15 @@ pub fn famous_company(cash: Int) -> Company {
   text = json.encode(Company(1)).replace(`"reputation":0`, `"reputation":9000`)
   var company = json.try_decode<Company>(text) else panic("only the reputation was changed")
   rig_cash(edit company, cash)
+  company
+}
+
+// With no cash and no shelter, it folds in its first autumn.
+pub fn folded_company() -> Company {
+  var company = Company(1)
+  rig_cash(edit company, 0)
+  rig_cottage(edit company).lawn.shelters.clear()
+  run_until(edit company, 28)
   company
 }
 

@@ -1,7 +1,7 @@
 // The saved game, when the storage is shared with other tabs or can't be relied on.
 import json
 import test_tabs { BrowserTab, wait }
-import ../driver { open_game, saved_company, text_of }
+import ../driver { folded_company, open_game, play_until, saved_company, text_of }
 import ../rules/helpers { run_until }
 
 with test_tabs
@@ -23,4 +23,53 @@ test "Play in a tab that missed a save takes up the newer game" {
   tab.click("Play")
   expect saved_company(tab).day() == 12
   expect text_of(tab, "#date") == "Summer 6, year 1" and tab.is_visible("Play")
+}
+
+// Everything that makes the page save. The fridge does so twice in one press.
+type Occasion = evening | pause | order | fridge | fresh_start | retry
+
+fn bring_about(tab: BrowserTab, occasion: Occasion) {
+  match occasion {
+    :evening => {
+      tab.click("8×")
+      wait(3s)
+    }
+    :pause => {
+      tab.click("1×")
+      tab.click("Pause")
+    }
+    :order => {
+      tab.click("Winter")
+      tab.click("Buy a bale of 10 $10")
+    }
+    :fridge => tab.click("Open the fridge")
+    :fresh_start => {
+      tab.click("Start a new company")
+      tab.click("Start over")
+    }
+    :retry => tab.click("Go back to last spring")
+  }
+}
+
+test "whatever makes it save, a tab replaces only a game that it has seen" {
+  set_time_limit(120s)
+  occasion = Occasion.all[each(0..Occasion.all.size)]
+  tab = open_game(
+    company: if occasion is :fresh_start | :retry { folded_company() } else { Company(1) }
+  )
+  newer = company_on(12)
+  save_unheard(tab, newer)
+  bring_about(tab, occasion)
+  expect saved_company(tab) == newer and text_of(tab, "#date") == "Summer 6, year 1"
+}
+
+// A save that fails leaves the storage different from the tab's game, just as another tab would.
+test "a game goes on while the storage is full, and is saved once there's room" {
+  tab = open_game()
+  tab.set_storage_full(true)
+  play_until(tab, "Spring 3, year 1")
+  expect saved_company(tab).day() == 0 and text_of(tab, "#date") == "Spring 3, year 1"
+  tab.set_storage_full(false)
+  tab.click("Play")
+  expect saved_company(tab).day() == 2 and tab.is_visible("Pause")
 }
