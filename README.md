@@ -18,7 +18,7 @@ Press **Play**. A day takes twenty seconds, a season seven days, and you can giv
 - New **Clients** call as your count of squares grows.
 - Buy hay in summer, and keep enough cash for the **Winter** bill.
 
-The game is saved in the browser each morning and evening, and at every order and pause. If it's open in two tabs, the one that saved last takes over.
+The game is saved in the browser each morning and evening, and at every order and pause. If it's open in two tabs, the one that saved last takes over, and the other pauses and follows it. A tab that missed that save catches up when it would next have saved, and drops whatever it did meanwhile.
 
 ## The rules, and how each is checked
 

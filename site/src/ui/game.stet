@@ -36,7 +36,11 @@ fn opening_company() -> Company { @saved.value.company else new_company() }
 
 fn new_company() -> Company { Company(Random.below(1_000_000)) }
 
+// A tab that was frozen or cached may have missed another tab's save, and mustn't overwrite it.
 fn save() {
+  known = @saved.value
+  @saved.read_again()
+  if @saved.value != known and @saved.value.company is not none { return follow_other_tab() }
   @saved.set(Saved { company: @company, last_spring: @last_spring })
 }
 

@@ -73,3 +73,12 @@ test "a game goes on while the storage is full, and is saved once there's room" 
   tab.click("Play")
   expect saved_company(tab).day() == 2 and tab.is_visible("Pause")
 }
+
+test "if the save has been erased or spoiled meanwhile, the next order saves the game in play" {
+  tab = open_game(company: company_on(12))
+  left: Text? = each(none, "spoiled")
+  tab.store(:local, "company", left, is_heard: false)
+  tab.click("Winter")
+  tab.click("Buy a bale of 10 $6")
+  expect saved_company(tab).day() == 12 and saved_company(tab).loft == 10
+}
