@@ -84,10 +84,11 @@ test "a second tab takes over, and the first one pauses and follows" {
   expect text_of(first, "#date, #cash") == text_of(second, "#date, #cash")
 }
 
-test "a save that can't be read, or breaks a rule, gives a new company" {
+test "a save that can't be read, or breaks a rule, is set aside, and the player is told" {
+  notice = "The saved game couldn't be read, and has been set aside."
   tab = open_game(company: driver.famous_company(9900))
   saved = tab.stored(:local, "company") else ""
-  expect text_of(tab, "#cash") == "$99"
+  expect text_of(tab, "#cash") == "$99" and not tab.is_visible(notice)
   damaged: Text = each(
     `{"company": {"seed": "?"}}`,
     saved.replace(`"wanted":3`, `"wanted":4`),
@@ -97,7 +98,9 @@ test "a save that can't be read, or breaks a rule, gives a new company" {
 
   tab.store(:local, "company", damaged)
   tab.reload()
-  expect text_of(tab, "#cash") == "$60"
+  expect text_of(tab, "#cash") == "$60" and tab.is_visible(notice)
+  tab.click("Play")
+  expect tab.stored(:local, "company.unread") == damaged and tab.is_visible(notice)
 }
 
 test "the keys work the clock, the fridge, the heights and the sound" {
