@@ -42,7 +42,7 @@ It's also proved that:
 
 **Where the proofs stop.** The prices, which orders are refused, how fast grass regrows, the weather and the calendar are only tested. A proof covers calls that return, and says nothing about one that panics. No other module can change a company in a third way, but a new plain function in company.stet could. In the same way, game.stet can replace the whole company, as it does to take up a save, and no claim says when. That the handbook asks before starting over is only tested. The page's claims rest on Stet's experimental model of a page.
 
-**Checked at run time.** A save is tested against the claims on the company, its roster and its books as it's read. One that breaks any is set aside, and the player gets a new company. So a lawn set to the wrong height, a missing position or a posting to an unsigned client is refused, but a save that's been edited within the rules, say to mow a lawn, is taken up. Guards check that each garden fits in 99 squares a side, and that no count or sum overflows.
+**Checked at run time.** A save is tested against the claims on the company, its roster and its books as it's read. One that breaks any is set aside, and the player is told so and gets a new company. So a lawn set to the wrong height, a missing position or a posting to an unsigned client is refused, but a save that's been edited within the rules, say to mow a lawn, is taken up. Guards check that each garden fits in 99 squares a side, and that no count or sum overflows.
 
 **The browser.** What the page draws isn't proved. Its tests read back the figures, the lists and some of the canvas's colors. The sound is run by the tests, but nobody has listened to it. Whole games are played too, in which a thrifty manager wins and a reckless one folds.
 

@@ -34,6 +34,17 @@ pub live site = @company.site(@viewing) else @company.sites[0]
 
 fn opening_company() -> Company { @saved.value.company else new_company() }
 
+// The slot keeps the old text under another key, from the next save on.
+task report_unreadable_save {
+  run while @saved.is_unreadable
+
+  toasts.show(
+    "The saved game couldn't be read, and has been set aside.",
+    kind: :error,
+    duration: 0s,
+  )
+}
+
 fn new_company() -> Company { Company(Random.below(1_000_000)) }
 
 // A tab that was frozen or cached may have missed another tab's save, and mustn't overwrite it.
