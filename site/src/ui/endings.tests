@@ -75,7 +75,7 @@ test "the view follows the staff into the shed when winter comes" {
   expect tab.is_visible("Winter. The lawns are asleep, and the staff are not.")
 }
 
-test "a perfect palace wins the warrant, once, and the game goes on" {
+fn win_the_warrant() -> BrowserTab {
   var company = famous_company(6000), palace = Site(:palace, 0)
   for edit square in palace.lawn.squares {
     (square.plant, square.height, square.sprout) = (:fescue, 3, 0)
@@ -85,6 +85,11 @@ test "a perfect palace wins the warrant, once, and the game goes on" {
   tab = open_game(company: company)
   tab.click("8×")
   wait(3s)
+  tab
+}
+
+test "a perfect palace wins the warrant, once, and the game goes on" {
+  tab = win_the_warrant()
   expect tab.is_visible("By Royal Appointment") and text_of(tab, "#date") == "Spring 1, year 1"
 
   tab.click("Keep on mowing")
@@ -92,4 +97,11 @@ test "a perfect palace wins the warrant, once, and the game goes on" {
   expect not tab.is_visible("By Royal Appointment")
   tab.click(css(".news"))
   expect tab.is_visible("By Royal Warrant since Spring 1, year 1")
+}
+
+test "the warrant isn't shown for a company that another tab has started since" {
+  tab = win_the_warrant()
+  expect tab.is_visible("By Royal Appointment")
+  tab.store(:local, "company", json.encode(game.Saved { company: Company(2) }))
+  expect not tab.is_visible("By Royal Appointment")
 }

@@ -39,6 +39,16 @@ test "Escape, a second press or a change of place gives up buying" {
   expect text_of(tab, "#cash") == "$60" and shelters(tab) == "igloo 5,3"
 }
 
+test "a hutch that the old company had chosen isn't sold to the new one" {
+  tab = open_game()
+  tab.click("Buy hutch")
+  tab.click("Handbook")
+  tab.click("Start a new company")
+  tab.click("Start over")
+  click_square(tab, 1, 2)
+  expect text_of(tab, "#cash") == "$60"
+}
+
 test "a shelter moves by a drag, by two clicks or by the keys" {
   tab = open_game()
   point_at_square(tab, 5, 3)
