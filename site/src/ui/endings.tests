@@ -75,7 +75,7 @@ test "the view follows the staff into the shed when winter comes" {
   expect tab.is_visible("Winter. The lawns are asleep, and the staff are not.")
 }
 
-fn win_the_warrant() -> BrowserTab {
+pub fn win_the_warrant() -> BrowserTab {
   var company = famous_company(6000), palace = Site(:palace, 0)
   for edit square in palace.lawn.squares {
     (square.plant, square.height, square.sprout) = (:fescue, 3, 0)

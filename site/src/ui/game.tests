@@ -1,8 +1,9 @@
-// The saved game, when the storage is shared with other tabs or can't be relied on.
+// Saving and replacing the game, when the storage is shared with other tabs or can't be relied on.
 import json
 import test_tabs { BrowserTab, wait }
-import ../driver { folded_company, open_game, play_until, saved_company, text_of }
+import ../driver { click_square, folded_company, open_game, play_until, saved_company, text_of }
 import ../rules/helpers { run_until }
+import ./endings { win_the_warrant }
 
 with test_tabs
 
@@ -81,4 +82,34 @@ test "if the save has been erased or spoiled meanwhile, the next order saves the
   tab.click("Winter")
   tab.click("Buy a bale of 10 $6")
   expect saved_company(tab).day() == 12 and saved_company(tab).loft == 10
+}
+
+// Whatever the player may be in the middle of, which the save doesn't hold.
+type Unfinished = playing | buying | lifting | celebrating
+
+fn open_in_the_middle_of(unfinished: Unfinished) -> BrowserTab {
+  if unfinished == :celebrating { return win_the_warrant() }
+  tab = open_game()
+  if unfinished == :playing { tab.click("Play") }
+  if unfinished == :buying { tab.click("Buy hutch") }
+  if unfinished == :lifting { click_square(tab, 5, 3) }
+  tab.hover("Sound")
+  tab
+}
+
+test "once a company is replaced, the page shows just what it would after a reload" {
+  set_time_limit(120s)
+  unfinished = Unfinished.all[each(0..Unfinished.all.size)]
+  tab = open_in_the_middle_of(unfinished)
+
+  // The warrant's dialog covers the handbook's button.
+  if unfinished == :celebrating or each(false, true) {
+    tab.store(:local, "company", json.encode(Saved { company: Company(2) }))
+  } else {
+    for label in ["Handbook", "Start a new company", "Start over"] { tab.click(label) }
+  }
+
+  replaced = tab.screen()
+  tab.reload()
+  expect replaced == tab.screen()
 }
