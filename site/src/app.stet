@@ -20,6 +20,7 @@ claim never uses Company.advance except [game.run_clock]
 
 // A game is given up only by going back once it has folded, or if the player agrees to start over.
 claim never uses Company.new except [game.opening_company, game.start_afresh, game.retry_year]
+claim never uses game.replace_company except [game.take_over, game.follow_other_tab]
 claim never uses game.take_over except [game.start_afresh, game.retry_year]
 claim never uses game.start_afresh except [Closure, HandbookButton]
 claim never uses game.retry_year except [Closure]

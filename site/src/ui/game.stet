@@ -7,6 +7,7 @@ import ../rules/calendar { Season }
 import ../rules/company { Company }
 import ../rules/orders { Order, Refusal }
 import ../rules/places { Place }
+import ./hand
 
 // At ordinary speed, a day takes about twenty seconds.
 const tick_ms = 170.0
@@ -57,9 +58,16 @@ fn save() {
 
 // Two clocks would keep overwriting each other's days, so the tab that saved last takes over.
 fn follow_other_tab() {
-  @company = @saved.value.company else return
+  replace_company(@saved.value.company else return)
   @last_spring = @saved.value.last_spring
+}
+
+// Whatever the player was in the middle of was about the old company, and ends with it.
+fn replace_company(take next: Company) {
+  @company = next
   @is_running = false
+  @is_celebrating = false
+  hand.let_go()
 }
 
 // Returns whether the player agreed to it.
@@ -83,9 +91,8 @@ fn start_afresh() {
 pub fn retry_year() { take_over(@last_spring else Company(@company.seed)) }
 
 fn take_over(take next: Company) {
-  @company = next
+  replace_company(next)
   @viewing = :cottage
-  @is_running = false
   save()
 }
 

@@ -111,5 +111,11 @@ test "once a company is replaced, the page shows just what it would after a relo
 
   replaced = tab.screen()
   tab.reload()
+
+  // The speed is the player's choice, which outlasts a company but not a reload.
+  if unfinished == :celebrating {
+    for label in ["8×", "Pause"] { tab.click(label) }
+  }
+
   expect replaced == tab.screen()
 }
