@@ -26,6 +26,7 @@ live saved = storage.slot("company", Saved {}, on.outside_change: follow_other_t
 
 pub var company = opening_company()
 var last_spring = @saved.value.last_spring
+var needs_saving = false
 pub var is_celebrating = false
 pub var is_running = false
 pub var speed = Speed.stroll
@@ -48,8 +49,14 @@ task report_unreadable_save {
 
 fn new_company() -> Company { Company(Random.below(1_000_000)) }
 
+// The write comes just after the handler that asks for it, since it may replace the company.
+fn save() { @needs_saving = true }
+
 // A tab that was frozen or cached may have missed another tab's save, and mustn't overwrite it.
-fn save() {
+task write_save {
+  run while @needs_saving
+
+  @needs_saving = false
   known = @saved.value
   @saved.read_again()
   if @saved.value != known and @saved.value.company is not none { return follow_other_tab() }
