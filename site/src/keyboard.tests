@@ -1,0 +1,32 @@
+// What someone with only a keyboard can find out.
+import test_tabs { BrowserTab, css, role, wait }
+import ./driver { famous_company, open_game }
+import ./rules/company { rig_cottage }
+import ./rules/grass { Spot }
+import ./rules/lawn { Shelter }
+
+with test_tabs
+
+// It has no cash and no room for another shelter, so whatever costs money is refused.
+fn open_stuck_company() -> BrowserTab {
+  var company = famous_company(0)
+  for x in 1..=2 {
+    rig_cottage(edit company).lawn.shelters.push(Shelter { design: :box, spot: Spot { x, y: 1 } })
+  }
+
+  open_game(company: company)
+}
+
+test "Tab finds out what the weather does, and why no shelter can be bought" {
+  set_time_limit(120s)
+  tab = open_stuck_company()
+  var tips = List<Text>()
+  for _ in 0..16 {
+    tab.press("tab")
+    wait(500ms)
+    tips += tab.texts(role(:tooltip))
+  }
+
+  expect tips.has("A good day for grazing.")
+  expect tips.has("This client allows 3 shelters. Pick one up to sell it.")
+}
