@@ -30,3 +30,16 @@ test "Tab finds out what the weather does, and why no shelter can be bought" {
   expect tips.has("A good day for grazing.")
   expect tips.has("This client allows 3 shelters. Pick one up to sell it.")
 }
+
+test "at every desk, whatever has a tip can take the focus" {
+  set_time_limit(120s)
+  tab = open_stuck_company()
+
+  // The handbook says the same of each temper, which spares the Hire desk eight stops.
+  out_of_reach = css("[data-tip]:not(button:enabled, [tabindex='0'], .temper)")
+  for desk in 1..=6 {
+    tab.click(css(".desk-tabs [role=tab]:nth-of-type({desk})"))
+    expect tab.count(css("[data-tip]")) > 0
+    expect tab.texts(out_of_reach) == []
+  }
+}
