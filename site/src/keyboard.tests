@@ -1,6 +1,6 @@
 // What someone with only a keyboard can find out.
 import test_tabs { BrowserTab, css, role, wait }
-import ./driver { famous_company, open_game }
+import ./driver { famous_company, open_game, saved_company }
 import ./rules/company { rig_cottage }
 import ./rules/grass { Spot }
 import ./rules/lawn { Shelter }
@@ -42,4 +42,14 @@ test "at every desk, whatever has a tip can take the focus" {
     expect tab.count(css("[data-tip]")) > 0
     expect tab.texts(out_of_reach) == []
   }
+}
+
+test "pressing a button that's marked as disabled buys nothing" {
+  tab = open_stuck_company()
+  before = saved_company(tab)
+  tab.press_in("Buy box", "enter")
+  expect tab.attribute("Buy box", "aria-pressed") == "false"
+  tab.click("Winter")
+  tab.press_in("Buy a bale of 10 $10", "enter")
+  expect saved_company(tab) == before and tab.is_visible("You need $10 more.")
 }

@@ -29,7 +29,7 @@ view Almanac() {
 
   <div class="almanac">
     <strong id="date">{calendar.date(@day)}</strong>
-    <span id="weather" data-tip={@weather.effect}>
+    <span id="weather" tabindex="0" data-tip={@weather.effect}>
       <Icon name={weather_icon(@weather)}/>{@weather.label}
     </span>
     <div class="year" aria-hidden="true">
@@ -53,7 +53,7 @@ view Accounts() {
       <dt>"Cash"</dt>
       <dd id="cash" class.owing={@cash < 0}>{dollars(@cash)}</dd>
     </div>
-    <div data-tip="What breakfasts will cost from the first snow to the thaw, with today's staff and hay">
+    <div tabindex="0" data-tip="What breakfasts will cost from the first snow to the thaw, with today's staff and hay">
       <dt>"Winter bill"</dt>
       <dd id="winter-bill" class.covered={@cash >= @bill}>{dollars(@bill)}</dd>
     </div>

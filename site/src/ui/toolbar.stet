@@ -37,6 +37,7 @@ pub view Toolbar() {
 
 view ShelterButton(design: Design) {
   live is_full = game.site.lawn.shelters.size >= game.site.place.shelters
+  live is_available = not @is_full and game.company.books.can_afford(design.price)
   live tip = if @is_full {
     "This client allows {game.site.place.shelters} shelters. Pick one up to sell it."
   } else {
@@ -46,9 +47,9 @@ view ShelterButton(design: Design) {
   <button
     aria-label="Buy {design.name}"
     aria-pressed={hand.buying == design}
-    disabled={@is_full or not game.company.books.can_afford(design.price)}
+    aria-disabled={not @is_available}
     data-tip={@tip}
-    on.click={hand.choose(design)}
+    on.click={if @is_available { hand.choose(design) }}
   >
     <Picture class="shelter" shapes={props.shelter(design)} frame="-58 -92 116 104"/>
     {design.label}
@@ -62,7 +63,7 @@ view ShearsButton() {
 
   <button
     id="shears"
-    disabled={game.objection(@order) is not none}
+    aria-disabled={game.objection(@order) is not none}
     data-tip="Cuts the tall patches within reach of shelter, so that they'll be eaten"
     on.click={game.give(@order)}
   >
