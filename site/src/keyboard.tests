@@ -1,6 +1,6 @@
 // What someone with only a keyboard can find out.
 import test_tabs { BrowserTab, css, role, wait }
-import ./driver { famous_company, open_game, saved_company }
+import ./driver { color_at, famous_company, open_game, saved_company }
 import ./rules/company { rig_cottage }
 import ./rules/grass { Spot }
 import ./rules/lawn { Shelter }
@@ -52,4 +52,19 @@ test "pressing a button that's marked as disabled buys nothing" {
   tab.click("Winter")
   tab.press_in("Buy a bale of 10 $10", "enter")
   expect saved_company(tab) == before and tab.is_visible("You need $10 more.")
+}
+
+// The cursor is a white frame, just inside the edge of its square.
+fn shows_cursor_at(tab: BrowserTab, x: Int, y: Int) -> Bool {
+  wait(250ms)
+  color = color_at(tab, F64(x) + 0.03, F64(y) + 0.15)
+  color.r > 245 and color.g > 245 and color.b > 235
+}
+
+test "the cursor still shows when the arrows take it onto a flower bed" {
+  tab = open_game()
+  for key in ["left", "left", "up", "up"] { tab.press_in(css("canvas"), key) }
+  expect shows_cursor_at(tab, 2, 1) and not shows_cursor_at(tab, 2, 0)
+  tab.press("up")
+  expect shows_cursor_at(tab, 2, 0) and not shows_cursor_at(tab, 2, 1)
 }
