@@ -68,3 +68,23 @@ test "the cursor still shows when the arrows take it onto a flower bed" {
   tab.press("up")
   expect shows_cursor_at(tab, 2, 0) and not shows_cursor_at(tab, 2, 1)
 }
+
+test "the cursor shows on every square that the arrows can reach" {
+  set_time_limit(120s)
+  tab = open_game()
+  for _ in 0..4 {
+    for key in ["left", "up"] { tab.press_in(css("canvas"), key) }
+  }
+
+  // Rose Cottage is nine squares by six, and is walked as a mower would.
+  var hidden = List<(Int, Int)>()
+  for y in 0..6 {
+    for step in 0..9 {
+      x = if y % 2 == 0 { step } else { 8 - step }
+      if not shows_cursor_at(tab, x, y) { hidden.push((x, y)) }
+      tab.press(if step == 8 { "down" } else if y % 2 == 0 { "right" } else { "left" })
+    }
+  }
+
+  expect hidden == []
+}
