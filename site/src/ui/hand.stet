@@ -17,7 +17,7 @@ var grip = Grip.empty
 var press = Press.released
 pub var pointer: Point? = none
 
-live garden = gardens.garden(game.site.place)
+pub live garden = gardens.garden(game.site.place)
 
 pub live buying: Design? = if @grip is :buying(design) { design } else { none }
 

@@ -18,7 +18,7 @@ live square: Square? = game.site.lawn.square_at(try @cursor)
 live is_over_shelter = @cursor is some(spot) and game.site.lawn.shelter_at(spot) is not none
 
 live plan = Overlay {
-  cursor: @square?.spot,
+  cursor: if @cursor is some(spot) and hand.garden.contains(spot) { spot } else { none },
   held: if hand.held is some(design) and @cursor is some(spot) {
     Shelter { design, spot }
   } else {
