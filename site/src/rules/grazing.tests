@@ -1,4 +1,5 @@
 import ./gardens
+import ./grass { Square }
 import ./lawn { Shelter }
 import ./pigs { Character, Temper }
 import ./places { Place }
@@ -78,6 +79,22 @@ test "a quarrel slows down both sides" {
   at_war = bites_in_a_day([[:bossy, :mellow], [:bossy, :mellow]])
   expect at_peace[0] >= 12
   expect 4 <= at_war[0] <= 10 and 4 <= at_war[2] <= 10
+}
+
+// Everyone stands on grass that won't run out, and this is how much the first has chewed after 20
+// ticks.
+fn chewing_done(households: List<List<Temper>>) -> Int {
+  var day = scene(households)
+  day.lawn.squares =
+    List.filled(99, Square { spot: Spot { x: 5, y: 2 }, plant: :fescue, height: 7 })
+  for edit motion in day.motions { motion.at = Spot { x: 5, y: 2 } }
+  day.run(20)
+  day.motions[0].bites * chews_a_bite + day.motions[0].chews
+}
+
+test "a shy guinea pig with a rival chews at half its pace" {
+  expect chewing_done([[:shy, :shy]]) == 180
+  expect chewing_done([[:shy, :shy], [:bossy]]) == 90
 }
 
 test "everyone runs to an open fridge, even the lonely, and goes back to work when it shuts" {
