@@ -97,6 +97,15 @@ test "a shy guinea pig with a rival chews at half its pace" {
   expect chewing_done([[:shy, :shy], [:bossy]]) == 90
 }
 
+test "whatever the tempers, any number of rivals halves the pace, and friends don't slow it" (
+  pair: [Temper; 2],
+  singles: [Temper; 3],
+) {
+  has_rival = singles.any(temper => not pigs.tempers_agree(pair[0], temper))
+  in_company = chewing_done([pair.list()] + singles.map(temper => [temper]))
+  expect in_company * (if has_rival { 2 } else { 1 }) == chewing_done([pair.list()])
+}
+
 test "everyone runs to an open fridge, even the lonely, and goes back to work when it shuts" {
   var day = scene([[:bossy, :bossy], [:shy]])
   day.run(20)
