@@ -207,15 +207,16 @@ fn take_turn(pig: Pig, shift: Shift, edit lawn: Lawn, motions: [Motion]) -> Moti
     return Motion { ..me, goal, activity: :waiting }
   }
 
-  chews = me.chews + chewing_speed(pig, shift.team)
+  chews = me.chews + chewing_speed(pig, shift)
   if chews < chews_a_bite { return Motion { ..me, goal, activity: :grazing, chews } }
   lawn.squares[chosen].height -= 1
   Motion { ..me, goal, activity: :grazing, chews: chews - chews_a_bite, bites: Size(me.bites + 1) }
 }
 
-fn chewing_speed(pig: Pig, team: [Pig]) -> Int {
+// Half of an odd pace is rounded down and up by turns.
+fn chewing_speed(pig: Pig, shift: Shift) -> Int {
   jaws = pig.character.temper.jaws
-  if pig.mood_in(team) == :quarreling { jaws / 2 } else { jaws }
+  if pig.mood_in(shift.team) == :quarreling { (jaws + shift.tick % 2) / 2 } else { jaws }
 }
 
 // Picks among spots that are all equally tasty. It matters most to be beside a friend. After that
