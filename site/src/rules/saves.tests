@@ -84,3 +84,14 @@ test "a save that puts five in a pen for four is refused" {
   expect json.try_decode<Company>(saved) == company
   expect json.try_decode<Company>(saved.replace(`"posting":"shed"`, `"posting":"cottage"`)) is none
 }
+
+// Moves today, and the day on which everyone was fed, which have to agree.
+fn redated(company: Company, day: Int) -> Text {
+  json.encode(company)
+    .replace(`"day":` + "{company.day()},", `"day":` + "{day},")
+    .replace(`"fed_on":` + "{company.day()}", `"fed_on":` + "{day}")
+}
+
+test "a save from the end of time is refused" {
+  expect json.try_decode<Company>(redated(Company(1), Int.max_value() - 7)) is none
+}
