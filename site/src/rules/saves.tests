@@ -95,3 +95,12 @@ fn redated(company: Company, day: Int) -> Text {
 test "a save from the end of time is refused" {
   expect json.try_decode<Company>(redated(Company(1), Int.max_value() - 7)) is none
 }
+
+test "a save is taken up just if its books have a page for each day, in order" (day: Int) {
+  var company = Company(1)
+  run_until(edit company, 2)
+  expect (json.try_decode<Company>(redated(company, day)) is not none) == (day == 2)
+
+  renumbered = json.encode(company).replace(`"day":0,`, `"day":` + "{day},")
+  expect (json.try_decode<Company>(renumbered) is not none) == (day == 0)
+}
