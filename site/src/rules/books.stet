@@ -21,6 +21,8 @@ pub type Books { pub readonly cash: Int, pub readonly past: List<Page>, pub read
       + @today.fees
       - @today.food
       - @today.purchases
+  // There's a page for each day since the first, so a save can't be given any other date.
+  claim @today.day == @past.size and every day, page in @past { page.day == day }
 
 pub Books is Json
 
