@@ -1,6 +1,6 @@
 import ./gardens
 import ./grass { Square }
-import ./lawn { Shelter }
+import ./lawn { Design, Shelter }
 import ./pigs { Character, Temper }
 import ./places { Place }
 import ./staff { Staff }
@@ -71,6 +71,39 @@ test "given time, any team of friends finishes all that's in reach and nothing e
     finished = if before.plant == :clover { 2 } else { 3 }
     expected = if day.lawn.is_sheltered(before.spot) { finished } else { before.height }
     expect day.lawn.squares[at].height == expected
+  }
+}
+
+type Client = Place where it != :shed
+
+// It's proved that each makes for a tastiest square, but not that they stop changing their minds.
+test "in any garden, with shelters anywhere, a team eats all that's in reach" (
+  place: Client,
+  pair: [Temper; 2],
+  singles: [Temper; 6],
+  shelters: [(Design, u8); 3],
+) {
+  (garden, squares) = (gardens.garden(place), gardens.fresh_grass(place))
+  var day = scene([pair.list()] + singles.map(temper => [temper]))
+  day.lawn = Lawn {
+    wanted: place.wanted,
+    squares,
+    shelters: shelters.map(((design, at)) => Shelter {
+      design,
+      spot: squares[at % squares.size].spot,
+    }),
+  }
+
+  for tick in 0..2000 {
+    if day.lawn.tastiest().is_empty() { break }
+    work(Shift { team: day.team, garden, tick }, edit day.lawn, edit day.kitchen, edit day.motions)
+    day.kitchen.pass_tick()
+  }
+
+  for at, before in squares {
+    is_eaten = day.lawn.is_sheltered(before.spot) and not before.is_tall()
+    finished = place.wanted - Int(before.plant == :clover)
+    expect day.lawn.squares[at].height == (if is_eaten { finished } else { before.height })
   }
 }
 
