@@ -27,7 +27,7 @@ A company changes in just two ways: by a tick of the clock (`Company.advance`), 
 | Rule | Proved | Only tested |
 |-|-|-|
 | Bonded companions are never sent to different lawns. | No roster parts them, and wherever a guinea pig is, in any season, its companion is too. Those who are hired together are bonded, and no bond ever changes. A posting moves the household that it names, and nobody else. | That the board and the lawn's crew list show this. |
-| Every animal is fed daily, before other spending. | A day opens with breakfast, and with nothing else bought. Each gets a cucumber. Each who took no bite yesterday gets hay too, and in winter all do. The hay comes from the loft while it lasts, and the cash falls by exactly the price of the rest and of the cucumbers. No order takes a breakfast back, puts the company in debt, or adds to its debt. Newcomers and the founders count as fed on their first day, at no cost. | That the winter bill is what winter then costs. |
+| Every animal is fed daily, before other spending. | A day opens with breakfast, and with nothing else bought. Each gets a cucumber. Each who took no bite yesterday gets hay too, and in winter all do. The hay comes from the loft while it lasts, and the cash falls by exactly the price of the rest and of the cucumbers. No order takes a breakfast back, puts the company in debt, or adds to its debt. Newcomers and the founders count as fed on their first day, at no cost. | That from the last evening of autumn, the winter bill is what winter then costs. |
 | Each grazes the tastiest patch within reach of shelter. | In a tick of the day, a square gets shorter only under a guinea pig who is really at that lawn and takes a bite. Nobody takes two, and the centimeters lost add up to the bites taken. It was in reach and not tall, and nothing tastier is left in reach when the tick ends. In working hours, with the kitchen quiet, anyone with a friend on the team makes for such a square, and chews if the friend stays beside it. Otherwise only shears and the seasons shorten grass. | How far each design of shelter reaches, the pace of eating, and that a team does in the end eat it all. |
 | They work only beside their friends. | No bite is taken unless a friend at the same lawn is within one step, as the tick begins or as it ends. Friendship is mutual, companions are always friends, and otherwise it goes by the tempers. | That a rival halves the pace. |
 | They come running for the fridge, and for a squeal. | While either is heard at a lawn, nothing is grazed there, and everyone there is at the door or gets nearer to it with each tick. The order to open the fridge opens it, and a call lasts its full time, unless the day ends or the fridge is opened afresh. A squeal comes only from someone chatty who is grazing at the kitchen end, and a team falls for no more than one a day. Each morning starts quiet. | When clients open their fridges, that anyone does squeal, where the door is, and that the team gets there in time. |
@@ -38,11 +38,20 @@ It's also proved that:
 - An order costs exactly its price, and a refused one changes nothing. No order changes the count of anyone's bites, and only buying hay adds to the loft.
 - Everyone has a position, and is posted to the shed or to a client who has been signed. No team is larger than its pens.
 - Nobody is let go and no contract is canceled. Once a company has folded, the clock changes nothing.
-- On the page, orders go through one function, which passes on what it's given and then saves, and only the clock's task plays ticks. A game can be started over only from the handbook or from the notice that it has folded, which shows only then.
+- The books have one page for each day.
+- On the page, orders go through one function, which passes on what it's given and then asks for a save. Only the clock's task plays ticks.
+- The page starts a new company only after the player has said yes to a question, and goes back to last spring only once the company has folded.
 
-**Where the proofs stop.** The prices, which orders are refused, how fast grass regrows, the weather and the calendar are only tested. A proof covers calls that return, and says nothing about one that panics. No other module can change a company in a third way, but a new plain function in company.stet could. In the same way, game.stet can replace the whole company, as it does to take up a save, and no claim says when. That the handbook asks before starting over is only tested. The page's claims rest on Stet's experimental model of a page.
+**Where the proofs stop.** These are only tested:
 
-**Checked at run time.** A save is tested against the claims on the company, its roster and its books as it's read. One that breaks any is set aside, and the player is told so and gets a new company. So a lawn set to the wrong height, a missing position or a posting to an unsigned client is refused, but a save that's been edited within the rules, say to mow a lawn, is taken up. Guards check that each garden fits in 99 squares a side, and that no count or sum overflows.
+- The prices, which orders are refused, how many a pen holds, and the debt at which a company folds.
+- That a shelter or a pen that's paid for arrives and stays, and that a shelter that's sold goes.
+- How fast grass regrows, the weather, the calendar, reputation and the Royal Warrant.
+- That a save is really written, and never over a game that this tab hasn't seen.
+
+A proof covers calls that return, and says nothing about one that panics. No other module can change a company in a third way, but a new plain function in company.stet could. In the same way, game.stet can replace the whole company, as it does to take up a save, and no claim says when. The page's claims rest on Stet's experimental model of a page.
+
+**Checked at run time.** A save is tested against the claims on the company, its roster and its books as it's read. One that breaks any is set aside, and the player is told so and gets a new company. So a lawn set to the wrong height, a missing position or a posting to an unsigned client is refused, but a save that's been edited within the rules, say to mow a lawn, is taken up. Guards check that each garden fits in 99 squares a side, and that no count or sum overflows, which only an edited save could bring about.
 
 **The browser.** What the page draws isn't proved. Its tests read back the figures, the lists and some of the canvas's colors. The sound is run by the tests, but nobody has listened to it. Whole games are played too, in which a thrifty manager wins and a reckless one folds.
 
@@ -50,12 +59,19 @@ The proofs are about the source, and players get JavaScript, which Stet 56 can g
 
 ## What the brief left open
 
-- **Food is never refused.** When the cash runs out it goes on a tab, and nothing else can be bought. If the tab passes $40 the company folds, after that breakfast, and you can go back to that year's first morning.
+- **Food is never refused.** When the cash runs out it goes on a tab, and nothing else can be bought. If the tab passes $40 the company folds, after that breakfast, and you can go back to the last first morning of spring that it survived.
 - **The commitment is the staff.** Nobody is ever let go, and no contract is canceled.
 - **Tastiest** means dandelion, clover, ryegrass, then fescue. Staff stop at the client's height, but take one bite too many of clover when there's nothing else. Grass is tall at 8 cm, and shears bring it back to 6.
 - **A rival on the team** halves a guinea pig's pace. The four tempers decide who is a friend and who a rival.
 - **A squeal** is a false alarm from someone chatty who is grazing in the two columns nearest the kitchen. A team falls for one a day.
 - **In winter** the grass dies back, so no square is paid for, and the staff live in the shed. Every lawn starts afresh in spring.
+
+## Questions for the owner
+
+- **Should a newcomer's first breakfast be paid for?** Today it's free, so on the day of a hire the fee is spent and no food is bought for them. The alternative is to add a breakfast to the fee.
+- **Should the winter bill allow for hay that's eaten before winter?** It assumes that today's loft lasts until the snow, but idle staff eat from it. With two in the shed, four bales show $113.60 at the end of summer, and winter then costs $129.60. The alternatives are to forecast that, or to keep the loft shut until winter.
+- **Should a contract commit the company to anything?** The brief says that each brings a year-round commitment. Today that's only the staff who are hired for it, so a client who is signed and then ignored costs nothing but the first pen.
+- **Do edited saves matter?** One that keeps the rules is taken up, even with its lawns mown or its cash so large that the next fee overflows. A page with no server can't prevent the first, but could put a ceiling on cash.
 
 ## The code
 
