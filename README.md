@@ -40,7 +40,7 @@ It's also proved that:
 - Nobody is let go and no contract is canceled. Once a company has folded, the clock changes nothing.
 - The books have one page for each day.
 - On the page, orders go through one function, which passes on what it's given and then asks for a save. Only the clock's task plays ticks.
-- The page starts a new company only after the player has said yes to a question, and goes back to last spring only once the company has folded.
+- The page gives up a company for a new one only after the player has said yes to a question, and goes back to last spring only once the company has folded.
 
 **Where the proofs stop.** These are only tested:
 

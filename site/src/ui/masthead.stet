@@ -53,7 +53,10 @@ view Accounts() {
       <dt>"Cash"</dt>
       <dd id="cash" class.owing={@cash < 0}>{dollars(@cash)}</dd>
     </div>
-    <div tabindex="0" data-tip="What breakfasts will cost from the first snow to the thaw, with today's staff and hay">
+    <div
+      tabindex="0"
+      data-tip="What breakfasts will cost from the first snow to the thaw, with today's staff and hay"
+    >
       <dt>"Winter bill"</dt>
       <dd id="winter-bill" class.covered={@cash >= @bill}>{dollars(@bill)}</dd>
     </div>
