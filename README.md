@@ -20,6 +20,24 @@ Press **Play**. A day takes twenty seconds, a season seven days, and you can giv
 
 The game is saved in the browser each morning and evening, and at every order and pause. If it's open in two tabs, the one that saved last takes over, and the other pauses and follows it. A tab that missed that save catches up when it would next have saved, and drops whatever it did meanwhile.
 
+## Contracts
+
+A contract promises a share of the lawn's squares an evening, rounded up. The client pays for each evening's exact count, at the contract's rate.
+
+| Terms | Promise | Share of the client's usual rate |
+|-|-|-|
+| Trial | 30% | 100% |
+| Tidy | 30% | 60% |
+| Smart | 60% | 100% |
+| Immaculate | 80% | 120% |
+
+- **Trial.** Every new contract is on Trial until the next winter begins, when it becomes Tidy.
+- **Renewals.** On winter's first morning the clock pauses and the renewals are shown. In winter, and only then, a contract that isn't on Trial can be switched among the other three terms, and any contract can be given up, after a question.
+- **Reviews.** After the last inspection of spring, summer and autumn, each client compares the season's count with seven times the promise, unless it's the season of signing. Reaching it clears any complaint. Falling short brings a complaint, and a refund of the contract's rate for each missing square.
+- **Refunds** are paid each morning after breakfast, as far as the cash goes, and never in winter. The rest stays owed, even to a former client. It's no part of the food tab, and blocks no order.
+- **Losing a client.** A second complaint running ends the contract that night. Whether it's lost or given up, its team goes to the shed, its shelters are sold for half, and its pens are gone. The client can be signed afresh once a whole spring, summer or autumn has passed without us. Reputation and the Warrant stay.
+- **An older save** loads as if every client had been signed that day.
+
 ## The rules, and how each is checked
 
 A company changes in just two ways: by a tick of the clock (`Company.advance`), or by an order (`Company.carry_out`). The proofs below are about those two, which the page calls, and so cover every lawn and every team.
@@ -60,18 +78,14 @@ The proofs are about the source, and players get JavaScript, which Stet 56 can g
 ## What the brief left open
 
 - **Food is never refused.** When the cash runs out it goes on a tab, and nothing else can be bought. If the tab passes $40 the company folds, after that breakfast, and you can go back to the last first morning of spring that it survived.
-- **The commitment is the staff.** Nobody is ever let go, and no contract is canceled.
+- **The commitment** is the contract's promise (see Contracts), and the staff, of whom nobody is ever let go.
+- **A newcomer's first breakfast is free,** since they were fed at the rescue.
+- **The winter bill uses today's loft,** and the page says so. Idle staff may eat some of that hay before the snow.
+- **Edited saves** that keep the rules are taken up, and need nothing more.
 - **Tastiest** means dandelion, clover, ryegrass, then fescue. Staff stop at the client's height, but take one bite too many of clover when there's nothing else. Grass is tall at 8 cm, and shears bring it back to 6.
 - **A rival on the team** halves a guinea pig's pace. The four tempers decide who is a friend and who a rival.
 - **A squeal** is a false alarm from someone chatty who is grazing in the two columns nearest the kitchen. A team falls for one a day.
 - **In winter** the grass dies back, so no square is paid for, and the staff live in the shed. Every lawn starts afresh in spring.
-
-## Questions for the owner
-
-- **Should a newcomer's first breakfast be paid for?** Today it's free, so on the day of a hire the fee is spent and no food is bought for them. The alternative is to add a breakfast to the fee.
-- **Should the winter bill allow for hay that's eaten before winter?** It assumes that today's loft lasts until the snow, but idle staff eat from it. With two in the shed, four bales show $113.60 at the end of summer, and winter then costs $129.60. The alternatives are to forecast that, or to keep the loft shut until winter.
-- **Should a contract commit the company to anything?** The brief says that each brings a year-round commitment. Today that's only the staff who are hired for it, so a client who is signed and then ignored costs nothing but the first pen.
-- **Do edited saves matter?** One that keeps the rules is taken up, even with its lawns mown or its cash so large that the next fee overflows. A page with no server can't prevent the first, but could put a ceiling on cash.
 
 ## The code
 
