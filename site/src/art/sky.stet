@@ -75,7 +75,7 @@ pub fn paint_evening(pen: CanvasRenderingContext2D, camera: Camera, company: Com
     stamp(pen, coin, center.x, center.y - 12.0 - 22.0 * progress)
   }
 
-  sum = "{inspection.squares} × {dollars(site.place.rate)} = {dollars(inspection.fee)}"
+  sum = "{inspection.squares} × {dollars(site.rate())} = {dollars(inspection.fee)}"
   middle = (camera.left + camera.width - cell) / 2.0
   size = (camera.width / 22.0).to_int_clamped(1, 200)
   lettering.outlined(pen, sum, middle, camera.top + F64(size), size, "#ffe36b")

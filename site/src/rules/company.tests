@@ -4,6 +4,8 @@ import ./pigs { Temper }
 // Only this module may write a company's fields, so other tests set their scenes through these.
 pub fn rig_cash(edit company: Company, cash: Int) { company.books.spend(company.books.cash - cash) }
 
+pub fn rig_fame(edit company: Company) { company.reputation = 9000 }
+
 pub fn rig_loft(edit company: Company, helpings: Size) { company.loft = helpings }
 
 pub fn rig_site(edit company: Company, site: Site) { company.sites.push(site) }

@@ -1,6 +1,7 @@
 // Everything that the player can do, what it costs, and when it's refused.
 import ./books { dollars }
 import ./company { Company }
+import ./contracts { Terms }
 import ./grass { Spot }
 import ./larder { bale_price }
 import ./lawn { Shelter }
@@ -29,6 +30,7 @@ pub type Chore =
   | sell_shelter(Spot)
   | shear
   | open_fridge
+  | renew(Terms)
 
 pub type Refusal =
   | folded
@@ -39,6 +41,8 @@ pub type Refusal =
   | not_on_grass
   | pens_full
   | shed_full
+  | not_winter
+  | on_trial
   | in_debt
   | short_by(Int)
 
@@ -52,6 +56,8 @@ pub fn Refusal.explanation(self) -> Text {
     :not_on_grass => "A shelter needs a square of grass to itself."
     :pens_full => "There's no room in that team's pens."
     :shed_full => "The shed can't sleep any more than {most_staff}."
+    :not_winter => "A contract can only be changed or given up in winter."
+    :on_trial => "A new contract stays on Trial until the next winter begins."
     :in_debt => "The feed merchant has to be paid first."
     :short_by(cents) => "You need {dollars(cents)} more."
   }
@@ -75,7 +81,7 @@ fn price_at(site: Site, chore: Chore) -> Int {
     :buy_shelter(shelter) => shelter.design.price
     :sell_shelter(spot) => -(site.lawn.shelter_at(spot)?.design.price else 0) / 2
     :shear => shearing_price * site.lawn.patches_to_shear()
-    :move_shelter(_, _) | :open_fridge => 0
+    :move_shelter(_, _) | :open_fridge | :renew(_) => 0
   }
 }
 
@@ -104,6 +110,7 @@ pub fn obstacle(company: Company, order: Order) -> Refusal? {
       if household.is_empty() { return :unavailable }
       lack_of_room(company, posting, household.count(pig => pig.posting != posting))
     }
+    :at(_, :renew(_)) if company.season() != :winter => :not_winter
     :at(place, chore) => obstacle_at(company.site(place) else return :unavailable, chore)
   }
 }
@@ -117,6 +124,8 @@ fn obstacle_at(site: Site, chore: Chore) -> Refusal? {
     :move_shelter(from, _) | :sell_shelter(from) if lawn.shelter_at(from) is none => :unavailable
     :move_shelter(from, to) if from != to and not lawn.has_room_at(to) => :not_on_grass
     :shear if lawn.patches_to_shear() == 0 => :unavailable
+    :renew(terms) if site.place == :shed or terms == :trial => :unavailable
+    :renew(_) if site.contract.terms == :trial => :on_trial
     else => none
   }
 }
@@ -138,5 +147,6 @@ pub fn Chore.apply(self, edit site: Site) {
     :sell_shelter(spot) => site.lawn.shelters.retain(shelter => shelter.spot != spot)
     :shear => site.lawn.shear()
     :open_fridge => site.kitchen.open_fridge()
+    :renew(terms) => site.contract.terms = terms
   }
 }

@@ -2,6 +2,7 @@
 // These are only for proofs. They say each rule afresh, so that a slip in the code isn't also here.
 import ./calendar { season, ticks_in }
 import ./company { Company, evening_ticks }
+import ./contract_promises { count_at, rate_of }
 import ./gardens
 import ./grazing { Motion }
 import ./grazing_promises {
@@ -86,9 +87,7 @@ pub spec fn collects_fees(before: Company, after: Company) -> Bool {
     and after.loft == before.loft
 }
 
-pub spec fn fees_due(sites: [Site]) -> Int {
-  sites.sum(site => site.place.rate * site.lawn.squares.count(it => it.height == site.place.wanted))
-}
+pub spec fn fees_due(sites: [Site]) -> Int { sites.sum(site => rate_of(site) * count_at(site)) }
 
 // Those who are really at a place, which all winter is the shed for everyone.
 pub spec fn team_at(company: Company, place: Place) -> [Pig] {

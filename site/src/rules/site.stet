@@ -1,6 +1,7 @@
 // A place where the company has set up, with its pens and the state of its lawn.
 import json { Json }
 import ./calendar { Day, season }
+import ./contracts { Contract }
 import ./gardens
 import ./kitchen { Kitchen, fridge_ticks }
 import ./lawn { Lawn }
@@ -15,12 +16,14 @@ pub const most_staff = 60
 pub data Inspection { day: Day, squares: Int, fee: Int }
 pub Inspection is Json
 
+// The shed has no squares, so its contract promises nothing.
 pub data Site {
   key place: Place,
   lawn: Lawn,
   pens: Int = 1,
   kitchen: Kitchen = Kitchen {},
   inspection: Inspection? = none,
+  contract: Contract = Contract {},
 }
 
 pub Site is Json
@@ -43,10 +46,12 @@ pub fn Site.capacity(self) -> Int {
   if @place == :shed { most_staff } else { @pens * places_a_pen }
 }
 
-// What the client would pay if they came out to count now.
-pub fn Site.fee(self) -> Int { @lawn.survey().right * @place.rate }
+pub fn Site.rate(self) -> Int { @contract.terms.rate(@place) }
 
-pub fn Site.best_fee(self) -> Int { @lawn.squares.size * @place.rate }
+// What the client would pay if they came out to count now.
+pub fn Site.fee(self) -> Int { @lawn.survey().right * @rate() }
+
+pub fn Site.best_fee(self) -> Int { @lawn.squares.size * @rate() }
 
 pub fn Site.earns_warrant(self) -> Bool {
   @place == :palace and @lawn.survey().right * 10 >= @lawn.squares.size * 9
@@ -58,6 +63,7 @@ pub fn Site.pass_night(edit self, seed: Int, day: Day) {
   claim promises.wakes_on(day, old self, self)
 
   @kitchen = Kitchen {}
+  @contract.pass_night(day)
   if season(day) == :winter {
     @freeze()
   } else if season(day - 1) == :winter {

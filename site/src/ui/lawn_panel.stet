@@ -36,7 +36,7 @@ view Progress(site: Site) {
   <section class="progress">
     <p id="terms">
       "Pays "
-      <strong>{dollars(site.place.rate)}</strong>
+      <strong>{dollars(site.rate())}</strong>
       " each evening for every square at exactly "
       <strong>"{site.place.wanted} cm"</strong> "."
     </p>
@@ -44,7 +44,7 @@ view Progress(site: Site) {
       <p id="fee">"Under snow until spring"</p>
     } else {
       <p id="fee">
-        "{survey.right.with_noun("square", "squares")} × {dollars(site.place.rate)} = "
+        "{survey.right.with_noun("square", "squares")} × {dollars(site.rate())} = "
         <strong>{dollars(site.fee())}</strong>
       </p>
       <div class="survey" aria-hidden="true">

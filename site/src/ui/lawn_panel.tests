@@ -42,3 +42,12 @@ test "in winter the lawn is under snow, and the staff are in the shed" {
   tab.click("The Shed")
   expect text_of(tab, ".crew strong") == "Pip|Wheek"
 }
+
+test "the lawn's pay is at the contract's rate" {
+  var company = Company(1)
+  rig_cottage(edit company).contract.terms = :immaculate
+  for edit square in rig_cottage(edit company).lawn.squares[..35] { square.height = 3 }
+  tab = open_game(company: company)
+  expect text_of(tab, "#terms") == "Pays $0.72 each evening for every square at exactly 3 cm."
+  expect text_of(tab, "#fee") == "35 squares × $0.72 = $25.20"
+}
