@@ -7,20 +7,27 @@ pub const starting_cash = 6000
 // The feed merchant gives this much credit, and the company folds if it owes more.
 pub const tab_limit = 4000
 
-// `purchases` is net of anything that was sold.
-pub data Page { day: Day, food: Int, purchases: Int = 0, fees: Int = 0 }
+// `purchases` is net of anything that was sold, and `refunds` are those that were paid that day.
+pub data Page { day: Day, food: Int, purchases: Int = 0, fees: Int = 0, refunds: Int = 0 }
 pub Page is Json
 
-pub fn Page.profit(self) -> Int { @fees - @food - @purchases }
+pub fn Page.profit(self) -> Int { @fees - @food - @purchases - @refunds }
 
-pub type Books { pub readonly cash: Int, pub readonly past: List<Page>, pub readonly today: Page }
+// `owed` is the refunds that clients are still waiting for. Unlike the tab, it's no part of `cash`.
+pub type Books {
+  pub readonly cash: Int,
+  pub readonly past: List<Page>,
+  pub readonly today: Page,
+  pub readonly owed: Size = 0,
+}
   // Every cent is accounted for.
   claim @cash
     == starting_cash
-      + @past.sum(page => page.fees - page.food - page.purchases)
+      + @past.sum(page => page.fees - page.food - page.purchases - page.refunds)
       + @today.fees
       - @today.food
       - @today.purchases
+      - @today.refunds
   // There's a page for each day since the first, so a save can't be given any other date.
   claim @today.day == @past.size and every day, page in @past { page.day == day }
 
@@ -56,6 +63,22 @@ pub fn Books.collect(edit self, fees: Int) {
 
   @today.fees += fees
   @cash += fees
+}
+
+pub fn Books.owe(edit self, refund: Int) {
+  require refund >= 0
+
+  @owed = Size(@owed + refund)
+}
+
+// Pays as much of what's owed as the cash allows.
+pub fn Books.pay_refunds(edit self) {
+  claim @cash + old @owed == old @cash + @owed and @cash >= min(old @cash, 0)
+
+  paid = min(@owed, max(@cash, 0))
+  @today.refunds += paid
+  @cash -= paid
+  @owed -= paid
 }
 
 pub fn dollars(cents: Int) -> Text {

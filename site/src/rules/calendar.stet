@@ -1,4 +1,5 @@
 // Days, seasons and weather. Day 0 is the first day of the first spring.
+import json { Json }
 import ./grass { Vigor }
 import ./luck
 
@@ -15,6 +16,8 @@ pub table Season | label: Str | vigor: Int | hay: Int | cucumber: Int {
   winter         | "Winter"   | 0          | 600      | 400
 }
 
+pub Season is Json
+
 pub fn season(day: Day) -> Season {
   match day % days_a_year / days_a_season {
     0 => :spring
@@ -27,6 +30,11 @@ pub fn season(day: Day) -> Season {
 pub fn year(day: Day) -> Int { day / days_a_year + 1 }
 
 pub fn day_of_season(day: Day) -> Int { day % days_a_season + 1 }
+
+// Clients hold their reviews on the last evening of every season but winter.
+pub fn is_review_day(day: Day) -> Bool {
+  day_of_season(day) == days_a_season and season(day) != :winter
+}
 
 pub fn days_until_winter(day: Day) -> Int { max(3 * days_a_season - day % days_a_year, 0) }
 

@@ -14,7 +14,7 @@ import ./pigs { Character, Pig }
 import ./places { Place }
 import ./promises
 import ./rescue { Applicant }
-import ./site { Inspection, Site }
+import ./site { Site }
 import ./staff { Staff }
 
 // The evening comes after the working day, and lasts long enough to see what the clients paid.
@@ -255,14 +255,9 @@ fn Company.inspect(edit self) {
   claim promises.grass_and_bites(self) == promises.grass_and_bites(old self)
 
   day = @day()
-  @sites = @sites.map(site => {
-    Site {
-      ..site,
-      inspection: Inspection { day, squares: site.lawn.survey().right, fee: site.fee() },
-    }
-  })
-
+  @sites = @sites.map(site => site.inspected(day))
   @books.collect(@sites.sum(site => site.fee()))
+  @books.owe(@sites.sum(site => site.refund_on(day)))
   @reputation = Size(@reputation + @sites.sum(site => site.lawn.survey().right))
   if @warrant_day is none and @sites.any(site => site.earns_warrant()) { @warrant_day = day }
 }
@@ -277,6 +272,7 @@ fn Company.begin_next_day(edit self) {
   @loft -= meal.from_loft
   @books.open_next_day(meal.cost)
   @staff.mark_fed(day)
+  if @season() != :winter { @books.pay_refunds() }
   for at, edit site in @sites {
     invariant every done in 0..at { promises.wakes_on(day, (old @sites)[done], @sites[done]) }
 

@@ -1,8 +1,11 @@
 import ./helpers { run_until, run_until_evening }
 import ./pigs { Temper }
+import ./site { Inspection }
 
 // Only this module may write a company's fields, so other tests set their scenes through these.
 pub fn rig_cash(edit company: Company, cash: Int) { company.books.spend(company.books.cash - cash) }
+
+pub fn rig_owed(edit company: Company, refund: Int) { company.books.owe(refund) }
 
 pub fn rig_fame(edit company: Company) { company.reputation = 9000 }
 
@@ -91,7 +94,8 @@ test "on any evening from the last of autumn, the bill is what the rest of winte
     run_until(edit company, morning)
   }
 
-  expect expected == List.filled(8, company.books.cash)
+  // Autumn was skipped, and the refund for that is paid at the thaw. It's no part of the bill.
+  expect expected == List.filled(8, company.books.cash + company.books.today.refunds)
 }
 
 test "a company with no money still feeds everyone, until it owes too much and folds" {

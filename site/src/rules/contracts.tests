@@ -1,5 +1,5 @@
 // Contracts, as a whole company lives through them.
-import ./company { Company, rig_cash, rig_cottage, rig_fame }
+import ./company { Company, rig_cash, rig_cottage, rig_fame, rig_owed }
 import ./gardens
 import ./helpers { run_until, run_until_evening }
 import ./orders { Refusal }
@@ -87,4 +87,99 @@ test "a client who is signed in winter is on Trial until the next" {
   expect company.carry_out(:at(:semi, :renew(:smart))) fails Refusal.on_trial
   please_until(edit company, 28)
   expect contract(company, :semi).terms == :trial
+}
+
+// Rose Cottage is on these terms, on the morning of Spring 1, year 2.
+pub fn renewed_company(terms: Terms) -> Company {
+  var company = idle_company()
+  please_until(edit company, 21)
+  company.carry_out(:at(:cottage, :renew(terms)))
+  run_until(edit company, 28)
+  company
+}
+
+test "a promise is kept by the season's total, and each missing square is refunded" {
+  (last, standing, owed) =
+    each((29, Standing.content, 0), (43, Standing.content, 0), (28, Standing.complaining, 60))
+  var company = renewed_company(:smart)
+  count_evenings(edit company, [10, 26, 28, 30, 30, 29])
+  expect contract(company, :cottage).standing == :content and company.books.owed == 0
+  count_evenings(edit company, [last])
+  expect contract(company, :cottage).standing == standing and company.books.owed == owed
+}
+
+test "a refund is at the contract's rate" {
+  (terms, owed) = each((Terms.tidy, 21 * 36), (Terms.immaculate, 175 * 72))
+  var company = renewed_company(terms)
+  count_evenings(edit company, [10; 7])
+  expect company.books.owed == owed
+}
+
+test "the season of signing isn't reviewed, and the next is" {
+  // The later of these is after spring's last inspection.
+  var company = idle_company()
+  count_evenings(edit company, List.filled(each(0, 7), 43))
+  company.carry_out(:sign(:semi))
+  please_until(edit company, 13)
+  expect contract(company, :semi).standing == :content
+  expect company.books.owed == 0 and company.books.past.all(page => page.refunds == 0)
+  count_evenings(edit company, [43])
+  expect contract(company, :semi).standing == :complaining and company.books.owed == 8330
+}
+
+test "a client who is signed in winter is reviewed in the spring" {
+  var company = idle_company()
+  please_until(edit company, 23)
+  company.carry_out(:sign(:semi))
+  please_until(edit company, 28)
+  expect contract(company, :semi).standing == :content and company.books.owed == 0
+  please_until(edit company, 35)
+  expect contract(company, :semi).standing == :complaining and company.books.today.refunds == 8330
+}
+
+test "a refund is paid after breakfast, as far as the cash goes" {
+  (cash, left, paid) = each((5000, 0, 4900), (40, -60, 0), (9000, 570, 8330))
+  var company = Company(1)
+  run_until(edit company, 13)
+  run_until_evening(edit company)
+  rig_cash(edit company, cash)
+  rig_owed(edit company, 8330)
+  run_until(edit company, 14)
+  expect company.books.today.food == 100 and company.books.today.refunds == paid
+  expect company.books.cash == left and company.books.owed == 8330 - paid
+}
+
+test "what autumn's review adds waits for the thaw, and blocks no order" {
+  var company = idle_company()
+  please_until(edit company, 14)
+  count_evenings(edit company, [3; 7])
+  run_until(edit company, 27)
+  expect company.books.owed == 70 * 60 and company.books.past.all(page => page.refunds == 0)
+  rig_cash(edit company, 200)
+  company.carry_out(:advertise)
+  rig_cash(edit company, 5000)
+  run_until(edit company, 28)
+  expect company.books.owed == 0 and company.books.cash == 5000 - 280 - 4200
+}
+
+test "no refund, however large, folds the company" {
+  var company = Company(1)
+  rig_owed(edit company, 1_000_000)
+  run_until(edit company, 3)
+  expect company.books.cash == 0 and not company.has_folded()
+}
+
+test "a contract remembers this year's counts until the thaw" {
+  var company = idle_company()
+  count_evenings(edit company, [5; 7])
+  count_evenings(edit company, [20; 7])
+  count_evenings(edit company, [30; 7])
+  run_until(edit company, 27)
+  expect contract(company, :cottage).tallies == [
+    Tally { season: :spring, count: 35, is_partial: true },
+    Tally { season: :summer, count: 140, is_partial: false },
+    Tally { season: :autumn, count: 210, is_partial: false },
+  ]
+  run_until(edit company, 28)
+  expect contract(company, :cottage) == Contract { terms: :tidy, is_first_season: false }
 }

@@ -2,10 +2,9 @@
 import json { Json }
 import ./grass { Height }
 
-// `rate` is the usual pay, each evening, for a square that's exactly `wanted` centimeters high. A
-// client calls once the company's reputation is `reputation`, puts up with `shelters` shelters, and
-// opens the fridge `snacks` times a day. It takes about `crew` guinea pigs to keep up with the
-// lawn.
+// `rate` is an evening's usual pay for a square that's exactly `wanted` centimeters high. A client
+// calls once the company's reputation is `reputation`, puts up with `shelters` shelters, and opens
+// the fridge `snacks` times a day. It takes about `crew` guinea pigs to keep up with the lawn.
 pub table Place | title: Str | wanted: Height | rate: Int | reputation: Int | shelters: Int
     | snacks: Int | crew: Int {
   shed     | "The Shed"      | 1 | 0   | 0    | 0 | 1 | 0

@@ -2,7 +2,8 @@
 import json
 import ./advice { advice }
 import ./company { Company, rig_hire }
-import ./helpers { run_until }
+import ./contracts { Contract }
+import ./helpers { run_until, run_until_evening }
 import ./pigs { Character }
 import ./orders { Order }
 import ./places { Place }
@@ -16,6 +17,28 @@ test "a game that the first release saved is taken up, and ends as it did there"
   expect company.day() == 9 and company.books.cash == 5550
   run_until(edit company, 30)
   expect (company.day(), company.books.cash, company.reputation) == (28, -4370, 1150)
+}
+
+// The last release without terms wrote this on Summer 4 of year 3, with two clients.
+pub const before_contracts: [u8] = embed "before_contracts.json"
+
+test "an older save loads as it was, and as if every client had been signed that day" {
+  var company = json.decode<Company>(before_contracts)
+  expect company.day() == 66 and company.books.cash == 146_620 and company.books.owed == 0
+  expect company.sites.size == 3 and company.sites.all(site => site.contract == Contract {})
+
+  // Without what's been added since, it would be saved just as it was.
+  added: List<Text> = [`,"refunds":0`, `,"owed":0`, `,"contract":` + json.encode(Contract {})]
+  var saved = json.encode(company)
+  for field in added { saved = saved.replace(field, "") }
+  expect saved.bytes == before_contracts
+
+  // Nobody works from now on, so the first review brings complaints.
+  for bond in [0, 2, 4, 6] { company.carry_out(:post(bond, :shed)) }
+  run_until(edit company, 76)
+  expect company.sites.all(site => site.contract.standing == :content)
+  run_until_evening(edit company)
+  expect company.sites[1..].all(site => site.contract.standing == :complaining)
 }
 
 test "a save whose parts don't fit together is refused" {

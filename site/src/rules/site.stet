@@ -1,7 +1,7 @@
 // A place where the company has set up, with its pens and the state of its lawn.
 import json { Json }
-import ./calendar { Day, season }
-import ./contracts { Contract }
+import ./calendar { Day, days_a_season, season }
+import ./contracts { Contract, standing_after }
 import ./gardens
 import ./kitchen { Kitchen, fridge_ticks }
 import ./lawn { Lawn }
@@ -52,6 +52,35 @@ pub fn Site.rate(self) -> Int { @contract.terms.rate(@place) }
 pub fn Site.fee(self) -> Int { @lawn.survey().right * @rate() }
 
 pub fn Site.best_fee(self) -> Int { @lawn.squares.size * @rate() }
+
+// The squares that are promised for an evening, and for a whole season.
+pub fn Site.promise(self) -> Int { @contract.terms.promise(@lawn.squares.size) }
+
+pub fn Site.promised_total(self) -> Int { days_a_season * @promise() }
+
+// The squares that this season's count is still short of its promise.
+pub fn Site.missing(self) -> Int { max(@promised_total() - @contract.count, 0) }
+
+// The client counts the squares on the evening of `day`, and may go on to review the season.
+pub fn Site.inspected(self, day: Day) -> Site {
+  squares = @lawn.survey().right
+  var site = Site { ..self, inspection: Inspection { day, squares, fee: @fee() } }
+  site.contract.count = Size(@contract.count + squares)
+  if @has_review_on(day) {
+    site.contract.standing = standing_after(@contract.standing, site.missing() == 0)
+  }
+
+  site
+}
+
+pub fn Site.has_review_on(self, day: Day) -> Bool {
+  calendar.is_review_day(day) and not @contract.is_first_season
+}
+
+// What the client is to be refunded for the review of `day`, once that evening's count is in.
+pub fn Site.refund_on(self, day: Day) -> Int {
+  if @has_review_on(day) { @missing() * @rate() } else { 0 }
+}
 
 pub fn Site.earns_warrant(self) -> Bool {
   @place == :palace and @lawn.survey().right * 10 >= @lawn.squares.size * 9
