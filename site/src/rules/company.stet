@@ -2,6 +2,7 @@
 import json { Json }
 import ./books { Books, tab_limit }
 import ./calendar { Day, Season, Weather }
+import ./contracts { Absence }
 import ./gardens
 import ./grass { Spot }
 import ./grazing { Motion, Shift }
@@ -14,7 +15,7 @@ import ./pigs { Character, Pig }
 import ./places { Place }
 import ./promises
 import ./rescue { Applicant }
-import ./site { Site }
+import ./site { Site, most_staff }
 import ./staff { Staff }
 
 // The evening comes after the working day, and lasts long enough to see what the clients paid.
@@ -36,6 +37,7 @@ pub type Company {
   pub readonly applicants: List<Applicant?> = [],
   adverts: Int = 0,
   pub readonly warrant_day: Day? = none,
+  pub readonly absences: List<Absence> = [],
 }
   // Whatever else has happened today, every animal has been fed.
   claim every pig in @staff.pigs { pig.fed_on == @books.today.day }
@@ -64,6 +66,8 @@ pub type Company {
   // allow(slow-guard): Each square and shelter is looked at once.
   claim every site in @sites { site.is_in_range() }
   claim 0 <= @reputation <= Size.largest() and 0 <= @adverts <= Size.largest()
+  // The shed has room for everyone, however many clients are lost.
+  claim @staff.pigs.size <= most_staff
   // No team is larger than its pens.
   // allow(slow-guard): There are only nine places.
   claim every site in @sites {
@@ -120,9 +124,16 @@ pub fn Company.site(self, place: Place) -> read Site? {
 
 pub fn Company.applicant(self, hutch: Int) -> Applicant? { try @applicants.get(hutch) }
 
-// The clients who have heard of the company, and haven't been signed yet.
+// The day from which a former client will sign again, if that's still to come.
+pub fn Company.absent_until(self, place: Place) -> Day? {
+  @absences.first_where(absence => absence.place == place and @day() < absence.until)?.until
+}
+
+// The clients who have heard of the company, and could be signed today.
 pub fn Company.offers(self) -> List<Place> {
-  Place.all.filter(place => place.reputation <= @reputation and @site(place) is none)
+  Place.all.filter(place => {
+    place.reputation <= @reputation and @site(place) is none and @absent_until(place) is none
+  })
 }
 
 pub fn Company.winter_bill(self) -> Int { larder.winter_bill(@day(), @staff.pigs.size, @loft) }
@@ -266,6 +277,7 @@ fn Company.begin_next_day(edit self) {
   claim @day() == old @day() + 1
   claim promises.serves_breakfast(old self, self) and promises.passes_night(old self, self)
 
+  @lose_clients()
   (seed, day, was_winter) = (@seed, @day() + 1, @season() == :winter)
   meal = @breakfast_on(day)
   @tick = 0
@@ -285,6 +297,31 @@ fn Company.begin_next_day(edit self) {
   }
 
   @applicants = refilled(@applicants, @staff, [seed, day, @adverts])
+}
+
+// The shelters are sold before the day's page is closed, so the next still opens with breakfast.
+fn Company.lose_clients(edit self) {
+  leaving = @sites.filter(site => site.is_leaving())
+  (places, resale) = (leaving.map(site => site.place), leaving.sum(site => site.lawn.resale()))
+  @books.spend(-resale)
+  @end_contracts(places)
+}
+
+fn Company.end_contracts(edit self, places: [Place]) {
+  today = @day()
+  @motions = @staff.pigs.map(pig => {
+    motion = @motions[pig.id]
+    if places.has(@whereabouts(pig)) {
+      Motion { ..@arrival(:shed), bites: motion.bites }
+    } else {
+      motion
+    }
+  })
+
+  @staff.recall(places)
+  @sites = @sites.filter(site => not places.has(site.place))
+  @absences = @absences.filter(absence => today < absence.until)
+    + places.map(place => contracts.absence(place, today))
 }
 
 // Anyone who grazed yesterday can do without hay, except in winter.
@@ -321,6 +358,7 @@ fn Company.apply(edit self, order: Order) {
 
   match order {
     :sign(place) => @sites.push(Site(place, @day()))
+    :give_up(place) => @end_contracts([place])
     :buy_hay(bales) => @loft += Int(bales) * helpings_a_bale
     :hire(hutch, posting) => {
       applicant = @applicants[hutch].take() else panic("the hutch was checked")

@@ -1,8 +1,13 @@
 // Contracts, as a whole company lives through them.
-import ./company { Company, rig_cash, rig_cottage, rig_fame, rig_owed }
+import json
+import ./company { Company, rig_cash, rig_cottage, rig_fame, rig_hire, rig_owed }
 import ./gardens
+import ./grass { Spot }
 import ./helpers { run_until, run_until_evening }
+import ./lawn { Shelter }
 import ./orders { Refusal }
+import ./pigs { Character }
+import ./site { Site }
 
 // Everyone has heard of it, and it can afford anything. Its founders are in the shed, so that no
 // grass is eaten but what a test says.
@@ -73,9 +78,14 @@ test "terms can be changed on the last day of winter, but not on the first of sp
   please_until(edit company, 27)
   expect company.carry_out(:at(:cottage, :renew(:trial))) fails Refusal.unavailable
   expect company.carry_out(:at(:shed, :renew(:smart))) fails Refusal.unavailable
+  for place in [Place.shed, Place.semi] {
+    expect company.carry_out(:give_up(place)) fails Refusal.unavailable
+  }
+
   company.carry_out(:at(:cottage, :renew(:immaculate)))
   run_until(edit company, 28)
   expect company.carry_out(:at(:cottage, :renew(:tidy))) fails Refusal.not_winter
+  expect company.carry_out(:give_up(:cottage)) fails Refusal.not_winter
   expect contract(company, :cottage).terms == :immaculate
 }
 
@@ -182,4 +192,126 @@ test "a contract remembers this year's counts until the thaw" {
   ]
   run_until(edit company, 28)
   expect contract(company, :cottage) == Contract { terms: :tidy, is_first_season: false }
+}
+
+// It can't be signed on the day before `day`, and on that day it's a new contract at a new site.
+fn expect_return_on(edit company: Company, place: Place, day: Int) {
+  expect company.site(place) is none
+  run_until(edit company, day - 1)
+  run_until_evening(edit company)
+  expect company.carry_out(:sign(place)) fails Refusal.too_soon(day)
+  expect not company.offers().has(place)
+  run_until(edit company, day)
+  expect company.offers().has(place)
+  company.carry_out(:sign(place))
+  expect company.site(place) == Site(place, day)
+}
+
+test "a client who is ignored is refunded twice, and is gone until the next summer" {
+  var company = idle_company()
+  company.carry_out(:sign(:semi))
+  please_until(edit company, 20)
+  count_evenings(edit company, [43])
+  expect company.books.past[14].refunds == 8330 and company.books.owed == 8330
+  expect contract(company, :semi).standing == :leaving
+  reputation = company.reputation
+  run_until(edit company, 21)
+  expect company.books.owed == 8330 and company.reputation == reputation
+  expect_return_on(edit company, :semi, 35)
+  expect company.books.past[28].refunds == 8330
+}
+
+test "a kept promise clears a complaint, and neither winter nor new terms do" {
+  var company = renewed_company(:smart)
+  for count in [0, 26, 25] { count_evenings(edit company, [count; 7]) }
+  run_until(edit company, 49)
+  company.carry_out(:at(:cottage, :renew(:tidy)))
+  run_until(edit company, 56)
+  expect contract(company, :cottage).standing == :complaining
+  count_evenings(edit company, [12; 7])
+  run_until(edit company, 63)
+  expect_return_on(edit company, :cottage, 70)
+}
+
+test "a client who is lost in summer can be signed again as winter begins" {
+  var company = renewed_company(:tidy)
+  count_evenings(edit company, [0; 14])
+  run_until(edit company, 42)
+  expect_return_on(edit company, :cottage, 49)
+}
+
+test "a client who is given up in winter, on any terms, can be signed again in summer" {
+  var company = idle_company()
+  please_until(edit company, each(21, 23, 27))
+  company.carry_out(:sign(:semi))
+  cash = company.books.cash
+  place = each(Place.cottage, Place.semi)
+  company.carry_out(:give_up(place))
+  expect company.books.cash == cash + (if place == :cottage { 700 } else { 0 })
+  expect_return_on(edit company, place, 35)
+}
+
+// It's the last evening of spring, and Rose Cottage, the only client, has just complained again.
+// It has two pairs, a single, two pens, a hutch and an igloo.
+pub fn company_losing_its_client() -> Company {
+  var company = renewed_company(:immaculate)
+  rig_cottage(edit company).contract.standing = :complaining
+  count_evenings(edit company, [0; 6])
+  run_until(edit company, 34)
+  company.carry_out(:at(:cottage, :buy_pen))
+  hutch = Shelter { design: :hutch, spot: Spot { x: 2, y: 2 } }
+  company.carry_out(:at(:cottage, :buy_shelter(hutch)))
+  company.carry_out(:at(:cottage, :shear))
+  company.carry_out(:post(0, :cottage))
+  for size in [2, 1] {
+    rig_hire(
+      edit company,
+      List.filled(size, Character { name: "Maud", temper: :mellow, coat: 3 }),
+      :cottage,
+    )
+  }
+
+  run_until_evening(edit company)
+  company
+}
+
+test "a lost lawn's team is in the shed and fed next morning, and its shelters are sold" {
+  var company = company_losing_its_client()
+  before = company
+  expect before.motions.all(motion => motion.bites > 0)
+  run_until(edit company, 35)
+  expect company.sites.map(site => site.place) == [:shed]
+  expect company.present_at(:shed).map(pig => (pig.bond, pig.fed_on))
+    == [(0, 35), (0, 35), (2, 35), (2, 35), (4, 35)]
+  expect company.motions.all(motion => gardens.garden(:shed).contains(motion.at))
+
+  // They grazed yesterday, so breakfast is just cucumber.
+  expect company.books.today.food == 5 * 30 and company.books.today.purchases == 0
+  expect company.books.past[34].purchases == before.books.today.purchases - 2200
+  expect company.books.cash == before.books.cash + 2200 - 150 - before.books.owed
+
+  var restored = json.decode<Company>(json.encode(company))
+  run_until(edit company, 57)
+  run_until(edit restored, 57)
+  expect restored == company and company.day() == 57
+}
+
+test "a lost lawn's shelters pay for breakfast before the tab is counted" {
+  var company = company_losing_its_client()
+  rig_cash(edit company, 0)
+  run_until(edit company, 35)
+  expect company.books.cash == 0 and company.books.today.refunds == 2200 - 150
+}
+
+test "several clients can leave in one night, and the others keep their teams" {
+  var company = idle_company()
+  for place in [Place.semi, Place.students, Place.vicarage] {
+    company.carry_out(:sign(place))
+    rig_hire(edit company, [Character { name: "Maud", temper: :mellow, coat: 3 }], place)
+  }
+
+  rig_hire(edit company, [Character { name: "Clive", temper: :bossy, coat: 3 }], :cottage)
+  please_until(edit company, 21)
+  expect company.sites.map(site => site.place) == [:shed, :cottage]
+  expect company.staff.pigs.map(pig => pig.posting) == [:shed, :shed, :shed, :shed, :shed, :cottage]
 }

@@ -17,6 +17,8 @@ pub table Design | label: Str | reach: Int | price: Int {
 
 pub Design is Json
 
+pub fn Design.resale(self) -> Int { @price / 2 }
+
 pub data Shelter { design: Design, spot: Spot }
 pub Shelter is Json
 
@@ -49,6 +51,9 @@ pub fn Lawn.square_at(self, spot: Spot) -> Square? {
 pub fn Lawn.shelter_at(self, spot: Spot) -> Shelter? {
   @shelters.first_where(shelter => shelter.spot == spot)
 }
+
+// What all its shelters would sell for.
+pub fn Lawn.resale(self) -> Int { @shelters.sum(shelter => shelter.design.resale()) }
 
 pub fn Lawn.has_room_at(self, spot: Spot) -> Bool {
   @square_at(spot) is not none and @shelter_at(spot) is none

@@ -1,5 +1,6 @@
 // Everything that the player can do, what it costs, and when it's refused.
 import ./books { dollars }
+import ./calendar { Day }
 import ./company { Company }
 import ./contracts { Terms }
 import ./grass { Spot }
@@ -16,6 +17,7 @@ pub const advert_price = 200
 // A contract comes with its first pen.
 pub type Order =
   | sign(Place)
+  | give_up(Place)
   | at(Place, Chore)
   | buy_hay(bales: u8)
   | advertise
@@ -43,6 +45,7 @@ pub type Refusal =
   | shed_full
   | not_winter
   | on_trial
+  | too_soon(until: Day)
   | in_debt
   | short_by(Int)
 
@@ -58,6 +61,7 @@ pub fn Refusal.explanation(self) -> Text {
     :shed_full => "The shed can't sleep any more than {most_staff}."
     :not_winter => "A contract can only be changed or given up in winter."
     :on_trial => "A new contract stays on Trial until the next winter begins."
+    :too_soon(until) => "They won't have you back before {calendar.date(until)}."
     :in_debt => "The feed merchant has to be paid first."
     :short_by(cents) => "You need {dollars(cents)} more."
   }
@@ -67,6 +71,7 @@ pub fn Refusal.explanation(self) -> Text {
 pub fn price(company: Company, order: Order) -> Int {
   match order {
     :sign(_) => pen_price
+    :give_up(place) => -(company.site(place)?.lawn.resale() else 0)
     :at(place, chore) => price_at(company.site(place) else return 0, chore)
     :buy_hay(bales) => Int(bales) * bale_price(company.day())
     :hire(hutch, _) => company.applicant(hutch)?.fee() else 0
@@ -79,7 +84,7 @@ fn price_at(site: Site, chore: Chore) -> Int {
   match chore {
     :buy_pen => pen_price
     :buy_shelter(shelter) => shelter.design.price
-    :sell_shelter(spot) => -(site.lawn.shelter_at(spot)?.design.price else 0) / 2
+    :sell_shelter(spot) => -(site.lawn.shelter_at(spot)?.design.resale() else 0)
     :shear => shearing_price * site.lawn.patches_to_shear()
     :move_shelter(_, _) | :open_fridge | :renew(_) => 0
   }
@@ -98,7 +103,14 @@ pub fn refusal(company: Company, order: Order) -> Refusal? {
 pub fn obstacle(company: Company, order: Order) -> Refusal? {
   match order {
     :sign(place) if company.site(place) is not none => :unavailable
+    :sign(place) if company.absent_until(place) is some(day) => :too_soon(day)
     :sign(place) => if company.reputation < place.reputation { :unknown_company } else { none }
+    :give_up(_) | :at(_, :renew(_)) if company.season() != :winter => :not_winter
+    :give_up(place) => if place == :shed or company.site(place) is none {
+      :unavailable
+    } else {
+      none
+    }
     :buy_hay(_) | :advertise => none
     :hire(hutch, posting) => {
       newcomers = company.applicant(hutch)?.characters.size else return :unavailable
@@ -110,7 +122,6 @@ pub fn obstacle(company: Company, order: Order) -> Refusal? {
       if household.is_empty() { return :unavailable }
       lack_of_room(company, posting, household.count(pig => pig.posting != posting))
     }
-    :at(_, :renew(_)) if company.season() != :winter => :not_winter
     :at(place, chore) => obstacle_at(company.site(place) else return :unavailable, chore)
   }
 }

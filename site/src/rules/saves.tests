@@ -28,7 +28,12 @@ test "an older save loads as it was, and as if every client had been signed that
   expect company.sites.size == 3 and company.sites.all(site => site.contract == Contract {})
 
   // Without what's been added since, it would be saved just as it was.
-  added: List<Text> = [`,"refunds":0`, `,"owed":0`, `,"contract":` + json.encode(Contract {})]
+  added: List<Text> = [
+    `,"refunds":0`,
+    `,"owed":0`,
+    `,"absences":[]`,
+    `,"contract":` + json.encode(Contract {}),
+  ]
   var saved = json.encode(company)
   for field in added { saved = saved.replace(field, "") }
   expect saved.bytes == before_contracts

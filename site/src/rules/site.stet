@@ -82,6 +82,8 @@ pub fn Site.refund_on(self, day: Day) -> Int {
   if @has_review_on(day) { @missing() * @rate() } else { 0 }
 }
 
+pub fn Site.is_leaving(self) -> Bool { @place != :shed and @contract.standing == :leaving }
+
 pub fn Site.earns_warrant(self) -> Bool {
   @place == :palace and @lawn.survey().right * 10 >= @lawn.squares.size * 9
 }

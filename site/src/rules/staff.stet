@@ -54,6 +54,12 @@ pub fn Staff.post(edit self, bond: Int, posting: Place) {
   @pigs = @pigs.map(pig => if pig.bond == bond { Pig { ..pig, posting } } else { pig })
 }
 
+// Sends the whole team of each of these places to the shed.
+pub fn Staff.recall(edit self, places: [Place]) {
+  @pigs =
+    @pigs.map(pig => if places.has(pig.posting) { Pig { ..pig, posting: :shed } } else { pig })
+}
+
 pub fn Staff.mark_fed(edit self, today: Day) {
   claim @pigs.size == old @pigs.size
   claim every pig in @pigs { pig.fed_on == today }
