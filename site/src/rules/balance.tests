@@ -1,5 +1,6 @@
 // Whole games, played by a simple manager, to check that thrift pays and that the game can be won.
 import ./company { Company }
+import ./contracts { Terms }
 import ./grass { Spot }
 import ./helpers { run_until }
 import ./lawn { Design, Lawn, Shelter }
@@ -7,11 +8,12 @@ import ./orders { Order }
 import ./places { Place }
 import ./site { Site }
 
-// A thrifty manager buys hay in summer, and then keeps back enough for the winter.
-type Manager = thrifty | reckless
+// A thrifty manager buys hay in summer, and then keeps back enough for the winter. A shrewd one
+// does too, and also renews each contract on the best terms that last year's counts would have met.
+type Manager = thrifty | shrewd | reckless
 
 fn try_order(edit company: Company, manager: Manager, order: Order) -> ignorable Bool {
-  is_saving = manager == :thrifty and company.day() % 28 >= 14
+  is_saving = manager != :reckless and company.day() % 28 >= 14
   reserve = if is_saving { company.winter_bill() } else { 0 }
   if orders.refusal(company, order) is not none { return false }
   if company.books.cash - orders.price(company, order) < reserve { return false }
@@ -59,16 +61,29 @@ fn recruit(edit company: Company, manager: Manager, place: Place) {
   if company.books.cash > 3000 { try_order(edit company, manager, :advertise) }
 }
 
+fn renew(edit company: Company, site: Site) {
+  worst = site.contract.tallies.filter(it => not it.is_partial).map(it => it.count).min() else 0
+  for terms in [Terms.tidy, Terms.smart, Terms.immaculate] {
+    if 7 * terms.promise(site.lawn.squares.size) <= worst {
+      company.carry_out(:at(site.place, :renew(terms)))
+    }
+  }
+}
+
 fn manage_morning(edit company: Company, manager: Manager) {
+  if manager == :shrewd and company.day() % 28 == 21 {
+    for site in copy company.sites[1..].list() { renew(edit company, site) }
+  }
+
   if company.season() == :winter { return }
-  if manager == :thrifty and company.day() % 28 == 13 {
+  if manager != :reckless and company.day() % 28 == 13 {
     while company.loft < 8 * company.staff.pigs.size
       and try_order(edit company, manager, :buy_hay(1)) {}
   }
 
   for site in copy company.sites[1..].list() { tend(edit company, manager, site) }
   is_staffed = company.sites.all(site => company.staff.team(site.place).size >= site.place.crew)
-  if is_staffed and Place.all.get(company.sites.size) is some(next) {
+  if is_staffed and company.offers().first() is some(next) {
     try_order(edit company, manager, :sign(next))
   }
 }
@@ -87,6 +102,14 @@ test "a thrifty manager wins the Royal Warrant within four years, but not in the
   set_time_limit(120s)
   company = play(each(1, 2, 3), :thrifty)
   expect not company.has_folded() and (company.warrant_day else 0) >= 28
+}
+
+test "a manager who renews well wins too, and loses no client" {
+  set_time_limit(120s)
+  company = play(each(1, 2, 3), :shrewd)
+  expect not company.has_folded() and (company.warrant_day else 0) >= 28
+  expect company.absences.is_empty() and company.sites.size == Place.all.size
+  expect company.sites.any(site => site.contract.terms is :smart | :immaculate)
 }
 
 test "a manager who spends it all folds in the first winter" {
