@@ -36,6 +36,12 @@ pub fn is_review_day(day: Day) -> Bool {
   day_of_season(day) == days_a_season and season(day) != :winter
 }
 
+// The last day of the first spring, summer or autumn that begins after `day`.
+pub fn end_of_next_working_season(day: Day) -> Day {
+  end = (day / days_a_season + 2) * days_a_season - 1
+  if season(end) == :winter { end + days_a_season } else { end }
+}
+
 pub fn days_until_winter(day: Day) -> Int { max(3 * days_a_season - day % days_a_year, 0) }
 
 pub fn date(day: Day) -> Text { "{season(day).label} {day_of_season(day)}, year {year(day)}" }
@@ -70,6 +76,9 @@ expect date(0) == "Spring 1, year 1"
 expect date(13) == "Summer 7, year 1"
 expect date(27) == "Winter 7, year 1"
 expect date(42) == "Autumn 1, year 2"
+
+expect [0, 6, 7, 14, 20, 21, 27].map(day => end_of_next_working_season(day))
+  == [13, 13, 20, 34, 34, 34, 34]
 
 test "it snows all winter and never otherwise, and only summer is hot" (seed: Int, day: u16) {
   expect (weather(seed, day) == :snow) == (day % 28 >= 21)

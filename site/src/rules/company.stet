@@ -122,6 +122,20 @@ pub fn Company.site(self, place: Place) -> read Site? {
   @sites.first_where(site => site.place == place)
 }
 
+pub fn Company.clients(self) -> [Site] { @sites[1..] }
+
+// The inspections that are still to come this season.
+pub fn Company.evenings_left(self) -> Int {
+  calendar.days_a_season - calendar.day_of_season(@day()) + Int(not @is_evening())
+}
+
+// Whether the promised count, on each evening that's left, would no longer satisfy the review.
+pub fn Company.is_behind_at(self, site: Site) -> Bool {
+  @season() != :winter
+    and not site.contract.is_first_season
+    and site.missing() > @evenings_left() * site.promise()
+}
+
 pub fn Company.applicant(self, hutch: Int) -> Applicant? { try @applicants.get(hutch) }
 
 // The day from which a former client will sign again, if that's still to come.
@@ -320,8 +334,9 @@ fn Company.end_contracts(edit self, places: [Place]) {
 
   @staff.recall(places)
   @sites = @sites.filter(site => not places.has(site.place))
+  until = calendar.end_of_next_working_season(today) + 1
   @absences = @absences.filter(absence => today < absence.until)
-    + places.map(place => contracts.absence(place, today))
+    + places.map(place => Absence { place, until })
 }
 
 // Anyone who grazed yesterday can do without hay, except in winter.

@@ -1,6 +1,6 @@
 // What the company has promised a client, and what the client pays for it.
 import json { Json }
-import ./calendar { Day, Season, days_a_season }
+import ./calendar { Day, Season }
 import ./places { Place }
 
 // `share` is the percentage of the lawn's squares that's promised each evening, and `pay` is the
@@ -68,11 +68,3 @@ pub fn Contract.pass_night(edit self, day: Day) {
 // A former client, who won't sign again before the morning of `until`.
 pub data Absence { key place: Place, until: Day }
 pub Absence is Json
-
-// A contract ends on a season's last night, or in winter. After that, a whole spring, summer or
-// autumn has to pass.
-pub fn absence(place: Place, today: Day) -> Absence {
-  next_season = (today / days_a_season + 1) * days_a_season
-  seasons = if calendar.season(next_season) == :winter { 2 } else { 1 }
-  Absence { place, until: next_season + seasons * days_a_season }
-}

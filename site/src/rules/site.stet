@@ -61,6 +61,14 @@ pub fn Site.promised_total(self) -> Int { days_a_season * @promise() }
 // The squares that this season's count is still short of its promise.
 pub fn Site.missing(self) -> Int { max(@promised_total() - @contract.count, 0) }
 
+// The count that would keep the promise, if it were reached on each of this many evenings.
+pub fn Site.needed_over(self, evenings: Int) -> Int {
+  require evenings > 0
+  claim (result - 1) * evenings < @missing() <= result * evenings
+
+  @missing().ceil_div(evenings)
+}
+
 // The client counts the squares on the evening of `day`, and may go on to review the season.
 pub fn Site.inspected(self, day: Day) -> Site {
   squares = @lawn.survey().right

@@ -1,7 +1,9 @@
-.reputation, .offer { display: grid; gap: 0.5rem; }
+.reputation, .offer, .contracts, .contract { display: grid; gap: 0.5rem; }
 progress { width: 100%; }
 
-.offer { padding: 0.8rem; border-radius: 0.7rem; background: var(--paper); }
+h4 { margin: 0; }
+
+.offer, .contract { padding: 0.8rem; border-radius: 0.7rem; background: var(--paper); }
 .offer dl { display: grid; grid-template-columns: auto 1fr; gap: 0.15rem 0.8rem; margin: 0; }
 .offer dt { color: var(--muted-foreground); }
 .offer dd { margin: 0; }

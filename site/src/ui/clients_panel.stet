@@ -1,10 +1,12 @@
-// The contracts on offer, and the reputation that brings in the next.
+// The contracts on offer and in hand, and the reputation that brings in the next.
 import ../rules/books { dollars }
+import ../rules/calendar
+import ../rules/contracts { Terms }
 import ../rules/gardens
 import ../rules/larder
 import ../rules/places { Place }
 import ./game
-import ../rules/calendar
+import ./promise { Promise }
 
 pub view ClientsPanel(on.sign) {
   live reputation = game.company.reputation
@@ -21,6 +23,7 @@ pub view ClientsPanel(on.sign) {
     }
   </section>
   for place in game.company.offers() { <Offer place={place} on.sign={on.sign()}/> }
+  <Contracts/>
   if game.company.warrant_day is some(day) {
     <p class="warrant">"By Royal Warrant since {calendar.date(day)}"</p>
   } else {
@@ -28,6 +31,22 @@ pub view ClientsPanel(on.sign) {
       "The Palace calls at {Place.palace.reputation.with_commas()}. Please it, and the Royal Warrant is yours."
     </p>
   }
+}
+
+view Contracts() {
+  <section class="contracts">
+    <h3>"Contracts"</h3>
+    if game.company.clients().is_empty() { <p class="muted">"You have no clients."</p> }
+    for site in game.company.clients() {
+      <article class="contract"><h4>{site.place.title}</h4><Promise site={site}/></article>
+    }
+    for absence in game.company.absences {
+      until = game.company.absent_until(absence.place) else continue
+      <p class="former muted">
+        "{absence.place.title} can be signed again on {calendar.date(until)}."
+      </p>
+    }
+  </section>
 }
 
 view Offer(place: Place, on.sign) {
@@ -53,6 +72,10 @@ view Offer(place: Place, on.sign) {
       <dt>"Staff"</dt>
       <dd>
         "About {place.crew}, who eat up to {dollars(larder.winter_bill(0, place.crew, 0))} a winter"
+      </dd>
+      <dt>"Promise"</dt>
+      <dd>
+        "{Terms.trial.promise(squares)} squares an evening, on Trial until winter next begins"
       </dd>
     </dl>
     <button

@@ -1,6 +1,7 @@
 import test_tabs { css, wait }
 import ../driver { famous_company, open_game, text_of }
 import ../rules/company { Company }
+import ../rules/contracts { company_losing_its_client }
 import ../rules/helpers { run_until }
 
 with test_tabs
@@ -15,11 +16,12 @@ test "an unknown company has no offers" {
 test "an offer gives its terms, and signing it goes to the new lawn" {
   tab = open_game(company: famous_company(3000))
   tab.click(css(".news"))
-  expect tab.texts(css(".offer dd"))[..4] == [
+  expect tab.texts(css(".offer dd"))[..5] == [
     "56 squares at 4 cm",
     "$0.70 a square, up to $39.20 a day",
     "Opened twice a day",
     "About 4, who eat up to $285.60 a winter",
+    "17 squares an evening, on Trial until winter next begins",
   ]
 
   tab.double_click("Sign Number 14")
@@ -43,4 +45,16 @@ test "a client's call is announced once, on the evening that they hear of the co
   wait(6s)
   expect not tab.is_visible("Number 14 would like to hire you.")
   expect tab.count(css(".news")) == 1
+}
+
+test "a former client is listed with a date, and from that day is an offer again" {
+  day = each(41, 42)
+  var company = company_losing_its_client()
+  run_until(edit company, day)
+  tab = open_game(company: company)
+  tab.click(css(".news"))
+  expect tab.is_visible("You have no clients.")
+  expect tab.is_visible("Sign Rose Cottage") == (day == 42)
+  expect text_of(tab, ".former")
+    == (if day == 42 { "" } else { "Rose Cottage can be signed again on Autumn 1, year 2." })
 }

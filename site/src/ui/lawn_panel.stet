@@ -6,6 +6,7 @@ import ../rules/places
 import ../rules/site { Site }
 import ./game
 import ./portrait { Portrait }
+import ./promise { Promise }
 
 pub view LawnPanel() {
   place = game.site.place
@@ -20,7 +21,10 @@ pub view LawnPanel() {
       }
     </p>
   </hgroup>
-  if place != :shed { <Progress site={game.site}/> }
+  if place != :shed {
+    <Progress site={game.site}/>
+    <Promise site={game.site}/>
+  }
   <Crew site={game.site}/>
 }
 
