@@ -8,6 +8,7 @@ import ../rules/company { Company }
 import ../rules/orders { Order, Refusal }
 import ../rules/places { Place }
 import ./hand
+import ./promise
 
 // At ordinary speed, a day takes about twenty seconds.
 const tick_ms = 170.0
@@ -30,11 +31,14 @@ var needs_saving = false
 pub var is_celebrating = false
 pub var is_running = false
 pub var speed = Speed.stroll
-pub var viewing = Place.cottage
+var viewing = first_lawn()
 
+// If the client in view is lost, the view follows its team to the shed.
 pub live site = @company.site(@viewing) else @company.sites[0]
 
 fn opening_company() -> Company { @saved.value.company else new_company() }
+
+fn first_lawn() -> Place { @company.clients().first()?.place else :shed }
 
 // The slot keeps the old text under another key, from the next save on.
 task report_unreadable_save {
@@ -99,7 +103,7 @@ pub fn retry_year() { take_over(@last_spring else Company(@company.seed)) }
 
 fn take_over(take next: Company) {
   replace_company(next)
-  @viewing = :cottage
+  @viewing = first_lawn()
   save()
 }
 
@@ -158,7 +162,7 @@ fn play_tick() {
   @company.advance()
   if @company.is_evening() == was_evening { return }
 
-  if was_evening { greet_morning() }
+  if was_evening { greet_morning() } else { announce_reviews() }
   for place in @company.offers() {
     if place.reputation > reputation {
       toasts.show("{place.title} would like to hire you.", kind: :success)
@@ -172,6 +176,20 @@ fn play_tick() {
 
 pub fn stop_celebrating() { @is_celebrating = false }
 
+fn announce_reviews() {
+  reviewed = @company.clients().filter(client => client.has_review_on(@company.day()))
+  pleased = reviewed.filter(client => client.missing() == 0).map(client => client.place.title)
+  if not pleased.is_empty() {
+    news = "{@company.season().label}'s promise was kept at {pleased.join(", ")}."
+    toasts.show(news, kind: :success, duration: 8s)
+  }
+
+  for client in reviewed.filter(client => client.missing() > 0) {
+    news = "{client.place.title} has complained. {promise.shortfall(client)}"
+    toasts.show(news, kind: :warning, duration: 12s)
+  }
+}
+
 fn greet_morning() {
   if @company.has_folded() or calendar.day_of_season(@company.day()) != 1 { return }
   season = @company.season()
@@ -181,7 +199,7 @@ fn greet_morning() {
   if season == :winter { @viewing = :shed }
   if season == :spring {
     @last_spring = @company
-    if @viewing == :shed { @viewing = :cottage }
+    if @site.place == :shed { @viewing = first_lawn() }
   }
 }
 

@@ -31,7 +31,7 @@ pub live held: Design? = if @lifted is some(shelter) { shelter.design } else { @
 pub live is_over_fridge = @pointer is some(point) and house.is_on_fridge(@garden, point)
 
 task let_go_on_leaving {
-  restart on game.viewing
+  restart on game.site.place
 
   let_go()
 }
