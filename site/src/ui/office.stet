@@ -42,7 +42,8 @@ pub view Office() {
     <tabs.Panel id="desks" class="desk" key={@desk}>
       match @desk {
         :lawn => <LawnPanel/>
-        :teams => <TeamsPanel/>
+        // The board knows its teams by position, so a drag has to end if one of them goes.
+        :teams => <TeamsPanel key={game.company.sites.size}/>
         :hire => <HirePanel/>
         :clients => <ClientsPanel on.sign={@desk = :lawn}/>
         :winter => <WinterPanel/>

@@ -1,6 +1,7 @@
 import test_tabs { BrowserTab, css, wait }
 import ../driver { character, famous_company, open_game, saved_company, text_of }
 import ../rules/company { rig_hire, rig_site }
+import ../rules/contracts { company_losing_its_client }
 
 with test_tabs
 
@@ -57,4 +58,22 @@ test "a pair that doesn't fit stays where it was, until there's another pen" {
   send(tab, "Bits & Bobs", :cottage)
   expect text_of(tab, "#team-cottage header small, #cash") == "$10|5 of 8 places"
   expect tab.is_disabled("Add a pen at Rose Cottage")
+}
+
+test "a card that's in the air when a client is lost isn't sent to some other team" {
+  set_time_limit(120s)
+  var company = company_losing_its_client()
+  for place in [Place.semi, Place.students, Place.bowls] { company.carry_out(:sign(place)) }
+  rig_hire(edit company, [character("Fern", :shy)], :semi)
+  tab = open_game(company: company)
+  tab.click("Teams")
+  tab.click("Play")
+  tab.press_in(css("#team-semi li button"), "space")
+  tab.press("down")
+  is_lost = each(false, true)
+  if is_lost { wait(4s) }
+  tab.press("space")
+  wait(500ms)
+  expect tab.count(css("#team-cottage")) == Int(not is_lost)
+  expect saved_company(tab).staff.pigs[5].posting == (if is_lost { :semi } else { :students })
 }
