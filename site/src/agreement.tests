@@ -14,6 +14,7 @@ with test_tabs
 
 // Stops the browser's clock, and runs the native one up to the same tick.
 fn catch_up(tab: BrowserTab, edit native: Company) {
+  if tab.is_visible("Done") { tab.click("Done") }
   if tab.is_visible("Pause") { tab.click("Pause") }
   played = saved_company(tab)
   while (native.day(), native.tick) < (played.day(), played.tick) { native.advance() }

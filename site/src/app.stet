@@ -10,6 +10,7 @@ import ./ui/keys
 import ./ui/masthead { Masthead }
 import ./ui/office { Office }
 import ./ui/place_tabs { PlaceTabs }
+import ./ui/renewals { Renewals }
 import ./ui/sounds { SoundButton }
 import ./ui/stage { Stage }
 import ./ui/toolbar { Toolbar }
@@ -38,6 +39,7 @@ view Page() {
       <Office/>
     </main>
     if game.is_celebrating { <Warrant/> }
+    if game.is_renewing { <Renewals/> }
     <dialog.ConfirmDialog/>
     <toasts.ToastList/>
     <tooltips.Tooltips/>

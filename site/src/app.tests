@@ -56,6 +56,7 @@ test "days go by in the browser exactly as they do in the rules" {
   (start, end) = each((0, "Spring 4, year 1"), (20, "Spring 2, year 2"))
   var expected = busy_company(start)
   tab = open_game(company: expected)
+  if start == 20 { driver.play_until_renewals(tab) }
   play_until(tab, end)
   played = saved_company(tab)
   while (expected.day(), expected.tick) < (played.day(), played.tick) { expected.advance() }

@@ -29,6 +29,13 @@ pub fn play_until(tab: BrowserTab, date: Str) {
   tab.click("Pause")
 }
 
+// Runs the clock until it pauses by itself on winter's first morning, and renews nothing.
+pub fn play_until_renewals(tab: BrowserTab) {
+  tab.click("8×")
+  if not becomes_true(60s, () => tab.is_visible("Done")) { panic("the renewals never came") }
+  tab.click("Done")
+}
+
 // A company that's famous enough for any client, and has `cash` cents.
 pub fn famous_company(cash: Int) -> Company {
   text = json.encode(Company(1)).replace(`"reputation":0`, `"reputation":9000`)

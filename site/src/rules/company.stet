@@ -334,7 +334,7 @@ fn Company.end_contracts(edit self, places: [Place]) {
 
   @staff.recall(places)
   @sites = @sites.filter(site => not places.has(site.place))
-  until = calendar.end_of_next_working_season(today) + 1
+  until = contracts.return_day(today)
   @absences = @absences.filter(absence => today < absence.until)
     + places.map(place => Absence { place, until })
 }

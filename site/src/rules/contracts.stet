@@ -68,3 +68,6 @@ pub fn Contract.pass_night(edit self, day: Day) {
 // A former client, who won't sign again before the morning of `until`.
 pub data Absence { key place: Place, until: Day }
 pub Absence is Json
+
+// When a client who is lost or given up today will sign again.
+pub fn return_day(today: Day) -> Day { calendar.end_of_next_working_season(today) + 1 }

@@ -35,7 +35,16 @@ pub view ClientsPanel(on.sign) {
 
 view Contracts() {
   <section class="contracts">
-    <h3>"Contracts"</h3>
+    <header class="row">
+      <h3>"Contracts"</h3>
+      <button
+        class="small end"
+        class.primary={game.company.season() == :winter}
+        on.click={game.open_renewals()}
+      >
+        "Renewals"
+      </button>
+    </header>
     if game.company.clients().is_empty() { <p class="muted">"You have no clients."</p> }
     for site in game.company.clients() {
       <article class="contract"><h4>{site.place.title}</h4><Promise site={site}/></article>

@@ -1,6 +1,8 @@
 import json
 import test_tabs { BrowserTab, css, wait }
-import ../driver { famous_company, open_game, play_until, saved_company, text_of }
+import ../driver {
+  famous_company, open_game, play_until, play_until_renewals, saved_company, text_of,
+}
 import ../rules/company { Company, rig_cash, rig_site }
 import ../rules/helpers { run_until, run_until_evening }
 import ../rules/site { Site }
@@ -18,6 +20,7 @@ fn on_the_eve_of(morning: Int, cash: Int) -> Company {
 // Three winter breakfasts at $20 leave a penniless company owing too much.
 fn fold() -> BrowserTab {
   tab = open_game(company: on_the_eve_of(21, 0))
+  play_until_renewals(tab)
   tab.click("8×")
   wait(3s)
   tab
@@ -70,7 +73,8 @@ test "in a later year, going back to spring restores that year's first morning" 
 
 test "the view follows the staff into the shed when winter comes" {
   tab = open_game(company: on_the_eve_of(21, 50_000))
-  play_until(tab, "Winter 1, year 1")
+  play_until_renewals(tab)
+  expect text_of(tab, "#date") == "Winter 1, year 1"
   expect text_of(tab, ".desk h2") == "The Shed" and text_of(tab, ".crew strong") == "Pip|Wheek"
   expect tab.is_visible("Winter. The lawns are asleep, and the staff are not.")
 }

@@ -29,6 +29,7 @@ pub var company = opening_company()
 var last_spring = @saved.value.last_spring
 var needs_saving = false
 pub var is_celebrating = false
+pub var is_renewing = is_renewal_morning()
 pub var is_running = false
 pub var speed = Speed.stroll
 var viewing = first_lawn()
@@ -78,6 +79,7 @@ fn replace_company(take next: Company) {
   @company = next
   @is_running = false
   @is_celebrating = false
+  @is_renewing = false
   hand.let_go()
 }
 
@@ -170,11 +172,26 @@ fn play_tick() {
   }
 
   if not had_warrant and @company.warrant_day is not none { @is_celebrating = true }
+  if is_renewal_morning() { open_renewals() }
   if @is_celebrating or @company.has_folded() { @is_running = false }
   save()
 }
 
 pub fn stop_celebrating() { @is_celebrating = false }
+
+fn is_renewal_morning() -> Bool {
+  @company.season() == :winter
+    and calendar.day_of_season(@company.day()) == 1
+    and @company.tick == 0
+    and not @company.has_folded()
+}
+
+pub fn open_renewals() {
+  if @is_running { toggle_clock() }
+  @is_renewing = true
+}
+
+pub fn close_renewals() { @is_renewing = false }
 
 fn announce_reviews() {
   reviewed = @company.clients().filter(client => client.has_review_on(@company.day()))

@@ -37,7 +37,7 @@ test "in winter the lawn is under snow, and the staff are in the shed" {
   var company = Company(1)
   run_until(edit company, 21)
   tab = open_game(company: company)
-  tab.click("Rose Cottage")
+  for label in ["Done", "Rose Cottage"] { tab.click(label) }
   expect text_of(tab, "#fee") == "Under snow until spring" and tab.count(css(".crew li")) == 0
   tab.click("The Shed")
   expect text_of(tab, ".crew strong") == "Pip|Wheek"

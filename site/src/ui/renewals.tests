@@ -1,0 +1,124 @@
+import json
+import test_tabs { BrowserTab, css, wait }
+import ../driver { open_game, play_until, saved_company, text_of }
+import ../rules/company { Company }
+import ../rules/contracts { count_evenings, renewed_company }
+import ../rules/helpers { run_until }
+
+with test_tabs
+
+// Rose Cottage is on Smart and has just complained, and Number 14 was signed this evening.
+fn on_the_eve_of_winter() -> Company {
+  var company = renewed_company(:smart)
+  for count in [30, 27, 20] { count_evenings(edit company, [count; 7]) }
+  company.carry_out(:sign(:semi))
+  company
+}
+
+fn open_on(day: Int) -> BrowserTab {
+  var company = on_the_eve_of_winter()
+  run_until(edit company, day)
+  open_game(company: company)
+}
+
+fn open_renewals(tab: BrowserTab) {
+  tab.click(css(".news"))
+  tab.click("Renewals")
+}
+
+test "on winter's first morning the clock pauses, and the renewals show counts beside choices" {
+  set_time_limit(120s)
+  tab = open_game(company: on_the_eve_of_winter())
+  tab.click("8×")
+  wait(5s)
+  expect (saved_company(tab).day(), saved_company(tab).tick) == (49, 0)
+  expect text_of(tab, "#date, .play") == "Winter 1, year 2|Play"
+  expect text_of(tab, ".renewals :is(h3, .badge)") == "Rose Cottage|Smart|Complaint|Number 14|Tidy"
+  expect text_of(tab, ".counts span")
+    == "Spring 210|Summer 189|Autumn 140|Spring none|Summer none|Autumn 0 from signing"
+  expect tab.texts(css("#renewal-cottage .choice > *")).chunks(5).list().map(it => it.join(", "))
+    == [
+      "Tidy, 91 a season, 13 an evening, $0.36 a square, $32.76 if just kept",
+      "Smart, 182 a season, 26 an evening, $0.60 a square, $109.20 if just kept",
+      "Immaculate, 245 a season, 35 an evening, $0.72 a square, $176.40 if just kept",
+    ]
+  expect text_of(tab, ".choice[aria-pressed=true] strong") == "Smart|Tidy"
+
+  // They're still there after a reload, and once they're put away the winter goes on.
+  tab.reload()
+  tab.click("Done")
+  play_until(tab, "Winter 3, year 2")
+  expect tab.count(css("dialog")) == 0
+}
+
+test "terms can be changed on Winter 7, and on Spring 1 the page says why not" {
+  set_time_limit(120s)
+  var expected = on_the_eve_of_winter()
+  run_until(edit expected, 55)
+  tab = open_game(company: expected)
+  open_renewals(tab)
+  tab.click(css("#renewal-semi .immaculate"))
+  expected.carry_out(:at(:semi, :renew(:immaculate)))
+  expect saved_company(tab) == expected
+  expect text_of(tab, ".choice[aria-pressed=true] strong") == "Smart|Immaculate"
+
+  tab.click("Done")
+  play_until(tab, "Spring 1, year 3")
+  tab.click("Renewals")
+  before = saved_company(tab)
+  tab.press_in(css(each("#renewal-semi .tidy", "#renewal-semi header button")), "enter")
+  expect tab.has_text(css(".toasts"), "A contract can only be changed or given up in winter.")
+  expect saved_company(tab) == before and tab.count(css("dialog.confirm")) == 0
+}
+
+test "giving up a client has to be confirmed, and one who's signed in winter stays on Trial" {
+  set_time_limit(120s)
+  tab = open_on(51)
+  tab.click(css(".news"))
+  tab.click("Sign Student House")
+  open_renewals(tab)
+  var expected = saved_company(tab)
+  tab.press_in(css("#renewal-students .smart"), "enter")
+  expect tab.has_text(css(".toasts"), "A new contract stays on Trial until the next winter begins.")
+
+  tab.click("Give up Rose Cottage")
+  expect tab.is_visible(
+    "Its team goes to the shed, its shelters sell for $7, and its pens are lost. It can't be "
+      + "signed again until Summer 1, year 3."
+  )
+  tab.click("Cancel")
+  expect saved_company(tab) == expected
+
+  for label in ["Give up Rose Cottage", "Give it up"] { tab.click(label) }
+  expected.carry_out(:give_up(:cottage))
+  expect saved_company(tab) == expected
+  expect text_of(tab, ".renewals h3") == "Number 14|Student House"
+}
+
+test "a question about giving up doesn't outlast the company that it was about" {
+  tab = open_on(49)
+  tab.click("Give up Rose Cottage")
+  expect tab.is_visible("Give it up")
+  var other = Company(2)
+  run_until(edit other, 22)
+  tab.store(:local, "company", json.encode(game.Saved { company: other }))
+  expect tab.count(css("dialog")) == 0 and saved_company(tab) == other
+}
+
+test "opening the renewals stops the clock" {
+  tab = open_on(50)
+  tab.click("Play")
+  open_renewals(tab)
+  expect text_of(tab, ".play") == "Play"
+}
+
+test "the renewals fit a phone, and say so once there's no contract left" {
+  tab = open_on(49)
+  tab.resize(375, 740)
+  expect not tab.overflows_horizontally(css(".renewals"))
+  for label in ["Give up Rose Cottage", "Give it up", "Give up Number 14", "Give it up"] {
+    tab.click(label)
+  }
+
+  expect tab.is_visible("You have no contracts to renew.")
+}
