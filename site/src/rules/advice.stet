@@ -58,7 +58,7 @@ fn winter_warning(company: Company) -> Text? {
     return "Hay is never cheaper than in summer. It's ten times the price once the snow comes."
   }
 
-  shortfall = company.winter_bill() - company.books.cash
+  shortfall = -company.winter_spare()
   if company.season() != :autumn or shortfall <= 0 { return none }
   "We're {dollars(shortfall)} short of the winter bill. Hay would shrink it, and new mouths would swell it."
 }

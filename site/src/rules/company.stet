@@ -152,6 +152,14 @@ pub fn Company.offers(self) -> List<Place> {
 
 pub fn Company.winter_bill(self) -> Int { larder.winter_bill(@day(), @staff.pigs.size, @loft) }
 
+// Refunds come out of the cash that's being saved for winter, but once it has begun they wait.
+pub fn Company.refunds_before_winter(self) -> Int {
+  if @season() == :winter { 0 } else { @books.owed }
+}
+
+// What the cash leaves over once winter is provided for, which is negative if it falls short.
+pub fn Company.winter_spare(self) -> Int { @books.cash - @refunds_before_winter() - @winter_bill() }
+
 // Teams keep their postings through the winter, but spend it in the shed.
 fn Company.quarters(self, posting: Place) -> Place {
   if @season() == :winter { :shed } else { posting }

@@ -5,7 +5,7 @@ import ../rules/books { Books, dollars, starting_cash }
 import ../rules/calendar { Day, days_a_year }
 import ./game
 
-data Line { day: Day, food: Int, purchases: Int, fees: Int, cash: Int }
+data Line { day: Day, food: Int, purchases: Int, fees: Int, refunds: Int, cash: Int }
 Line is fields.Fields
 
 fn lines_of(books: Books) -> List<Line> {
@@ -17,6 +17,7 @@ fn lines_of(books: Books) -> List<Line> {
       food: page.food,
       purchases: page.purchases,
       fees: page.fees,
+      refunds: page.refunds,
       cash,
     })
   }
@@ -30,6 +31,7 @@ fn Line.cell(self, field: Str) -> Text {
     "food" => dollars(@food)
     "purchases" => dollars(@purchases)
     "fees" => dollars(@fees)
+    "refunds" => dollars(@refunds)
     else => dollars(@cash)
   }
 }
@@ -39,11 +41,12 @@ live history = lines_of(@accounts)
 
 pub view BooksPanel() {
   live columns = [
-    data_table.column("day", "Day", width: 84),
-    data_table.column("food", "Food", sortable: false, width: 52, numeric: true),
-    data_table.column("purchases", "Other", sortable: false, width: 56, numeric: true),
-    data_table.column("fees", "Fees", sortable: false, width: 56, numeric: true),
-    data_table.column("cash", "Cash", sortable: false, width: 72, numeric: true),
+    data_table.column("day", "Day", width: 64),
+    data_table.column("food", "Food", sortable: false, width: 48, numeric: true),
+    data_table.column("purchases", "Other", sortable: false, width: 48, numeric: true),
+    data_table.column("fees", "Fees", sortable: false, width: 48, numeric: true),
+    data_table.column("refunds", "Refunds", sortable: false, width: 48, numeric: true),
+    data_table.column("cash", "Cash", sortable: false, width: 68, numeric: true),
   ]
   live ledger = data_table.table(
     @history,
@@ -54,6 +57,13 @@ pub view BooksPanel() {
   )
 
   <h2>"The books"</h2>
+  if @accounts.owed > 0 {
+    <p id="owed">
+      <strong>{dollars(@accounts.owed)}</strong>
+      " is still owed in refunds. They're paid after breakfast, as far as the cash goes, and never "
+      "in winter."
+    </p>
+  }
   <CashChart lines={@history.last_items(2 * days_a_year)}/>
   <data_table.Table class="ledger" table={@ledger} label="Accounts" cards={false}>
     view cell(line, field) { {line.cell(field)} }

@@ -1,7 +1,7 @@
 import test_tabs { css }
 import ../driver { open_game, text_of }
-import ../rules/company { Company, rig_cash, rig_cottage }
-import ../rules/helpers { run_until }
+import ../rules/company { Company, rig_cash, rig_cottage, rig_owed }
+import ../rules/helpers { run_until, run_until_evening }
 
 with test_tabs
 
@@ -20,12 +20,12 @@ test "the books list each day, newest first, and the chart shows the same cash" 
 
   tab = open_game(company: company)
   tab.click("Books")
-  expect tab.texts(css(".ledger td")).chunks(5).list().map(row => row.join(" ")) == [
-    "Spring 3, Y1 $2.80 $0 $0 −$1.80",
-    "Spring 2, Y1 $2.80 $0 $0.60 $1",
-    "Spring 1, Y1 $0 $59.80 $3 $3.20",
+  expect tab.texts(css(".ledger td")).chunks(6).list().map(row => row.join(" ")) == [
+    "Spring 3, Y1 $2.80 $0 $0 $0 −$1.80",
+    "Spring 2, Y1 $2.80 $0 $0.60 $0 $1",
+    "Spring 1, Y1 $0 $59.80 $3 $0 $3.20",
   ]
-  expect text_of(tab, "#cash") == "−$1.80"
+  expect text_of(tab, "#cash, #owed") == "−$1.80"
 
   // The chart is 100 high, and spans the $5 from the highest cash to the lowest.
   for at, expected in [(0.0, 64.0), (44.0, 20.0), (64.0, 36.0)] {
@@ -33,4 +33,18 @@ test "the books list each day, newest first, and the chart shows the same cash" 
     expect (tab.attribute(bar, "y")?.to_float() else -1.0).is_near(expected.0, 0.01)
     expect (tab.attribute(bar, "height")?.to_float() else -1.0).is_near(expected.1, 0.01)
   }
+}
+
+test "refunds have a column of their own, and the books say what's still owed" {
+  var company = Company(1)
+  run_until(edit company, 13)
+  run_until_evening(edit company)
+  rig_cash(edit company, 5000)
+  rig_owed(edit company, 8330)
+  run_until(edit company, 14)
+  tab = open_game(company: company)
+  tab.click("Books")
+  expect text_of(tab, ".ledger th") == "Day|Food|Other|Fees|Refunds|Cash"
+  expect tab.texts(css(".ledger td"))[..6].join(" ") == "Autumn 1, Y1 $1 $0 $0 $49 $0"
+  expect text_of(tab, "#owed").starts_with("$34.30 is still owed in refunds.")
 }

@@ -58,7 +58,7 @@ view Accounts() {
       data-tip="What breakfasts will cost from the first snow to the thaw, with today's staff and hay"
     >
       <dt>"Winter bill"</dt>
-      <dd id="winter-bill" class.covered={@cash >= @bill}>{dollars(@bill)}</dd>
+      <dd id="winter-bill" class.covered={game.company.winter_spare() >= 0}>{dollars(@bill)}</dd>
     </div>
   </dl>
 }

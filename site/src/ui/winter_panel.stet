@@ -32,7 +32,7 @@ fn countdown() -> Text {
 view Forecast() {
   bill = game.company.winter_bill()
   cucumbers = larder.winter_bill(@day, @mouths, @helpings_needed)
-  spare = game.company.books.cash - bill
+  (refunds, spare) = (game.company.refunds_before_winter(), game.company.winter_spare())
 
   <dl class="sums">
     <dt>"Cucumbers for {@mouths}"</dt>
@@ -41,7 +41,16 @@ view Forecast() {
     <dd>{dollars(bill - cucumbers)}</dd>
     <dt class="total">"Winter bill"</dt>
     <dd class="total">{dollars(bill)}</dd>
+    if refunds > 0 {
+      <dt>"Refunds owed to clients"</dt>
+      <dd>{dollars(refunds)}</dd>
+      <dt class="total">"To set aside"</dt>
+      <dd class="total">{dollars(bill + refunds)}</dd>
+    }
   </dl>
+  <small id="basis" class="muted">
+    "The bill goes by today's loft, so it rises if any of that hay is eaten before the snow."
+  </small>
   if spare >= 0 {
     <p id="verdict" class="covered">"Your cash covers it, with {dollars(spare)} to spare."</p>
   } else {

@@ -1,5 +1,6 @@
 import test_tabs { css }
 import ../driver { famous_company, open_game, text_of }
+import ../rules/company { rig_cash, rig_owed }
 import ../rules/helpers { run_until }
 
 with test_tabs
@@ -10,6 +11,7 @@ test "hay that's bought in spring comes off the winter bill" {
   expect text_of(tab, ".desk h2") == "Winter comes in 21 days"
   expect text_of(tab, ".sums dd") == "$56.80|$86|$142.80"
   expect text_of(tab, "#verdict").starts_with("You're $62.80 short.")
+  expect text_of(tab, "#basis").starts_with("The bill goes by today's loft")
   expect text_of(tab, ".prices li") == "Spring $10|Summer $6|Autumn $13|Winter $60"
 
   expect tab.count(css("#winter-bill.covered")) == 0
@@ -30,4 +32,21 @@ test "in winter only the mornings that are left are counted" {
   expect text_of(tab, ".desk h2") == "The thaw comes in 3 days"
   expect text_of(tab, ".sums dd") == "$16.80|$26|$42.80"
   expect tab.count(css(".loft button")) == 0
+}
+
+test "the forecast allows for refunds that are owed before winter, and not in it" {
+  var company = famous_company(50_000)
+  (today, sums, verdict): (Int, Text, Text) = each(
+    (15, "$56.80|$86|$142.80|$83.30|$226.10", "You're $76.10 short."),
+    (25, "$16.80|$26|$42.80", "Your cash covers it, with $107.20 to spare."),
+  )
+
+  run_until(edit company, today)
+  rig_cash(edit company, 15_000)
+  rig_owed(edit company, 8330)
+  tab = open_game(company: company)
+  tab.click("Winter")
+  expect text_of(tab, ".sums dd") == sums and text_of(tab, "#verdict").starts_with(verdict)
+  expect tab.count(css("#winter-bill.covered")) == Int(today == 25)
+  expect text_of(tab, "#advice").contains("$76.10 short") == (today == 15)
 }
