@@ -28,7 +28,7 @@ test "Tab finds out what the weather does, and why no shelter can be bought" {
   }
 
   expect tips.has("A good day for grazing.")
-  expect tips.has("This client allows 3 shelters. Pick one up to sell it.")
+  expect tips.has("This client allows 3 shelters. Pick one up to sell it, but that costs grazing.")
 }
 
 test "at every desk, whatever has a tip can take the focus" {

@@ -1,5 +1,6 @@
 // What the foreman thinks is most worth doing next.
 import ./books { dollars, tab_limit }
+import ./calendar
 import ./company { Company }
 import ./larder
 import ./pigs
@@ -14,19 +15,52 @@ pub fn advice(company: Company) -> Text {
     return "Press Play and we'll get eating. A second shelter would let us reach more of the lawn."
   }
 
+  // A client who's falling behind is no reason to keep quiet about anything else.
+  found = [falling_behind(company), chief_concern(company)].filter_map(it => it)
+  if not found.is_empty() { return found.join(" ") }
+  "All is well. If we finish early and start on the clover, you could always open the fridge."
+}
+
+fn chief_concern(company: Company) -> Text? {
   if company.books.cash < 0 {
     return "We owe {dollars(-company.books.cash)} for food, and can't buy anything else. "
-      + "Past {dollars(tab_limit)}, we fold. Shelters can be sold."
+      + "Past {dollars(tab_limit)}, we fold. Shelters can be sold{cost_of_selling(company)}."
   }
 
   if company.season() == :winter {
-    return "Nothing to do but eat. It's a fine time to rearrange the teams."
+    return "Nothing to do but eat. It's the time for renewals, under Clients, and to rearrange the teams."
   }
 
+  // Hay comes first just as summer begins and ends, and otherwise waits for a quiet moment.
+  is_hay_day = calendar.day_of_season(company.day()) is 1 | 7
   first_found(company, site => stoppage(company, site))
+    else (if is_hay_day { hay_reminder(company) } else { none })
     else winter_warning(company)
     else first_found(company, site => inefficiency(company, site))
     else opportunity(company)
+    else hay_reminder(company)
+}
+
+// This ends any sentence that suggests selling a shelter.
+pub fn cost_of_selling(company: Company) -> Str {
+  if company.season() == :winter { "" } else { ", but that costs grazing" }
+}
+
+// Once the last count is in, it's too late for a warning.
+fn falling_behind(company: Company) -> Text? {
+  evenings = company.evenings_left()
+  if evenings == 0 { return none }
+  behind = company.clients().filter(site => company.is_behind_at(site))
+  worst = try behind.min_by(site => site.contract.standing == :content)
+  risk = if worst.contract.standing == :content { "" } else { ", or we'll lose it" }
+  others = behind.filter(site => site.place != worst.place).map(site => site.place.title)
+  also = match others.size {
+    0 => ""
+    1 => " {others[0]} is behind too."
+    else => " {others.size} other clients are behind too."
+  }
+
+  "{worst.place.title} is falling behind, and needs {worst.needed_over(evenings)} an evening{risk}.{also}"
 }
 
 fn first_found(company: Company, look: fn(Site) -> Text?) -> Text? {
@@ -52,12 +86,13 @@ fn stoppage(company: Company, site: Site) -> Text? {
   "{lonely.character.name} has no friend at {title}, and won't eat a blade without one."
 }
 
-fn winter_warning(company: Company) -> Text? {
+fn hay_reminder(company: Company) -> Text? {
   needed = company.staff.pigs.size * larder.lean_days(company.day()).size
-  if company.season() == :summer and company.loft < needed {
-    return "Hay is never cheaper than in summer. It's ten times the price once the snow comes."
-  }
+  if company.season() != :summer or company.loft >= needed { return none }
+  "Hay is never cheaper than in summer. It's ten times the price once the snow comes."
+}
 
+fn winter_warning(company: Company) -> Text? {
   shortfall = -company.winter_spare()
   if company.season() != :autumn or shortfall <= 0 { return none }
   "We're {dollars(shortfall)} short of the winter bill. Hay would shrink it, and new mouths would swell it."
@@ -82,7 +117,7 @@ fn inefficiency(company: Company, site: Site) -> Text? {
   "{title} is a lot of lawn for {team.size}. About {site.place.crew} of us could keep up with it."
 }
 
-fn opportunity(company: Company) -> Text {
+fn opportunity(company: Company) -> Text? {
   if not company.staff.team(:shed).is_empty() {
     return "There are staff in the shed, eating hay that we pay for."
   }
@@ -95,5 +130,5 @@ fn opportunity(company: Company) -> Text {
     return "Nine squares in ten at the Palace wins the Royal Warrant. It will take our fastest eaters."
   }
 
-  "All is well. If we finish early and start on the clover, you could always open the fridge."
+  none
 }

@@ -1,4 +1,6 @@
-import ./company { rig_cash, rig_cottage, rig_hire }
+import json
+import ./company { rig_cash, rig_cottage, rig_hire, rig_site }
+import ./contracts { Contract, count_evenings, renewed_company }
 import ./helpers { run_until }
 import ./lawn { Shelter }
 import ./pigs { Character }
@@ -31,4 +33,64 @@ test "the foreman warns of winter in summer and in autumn" {
   run_until(edit company, 14)
   rig_cash(edit company, 4000)
   expect advice(company).starts_with("We're $102.80 short of the winter bill.")
+}
+
+test "hay comes first on summer's first and last days, and hides nothing in between" {
+  var company = Company(1)
+  for day in 7..14 {
+    run_until(edit company, day)
+    opening = if day is 7 | 13 { "Hay is never cheaper" } else { "22 squares at Rose Cottage" }
+    expect advice(company).starts_with(opening)
+  }
+}
+
+test "in midsummer, hay is mentioned when there's nothing else to say" {
+  var company = Company(1)
+  rig_cottage(edit company).lawn.shelters
+    .push(Shelter { design: :hutch, spot: grass.Spot { x: 2, y: 2 } })
+  rig_hire(edit company, [Character { name: "Maud", temper: :mellow, coat: 0 }], :cottage)
+  run_until(edit company, 9)
+  expect advice(company) == "Number 14 would like a word. See Clients."
+  company = json.decode<Company>(
+    json.encode(company).replace(`"reputation":` + "{company.reputation}", `"reputation":0`)
+  )
+  expect advice(company).starts_with("Hay is never cheaper")
+  company.carry_out(:buy_hay(3))
+  expect advice(company).starts_with("All is well")
+}
+
+test "outside winter, the advice to sell shelters says that it costs grazing" {
+  var company = Company(1)
+  rig_cottage(edit company).lawn.shelters.clear()
+  (day, ending) = each((3, "can be sold, but that costs grazing."), (21, "can be sold."))
+  rig_cash(edit company, 100_000)
+  run_until(edit company, day - 1)
+  rig_cash(edit company, 0)
+  run_until(edit company, day)
+  expect advice(company).starts_with("We owe") and advice(company).ends_with(ending)
+}
+
+test "the foreman warns of a client who's falling behind, and goes on to his other advice" {
+  idle = "Nobody is working at Rose Cottage. Hire a pair, or send one over."
+  var company = renewed_company(:smart)
+  expect advice(company) == idle
+  count_evenings(edit company, [10, 26, 28])
+  expect advice(company) == "Rose Cottage is falling behind, and needs 30 an evening. {idle}"
+  count_evenings(edit company, [40])
+  expect advice(company) == idle
+  count_evenings(edit company, [0, 0, 0])
+  expect advice(company) == idle
+}
+
+test "the warning begins with a client who could be lost, and leaves out a season of signing" {
+  var company = renewed_company(:smart)
+  company.carry_out(:sign(:bowls))
+  semi = Site(:semi, 28)
+  contract = Contract { standing: :complaining, is_first_season: false }
+  rig_site(edit company, Site { ..semi, contract })
+  count_evenings(edit company, [25])
+  expect advice(company).starts_with(
+    "Number 14 is falling behind, and needs 20 an evening, or we'll lose it. Rose Cottage is "
+      + "behind too. Nobody"
+  )
 }

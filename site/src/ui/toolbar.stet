@@ -2,6 +2,7 @@
 import icons { Icon }
 import ../art/props
 import ../art/shapes { Picture }
+import ../rules/advice { cost_of_selling }
 import ../rules/books { dollars }
 import ../rules/lawn { Design }
 import ../rules/orders { Order }
@@ -39,7 +40,8 @@ view ShelterButton(design: Design) {
   live is_full = game.site.lawn.shelters.size >= game.site.place.shelters
   live is_available = not @is_full and game.company.books.can_afford(design.price)
   live tip = if @is_full {
-    "This client allows {game.site.place.shelters} shelters. Pick one up to sell it."
+    "This client allows {game.site.place.shelters} shelters. Pick one up to sell it"
+      + "{cost_of_selling(game.company)}."
   } else {
     "Reaches up to {design.squares_reached()} squares"
   }
