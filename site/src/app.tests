@@ -134,6 +134,17 @@ test "the handbook stops the clock, and starting over has to be confirmed" {
   expect text_of(tab, "#date, #cash") == "Spring 1, year 1|$60" and tab.count(css("dialog")) == 0
 }
 
+test "the handbook gives each of the terms" {
+  tab = open_game()
+  tab.click("Handbook")
+  expect tab.texts(css(".handbook .terms li")) == [
+    "Trial promises 30%, and pays 100% of the usual rate.",
+    "Tidy promises 30%, and pays 60% of the usual rate.",
+    "Smart promises 60%, and pays 100% of the usual rate.",
+    "Immaculate promises 80%, and pays 120% of the usual rate.",
+  ]
+}
+
 test "every part of the office fits a phone" {
   tab = open_game(company: driver.famous_company(123_456))
   tab.resize(375, 740)
