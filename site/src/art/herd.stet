@@ -20,6 +20,7 @@ pub data Figure {
   activity: Activity,
   mood: Mood,
   is_squealer: Bool,
+  has_headroom: Bool,
 }
 
 // Moves each figure `share` of the way to where its guinea pig is now. They come back in the order
@@ -45,26 +46,42 @@ pub fn follow(figures: [Figure], company: Company, site: Site, share: F64) -> Li
       activity,
       mood: if site.place == :shed { :happy } else { pig.mood_in(team) },
       is_squealer: site.kitchen.call is :squeal(id) and id == pig.id,
+      has_headroom: activity != :begging or place_in_crowd(pig, team).1 == 0,
     }
   })
 
   moved.sorted_by(figure => figure.at.y.to_int_clamped())
 }
 
-// Those who share a square stand in a spiral round its middle, and a crowd at the door spreads out.
+// A crowd at the door is about as many deep as it's wide.
+fn crowd_rows(team: [Pig]) -> Int { F64(team.size).sqrt().ceil().to_int_clamped(1, 99) }
+
+// Everyone has a column and a row of their own, whoever gets to the door first.
+fn place_in_crowd(pig: Pig, team: [Pig]) -> (Int, Int) {
+  rank = team.count(other => other.id < pig.id)
+  (rank / crowd_rows(team), rank % crowd_rows(team))
+}
+
+// Every other row is set back a little, and no face is behind anyone's back.
+fn begging_place(pig: Pig, team: [Pig], door: Point) -> Point {
+  (column, row) = place_in_crowd(pig, team)
+  Point {
+    x: door.x + 92.0 * F64(column) + 30.0 * F64(row % 2),
+    y: door.y + 26.0 + 64.0 * (F64(row) - F64(crowd_rows(team) - 1) / 2.0),
+  }
+}
+
+// Those who share a square of the garden stand in a spiral round its middle.
 fn standing_place(pig: Pig, team: [Pig], company: Company) -> Point {
   spot = company.motions[pig.id].at
   crowd = team.filter(other => company.motions[other.id].at == spot)
   center = center_of(spot)
+  if spot.x < 0 { return begging_place(pig, team, center) }
   if crowd.size == 1 { return Point { x: center.x, y: center.y + 26.0 } }
 
   rank = F64(crowd.count(other => other.id < pig.id))
   (angle, radius) = (rank * 2.4 + 0.5, 36.0 * (rank + 0.7).sqrt())
   (across, down) = (angle.cos() * radius, angle.sin() * radius)
-  if spot.x < 0 {
-    return Point { x: center.x - 10.0 + across.abs(), y: center.y + 22.0 + down * 1.1 }
-  }
-
   Point { x: center.x + across, y: center.y + 30.0 + down * 0.6 }
 }
 
@@ -102,12 +119,13 @@ fn Figure.face(self, beat: F64) -> Face {
   if is_blinking or is_dozing { :asleep } else { :awake }
 }
 
-// Only a few of a crowd speak at once, so that the rest can still be seen.
+// Only a few of a crowd speak at once, and at the door only its top row, so that the rest can
+// still be seen.
 pub fn Figure.speak(self, pen: CanvasRenderingContext2D, seconds: F64, team_size: Int) {
   has_turn = ((seconds * 1.5).to_int_clamped() + @pig.id) % (team_size / 4 + 2) == 0
   words = if @is_squealer {
     "WHEEEEK!"
-  } else if not has_turn {
+  } else if not has_turn or not @has_headroom {
     return
   } else if @activity is :begging | :running {
     "wheek!"
