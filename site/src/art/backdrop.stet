@@ -7,6 +7,7 @@ import ../rules/places { Place }
 import ./camera { Camera }
 import ./grounds
 import ./house
+import ./palace
 import ./shed
 
 // Everything that a backdrop depends on. The size is in pixels.
@@ -39,16 +40,17 @@ pub fn aim(pen: CanvasRenderingContext2D, camera: Camera) {
 fn paint(pen: CanvasRenderingContext2D, setting: Setting) {
   garden = gardens.garden(setting.place)
   camera = Camera(garden)
+  is_grand = setting.place == :palace
   aim(pen, camera)
   if setting.place == :shed {
     shed.paint_walls(pen, camera)
-    grounds.paint_ground(pen, garden, false)
+    grounds.paint_ground(pen, garden, false, is_grand)
     shed.paint_furniture(pen, setting.season, setting.loft)
   } else {
     grounds.paint_hedge(pen, camera, setting.season)
-    grounds.paint_fence(pen, garden)
-    grounds.paint_ground(pen, garden, setting.season == :winter)
-    grounds.paint_plants(pen, garden, setting.season == :winter)
+    if is_grand { palace.paint_railings(pen, garden) } else { grounds.paint_fence(pen, garden) }
+    grounds.paint_ground(pen, garden, setting.season == :winter, is_grand)
+    grounds.paint_plants(pen, garden, setting.season == :winter, is_grand)
   }
 
   house.paint_room(pen, camera, setting.place, garden)

@@ -30,7 +30,7 @@ table markings(coat: Coat) -> Markings {
 
 pub type Face = awake | asleep | squealing
 
-const outline = "M-46 -22C-48 -46 -28 -58 -6 -57C14 -57 26 -52 36 -42C44 -35 53 -27 52 -20"
+pub const outline = "M-46 -22C-48 -46 -28 -58 -6 -57C14 -57 26 -52 36 -42C44 -35 53 -27 52 -20"
   + "C51 -11 38 -6 26 -5C6 -2 -22 -1 -34 -5C-42 -8 -45 -14 -46 -22Z"
 
 const rump = "M-46 -22C-48 -46 -28 -58 -6 -57C-18 -44 -8 -24 -18 -2.6C-24 -2.8 -30 -3.7 -34 -5"

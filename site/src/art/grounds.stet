@@ -6,6 +6,7 @@ import ../rules/gardens { Garden, Scenery }
 import ../rules/grass { Spot }
 import ../rules/luck
 import ./camera { Camera, cell, center_of }
+import ./palace
 import ./props
 import ./shapes { Shape, line, slab, stamp }
 
@@ -72,12 +73,13 @@ const straw: List<Shape> = [
 ]
 
 // The flat parts go down before anything that stands up.
-pub fn paint_ground(pen: CanvasRenderingContext2D, garden: Garden, is_snowy: Bool) {
+pub fn paint_ground(pen: CanvasRenderingContext2D, garden: Garden, is_snowy: Bool, is_grand: Bool) {
   patio = List.filled_by(garden.rows, y => (Spot { x: -1, y }, Scenery.paving))
   for (spot, scenery) in patio + garden.scenery {
     center = center_of(spot)
     tile = match scenery {
-      :paving => paving
+      :paving if is_grand and spot.y == garden.kitchen_door().y => palace.marble + palace.carpet
+      :paving => if is_grand { palace.marble } else { paving }
       :straw => straw
       else => soil
     }
@@ -90,17 +92,22 @@ pub fn paint_ground(pen: CanvasRenderingContext2D, garden: Garden, is_snowy: Boo
   }
 }
 
-pub fn paint_plants(pen: CanvasRenderingContext2D, garden: Garden, is_snowy: Bool) {
+pub fn paint_plants(pen: CanvasRenderingContext2D, garden: Garden, is_snowy: Bool, is_grand: Bool) {
   for (spot, scenery) in garden.scenery {
+    center = center_of(spot)
+    if is_grand and scenery == :ornament {
+      palace.paint_statue(pen, center.x, center.y + 35.0, spot.x < garden.columns / 2)
+      continue
+    }
+
     drawing = match scenery {
       :flowers if not is_snowy => props.flower_beds[(spot.x + spot.y * 2) % props.flower_beds.size]
       :vegetables if not is_snowy => props.cabbages
-      :shrub => props.shrub
+      :shrub => if is_grand { palace.topiary } else { props.shrub }
       :ornament => props.gnome
       else => continue
     }
 
-    center = center_of(spot)
     stamp(pen, drawing, center.x, center.y + 35.0)
   }
 }

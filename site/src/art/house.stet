@@ -3,6 +3,7 @@ import browser
 import ../rules/gardens { Garden }
 import ../rules/places { Place }
 import ./camera { Camera, Point, cell, center_of }
+import ./palace
 import ./shapes { Shape, blob, dot, line, oval, shadow, slab, stamp }
 
 // The outside of the wall between the kitchen and the patio.
@@ -15,6 +16,18 @@ table decor(place: Place) -> (Literal, Literal) {
   :students             => ("#e9e0c4", "#c3bb82")
   :bistro or :manor     => ("#f4f1ea", "#77747d")
   :palace               => ("#fbf3df", "#c7a4d8")
+}
+
+table furniture(place: Place) -> List<Shape> {
+  :shed   => sacks
+  :palace => palace.banquet
+  else    => table_for_tea
+}
+
+table masonry(place: Place) -> Literal {
+  :shed   => "#6f4a2c"
+  :palace => "#d9a930"
+  else    => "#b5604a"
 }
 
 fn fridge_position(garden: Garden) -> Point {
@@ -30,9 +43,9 @@ pub fn paint_room(pen: CanvasRenderingContext2D, camera: Camera, place: Place, g
   paint_floor(pen, camera, place)
   door = center_of(garden.kitchen_door())
   stamp(pen, counter, wall - 22.0, camera.top + 150.0)
-  stamp(pen, if place == :shed { sacks } else { table_for_tea }, wall - 122.0, door.y + 215.0)
+  stamp(pen, furniture(place), wall - 122.0, door.y + 215.0)
 
-  pen.fill_style = if place == :shed { "#6f4a2c" } else { "#b5604a" }
+  pen.fill_style = masonry(place)
   pen.fill_rect(wall - 22.0, camera.top, 22, door.y - 55.0 - camera.top)
   pen.fill_rect(wall - 22.0, door.y + 55.0, 22, camera.height)
   stamp(pen, doormat, wall - 22.0, door.y)

@@ -1,5 +1,5 @@
-import test_tabs { BrowserTab, TestColor, wait }
-import ../driver { color_at, open_game }
+import test_tabs { BrowserTab, TestColor, css, wait }
+import ../driver { color_at, famous_company, open_game }
 import ../rules/company { Company, rig_cottage, rig_loft }
 import ../rules/helpers { run_until, run_until_evening }
 
@@ -83,4 +83,16 @@ test "the dashed line runs round the squares that are in reach" {
   })
 
   expect is_dashed == [true, true, false, false, false]
+}
+
+test "the Palace has a red carpet from its door" {
+  var company = famous_company(2000)
+  company.carry_out(:sign(:palace))
+  tab = open_and_paint(company)
+  tab.click("The Palace")
+  wait(500ms)
+
+  // Its canvas is 17.6 squares across, with the door halfway down the garden's nine rows.
+  side = tab.bounding_box(css("canvas")).width / 17.6
+  expect is_near(tab.color_at(css("canvas"), 3.7 * side, 5.7 * side), 168, 31, 53)
 }
