@@ -78,7 +78,7 @@ pub fn paint_ground(pen: CanvasRenderingContext2D, garden: Garden, is_snowy: Boo
   for (spot, scenery) in patio + garden.scenery {
     center = center_of(spot)
     tile = match scenery {
-      :paving if is_grand and spot.y == garden.kitchen_door().y => palace.marble + palace.carpet
+      :paving if is_grand and spot.y == garden.kitchen_door().y => palace.carpet
       :paving => if is_grand { palace.marble } else { paving }
       :straw => straw
       else => soil

@@ -77,10 +77,8 @@ pub const marble: List<Shape> = [
 ]
 
 // It runs out of the kitchen door, and over the paving beyond.
-pub const carpet: List<Shape> = [
-  slab(-50, -38, 101, 76, 0, gold),
-  slab(-50, -32, 101, 64, 0, crimson),
-]
+pub const carpet: List<Shape> =
+  marble + [slab(-50, -38, 101, 76, 0, gold), slab(-50, -32, 101, 64, 0, crimson)]
 
 pub const topiary: List<Shape> = [
   shadow(36),

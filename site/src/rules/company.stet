@@ -2,6 +2,7 @@
 import json { Json }
 import ./books { Books, tab_limit }
 import ./calendar { Day, Season, Weather }
+import ./contract_promises { is_lost, resale_tonight }
 import ./contracts { Absence }
 import ./gardens
 import ./grass { Spot }
@@ -84,6 +85,7 @@ pub type Company {
     }
   }
   claim every pub method { promises.keeps_its_commitments(old self, self) }
+  claim every pub method { contract_promises.honors_its_contracts(old self, self) }
 
 pub Company is Json
 
@@ -180,14 +182,22 @@ pub fn Company.present_at(self, place: Place) -> List<Pig> {
   @staff.pigs.filter(pig => @whereabouts(pig) == place)
 }
 
-// Plays one tick. Money moves only at the inspection and at breakfast.
+// Plays one tick. Money moves only at the inspection, and between one day and the next.
 pub fn Company.advance(edit self) {
   spec is_last_tick = old @tick + 1 == calendar.ticks_in(old @day()) + evening_ticks
   spec is_night = not old @has_folded() and is_last_tick
   spec is_daytime = not old @has_folded() and not is_last_tick
-  claim if is_night { promises.serves_breakfast(old self, self) }
-  claim if is_night { promises.passes_night(old self, self) }
+  spec sold = if is_night { resale_tonight(old self) } else { 0 }
+  claim if is_night { promises.serves_breakfast(old self, self, sold) }
+  claim if is_night {
+    promises.passes_night((old @sites).filter(site => not is_lost(site)), self)
+  }
+
   claim if is_daytime { promises.collects_fees(old self, self) }
+  claim if is_daytime {
+    contract_promises.holds_reviews(old self, self, @tick == calendar.ticks_in(@day()))
+  }
+
   claim if is_daytime {
     @sites.size == old @sites.size
       and every at, site in @sites { promises.is_worked(old self, at, site, @motions) }
@@ -197,18 +207,33 @@ pub fn Company.advance(edit self) {
     promises.grass_and_bites(self) == promises.grass_and_bites(old self)
   }
 
-  // The clock sends nobody to another team.
-  claim @staff.pigs.map(pig => pig.posting) == (old @staff.pigs).map(pig => pig.posting)
+  // The clock moves nobody but the team of a client who is lost, and those go to the shed.
+  claim if is_night {
+    contract_promises.recalls_lost_teams(old self, self)
+  } else {
+    @staff == old @staff
+  }
 
   // Nobody goes hungry, whatever the company owes, and no client pays for a lawn under snow.
   claim if is_night { @books.today.food >= @staff.pigs.size * @season().cucumber }
-  claim if @season() == :winter { @books.cash <= old @books.cash }
+  claim if @season() == :winter { @books.cash <= old @books.cash + sold }
+
+  // No refund is paid with borrowed money, or out of what's been saved for a winter under way.
+  claim if @books.owed < old @books.owed { @books.cash >= 0 and @season() != :winter }
 
   if @has_folded() { return }
-  if @tick + 1 >= calendar.ticks_in(@day()) + evening_ticks { return @begin_next_day() }
+  if @tick + 1 >= calendar.ticks_in(@day()) + evening_ticks { return @pass_night() }
   @work_everywhere()
   @tick += 1
+  spec worked = @sites
   if @tick == calendar.ticks_in(@day()) { @inspect() }
+  prove every at, site in @sites { promises.is_worked(old self, at, site, @motions) } by {
+    promises.inspections_dont_matter(old self, at, worked[at], site, @motions)
+  }
+
+  prove every at, was in old @sites {
+    @sites[at].place == was.place and @sites[at].contract.terms == was.contract.terms
+  }
 }
 
 fn Company.work_everywhere(edit self) {
@@ -285,30 +310,54 @@ fn Company.snack_times(self, place: Place) -> List<Int> {
 
 fn Company.inspect(edit self) {
   claim @books.cash == old @books.cash + promises.fees_due(@sites)
+  claim contract_promises.holds_reviews(old self, self, true)
+  claim every at, site in @sites {
+    was = (old @sites)[at]
+    site.lawn == was.lawn
+      and site.kitchen == was.kitchen
+      and site.contract.terms == was.contract.terms
+  }
+
   claim promises.grass_and_bites(self) == promises.grass_and_bites(old self)
 
   day = @day()
   @sites = @sites.map(site => site.inspected(day))
+  prove @sites.sum(site => site.refund_on(day))
+    == @sites.sum(site => contract_promises.refund_due(day, site))
   @books.collect(@sites.sum(site => site.fee()))
   @books.owe(@sites.sum(site => site.refund_on(day)))
   @reputation = Size(@reputation + @sites.sum(site => site.lawn.survey().right))
   if @warrant_day is none and @sites.any(site => site.earns_warrant()) { @warrant_day = day }
 }
 
-fn Company.begin_next_day(edit self) {
-  claim @day() == old @day() + 1
-  claim promises.serves_breakfast(old self, self) and promises.passes_night(old self, self)
+fn Company.pass_night(edit self) {
+  claim @day() == old @day() + 1 and @tick == 0
+  claim promises.serves_breakfast(old self, self, resale_tonight(old self))
+  claim promises.passes_night((old @sites).filter(site => not is_lost(site)), self)
+  claim contract_promises.recalls_lost_teams(old self, self)
+  claim promises.keeps_its_commitments(old self, self)
+  claim contract_promises.honors_its_contracts(old self, self)
 
   @lose_clients()
+  @begin_next_day()
+}
+
+fn Company.begin_next_day(edit self) {
+  claim @day() == old @day() + 1
+  claim promises.serves_breakfast(old self, self, 0) and promises.passes_night(old @sites, self)
+
   (seed, day, was_winter) = (@seed, @day() + 1, @season() == :winter)
   meal = @breakfast_on(day)
   @tick = 0
   @loft -= meal.from_loft
   @books.open_next_day(meal.cost)
   @staff.mark_fed(day)
-  if @season() != :winter { @books.pay_refunds() }
+  if calendar.season(day) != :winter { @books.pay_refunds() }
   for at, edit site in @sites {
     invariant every done in 0..at { promises.wakes_on(day, (old @sites)[done], @sites[done]) }
+    invariant if calendar.season(day) == :winter {
+      every done in 0..at { @sites[done].lawn.is_bare() }
+    }
 
     site.pass_night(seed, day)
   }
@@ -323,13 +372,25 @@ fn Company.begin_next_day(edit self) {
 
 // The shelters are sold before the day's page is closed, so the next still opens with breakfast.
 fn Company.lose_clients(edit self) {
+  claim @sites == (old @sites).filter(site => not is_lost(site))
+  claim @books.cash == old @books.cash + resale_tonight(old self)
+  claim contract_promises.recalls_lost_teams(old self, self)
+
   leaving = @sites.filter(site => site.is_leaving())
   (places, resale) = (leaving.map(site => site.place), leaving.sum(site => site.lawn.resale()))
+  prove every site in @sites { places.has(site.place) == is_lost(site) }
+  prove every pig in @staff.pigs {
+    places.has(pig.posting) == contract_promises.loses(self, pig.posting)
+  }
+
+  proof filter_same(@sites, site => not places.has(site.place), site => not is_lost(site))
   @books.spend(-resale)
   @end_contracts(places)
 }
 
 fn Company.end_contracts(edit self, places: [Place]) {
+  proved require not places.has(:shed)
+
   today = @day()
   @motions = @staff.pigs.map(pig => {
     motion = @motions[pig.id]
@@ -365,6 +426,13 @@ pub fn Company.carry_out(edit self, order: Order) {
   claim if succeeds { order_promises.stocks_the_loft(order, old self, self) }
   claim if succeeds { order_promises.moves_the_staff(order, old self, self) }
   claim if succeeds { order_promises.tends_the_sites(order, old self, self) }
+
+  // Terms are switched only in winter, and neither to Trial nor from it.
+  claim if succeeds and order is :at(place, :renew(terms)) {
+    @day() % 28 >= 21
+      and terms != :trial
+      and every was in old @sites { was.place != place or was.contract.terms != :trial }
+  }
 
   // No order puts the company in debt, or adds to what it owes for food.
   claim @books.cash >= min(old @books.cash, 0)
@@ -410,6 +478,7 @@ spec fn Company.has_room(self, place: Place, arrivals: Int) -> Bool {
 
 fn Company.hire(edit self, newcomers: [Character], posting: Place) {
   proved require @has_room(posting, newcomers.size)
+  proved require @staff.pigs.size + newcomers.size <= most_staff
 
   arrivals = List.filled(newcomers.size, @arrival(posting))
   @staff.hire(newcomers, posting, @day())

@@ -1,6 +1,7 @@
 // What the company has promised a client, and what the client pays for it.
 import json { Json }
 import ./calendar { Day, Season }
+import ./contract_promises
 import ./places { Place }
 
 // `share` is the percentage of the lawn's squares that's promised each evening, and `pay` is the
@@ -52,6 +53,7 @@ pub table standing_after(before: Standing, is_kept: Bool) -> Standing {
 // Gets the contract ready for the morning of `day`.
 pub fn Contract.pass_night(edit self, day: Day) {
   require day > 0
+  claim contract_promises.carries_over(day, old self, self)
 
   if calendar.day_of_season(day) != 1 { return }
   ended = calendar.season(day - 1)

@@ -1,6 +1,7 @@
 // What an order may and may not change, so that none can get around a rule that the clock keeps.
 // These are only for proofs.
 import ./company { Company }
+import ./contracts { Contract }
 import ./gardens
 import ./grass { Square }
 import ./grazing_promises { is_in_reach }
@@ -10,10 +11,13 @@ import ./orders { Order }
 import ./places { Place }
 import ./site { Site }
 
-// Food isn't refunded, fees aren't made up, and nobody is made to look as if they had grazed.
+// Food isn't refunded, fees aren't made up, no refund is paid or forgiven, and nobody is made to
+// look as if they had grazed.
 pub spec fn leaves_the_day_alone(before: Company, after: Company) -> Bool {
   after.books.today.food == before.books.today.food
     and after.books.today.fees == before.books.today.fees
+    and after.books.today.refunds == before.books.today.refunds
+    and after.books.owed == before.books.owed
     and after.books.past == before.books.past
     and after.reputation == before.reputation
     and after.motions.size >= before.motions.size
@@ -28,6 +32,7 @@ pub spec fn stocks_the_loft(order: Order, before: Company, after: Company) -> Bo
 }
 
 // Those who are hired together are bonded, and a posting moves the whole household that it names.
+// The team of a client who is given up goes to the shed.
 pub spec fn moves_the_staff(order: Order, before: Company, after: Company) -> Bool {
   (were, are) = (before.staff.pigs, after.staff.pigs)
   match order {
@@ -45,11 +50,19 @@ pub spec fn moves_the_staff(order: Order, before: Company, after: Company) -> Bo
     :post(bond, posting) => are.size == were.size and every id, was in were {
       are[id].posting == (if was.bond == bond { posting } else { was.posting })
     }
+    :give_up(place) => are.size == were.size and every id, was in were {
+      are[id].posting == (if was.posting == place { :shed } else { was.posting })
+    }
     else => are == were
   }
 }
 
 pub spec fn tends_the_sites(order: Order, before: Company, after: Company) -> Bool {
+  if order is :give_up(place) {
+    return before.day() % 28 >= 21
+      and after.sites == before.sites.filter(site => site.place != place)
+  }
+
   count = before.sites.size
   is_right_in_number = if order is :sign(place) {
     after.sites.size == count + 1 and is_new(after.sites[count], place, before.day())
@@ -61,11 +74,14 @@ pub spec fn tends_the_sites(order: Order, before: Company, after: Company) -> Bo
 }
 
 spec fn is_new(site: Site, place: Place, day: Int) -> Bool {
-  site.place == place and (day % 28 >= 21 or site.lawn.squares == gardens.fresh_grass(place))
+  site.place == place
+    and site.contract
+      == Contract { terms: :trial, standing: :content, is_first_season: true, count: 0 }
+    and (day % 28 >= 21 or site.lawn.squares == gardens.fresh_grass(place))
 }
 
 // Only shears change the grass, and only the fridge's own order changes what's heard in the
-// kitchen.
+// kitchen. Only a renewal changes the contract, and then just its terms.
 pub spec fn tends(order: Order, before: Site, after: Site) -> Bool {
   opaque
 
@@ -81,7 +97,13 @@ pub spec fn tends(order: Order, before: Site, after: Site) -> Bool {
     after.kitchen == before.kitchen
   }
 
-  is_grass_right and is_kitchen_right
+  is_contract_right = if order is :at(place, :renew(terms)) and place == before.place {
+    after.contract == Contract { ..before.contract, terms }
+  } else {
+    after.contract == before.contract
+  }
+
+  after.place == before.place and is_grass_right and is_kitchen_right and is_contract_right
 }
 
 // Each tall square in reach is cut to 6 cm.

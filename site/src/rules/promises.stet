@@ -1,8 +1,9 @@
 // The rules of README.md, as what has to be true of a company just before and just after a tick.
 // These are only for proofs. They say each rule afresh, so that a slip in the code isn't also here.
+import ./books { Page }
 import ./calendar { season, ticks_in }
 import ./company { Company, evening_ticks }
-import ./contract_promises { count_at, rate_of }
+import ./contract_promises { carries_over, count_at, rate_of }
 import ./gardens
 import ./grazing { Motion }
 import ./grazing_promises {
@@ -22,44 +23,52 @@ pub spec fn is_a_tick_later(before: Company, after: Company) -> Bool {
   }
 }
 
-// Nobody is let go or given another companion, and no contract is canceled.
+// Nobody is let go or given another companion.
 pub spec fn keeps_its_commitments(before: Company, after: Company) -> Bool {
   (were, are) = (before.staff.pigs, after.staff.pigs)
-  are.size >= were.size
-    and (every id, was in were {
-      are[id].bond == was.bond and are[id].character == was.character
-    })
-    and after.sites.size >= before.sites.size
-    and every at, was in before.sites { after.sites[at].place == was.place }
+  are.size >= were.size and every id, was in were {
+    are[id].bond == was.bond and are[id].character == was.character
+  }
 }
 
 // Everyone gets cucumber. Whoever didn't graze yesterday gets hay too, as everyone does in winter.
 // That comes from the loft while it lasts, and the rest is paid for, before anything else is.
-pub spec fn serves_breakfast(before: Company, after: Company) -> Bool {
+// Then, except in winter, refunds take what they can of the cash that's left. `sold` is what came
+// in for shelters last night, which goes on yesterday's page.
+pub spec fn serves_breakfast(before: Company, after: Company, sold: Int) -> Bool {
   today = season(after.day())
   mouths = before.staff.pigs
   needing_hay = mouths.count(pig => today == :winter or before.motions[pig.id].bites == 0)
   from_loft = min(needing_hay, before.loft)
   bill = mouths.size * today.cucumber + (needing_hay - from_loft) * today.hay
+  left = before.books.cash + sold - bill
+  refunded = if today == :winter or left <= 0 { 0 } else { min(before.books.owed, left) }
+  (was, closed) = (before.books.today, after.books.past[before.day()])
   after.loft == before.loft - from_loft
-    and after.books.cash == before.books.cash - bill
+    and after.books.cash == left - refunded
+    and after.books.owed == before.books.owed - refunded
+    and after.books.today.refunds == refunded
     and after.books.today.food == bill
     and after.books.today.purchases == 0
     and after.books.today.fees == 0
-    and after.books.past == before.books.past + [before.books.today]
+    and after.books.past == before.books.past + [closed]
+    and closed == Page { ..was, purchases: closed.purchases }
+    and closed.purchases == was.purchases - sold
 }
 
-// Yesterday's bites are forgotten, so that they can't stand in for tomorrow's hay.
-pub spec fn passes_night(before: Company, after: Company) -> Bool {
+// Yesterday's bites are forgotten, so that they can't stand in for tomorrow's hay. `kept` is the
+// sites that are still there in the morning.
+pub spec fn passes_night(kept: [Site], after: Company) -> Bool {
   (every motion in after.motions { motion.bites == 0 })
-    and after.sites.size == before.sites.size
-    and every at, site in after.sites { wakes_on(after.day(), before.sites[at], site) }
+    and after.sites.size == kept.size
+    and every at, site in after.sites { wakes_on(after.day(), kept[at], site) }
 }
 
 // The kitchen is quiet again. The grass dies back in winter and starts afresh at the thaw, and on
 // other nights none gets shorter.
 pub spec fn wakes_on(day: Int, before: Site, after: Site) -> Bool {
-  if after.kitchen != Kitchen {} { return false }
+  if after.place != before.place or after.kitchen != Kitchen {} { return false }
+  if not carries_over(day, before.contract, after.contract) { return false }
   if day % 28 >= 21 {
     after.lawn.is_bare()
   } else if day % 28 == 0 {
@@ -173,4 +182,18 @@ pub proof fn other_teams_dont_matter(
   prove every pig in team {
     keeps_busy(pig, team, start, end) == keeps_busy(pig, team, resumed, paused)
   }
+}
+
+// Nor does an inspection, which leaves the lawn and the kitchen as they are.
+pub proof fn inspections_dont_matter(
+  before: Company,
+  at: Int,
+  site: Site,
+  inspected: Site,
+  motions: [Motion],
+) {
+  require 0 <= at < before.sites.size and motions.size == before.motions.size
+  require inspected.lawn == site.lawn and inspected.kitchen == site.kitchen
+  require is_worked(before, at, site, motions)
+  claim is_worked(before, at, inspected, motions)
 }

@@ -1,6 +1,7 @@
 // A place where the company has set up, with its pens and the state of its lawn.
 import json { Json }
 import ./calendar { Day, days_a_season, season }
+import ./contract_promises
 import ./contracts { Contract, standing_after }
 import ./gardens
 import ./kitchen { Kitchen, fridge_ticks }
@@ -46,7 +47,11 @@ pub fn Site.capacity(self) -> Int {
   if @place == :shed { most_staff } else { @pens * places_a_pen }
 }
 
-pub fn Site.rate(self) -> Int { @contract.terms.rate(@place) }
+pub fn Site.rate(self) -> Int {
+  claim result == contract_promises.rate_of(self) and result >= 0
+
+  @contract.terms.rate(@place)
+}
 
 // What the client would pay if they came out to count now.
 pub fn Site.fee(self) -> Int { @lawn.survey().right * @rate() }
@@ -56,7 +61,11 @@ pub fn Site.best_fee(self) -> Int { @lawn.squares.size * @rate() }
 // The squares that are promised for an evening, and for a whole season.
 pub fn Site.promise(self) -> Int { @contract.terms.promise(@lawn.squares.size) }
 
-pub fn Site.promised_total(self) -> Int { days_a_season * @promise() }
+pub fn Site.promised_total(self) -> Int {
+  claim result == contract_promises.promised_at(self)
+
+  days_a_season * @promise()
+}
 
 // The squares that this season's count is still short of its promise.
 pub fn Site.missing(self) -> Int { max(@promised_total() - @contract.count, 0) }
@@ -71,6 +80,11 @@ pub fn Site.needed_over(self, evenings: Int) -> Int {
 
 // The client counts the squares on the evening of `day`, and may go on to review the season.
 pub fn Site.inspected(self, day: Day) -> Site {
+  proved require @lawn.wanted == @place.wanted
+  claim contract_promises.is_inspected(day, @contract, result)
+  claim result == Site { ..self, inspection: result.inspection, contract: result.contract }
+  claim result.contract.terms == @contract.terms
+
   squares = @lawn.survey().right
   var site = Site { ..self, inspection: Inspection { day, squares, fee: @fee() } }
   site.contract.count = Size(@contract.count + squares)
@@ -87,6 +101,8 @@ pub fn Site.has_review_on(self, day: Day) -> Bool {
 
 // What the client is to be refunded for the review of `day`, once that evening's count is in.
 pub fn Site.refund_on(self, day: Day) -> Int {
+  claim result == contract_promises.refund_due(day, self)
+
   if @has_review_on(day) { @missing() * @rate() } else { 0 }
 }
 
