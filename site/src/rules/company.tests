@@ -11,6 +11,11 @@ pub fn rig_fame(edit company: Company) { company.reputation = 9000 }
 
 pub fn rig_loft(edit company: Company, helpings: Size) { company.loft = helpings }
 
+// Skips ahead from breakfast to breakfast, with no work and no inspections.
+pub fn rig_morning(edit company: Company, day: Day) {
+  while company.day() < day { company.begin_next_day() }
+}
+
 pub fn rig_site(edit company: Company, site: Site) { company.sites.push(site) }
 
 pub fn rig_hire(edit company: Company, newcomers: [Character], posting: Place) {
@@ -22,6 +27,10 @@ pub fn rig_applicants(edit company: Company, applicants: List<Applicant?>) {
 }
 
 pub fn rig_cottage(company: Company) -> edit Site { company.sites[1] }
+
+pub fn rig_client(company: Company, place: Place) -> edit Site {
+  company.sites[company.sites.find_where(site => site.place == place) else panic("not a client")]
+}
 
 fn heights(company: Company) -> List<Int> {
   company.sites[1].lawn.squares.map(square => Int(square.height))

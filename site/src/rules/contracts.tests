@@ -1,6 +1,6 @@
 // Contracts, as a whole company lives through them.
 import json
-import ./company { Company, rig_cash, rig_cottage, rig_fame, rig_hire, rig_owed }
+import ./company { Company, rig_cash, rig_client, rig_cottage, rig_fame, rig_hire, rig_owed }
 import ./gardens
 import ./grass { Spot }
 import ./helpers { run_until, run_until_evening }
@@ -97,6 +97,16 @@ test "a client who is signed in winter is on Trial until the next" {
   expect company.carry_out(:at(:semi, :renew(:smart))) fails Refusal.on_trial
   please_until(edit company, 28)
   expect contract(company, :semi).terms == :trial
+
+  // It's kept content, so that it lasts the year.
+  for morning in [35, 42, 48] {
+    rig_client(edit company, :semi).contract.count = 119
+    please_until(edit company, morning)
+  }
+
+  expect contract(company, :semi).terms == :trial
+  please_until(edit company, 49)
+  company.carry_out(:at(:semi, :renew(:smart)))
 }
 
 // Rose Cottage is on these terms, on the morning of Spring 1, year 2.
@@ -314,4 +324,24 @@ test "several clients can leave in one night, and the others keep their teams" {
   please_until(edit company, 21)
   expect company.sites.map(site => site.place) == [:shed, :cottage]
   expect company.staff.pigs.map(pig => pig.posting) == [:shed, :shed, :shed, :shed, :shed, :cottage]
+}
+
+test "the largest company can lose every client at once, and keeps its staff and its Warrant" {
+  var company = idle_company()
+  for place in Place.all[2..] { company.carry_out(:sign(place)) }
+  for at in 0..29 {
+    place = Place.all[1 + at % 8]
+    if orders.refusal(company, :at(place, :buy_pen)) is none {
+      company.carry_out(:at(place, :buy_pen))
+    }
+
+    rig_hire(edit company, List.filled(2, Character { name: "", temper: :shy, coat: 0 }), place)
+  }
+
+  rig_cottage(edit company).lawn.shelters.clear()
+  for edit square in rig_client(edit company, :palace).lawn.squares { square.height = 3 }
+  run_until(edit company, 21)
+  expect company.clients().is_empty() and company.absences.size == 8 and company.warrant_day == 0
+  expect company.staff.team(:shed).size == 60 and company.books.today.food == 60 * 1000
+  expect json.try_decode<Company>(json.encode(company)) == company
 }

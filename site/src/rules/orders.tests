@@ -1,5 +1,5 @@
 import json
-import ./company { rig_cash, rig_loft, rig_site }
+import ./company { rig_cash, rig_loft, rig_morning, rig_site }
 import ./helpers { run_until }
 import ./lawn { Design }
 
@@ -94,6 +94,8 @@ type Small = Int where -1 <= it <= 9
 
 type Step =
   | sign(Place)
+  | give_up(Place)
+  | renew(Place, Terms)
   | buy_pen(Place)
   | buy_shelter(Place, Design, Small, Small)
   | move_first_shelter(Place, Small, Small)
@@ -106,6 +108,8 @@ type Step =
 fn take_step(edit company: Company, step: Step) {
   order: Order = match step {
     :sign(place) => :sign(place)
+    :give_up(place) => :give_up(place)
+    :renew(place, terms) => :at(place, :renew(terms))
     :buy_pen(place) => :at(place, :buy_pen)
     :buy_shelter(place, design, x, y) =>
       :at(place, :buy_shelter(Shelter { design, spot: spot(x, y) }))
@@ -128,10 +132,12 @@ fn take_step(edit company: Company, step: Step) {
 
 test "no run of orders overfills a pen, stacks two shelters or spoils the save" (
   steps: [Step; 12],
+  is_winter: Bool,
 ) {
   var company = Company(1)
   rig_cash(edit company, 106_000)
   for place in [Place.semi, Place.students] { rig_site(edit company, Site(place, 0)) }
+  if is_winter { rig_morning(edit company, 21) }
   for step in steps { take_step(edit company, step) }
 
   for site in company.sites {

@@ -3,6 +3,7 @@ import ../driver { famous_company, open_game, text_of }
 import ../rules/company { Company }
 import ../rules/contracts { company_losing_its_client }
 import ../rules/helpers { run_until }
+import ../rules/saves
 
 with test_tabs
 
@@ -57,4 +58,15 @@ test "a former client is listed with a date, and from that day is an offer again
   expect tab.is_visible("Sign Rose Cottage") == (day == 42)
   expect text_of(tab, ".former")
     == (if day == 42 { "" } else { "Rose Cottage can be signed again on Autumn 1, year 2." })
+}
+
+test "the page takes up an older save, with every client on Trial" {
+  tab = open_game()
+  tab.store(:local, "company", `{"company":` + saves.before_contracts.utf8_lossy() + "}")
+  tab.reload()
+  tab.click(css(".news"))
+  expect text_of(tab, "#date, #cash") == "Summer 4, year 3|$1,466.20"
+  expect text_of(tab, ".contract :is(h4, .badge)") == "Rose Cottage|Trial|Number 14|Trial"
+  expect tab.texts(css(".outlook"))
+    .all(it => it.ends_with("The first review is on Autumn 7, year 3."))
 }

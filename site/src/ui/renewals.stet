@@ -1,5 +1,6 @@
 // Winter's decisions: the terms that each contract goes on with, or whether it goes on at all.
 import widgets/dialog
+import widgets/toasts
 import ../rules/books { dollars }
 import ../rules/calendar { Season, days_a_season }
 import ../rules/contracts { Terms }
@@ -94,18 +95,17 @@ view Choice(site: Site, terms: Terms) {
   </button>
 }
 
-// An order that would be refused needs no question, and giving it tells the player why.
 fn give_up(site: Site) {
   order: Order = :give_up(site.place)
+  if game.objection(order) is some(reason) { return toasts.show(reason, kind: :warning) }
   back_on = calendar.date(contracts.return_day(game.company.day()))
-  is_meant = game.objection(order) is not none
-    or await dialog.confirm(
-      "Give up {site.place.title}?",
-      detail: "Its team goes to the shed, its shelters sell for {dollars(-game.price(order))}, and its "
-        + "pens are lost. It can't be signed again until {back_on}.",
-      accept: "Give it up",
-      is_destructive: true,
-    )
+  is_agreed = await dialog.confirm(
+    "Give up {site.place.title}?",
+    detail: "Its team goes to the shed, its shelters sell for {dollars(-game.price(order))}, and its "
+      + "pens are lost. It can't be signed again until {back_on}.",
+    accept: "Give it up",
+    is_destructive: true,
+  )
 
-  if is_meant { game.give(order) }
+  if is_agreed { game.give(order) }
 }
