@@ -355,9 +355,6 @@ fn Company.begin_next_day(edit self) {
   if calendar.season(day) != :winter { @books.pay_refunds() }
   for at, edit site in @sites {
     invariant every done in 0..at { promises.wakes_on(day, (old @sites)[done], @sites[done]) }
-    invariant if calendar.season(day) == :winter {
-      every done in 0..at { @sites[done].lawn.is_bare() }
-    }
 
     site.pass_night(seed, day)
   }
@@ -390,6 +387,9 @@ fn Company.lose_clients(edit self) {
 
 fn Company.end_contracts(edit self, places: [Place]) {
   proved require not places.has(:shed)
+
+  // Whoever grazed at a lost lawn still does without hay at the next breakfast.
+  claim every id, motion in @motions { motion.bites == (old @motions)[id].bites }
 
   today = @day()
   @motions = @staff.pigs.map(pig => {

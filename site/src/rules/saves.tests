@@ -6,8 +6,6 @@ import ./contracts { Contract }
 import ./helpers { run_until, run_until_evening }
 import ./pigs { Character }
 import ./orders { Order }
-import ./places { Place }
-import ./site { Site }
 
 // The first release wrote this on Summer 3, with two clients and a fridge open.
 const first_release: [u8] = embed "first_release.json"
