@@ -101,7 +101,7 @@ h2, h3 { font-family: var(--font-heading); }
 .letter cite::before { content: "— "; }
 
 /* Toasts stay clear of the foreman. */
-.toasts { --toasts-inset: auto 1.6rem 6.2rem auto; }
+.toasts { --toasts-inset: auto 1.6rem 8rem auto; }
 
 @media (max-width: 900px) {
   .toasts { --toasts-inset: auto 0.6rem 0.6rem auto; }

@@ -23,6 +23,10 @@ section { display: grid; gap: 0.5rem; margin: 0.7rem 0 0; padding: 0.7rem; borde
 .choice small { color: inherit; font-size: 0.9em; opacity: 0.85; }
 .choice[aria-pressed="true"] { border-color: var(--lawn); background: var(--lawn); color: white; }
 
+/* With many clients the list scrolls, and the way out stays in view. */
+.renewals footer { position: sticky; bottom: 0; pointer-events: none; }
+.renewals footer button { pointer-events: auto; box-shadow: 0 0 0 3px var(--sheet); }
+
 /* Out of season the figures still have to be read. */
 .choice[aria-disabled="true"] { opacity: 0.75; }
 
