@@ -16,6 +16,7 @@ Press **Play**. A day takes twenty seconds, a season seven days, and you can giv
 - **Shelters** are bought under the canvas. Drag one to move it, or click it to pick it up or sell it. The arrow keys and Enter do the same.
 - **Hire** staff who get along, and drag them between **Teams**. A pen holds four.
 - New **Clients** call as your count of squares grows.
+- Keep each client's promise, and choose next year's terms in winter, under **Clients**.
 - Buy hay in summer, and keep enough cash for the **Winter** bill.
 
 The game is saved in the browser each morning and evening, and at every order and pause. If it's open in two tabs, the one that saved last takes over, and the other pauses and follows it. A tab that missed that save catches up when it would next have saved, and drops whatever it did meanwhile.
@@ -36,7 +37,15 @@ A contract promises a share of the lawn's squares an evening, rounded up. The cl
 - **Reviews.** After the last inspection of spring, summer and autumn, each client compares the season's count with seven times the promise, unless it's the season of signing. Reaching it clears any complaint. Falling short brings a complaint, and a refund of the contract's rate for each missing square.
 - **Refunds** are paid each morning after breakfast, as far as the cash goes, and never in winter. The rest stays owed, even to a former client. It's no part of the food tab, and blocks no order.
 - **Losing a client.** A second complaint running ends the contract that night. Whether it's lost or given up, its team goes to the shed, its shelters are sold for half, and its pens are gone. The client can be signed afresh once a whole spring, summer or autumn has passed without us. Reputation and the Warrant stay.
-- **An older save** loads as if every client had been signed that day.
+- **An older save** loads as if every client had been signed that day, so its season's count starts from nothing.
+
+These details weren't specified:
+
+- A lost client's shelters are sold on the old day's page, so the money is there for breakfast, and then for refunds.
+- Until winter begins, the forecast sets aside every refund that's owed. That includes Autumn 7, though what's owed then isn't paid before the thaw.
+- A client is falling behind if the promised count, on each evening that's left, would no longer satisfy the review. The foreman says so ahead of his other advice, and not in place of it.
+- The hay reminder comes first on Summer 1 and Summer 7, unless work has stopped or there's a tab. On other days it waits until there's nothing else to say.
+- The renewals can be read in any season, and come back if the page is reloaded before winter's first day has begun to play.
 
 ## The rules, and how each is checked
 
@@ -45,17 +54,20 @@ A company changes in just two ways: by a tick of the clock (`Company.advance`), 
 | Rule | Proved | Only tested |
 |-|-|-|
 | Bonded companions are never sent to different lawns. | No roster parts them, and wherever a guinea pig is, in any season, its companion is too. Those who are hired together are bonded, and no bond ever changes. A posting moves the household that it names, and nobody else. | That the board and the lawn's crew list show this. |
-| Every animal is fed daily, before other spending. | A day opens with breakfast, and with nothing else bought. Each gets a cucumber. Each who took no bite yesterday gets hay too, and in winter all do. The hay comes from the loft while it lasts, and the cash falls by exactly the price of the rest and of the cucumbers. No order takes a breakfast back, puts the company in debt, or adds to its debt. Newcomers and the founders count as fed on their first day, at no cost. | That from the last evening of autumn, the winter bill is what winter then costs. |
+| Every animal is fed daily, before other spending. | A day opens with breakfast, and with nothing else bought. Any refund comes after it. Each gets a cucumber. Each who took no bite yesterday gets hay too, and in winter all do. The hay comes from the loft while it lasts, and breakfast costs exactly the price of the rest and of the cucumbers. No order takes a breakfast back, puts the company in debt, or adds to its debt. Newcomers and the founders count as fed on their first day, at no cost. | That from the last evening of autumn, the winter bill is what winter then costs. |
 | Each grazes the tastiest patch within reach of shelter. | In a tick of the day, a square gets shorter only under a guinea pig who is really at that lawn and takes a bite. Nobody takes two, and the centimeters lost add up to the bites taken. It was in reach and not tall, and nothing tastier is left in reach when the tick ends. In working hours, with the kitchen quiet, anyone with a friend on the team makes for such a square, and chews if the friend stays beside it. Otherwise only shears and the seasons shorten grass. | How far each design of shelter reaches, the pace of eating, and that a team does in the end eat it all. |
 | They work only beside their friends. | No bite is taken unless a friend at the same lawn is within one step, as the tick begins or as it ends. Friendship is mutual, companions are always friends, and otherwise it goes by the tempers. | That a rival halves the pace. |
 | They come running for the fridge, and for a squeal. | While either is heard at a lawn, nothing is grazed there, and everyone there is at the door or gets nearer to it with each tick. The order to open the fridge opens it, and a call lasts its full time, unless the day ends or the fridge is opened afresh. A squeal comes only from someone chatty who is grazing at the kitchen end, and a team falls for no more than one a day. Each morning starts quiet. | When clients open their fridges, that anyone does squeal, where the door is, and that the team gets there in time. |
-| Clients pay for the exact count of squares at their height. | Within a day, the clock changes the cash only at inspection, and by each client's rate times the count of squares at the height that this client asks for. No client is signed twice, and none pays in winter. Cash always equals what the books add up to. | That a fresh lawn has its garden's squares. |
+| Clients pay for the exact count of squares at their height. | Within a day, the clock changes the cash only at inspection, and by each contract's rate times the count of squares at the height that this client asks for. No client is signed twice, and none pays in winter. Cash always equals what the books add up to. | That a fresh lawn has its garden's squares. |
+| A client is refunded for exactly the missing squares, once, and never ahead of breakfast or with borrowed money. | Each inspection adds its count to the season's, which starts from nothing each season, and no order changes it. What's owed grows only at a review, and by each contract's rate times the squares short of seven promises. The season of signing isn't reviewed. What's owed falls only in the morning, outside winter, by as much as the cash after breakfast covers, and the cash falls by the same. No order pays or forgives any. | That what's owed blocks no order, the winter forecast, and the past counts that the renewals show. |
+| Terms change only in winter, and a contract ends only by two complaints running or by choice in winter. | A client who is signed starts on Trial with no complaint, and a Trial becomes Tidy as winter begins. Otherwise only a renewal changes terms, in winter, and neither to Trial nor from it. Only a review brings or clears a complaint. A night ends just the contracts that have had two running, and no order ends one but giving it up in winter. | That a renewal or giving up is allowed when it should be, that the page asks first, how long a former client stays away, and how Rose Cottage and an older save's clients start. |
+| Losing a client never loses a guinea pig, parts companions or skips a meal. | The rules above on companions and breakfast hold through it. The client's whole team goes to the shed, which has room for all, and nobody else moves. A lost client's shelters bring in half their price. | What the shelters bring in when a client is given up, and that reputation and the Warrant outlast a lost client. |
 
 It's also proved that:
 
 - An order costs exactly its price, and a refused one changes nothing. No order changes the count of anyone's bites, and only buying hay adds to the loft.
 - Everyone has a position, and is posted to the shed or to a client who has been signed. No team is larger than its pens.
-- Nobody is let go and no contract is canceled. Once a company has folded, the clock changes nothing.
+- Nobody is let go. Once a company has folded, the clock changes nothing.
 - The books have one page for each day.
 - On the page, orders go through one function, which passes on what it's given and then asks for a save. Only the clock's task plays ticks.
 - The page gives up a company for a new one only after the player has said yes to a question, and goes back to last spring only once the company has folded.
@@ -71,7 +83,7 @@ A proof covers calls that return, and says nothing about one that panics. No oth
 
 **Checked at run time.** A save is tested against the claims on the company, its roster and its books as it's read. One that breaks any is set aside, and the player is told so and gets a new company. So a lawn set to the wrong height, a missing position or a posting to an unsigned client is refused, but a save that's been edited within the rules, say to mow a lawn, is taken up. Guards check that each garden fits in 99 squares a side, and that no count or sum overflows, which only an edited save could bring about.
 
-**The browser.** What the page draws isn't proved. Its tests read back the figures, the lists and some of the canvas's colors. The sound is run by the tests, but nobody has listened to it. Whole games are played too, in which a thrifty manager wins and a reckless one folds.
+**The browser.** What the page draws isn't proved. Its tests read back the figures, the lists and some of the canvas's colors. The sound is run by the tests, but nobody has listened to it. Whole games are played too, in which a thrifty manager wins within four years, whether or not they renew on better terms, and a reckless one folds.
 
 The proofs are about the source, and players get JavaScript, which Stet 56 can get wrong. There, `x == some(:first)` gives the wrong answer if `:first` is the first case of a variant whose other cases hold values. So a script refuses that form, and runs all of the rules' tests as JavaScript. Page tests also give every kind of order in Chromium, let time pass, and check that the whole company is the same as in the native rules.
 
@@ -91,10 +103,10 @@ The proofs are about the source, and players get JavaScript, which Stet 56 can g
 
 | Folder | What it has |
 |-|-|
-| site/src/rules | The game, with no vars or views. Start at company.stet, then grazing.stet and orders.stet. The three files of promises state the rules for the prover, apart from the code. |
+| site/src/rules | The game, with no vars or views. Start at company.stet, then grazing.stet and orders.stet. The four files of promises state the rules for the prover, apart from the code. |
 | site/src/art | Painting on the canvas. Start at scene.stet. |
 | site/src/ui | The state and the views. Start at game.stet. |
 | test | The script that tries the rules as JavaScript, which `stet test --scripts` runs. |
 | saved | The layout of a saved game. Run `stet accept` after changing it. |
 
-The page uses Stet's look, icons, tabs, dialogs, toasts, tooltips, shortcuts, extra/sortable and extra/data_table. It leaves out extra/zoomable, since a garden always fits and a drag on it moves a shelter; extra/panes, since the canvas has a fixed shape and the office takes the rest; and menus, since its one choice is a short plain list.
+The page uses Stet's look, icons, tabs, dialogs, toasts, tooltips, shortcuts, extra/sortable and extra/data_table. It leaves out extra/zoomable, since a garden always fits and a drag on it moves a shelter; extra/panes, since the canvas has a fixed shape and the office takes the rest; and menus, since its one choice is a short plain list. The renewals aren't a data table, since each choice of terms is one button.
