@@ -445,6 +445,7 @@ pub fn Company.carry_out(edit self, order: Order) {
 fn Company.apply(edit self, order: Order) {
   proved require orders.obstacle(self, order) is none
   claim @books == old @books
+  claim order_promises.leaves_the_day_alone(old self, self)
   claim order_promises.tends_the_sites(order, old self, self)
 
   match order {
