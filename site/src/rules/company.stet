@@ -344,6 +344,7 @@ fn Company.pass_night(edit self) {
 
 fn Company.begin_next_day(edit self) {
   claim @day() == old @day() + 1
+  claim promises.keeps_its_commitments(old self, self)
   claim promises.serves_breakfast(old self, self, 0) and promises.passes_night(old @sites, self)
 
   (seed, day, was_winter) = (@seed, @day() + 1, @season() == :winter)
@@ -372,6 +373,7 @@ fn Company.lose_clients(edit self) {
   claim @sites == (old @sites).filter(site => not is_lost(site))
   claim @books.cash == old @books.cash + resale_tonight(old self)
   claim contract_promises.recalls_lost_teams(old self, self)
+  claim promises.keeps_its_commitments(old self, self)
 
   leaving = @sites.filter(site => site.is_leaving())
   (places, resale) = (leaving.map(site => site.place), leaving.sum(site => site.lawn.resale()))
@@ -381,6 +383,7 @@ fn Company.lose_clients(edit self) {
   }
 
   proof filter_same(@sites, site => not places.has(site.place), site => not is_lost(site))
+  prove resale == resale_tonight(self)
   @books.spend(-resale)
   @end_contracts(places)
 }
@@ -446,6 +449,8 @@ fn Company.apply(edit self, order: Order) {
   proved require orders.obstacle(self, order) is none
   claim @books == old @books
   claim order_promises.leaves_the_day_alone(old self, self)
+  claim order_promises.stocks_the_loft(order, old self, self)
+  claim order_promises.moves_the_staff(order, old self, self)
   claim order_promises.tends_the_sites(order, old self, self)
 
   match order {
