@@ -14,6 +14,7 @@ It's written in Stet, whose pages are experimental. It has only been tried in Ch
 Press **Play**. A day takes twenty seconds, a season seven days, and you can give orders at any time. Pip, the foreman, says what's most worth doing next, and the **?** opens the handbook.
 
 - **Shelters** are bought under the canvas. Drag one to move it, or click it to pick it up or sell it. The arrow keys and Enter do the same.
+- **Shear** the tall patches, or switch on **Shear every morning** and leave it at that.
 - **Hire** staff who get along, and drag them between **Teams**. A pen holds four.
 - New **Clients** call as your count of squares grows.
 - Keep each client's promise, and choose next year's terms in winter, under **Clients**.
@@ -46,6 +47,19 @@ These details weren't specified:
 - A client is falling behind if the promised count, on each evening that's left, would no longer satisfy the review. The foreman says so ahead of his other advice, and not in place of it.
 - The hay reminder comes first on Summer 1 and Summer 7, unless work has stopped or there's a tab. On other days it waits until there's nothing else to say.
 - The renewals can be read in any season, and come back if the page is reloaded before winter's first day has begun to play.
+
+## Standing orders
+
+Each client's lawn has a switch, **Shear every morning**. It's off for a new contract and in an older save, lasts through winter and any change of terms, and ends with the contract. Turning it on or off is free in any season, and cuts nothing.
+
+Each morning, after the night's growth and before the first bite, a lawn whose switch is on is sheared just as the Shear button would do it: every tall square in reach goes to 6 cm, for 50 cents, under Other in the books. That happens at most once a day. The lawn's panel says what was cut for the rest of that day, and **Clients** shows which lawns have it on.
+
+The ticket didn't say what happens when cash is short, so the older rules decide:
+
+- Breakfast comes first, then refunds, and then the shears. Shearing never goes on the tab, so it can't fold the company that morning.
+- Like the button, a standing order shears the whole lawn or none of it. A lawn that the cash won't cover is left until the next morning, with its switch still on, and its panel says nothing of shearing.
+- Lawns take their turns in the order of their tabs, which is the order of signing. One that's left doesn't hold up a cheaper one after it.
+- The winter bill is still just food, and leaves out any shearing at the thaw.
 
 ## The rules, and how each is checked
 
