@@ -31,6 +31,7 @@ pub type Chore =
   | move_shelter(from: Spot, to: Spot)
   | sell_shelter(Spot)
   | shear
+  | shear_every_morning(is_on: Bool)
   | open_fridge
   | renew(Terms)
 
@@ -86,7 +87,7 @@ fn price_at(site: Site, chore: Chore) -> Int {
     :buy_shelter(shelter) => shelter.design.price
     :sell_shelter(spot) => -(site.lawn.shelter_at(spot)?.design.resale() else 0)
     :shear => shearing_price * site.lawn.patches_to_shear()
-    :move_shelter(_, _) | :open_fridge | :renew(_) => 0
+    :move_shelter(_, _) | :shear_every_morning(_) | :open_fridge | :renew(_) => 0
   }
 }
 
@@ -135,6 +136,7 @@ fn obstacle_at(site: Site, chore: Chore) -> Refusal? {
     :move_shelter(from, _) | :sell_shelter(from) if lawn.shelter_at(from) is none => :unavailable
     :move_shelter(from, to) if from != to and not lawn.has_room_at(to) => :not_on_grass
     :shear if lawn.patches_to_shear() == 0 => :unavailable
+    :shear_every_morning(_) if site.place == :shed => :unavailable
     :renew(terms) if site.place == :shed or terms == :trial => :unavailable
     :renew(_) if site.contract.terms == :trial => :on_trial
     else => none
@@ -157,6 +159,7 @@ pub fn Chore.apply(self, edit site: Site) {
     }
     :sell_shelter(spot) => site.lawn.shelters.retain(shelter => shelter.spot != spot)
     :shear => site.lawn.shear()
+    :shear_every_morning(is_on) => site.shears_every_morning = is_on
     :open_fridge => site.kitchen.open_fridge()
     :renew(terms) => site.contract.terms = terms
   }

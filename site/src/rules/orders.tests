@@ -100,6 +100,7 @@ type Step =
   | buy_shelter(Place, Design, Small, Small)
   | move_first_shelter(Place, Small, Small)
   | shear(Place)
+  | shear_every_morning(Place, Bool)
   | open_fridge(Place)
   | hire(Small, Place)
   | post(Small, Place)
@@ -118,6 +119,7 @@ fn take_step(edit company: Company, step: Step) {
       :at(place, :move_shelter(from, spot(x, y)))
     }
     :shear(place) => :at(place, :shear)
+    :shear_every_morning(place, is_on) => :at(place, :shear_every_morning(is_on))
     :open_fridge(place) => :at(place, :open_fridge)
     :hire(hutch, place) => :hire(hutch, place)
     :post(bond, place) => :post(bond, place)

@@ -31,6 +31,7 @@ test "an older save loads as it was, and as if every client had been signed that
     `,"owed":0`,
     `,"absences":[]`,
     `,"contract":` + json.encode(Contract {}),
+    `,"shears_every_morning":false`,
   ]
   var saved = json.encode(company)
   for field in added { saved = saved.replace(field, "") }
@@ -42,6 +43,20 @@ test "an older save loads as it was, and as if every client had been signed that
   expect company.sites.all(site => site.contract.standing == :content)
   run_until_evening(edit company)
   expect company.sites[1..].all(site => site.contract.standing == :complaining)
+}
+
+// The last release without standing orders wrote this on Spring 3 of year 2, with three clients.
+const before_standing_orders: [u8] = embed "before_standing_orders.json"
+
+test "a save from before standing orders has every switch off, and goes on as it did there" {
+  var company = json.decode<Company>(before_standing_orders)
+  expect company.sites.map(site => site.shears_every_morning) == [false; 4]
+  expect json.encode(company).replace(`,"shears_every_morning":false`, "").bytes
+    == before_standing_orders
+
+  run_until(edit company, 44)
+  expect (company.books.cash, company.reputation) == (83_828, 2992)
+  expect company.clients().map(site => site.lawn.patches_to_shear()) == [0, 12, 30]
 }
 
 test "a save whose parts don't fit together is refused" {

@@ -25,6 +25,7 @@ pub data Site {
   kitchen: Kitchen = Kitchen {},
   inspection: Inspection? = none,
   contract: Contract = Contract {},
+  shears_every_morning: Bool = false,
 }
 
 pub Site is Json
