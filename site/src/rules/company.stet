@@ -1,4 +1,4 @@
-// The whole company, and how its days go by: breakfast, grazing, inspection and night.
+// The whole company, and how its days go by: breakfast, shearing, grazing, inspection and night.
 import json { Json }
 import ./books { Books, tab_limit }
 import ./calendar { Day, Season, Weather }
@@ -340,6 +340,7 @@ fn Company.pass_night(edit self) {
 
   @lose_clients()
   @begin_next_day()
+  @follow_standing_orders()
 }
 
 fn Company.begin_next_day(edit self) {
@@ -366,6 +367,11 @@ fn Company.begin_next_day(edit self) {
   }
 
   @applicants = refilled(@applicants, @staff, [seed, day, @adverts])
+}
+
+// The shears get only what breakfast and refunds have left, and the oldest client goes first.
+fn Company.follow_standing_orders(edit self) {
+  for edit site in @sites { orders.follow_standing_order(edit site, edit @books) }
 }
 
 // The shelters are sold before the day's page is closed, so the next still opens with breakfast.

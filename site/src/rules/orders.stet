@@ -1,5 +1,5 @@
 // Everything that the player can do, what it costs, and when it's refused.
-import ./books { dollars }
+import ./books { Books, dollars }
 import ./calendar { Day }
 import ./company { Company }
 import ./contracts { Terms }
@@ -163,4 +163,13 @@ pub fn Chore.apply(self, edit site: Site) {
     :open_fridge => site.kitchen.open_fridge()
     :renew(terms) => site.contract.terms = terms
   }
+}
+
+// Does what the Shear button would, so the whole lawn is left if the cash won't cover it.
+pub fn follow_standing_order(edit site: Site, edit books: Books) {
+  cost = price_at(site, :shear)
+  if not site.shears_every_morning or not books.can_afford(cost) { return }
+  books.spend(cost)
+  site.sheared_this_morning = site.lawn.patches_to_shear()
+  site.lawn.shear()
 }

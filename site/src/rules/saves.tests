@@ -7,6 +7,8 @@ import ./helpers { run_until, run_until_evening }
 import ./pigs { Character }
 import ./orders { Order }
 
+const no_standing_order = `,"shears_every_morning":false,"sheared_this_morning":0`
+
 // The first release wrote this on Summer 3, with two clients and a fridge open.
 const first_release: [u8] = embed "first_release.json"
 
@@ -31,7 +33,7 @@ test "an older save loads as it was, and as if every client had been signed that
     `,"owed":0`,
     `,"absences":[]`,
     `,"contract":` + json.encode(Contract {}),
-    `,"shears_every_morning":false`,
+    no_standing_order,
   ]
   var saved = json.encode(company)
   for field in added { saved = saved.replace(field, "") }
@@ -51,8 +53,7 @@ const before_standing_orders: [u8] = embed "before_standing_orders.json"
 test "a save from before standing orders has every switch off, and goes on as it did there" {
   var company = json.decode<Company>(before_standing_orders)
   expect company.sites.map(site => site.shears_every_morning) == [false; 4]
-  expect json.encode(company).replace(`,"shears_every_morning":false`, "").bytes
-    == before_standing_orders
+  expect json.encode(company).replace(no_standing_order, "").bytes == before_standing_orders
 
   run_until(edit company, 44)
   expect (company.books.cash, company.reputation) == (83_828, 2992)

@@ -17,7 +17,8 @@ pub const most_staff = 60
 pub data Inspection { day: Day, squares: Int, fee: Int }
 pub Inspection is Json
 
-// The shed has no squares, so its contract promises nothing.
+// The shed has no squares, so its contract promises nothing. `sheared_this_morning` counts the
+// squares that the standing order cut, and none that were cut by the button.
 pub data Site {
   key place: Place,
   lawn: Lawn,
@@ -26,6 +27,7 @@ pub data Site {
   inspection: Inspection? = none,
   contract: Contract = Contract {},
   shears_every_morning: Bool = false,
+  sheared_this_morning: Size = 0,
 }
 
 pub Site is Json
@@ -119,6 +121,7 @@ pub fn Site.pass_night(edit self, seed: Int, day: Day) {
   claim promises.wakes_on(day, old self, self)
 
   @kitchen = Kitchen {}
+  @sheared_this_morning = 0
   @contract.pass_night(day)
   if season(day) == :winter {
     @freeze()

@@ -1,8 +1,12 @@
 // The switch that has a lawn sheared every morning.
 import json
-import ./company { Company, rig_cash, rig_morning }
+import ./company { Company, rig_cash, rig_client, rig_cottage, rig_fame, rig_morning, rig_owed }
+import ./grass { Spot }
+import ./helpers { run_until, run_until_evening }
+import ./lawn { Shelter }
 import ./orders { Refusal }
 import ./places { Place }
+import ./site { Site }
 
 pub fn switch(edit company: Company, place: Place, is_on: Bool) {
   company.carry_out(:at(place, :shear_every_morning(is_on)))
@@ -33,4 +37,245 @@ test "the switch works while there's food on the tab" {
 test "only a client's lawn has a switch" {
   var company = Company(1)
   expect switch(edit company, each(Place.shed, Place.semi), true) fails Refusal.unavailable
+}
+
+// These squares are tall, and no other will be after a night's growth.
+fn rig_tall(edit site: Site, spots: [Spot]) {
+  for edit square in site.lawn.squares {
+    square.height = if spots.has(square.spot) { 8 } else { 4 }
+  }
+}
+
+fn row(y: Int, from: Int, to: Int) -> List<Spot> {
+  List.filled_by(to - from + 1, at => Spot { x: from + at, y })
+}
+
+// The igloo at Rose Cottage reaches the first of these rows, and not the second.
+const near: List<Spot> = row(3, 3, 7)
+const far: List<Spot> = row(1, 0, 2)
+
+fn heights(company: Company, spots: [Spot]) -> List<Int> {
+  spots.filter_map(spot => company.sites[1].lawn.square_at(spot)).map(it => Int(it.height))
+}
+
+fn sheared(company: Company) -> List<Int> {
+  company.clients().map(site => Int(site.sheared_this_morning))
+}
+
+// It's the evening of Spring 5, and there's $100. Rose Cottage's switch is on, both staff have
+// grazed, and five squares are tall within reach and three beyond it.
+pub fn company_with_standing_order() -> Company {
+  var company = Company(1)
+  run_until(edit company, 4)
+  switch(edit company, :cottage, true)
+  run_until_evening(edit company)
+  rig_tall(edit rig_cottage(edit company), near + far)
+  rig_cash(edit company, 10_000)
+  company
+}
+
+test "the day opens with the tall squares in reach at 6 cm, and paid for on that day's page" {
+  var company = company_with_standing_order()
+  yesterday = company.books.today
+  run_until(edit company, 5)
+  expect heights(company, near) == [6; 5] and heights(company, far) == [8; 3]
+  expect company.books.cash == 9670 and sheared(company) == [5]
+  expect (company.books.today.food, company.books.today.purchases) == (80, 250)
+  expect company.books.past[4] == yesterday
+}
+
+test "a square is sheared if the night makes it tall, and left if it makes it 7 cm" {
+  (height, morning, cost) = each((7, 6, 50), (6, 7, 0))
+  var company = company_with_standing_order()
+  rig_tall(edit rig_cottage(edit company), far)
+  for edit square in rig_cottage(edit company).lawn.squares {
+    if square.spot == near[0] { (square.height, square.sprout) = (height, 99) }
+  }
+
+  run_until(edit company, 5)
+  expect heights(company, near[..1]) == [morning] and company.books.cash == 9920 - cost
+  expect sheared(company) == [cost / 50]
+}
+
+// That evening, with three clients. Rose Cottage has four tall squares in reach, Number 14 has six
+// and Student House has nine. Only Number 14's switch is off.
+fn company_with_three_lawns() -> Company {
+  var company = company_with_standing_order()
+  rig_fame(edit company)
+  rig_tall(edit rig_cottage(edit company), near[..4])
+  for (place, spots) in [
+    (Place.semi, row(3, 2, 7)),
+    (Place.students, row(3, 2, 7) + row(2, 4, 6)),
+  ] {
+    hutch = Shelter { design: :hutch, spot: Spot { x: 5, y: 3 } }
+    rig_cash(edit company, 5000)
+    company.carry_out(:sign(place))
+    company.carry_out(:at(place, :buy_shelter(hutch)))
+    rig_tall(edit rig_client(edit company, place), spots)
+  }
+
+  switch(edit company, :students, true)
+  rig_cash(edit company, 10_000)
+  company
+}
+
+fn still_tall(company: Company) -> List<Int> {
+  company.clients().map(site => site.lawn.survey().tall)
+}
+
+test "only the lawns whose switches are on are sheared" {
+  var company = company_with_three_lawns()
+  run_until(edit company, 5)
+  expect sheared(company) == [4, 0, 9] and still_tall(company) == [0, 6, 0]
+  expect company.books.today.purchases == 650 and company.books.cash == 9270
+}
+
+test "turning the switch on cuts nothing that day, and only the evening's setting counts" {
+  is_left_on = each(false, true)
+  var company = Company(1)
+  for _ in 0..50 { company.advance() }
+  rig_tall(edit rig_cottage(edit company), near)
+  switch(edit company, :cottage, true)
+  run_until_evening(edit company)
+  expect heights(company, near) == [8; 5] and company.books.today.purchases == 0
+
+  switch(edit company, :cottage, is_left_on)
+  run_until(edit company, 1)
+  expect heights(company, near) == [if is_left_on { 6 } else { 8 }; 5]
+  expect company.books.today.purchases == (if is_left_on { 250 } else { 0 })
+}
+
+test "squares that come into reach wait for the next morning, or for the button" {
+  is_pressed = each(false, true)
+  var company = company_with_standing_order()
+  run_until(edit company, 5)
+  company = json.decode<Company>(json.encode(company))
+  company.carry_out(:at(:cottage, :move_shelter(Spot { x: 5, y: 3 }, far[1])))
+  for is_on in [false, true] { switch(edit company, :cottage, is_on) }
+  if is_pressed { company.carry_out(:at(:cottage, :shear)) }
+  expect company.books.cash == (if is_pressed { 9520 } else { 9670 })
+  run_until_evening(edit company)
+  expect sheared(company) == [5] and still_tall(company) == [if is_pressed { 0 } else { 3 }]
+
+  run_until(edit company, 6)
+  expect sheared(company) == [if is_pressed { 0 } else { 3 }]
+}
+
+test "the switch lasts through winter and new terms, costs nothing there, and works at the thaw" {
+  var company = Company(1)
+  rig_cash(edit company, 100_000)
+  rig_fame(edit company)
+  rig_morning(edit company, 20)
+  company.carry_out(:sign(:students))
+  for spot in [Spot { x: 3, y: 3 }, Spot { x: 8, y: 5 }] {
+    company.carry_out(:at(:students, :buy_shelter(Shelter { design: :hutch, spot })))
+  }
+
+  switch(edit company, :students, true)
+  run_until(edit company, 21)
+  company.carry_out(:at(:students, :renew(:smart)))
+  run_until(edit company, 28)
+  expect company.books.past[21..].map(page => page.purchases) == [0; 7]
+  expect sheared(company) == [0, 6] and company.books.today.purchases == 300
+  for at, fresh in Site(:students, 0).lawn.squares {
+    expect company.sites[2].lawn.squares[at].height
+      == (if fresh.height == 8 { 6 } else { fresh.height })
+  }
+}
+
+test "a lost client's lawn isn't sheared, and its next contract starts with the switch off" {
+  var company = Company(1)
+  rig_cash(edit company, 100_000)
+  rig_morning(edit company, 13)
+  rig_cottage(edit company).contract.standing = :complaining
+  switch(edit company, :cottage, true)
+  run_until_evening(edit company)
+  rig_tall(edit rig_cottage(edit company), near)
+  rig_cash(edit company, 10_000)
+  run_until(edit company, 14)
+  expect company.clients().is_empty() and company.books.today.purchases == 0
+  expect company.books.cash > 250
+
+  run_until(edit company, 21)
+  rig_cash(edit company, 10_000)
+  company.carry_out(:sign(:cottage))
+  expect not company.sites[1].shears_every_morning
+}
+
+test "the shears come after breakfast and refunds, cut all or nothing, and never go on the tab" {
+  // Breakfast is $0.80, and the five squares are $2.50.
+  (cash, owed, squares, left) =
+    each((330, 0, 5, 0), (329, 0, 0, 249), (0, 0, 0, -80), (830, 500, 5, 0), (829, 500, 0, 249))
+  var company = company_with_standing_order()
+  rig_cash(edit company, cash)
+  rig_owed(edit company, owed)
+  run_until(edit company, 5)
+  expect (company.books.today.food, company.books.today.refunds) == (80, owed)
+  expect sheared(company) == [squares] and still_tall(company) == [8 - squares]
+  expect company.books.cash == left and company.sites[1].shears_every_morning
+}
+
+test "a lawn that couldn't be paid for waits until the next morning, whatever comes in meanwhile" {
+  var company = company_with_standing_order()
+  rig_cash(edit company, 0)
+  run_until(edit company, 5)
+  rig_cash(edit company, 10_000)
+  run_until_evening(edit company)
+  expect heights(company, near) == [8; 5]
+  run_until(edit company, 6)
+  expect sheared(company) == [5]
+}
+
+test "when cash is short the older client goes first, and one that's left holds up no other" {
+  (spare, squares): (Int, List<Int>) =
+    each((750, [5, 6, 4]), (749, [5, 6, 0]), (549, [5, 0, 4]), (249, [0, 0, 4]), (199, [0, 0, 0]))
+  var company = company_with_three_lawns()
+  switch(edit company, :semi, true)
+  rig_tall(edit rig_cottage(edit company), near)
+  rig_tall(edit rig_client(edit company, :students), near[..4])
+  rig_cash(edit company, 80 + spare)
+  run_until(edit company, 5)
+  expect sheared(company) == squares and company.books.cash == spare - 50 * squares.sum()
+}
+
+// It's the evening of Spring 5, with all eight clients. Each has as many hutches as it allows, and
+// grass of every height from 5 cm up.
+pub fn overgrown_company() -> Company {
+  var company = company_with_standing_order()
+  rig_fame(edit company)
+  rig_cash(edit company, 1_000_000)
+  for place in Place.all[2..] { company.carry_out(:sign(place)) }
+  for place in Place.all[1..] {
+    edit lawn = rig_client(edit company, place).lawn
+    for at, edit square in lawn.squares { square.height = 5 + at % 4 }
+    lawn.shelters = List.filled_by(place.shelters, at => {
+      Shelter { design: :hutch, spot: lawn.squares[10 + at * 13].spot }
+    })
+  }
+
+  company
+}
+
+test "a morning comes out as if the button had been pressed at each lawn that's switched on" (
+  switches: [Bool; 8],
+  cash: u16,
+  owed: u8,
+) {
+  var by_hand = overgrown_company()
+  rig_cash(edit by_hand, cash / 8)
+  rig_owed(edit by_hand, owed)
+  var by_order = copy by_hand
+  switch(edit by_hand, :cottage, false)
+  for at, place in Place.all[1..] { switch(edit by_order, place, switches[at]) }
+  run_until(edit by_hand, 5)
+  run_until(edit by_order, 5)
+
+  for at, place in Place.all[1..] {
+    if switches[at] and orders.refusal(by_hand, :at(place, :shear)) is none {
+      by_hand.carry_out(:at(place, :shear))
+    }
+  }
+
+  expect by_order.books == by_hand.books
+  expect by_order.sites.map(site => site.lawn) == by_hand.sites.map(site => site.lawn)
 }
