@@ -9,6 +9,8 @@ h4 { margin: 0; }
 .offer dd { margin: 0; }
 .offer small { color: var(--alarm); text-align: center; }
 
+.standing-order { display: flex; align-items: center; gap: 0.3rem; color: var(--lawn); }
+
 .warrant {
   padding: 0.8rem;
   border: 3px double #b8902b;

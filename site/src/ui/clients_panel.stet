@@ -1,4 +1,5 @@
 // The contracts on offer and in hand, and the reputation that brings in the next.
+import icons { Icon }
 import ../rules/books { dollars }
 import ../rules/calendar
 import ../rules/contracts { Terms }
@@ -47,7 +48,17 @@ view Contracts() {
     </header>
     if game.company.clients().is_empty() { <p class="muted">"You have no clients."</p> }
     for site in game.company.clients() {
-      <article class="contract"><h4>{site.place.title}</h4><Promise site={site}/></article>
+      <article class="contract">
+        <header class="row">
+          <h4>{site.place.title}</h4>
+          if site.shears_every_morning {
+            <small class="standing-order end">
+              <Icon name={icons.scissors}/>"Shear every morning"
+            </small>
+          }
+        </header>
+        <Promise site={site}/>
+      </article>
     }
     for absence in game.company.absences {
       until = game.company.absent_until(absence.place) else continue

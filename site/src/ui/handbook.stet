@@ -4,6 +4,7 @@ import widgets/dialog
 import widgets/shortcuts
 import ../rules/books { dollars, tab_limit }
 import ../rules/contracts { Terms }
+import ../rules/orders { shearing_price }
 import ../rules/pigs { Temper }
 import ./game
 import ./keys
@@ -64,6 +65,11 @@ view Rules() {
       <strong>"Staff eat the best bit first, "</strong>
       "and only within reach of shelter: dandelions, clover, ryegrass, then fescue. They stop at the "
       "client's height, except on clover. They ignore anything 8 cm tall until it's sheared."
+    </li>
+    <li>
+      <strong>"Shear every morning "</strong>
+      "is a standing order for one lawn. It presses Shear for you as each day begins, at the usual "
+      "{dollars(shearing_price)} a square, if the cash covers it after breakfast and any refunds."
     </li>
     <li>
       <strong>"Nobody works alone. "</strong>

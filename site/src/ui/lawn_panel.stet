@@ -1,6 +1,7 @@
 // The contract for the lawn that's on the canvas, and how the work is going.
 import ../rules/books { dollars }
 import ../rules/grazing { Activity }
+import ../rules/orders { shearing_price }
 import ../rules/pigs { Mood, Pig }
 import ../rules/places
 import ../rules/site { Site }
@@ -67,6 +68,12 @@ view Progress(site: Site) {
       "{reached} of {site.lawn.squares.size} squares are within reach of shelter."
       if site.inspection is some(last) and last.fee > 0 { " Last paid {dollars(last.fee)}." }
     </p>
+    if site.sheared_this_morning > 0 {
+      <p id="sheared">
+        "The standing order sheared {site.sheared_this_morning.with_noun("square", "squares")} "
+        "this morning, for {dollars(site.sheared_this_morning * shearing_price)}."
+      </p>
+    }
   </section>
 }
 

@@ -23,7 +23,7 @@ pub view Toolbar() {
       <button on.click={hand.sell()}>"Sell for {dollars(refund)}"</button>
     } else if place != :shed {
       for design in Design.all { <ShelterButton design={design}/> }
-      <ShearsButton/>
+      <div class="shearing"><ShearsButton/><StandingOrderSwitch/></div>
     }
     <button class="end" data-tip="Everyone will come running" on.click={hand.open_fridge()}>
       <Icon name={icons.refrigerator}/>"Open the fridge"
@@ -54,8 +54,7 @@ view ShelterButton(design: Design) {
     on.click={if @is_available { hand.choose(design) }}
   >
     <Picture class="shelter" shapes={props.shelter(design)} frame="-58 -92 116 104"/>
-    {design.label}
-    <small>{dollars(design.price)}</small>
+    <span>{design.label}<small>{dollars(design.price)}</small></span>
   </button>
 }
 
@@ -73,7 +72,19 @@ view ShearsButton() {
     if @patches == 0 {
       "Shear"
     } else {
-      "Shear {@patches} " <small>{dollars(game.price(@order))}</small>
+      <span>"Shear {@patches} " <small>{dollars(game.price(@order))}</small></span>
     }
   </button>
+}
+
+view StandingOrderSwitch() {
+  <label>
+    <input
+      type="checkbox"
+      role="switch"
+      checked={game.site.shears_every_morning}
+      on.change={game.give(:at(game.site.place, :shear_every_morning(checked)))}
+    />
+    "Shear every morning"
+  </label>
 }

@@ -1,0 +1,105 @@
+// The switch that has a lawn sheared every morning, and what the page says of it.
+import test_tabs { css, role }
+import ../driver { folded_company, open_game, play_until, saved_company, text_of }
+import ../rules/company { rig_cash }
+import ../rules/helpers { run_until }
+import ../rules/standing_orders { company_with_standing_order, overgrown_company }
+
+with test_tabs
+
+const label = "Shear every morning"
+
+test "each client's lawn has a switch of its own, and Clients shows those that are on" {
+  tab = open_game(company: overgrown_company())
+  cash = text_of(tab, "#cash")
+  expect tab.is_checked(role(:switch, label))
+  tab.click("The Palace")
+  expect not tab.is_checked(role(:switch, label))
+  tab.click(role(:switch, label))
+  tab.click("Number 14")
+  expect not tab.is_checked(role(:switch, label))
+  tab.click("The Shed")
+  expect tab.count(role(:switch)) == 0
+
+  tab.reload()
+  tab.click("Clients")
+  expect text_of(tab, ".contract:has(.standing-order) h4") == "Rose Cottage|The Palace"
+  tab.click(role(:switch, label))
+  expect text_of(tab, ".contract:has(.standing-order) :is(h4, .standing-order)")
+    == "The Palace|{label}"
+  expect text_of(tab, "#cash") == cash
+}
+
+test "the panel and the books show the morning's shearing, for that day and after a reload" {
+  set_time_limit(120s)
+  report = "The standing order sheared 5 squares this morning, for $2.50."
+  var native = company_with_standing_order()
+  tab = open_game(company: native)
+  play_until(tab, "Spring 6, year 1")
+  expect text_of(tab, "#cash, #sheared") == "$96.70|{report}" and tab.count(css(".toast")) == 0
+  played = saved_company(tab)
+  while (native.day(), native.tick) < (played.day(), played.tick) { native.advance() }
+  expect played == native
+
+  tab.reload()
+  expect text_of(tab, "#cash, #sheared") == "$96.70|{report}"
+  expect tab.is_checked(role(:switch, label))
+  tab.click("Books")
+  expect tab.texts(css(".ledger td"))[..6].join(" ") == "Spring 6, Y1 $0.80 $2.50 $0 $0 $96.70"
+  tab.click("Lawn")
+  tab.click(role(:switch, label))
+  expect text_of(tab, "#sheared") == report
+
+  tab.click(role(:switch, label))
+  play_until(tab, "Spring 7, year 1")
+  expect tab.count(css("#sheared")) == 0 and saved_company(tab).books.today.purchases == 0
+}
+
+test "the panel says nothing of a lawn that couldn't be paid for" {
+  var company = company_with_standing_order()
+  rig_cash(edit company, 300)
+  run_until(edit company, 5)
+  tab = open_game(company: company)
+  expect text_of(tab, "#cash, #sheared") == "$2.20" and tab.is_checked(role(:switch, label))
+}
+
+test "Tab goes from Shear to the switch, Space works it, and the shortcuts still work from there" {
+  tab = open_game()
+  tab.press_in(css("#shears"), "tab")
+  expect tab.is_focused(role(:switch, label))
+  for is_on in [true, false] {
+    tab.press("space")
+    expect tab.is_checked(role(:switch, label)) == is_on
+    expect saved_company(tab).sites[1].shears_every_morning == is_on
+  }
+
+  tab.press("p")
+  expect tab.is_visible("Pause")
+}
+
+test "the switch stays as it was if the company has folded" {
+  tab = open_game(company: folded_company())
+  tab.press_in(role(:switch, label), "space")
+  expect tab.is_visible("The company has folded.") and not tab.is_checked(role(:switch, label))
+}
+
+test "the switch is beside Shear, and the whole toolbar in view, on a phone and a laptop" {
+  (width, height) = each((320, 740), (375, 740), (1280, 720), (1366, 768))
+  tab = open_game(company: overgrown_company())
+  tab.click("Number 14")
+  tab.resize(width, height)
+  (button, switch) = (tab.bounding_box(css("#shears")), tab.bounding_box(css(".shearing label")))
+  expect switch.y == button.y and 0.0 < switch.x - button.x - button.width < 10.0
+  toolbar = tab.bounding_box(css(".toolbar"))
+  expect toolbar.y + toolbar.height <= F64(height)
+  tab.click("Clients")
+  expect not tab.overflows_horizontally(css(".toolbar"))
+    and not tab.overflows_horizontally(css(".desk"))
+}
+
+test "the handbook explains the switch" {
+  tab = open_game()
+  tab.click("Handbook")
+  expect tab.texts(css(".handbook li"))
+    .any(line => line.starts_with(label) and line.contains("$0.50 a square"))
+}
