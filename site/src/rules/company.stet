@@ -16,6 +16,7 @@ import ./pigs { Character, Pig }
 import ./places { Place }
 import ./promises
 import ./rescue { Applicant }
+import ./shearing_promises { is_seen_to, leaves_standing_orders, shearing_bill }
 import ./site { Site, most_staff }
 import ./staff { Staff }
 
@@ -188,11 +189,19 @@ pub fn Company.advance(edit self) {
   spec is_night = not old @has_folded() and is_last_tick
   spec is_daytime = not old @has_folded() and not is_last_tick
   spec sold = if is_night { resale_tonight(old self) } else { 0 }
-  claim if is_night { promises.serves_breakfast(old self, self, sold) }
+  claim if is_night {
+    promises.serves_breakfast(old self, self, sold, shearing_bill(@sites))
+  }
+
   claim if is_night {
     promises.passes_night((old @sites).filter(site => not is_lost(site)), self)
   }
 
+  claim if is_night {
+    every site in @sites { is_seen_to(site, @books.cash) }
+  }
+
+  claim if is_daytime { leaves_standing_orders(old @sites, @sites) }
   claim if is_daytime { promises.collects_fees(old self, self) }
   claim if is_daytime {
     contract_promises.holds_reviews(old self, self, @tick == calendar.ticks_in(@day()))
@@ -221,6 +230,11 @@ pub fn Company.advance(edit self) {
   // No refund is paid with borrowed money, or out of what's been saved for a winter under way.
   claim if @books.owed < old @books.owed { @books.cash >= 0 and @season() != :winter }
 
+  // No standing order folds the company, gets ahead of a refund, or costs anything in winter.
+  claim if is_night and @books.today.purchases != 0 {
+    @books.cash >= 0 and @books.owed == 0 and @season() != :winter
+  }
+
   if @has_folded() { return }
   if @tick + 1 >= calendar.ticks_in(@day()) + evening_ticks { return @pass_night() }
   @work_everywhere()
@@ -238,6 +252,7 @@ pub fn Company.advance(edit self) {
 
 fn Company.work_everywhere(edit self) {
   claim @sites.size == old @sites.size
+  claim leaves_standing_orders(old @sites, @sites)
   claim every at, site in @sites {
     site.place == (old @sites)[at].place and promises.is_worked(old self, at, site, @motions)
   }
@@ -310,7 +325,9 @@ fn Company.snack_times(self, place: Place) -> List<Int> {
 
 fn Company.inspect(edit self) {
   claim @books.cash == old @books.cash + promises.fees_due(@sites)
+  claim if @season() == :winter { @books.cash == old @books.cash }
   claim contract_promises.holds_reviews(old self, self, true)
+  claim leaves_standing_orders(old @sites, @sites)
   claim every at, site in @sites {
     was = (old @sites)[at]
     site.lawn == was.lawn
@@ -324,6 +341,10 @@ fn Company.inspect(edit self) {
   @sites = @sites.map(site => site.inspected(day))
   prove @sites.sum(site => site.refund_on(day))
     == @sites.sum(site => contract_promises.refund_due(day, site))
+  prove if @season() == :winter {
+    every site in @sites { contract_promises.count_at(site) == 0 }
+  }
+
   @books.collect(@sites.sum(site => site.fee()))
   @books.owe(@sites.sum(site => site.refund_on(day)))
   @reputation = Size(@reputation + @sites.sum(site => site.lawn.survey().right))
@@ -332,21 +353,37 @@ fn Company.inspect(edit self) {
 
 fn Company.pass_night(edit self) {
   claim @day() == old @day() + 1 and @tick == 0
-  claim promises.serves_breakfast(old self, self, resale_tonight(old self))
+  claim promises.serves_breakfast(old self, self, resale_tonight(old self), shearing_bill(@sites))
+  claim every site in @sites { is_seen_to(site, @books.cash) }
+  claim if @season() == :winter { shearing_bill(@sites) == 0 }
   claim promises.passes_night((old @sites).filter(site => not is_lost(site)), self)
   claim contract_promises.recalls_lost_teams(old self, self)
   claim promises.keeps_its_commitments(old self, self)
   claim contract_promises.honors_its_contracts(old self, self)
 
   @lose_clients()
+  spec kept = @sites
   @begin_next_day()
+  prove every at, was in kept {
+    @sites[at].place == was.place
+      and (@sites[at].contract.terms == was.contract.terms or @day() % 28 >= 21)
+  }
+
+  prove contract_promises.honors_its_contracts(old self, self)
+  spec dawn = @sites
   @follow_standing_orders()
+  prove every at, was in dawn {
+    @sites[at].place == was.place and @sites[at].contract == was.contract
+  }
 }
 
 fn Company.begin_next_day(edit self) {
-  claim @day() == old @day() + 1
+  claim @day() == old @day() + 1 and @tick == 0
   claim promises.keeps_its_commitments(old self, self)
-  claim promises.serves_breakfast(old self, self, 0) and promises.passes_night(old @sites, self)
+  claim promises.serves_breakfast(old self, self, 0, 0) and promises.passes_night(old @sites, self)
+  claim every site in @sites { site.sheared_this_morning == 0 }
+  claim @staff.pigs.size == old @staff.pigs.size
+  claim every id, pig in @staff.pigs { pig.posting == (old @staff).pigs[id].posting }
 
   (seed, day, was_winter) = (@seed, @day() + 1, @season() == :winter)
   meal = @breakfast_on(day)
@@ -356,7 +393,10 @@ fn Company.begin_next_day(edit self) {
   @staff.mark_fed(day)
   if calendar.season(day) != :winter { @books.pay_refunds() }
   for at, edit site in @sites {
-    invariant every done in 0..at { promises.wakes_on(day, (old @sites)[done], @sites[done]) }
+    invariant every done in 0..at {
+      promises.wakes_on(seed, day, (old @sites)[done], @sites[done])
+        and @sites[done].sheared_this_morning == 0
+    }
 
     site.pass_night(seed, day)
   }
@@ -371,7 +411,24 @@ fn Company.begin_next_day(edit self) {
 
 // The shears get only what breakfast and refunds have left, and the oldest client goes first.
 fn Company.follow_standing_orders(edit self) {
-  for edit site in @sites { orders.follow_standing_order(edit site, edit @books) }
+  proved require every site in @sites { site.sheared_this_morning == 0 }
+  claim @sites.size == old @sites.size
+  claim every at, site in @sites { shearing_promises.follows_its_order((old @sites)[at], site) }
+  claim every site in @sites { is_seen_to(site, @books.cash) }
+  claim shearing_promises.pays(shearing_bill(@sites), old @books, @books)
+  claim if @season() == :winter { shearing_bill(@sites) == 0 }
+
+  for at, edit site in @sites {
+    invariant every done in 0..at {
+      shearing_promises.follows_its_order((old @sites)[done], @sites[done])
+    }
+
+    invariant every done in 0..at { is_seen_to(@sites[done], @books.cash) }
+    invariant every later in at..@sites.size { @sites[later] == (old @sites)[later] }
+    invariant shearing_promises.pays(shearing_bill(@sites), old @books, @books)
+
+    orders.follow_standing_order(edit site, edit @books)
+  }
 }
 
 // The shelters are sold before the day's page is closed, so the next still opens with breakfast.

@@ -117,7 +117,7 @@ fn Lawn.needs_shears(self, square: Square) -> Bool {
 pub fn Lawn.patches_to_shear(self) -> Int { @squares.count(square => @needs_shears(square)) }
 
 pub fn Lawn.shear(edit self) {
-  claim is_sheared(old self, self)
+  claim is_sheared(old self, old @squares, @squares)
 
   for at in 0..@squares.size {
     if @needs_shears(@squares[at]) { @squares[at].height = sheared_height }

@@ -77,16 +77,19 @@ spec fn is_new(site: Site, place: Place, day: Int) -> Bool {
   site.place == place
     and site.contract
       == Contract { terms: :trial, standing: :content, is_first_season: true, count: 0 }
+    and not site.shears_every_morning
+    and site.sheared_this_morning == 0
     and (day % 28 >= 21 or site.lawn.squares == gardens.fresh_grass(place))
 }
 
 // Only shears change the grass, and only the fridge's own order changes what's heard in the
-// kitchen. Only a renewal changes the contract, and then just its terms.
+// kitchen. Only a renewal changes the contract, and then just its terms. Only the switch's own
+// order moves it, and none changes the count of what was sheared this morning.
 pub spec fn tends(order: Order, before: Site, after: Site) -> Bool {
   opaque
 
   is_grass_right = if order == :at(before.place, :shear) {
-    is_sheared(before.lawn, after.lawn)
+    is_sheared(before.lawn, before.lawn.squares, after.lawn.squares)
   } else {
     after.lawn.squares == before.lawn.squares
   }
@@ -103,13 +106,24 @@ pub spec fn tends(order: Order, before: Site, after: Site) -> Bool {
     after.contract == before.contract
   }
 
-  after.place == before.place and is_grass_right and is_kitchen_right and is_contract_right
+  is_switch_right = if order is :at(place, :shear_every_morning(is_on)) and place == before.place {
+    after.shears_every_morning == is_on
+  } else {
+    after.shears_every_morning == before.shears_every_morning
+  }
+
+  after.place == before.place
+    and after.sheared_this_morning == before.sheared_this_morning
+    and is_grass_right
+    and is_kitchen_right
+    and is_contract_right
+    and is_switch_right
 }
 
-// Each tall square in reach is cut to 6 cm.
-pub spec fn is_sheared(before: Lawn, after: Lawn) -> Bool {
-  after.squares.size == before.squares.size and every at, was in before.squares {
-    is_cut = was.height == 8 and is_in_reach(before, was.spot)
-    after.squares[at] == (if is_cut { Square { ..was, height: 6 } } else { was })
+// Each tall square in reach of the lawn's shelters is cut to 6 cm.
+pub spec fn is_sheared(lawn: Lawn, before: [Square], after: [Square]) -> Bool {
+  after.size == before.size and every at, was in before {
+    is_cut = was.height == 8 and is_in_reach(lawn, was.spot)
+    after[at] == (if is_cut { Square { ..was, height: 6 } } else { was })
   }
 }

@@ -8,6 +8,7 @@ import ./larder { bale_price }
 import ./lawn { Shelter }
 import ./order_promises
 import ./places { Place }
+import ./shearing_promises
 import ./site { Site, most_pens, most_staff }
 
 pub const pen_price = 2000
@@ -167,6 +168,11 @@ pub fn Chore.apply(self, edit site: Site) {
 
 // Does what the Shear button would, so the whole lawn is left if the cash won't cover it.
 pub fn follow_standing_order(edit site: Site, edit books: Books) {
+  proved require site.sheared_this_morning == 0
+  claim shearing_promises.follows_its_order(old site, site)
+  claim shearing_promises.is_seen_to(site, books.cash)
+  claim shearing_promises.pays(50 * site.sheared_this_morning, old books, books)
+
   cost = price_at(site, :shear)
   if not site.shears_every_morning or not books.can_afford(cost) { return }
   books.spend(cost)

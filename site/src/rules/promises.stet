@@ -10,9 +10,9 @@ import ./grazing_promises {
   Sight, bites_beside_a_friend, is_eaten_by, keeps_busy, bites_of, grass_on, is_a_squeal, works,
 }
 import ./kitchen { Kitchen, fridge_ticks }
-import ./lawn { Lawn }
 import ./pigs { Pig }
 import ./places { Place }
+import ./shearing_promises { grass_at_dawn, is_left_or_sheared }
 import ./site { Site }
 
 pub spec fn is_a_tick_later(before: Company, after: Company) -> Bool {
@@ -33,9 +33,10 @@ pub spec fn keeps_its_commitments(before: Company, after: Company) -> Bool {
 
 // Everyone gets cucumber. Whoever didn't graze yesterday gets hay too, as everyone does in winter.
 // That comes from the loft while it lasts, and the rest is paid for, before anything else is.
-// Then, except in winter, refunds take what they can of the cash that's left. `sold` is what came
-// in for shelters last night, which goes on yesterday's page.
-pub spec fn serves_breakfast(before: Company, after: Company, sold: Int) -> Bool {
+// Then, except in winter, refunds take what they can of the cash that's left. Only then is
+// `shearing` paid for, and never on credit. `sold` is what came in for shelters last night, which
+// goes on yesterday's page.
+pub spec fn serves_breakfast(before: Company, after: Company, sold: Int, shearing: Int) -> Bool {
   today = season(after.day())
   mouths = before.staff.pigs
   needing_hay = mouths.count(pig => today == :winter or before.motions[pig.id].bites == 0)
@@ -45,11 +46,12 @@ pub spec fn serves_breakfast(before: Company, after: Company, sold: Int) -> Bool
   refunded = if today == :winter or left <= 0 { 0 } else { min(before.books.owed, left) }
   (was, closed) = (before.books.today, after.books.past[before.day()])
   after.loft == before.loft - from_loft
-    and after.books.cash == left - refunded
+    and after.books.cash == left - refunded - shearing
+    and (shearing == 0 or after.books.cash >= 0)
     and after.books.owed == before.books.owed - refunded
     and after.books.today.refunds == refunded
     and after.books.today.food == bill
-    and after.books.today.purchases == 0
+    and after.books.today.purchases == shearing
     and after.books.today.fees == 0
     and after.books.past == before.books.past + [closed]
     and closed == Page { ..was, purchases: closed.purchases }
@@ -61,28 +63,21 @@ pub spec fn serves_breakfast(before: Company, after: Company, sold: Int) -> Bool
 pub spec fn passes_night(kept: [Site], after: Company) -> Bool {
   (every motion in after.motions { motion.bites == 0 })
     and after.sites.size == kept.size
-    and every at, site in after.sites { wakes_on(after.day(), kept[at], site) }
+    and every at, site in after.sites { wakes_on(after.seed, after.day(), kept[at], site) }
 }
 
-// The kitchen is quiet again. The grass dies back in winter and starts afresh at the thaw, and on
-// other nights none gets shorter.
-pub spec fn wakes_on(day: Int, before: Site, after: Site) -> Bool {
-  if after.place != before.place or after.kitchen != Kitchen {} { return false }
-  if not carries_over(day, before.contract, after.contract) { return false }
-  if day % 28 >= 21 {
-    after.lawn.is_bare()
-  } else if day % 28 == 0 {
-    after.lawn.squares == gardens.fresh_grass(before.place)
-  } else {
-    has_only_grown(before.lawn, after.lawn)
-  }
-}
+// The kitchen is quiet again, and the shelters and the switch are as they were left. The grass is
+// as the night has made it, but for what a standing order has cut.
+pub spec fn wakes_on(seed: Int, day: Int, before: Site, after: Site) -> Bool {
+  opaque
 
-spec fn has_only_grown(before: Lawn, after: Lawn) -> Bool {
-  after.squares.size == before.squares.size and every at, square in after.squares {
-    was = before.squares[at]
-    square.spot == was.spot and square.plant == was.plant and square.height >= was.height
-  }
+  day > 0
+    and after.place == before.place
+    and after.kitchen == Kitchen {}
+    and carries_over(day, before.contract, after.contract)
+    and after.lawn.shelters == before.lawn.shelters
+    and after.shears_every_morning == before.shears_every_morning
+    and is_left_or_sheared(grass_at_dawn(seed, day, before), after)
 }
 
 // As the working day ends, each client pays their rate for every square at the height that they

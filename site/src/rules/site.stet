@@ -118,7 +118,7 @@ pub fn Site.earns_warrant(self) -> Bool {
 // Gets the site ready for the morning of `day`.
 pub fn Site.pass_night(edit self, seed: Int, day: Day) {
   require day > 0
-  claim promises.wakes_on(day, old self, self)
+  claim promises.wakes_on(seed, day, old self, self) and @sheared_this_morning == 0
 
   @kitchen = Kitchen {}
   @sheared_this_morning = 0
