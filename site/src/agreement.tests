@@ -58,6 +58,9 @@ test "each chore at a lawn comes out in the browser exactly as it does in the ru
   tab.click(css("#shears"))
   mirror(tab, edit native, :at(:cottage, :shear))
 
+  tab.click("Shear every morning")
+  mirror(tab, edit native, :at(:cottage, :shear_every_morning(true)))
+
   click_square(tab, 5, 3)
   click_square(tab, far.x, far.y)
   mirror(tab, edit native, :at(:cottage, :move_shelter(Spot { x: 5, y: 3 }, far)))

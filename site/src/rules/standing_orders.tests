@@ -279,3 +279,20 @@ test "a morning comes out as if the button had been pressed at each lawn that's 
   expect by_order.books == by_hand.books
   expect by_order.sites.map(site => site.lawn) == by_hand.sites.map(site => site.lawn)
 }
+
+test "the largest morning there can be shears every square in reach at all eight lawns" {
+  var company = overgrown_company()
+  for place in Place.all[1..] {
+    switch(edit company, place, true)
+    for edit square in rig_client(edit company, place).lawn.squares { square.height = 8 }
+  }
+
+  in_reach = company.clients().map(site => {
+    site.lawn.squares.count(square => site.lawn.is_sheltered(square.spot))
+  })
+
+  run_until(edit company, 5)
+  expect sheared(company) == in_reach and in_reach.sum() > 400
+  expect company.books.today.purchases == 50 * in_reach.sum()
+  expect json.try_decode<Company>(json.encode(company)) == company
+}
