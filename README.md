@@ -14,7 +14,7 @@ It's written in Stet, whose pages are experimental. It has only been tried in Ch
 Press **Play**. A day takes twenty seconds, a season seven days, and you can give orders at any time. Pip, the foreman, says what's most worth doing next, and the **?** opens the handbook.
 
 - **Shelters** are bought under the canvas. Drag one to move it, or click it to pick it up or sell it. The arrow keys and Enter do the same.
-- **Shear** the tall patches, or switch on **Shear every morning** and leave it at that.
+- **Shear** the tall patches, or switch on **Shear every morning** to have it done for you.
 - **Hire** staff who get along, and drag them between **Teams**. A pen holds four.
 - New **Clients** call as your count of squares grows.
 - Keep each client's promise, and choose next year's terms in winter, under **Clients**.
@@ -68,7 +68,7 @@ A company changes in just two ways: by a tick of the clock (`Company.advance`), 
 | Rule | Proved | Only tested |
 |-|-|-|
 | Bonded companions are never sent to different lawns. | No roster parts them, and wherever a guinea pig is, in any season, its companion is too. Those who are hired together are bonded, and no bond ever changes. A posting moves the household that it names, and nobody else. | That the board and the lawn's crew list show this. |
-| Every animal is fed daily, before other spending. | A day opens with breakfast, and with nothing else bought. Any refund comes after it. Each gets a cucumber. Each who took no bite yesterday gets hay too, and in winter all do. The hay comes from the loft while it lasts, and breakfast costs exactly the price of the rest and of the cucumbers. No order takes a breakfast back, puts the company in debt, or adds to its debt. Newcomers and the founders count as fed on their first day, at no cost. | That from the last evening of autumn, the winter bill is what winter then costs. |
+| Every animal is fed daily, before other spending. | A day opens with breakfast. Any refund comes after it, then any standing order's shearing, and nothing else is bought. Each gets a cucumber. Each who took no bite yesterday gets hay too, and in winter all do. The hay comes from the loft while it lasts, and breakfast costs exactly the price of the rest and of the cucumbers. No order takes a breakfast back, puts the company in debt, or adds to its debt. Newcomers and the founders count as fed on their first day, at no cost. | That from the last evening of autumn, the winter bill is what winter then costs. |
 | Each grazes the tastiest patch within reach of shelter. | In a tick of the day, a square gets shorter only under a guinea pig who is really at that lawn and takes a bite. Nobody takes two, and the centimeters lost add up to the bites taken. It was in reach and not tall, and nothing tastier is left in reach when the tick ends. In working hours, with the kitchen quiet, anyone with a friend on the team makes for such a square, and chews if the friend stays beside it. Otherwise only shears and the seasons shorten grass. | How far each design of shelter reaches, the pace of eating, and that a team does in the end eat it all. |
 | They work only beside their friends. | No bite is taken unless a friend at the same lawn is within one step, as the tick begins or as it ends. Friendship is mutual, companions are always friends, and otherwise it goes by the tempers. | That a rival halves the pace. |
 | They come running for the fridge, and for a squeal. | While either is heard at a lawn, nothing is grazed there, and everyone there is at the door or gets nearer to it with each tick. The order to open the fridge opens it, and a call lasts its full time, unless the day ends or the fridge is opened afresh. A squeal comes only from someone chatty who is grazing at the kitchen end, and a team falls for no more than one a day. Each morning starts quiet. | When clients open their fridges, that anyone does squeal, where the door is, and that the team gets there in time. |
@@ -76,6 +76,8 @@ A company changes in just two ways: by a tick of the clock (`Company.advance`), 
 | A client is refunded for exactly the missing squares, once, and never ahead of breakfast or with borrowed money. | Each inspection adds its count to the season's, which starts from nothing each season, and no order changes it. What's owed grows only at a review, and by each contract's rate times the squares short of seven promises. The season of signing isn't reviewed. What's owed falls only in the morning, outside winter, by as much as the cash after breakfast covers, and the cash falls by the same. No order pays or forgives any. | That what's owed blocks no order, the winter forecast, and the past counts that the renewals show. |
 | Terms change only in winter, and a contract ends only by two complaints running or by choice in winter. | A client who is signed starts on Trial with no complaint, and a Trial becomes Tidy as winter begins. Otherwise only a renewal changes terms, in winter, and neither to Trial nor from it. Only a review brings or clears a complaint. A night ends just the contracts that have had two running, and no order ends one but giving it up in winter. | That a renewal or giving up is allowed when it should be, that the page asks first, how long a former client stays away, and how Rose Cottage and an older save's clients start. |
 | Losing a client never loses a guinea pig, parts companions or skips a meal. | The rules above on companions and breakfast hold through it. The client's whole team goes to the shed, which has room for all, and nobody else moves. A lost client's shelters bring in half their price. | What the shelters bring in when a client is given up, and that reputation and the Warrant outlast a lost client. |
+| A standing order cuts only squares that the Shear button would, and exactly those are paid for. | In the morning a lawn is either just as the night's growth left it, or has every tall square in reach at 6 cm and the rest untouched, which is also what the button does. Its count is of the squares that were cut. The new day's page has 50 cents for each under Other, and the cash falls by the same. Nothing is paid on credit, while a refund is owed, or in winter. A lawn whose switch is on keeps tall squares in reach only if the cash that's left wouldn't cover them. | Which lawn goes first when cash is short, and what the panel and Clients show. |
+| A standing order shears a lawn at most once a day, and never one whose switch is off. | It shears only between one day and the next, and only where the switch was on as the night began. Only the switch's own order moves it, and that cuts nothing. A client who is signed starts with it off. The morning's count stays the same all day. | That the switch is free and allowed in any season, that the shed has none, that it's saved, and that it's off for the first Rose Cottage and in an older save. |
 
 It's also proved that:
 
@@ -117,7 +119,7 @@ The proofs are about the source, and players get JavaScript, which Stet 56 can g
 
 | Folder | What it has |
 |-|-|
-| site/src/rules | The game, with no vars or views. Start at company.stet, then grazing.stet and orders.stet. The four files of promises state the rules for the prover, apart from the code. |
+| site/src/rules | The game, with no vars or views. Start at company.stet, then grazing.stet and orders.stet. The five files of promises state the rules for the prover, apart from the code. |
 | site/src/art | Painting on the canvas. Start at scene.stet. |
 | site/src/ui | The state and the views. Start at game.stet. |
 | test | The script that tries the rules as JavaScript, which `stet test --scripts` runs. |
