@@ -63,39 +63,43 @@ The ticket didn't say what happens when cash is short, so the older rules decide
 
 ## The rules, and how each is checked
 
-A company changes in just two ways: by a tick of the clock (`Company.advance`), or by an order (`Company.carry_out`). The proofs below are about those two, which the page calls, and so cover every lawn and every team.
+A company changes in just two ways. A *tick* is one step of the clock (`Company.advance`), and an *order* is something that the player does, such as hiring or shearing (`Company.carry_out`). The proofs below are about those two, and so cover every lawn and every team. The gaps that several rules share are listed after the table.
 
 | Rule | Proved | Only tested |
 |-|-|-|
-| Bonded companions are never sent to different lawns. | No roster parts them, and wherever a guinea pig is, in any season, its companion is too. Those who are hired together are bonded, and no bond ever changes. A posting moves the household that it names, and nobody else. | That the board and the lawn's crew list show this. |
-| Every animal is fed daily, before other spending. | A day opens with breakfast. Any refund comes after it, then any standing order's shearing, and nothing else is bought. Each gets a cucumber. Each who took no bite yesterday gets hay too, and in winter all do. The hay comes from the loft while it lasts, and breakfast costs exactly the price of the rest and of the cucumbers. No order takes a breakfast back, puts the company in debt, or adds to its debt. Newcomers and the founders count as fed on their first day, at no cost. | That from the last evening of autumn, the winter bill is what winter then costs. |
-| Each grazes the tastiest patch within reach of shelter. | In a tick of the day, a square gets shorter only under a guinea pig who is really at that lawn and takes a bite. Nobody takes two, and the centimeters lost add up to the bites taken. It was in reach and not tall, and nothing tastier is left in reach when the tick ends. In working hours, with the kitchen quiet, anyone with a friend on the team makes for such a square, and chews if the friend stays beside it. Otherwise only shears and the seasons shorten grass. | How far each design of shelter reaches, the pace of eating, and that a team does in the end eat it all. |
+| Bonded companions are never sent to different lawns. | Wherever a guinea pig is, in any season, its companion is too. Those who are hired together are bonded, and no bond ever changes. Sending a pair or a single to another team moves them, and nobody else. | That Teams and the lawn's crew list show this. |
+| Every animal is fed daily, before other spending. | A day opens with breakfast. Any refund comes after it, then any standing order's shearing, and nothing else is bought. Every guinea pig gets a cucumber. Any who took no bite yesterday gets hay too, and in winter all do. The hay comes from the loft while it lasts, and breakfast costs exactly the price of the rest and of the cucumbers. No order takes a breakfast back, puts the company in debt, or adds to its debt. Newcomers and the founders count as fed on their first day, at no cost. | That from the last evening of autumn, the winter bill is what winter then costs. |
+| Each grazes the tastiest patch within reach of shelter. | A square is grazed only by one of that lawn's team who is standing on it. Each bite takes a centimeter, and nobody takes two in a tick. A square that's bitten was in reach and not tall, and nothing tastier is left in reach when the tick ends. In working hours, with the kitchen quiet, anyone with a friend on the team makes for such a square, and chews if the friend stays beside it. Otherwise only shears and the seasons shorten grass. | How far each design of shelter reaches, the pace of eating, and that a team does in the end eat it all. |
 | They work only beside their friends. | No bite is taken unless a friend at the same lawn is within one step, as the tick begins or as it ends. Friendship is mutual, companions are always friends, and otherwise it goes by the tempers. | That a rival halves the pace. |
-| They come running for the fridge, and for a squeal. | While either is heard at a lawn, nothing is grazed there, and everyone there is at the door or gets nearer to it with each tick. The order to open the fridge opens it, and a call lasts its full time, unless the day ends or the fridge is opened afresh. A squeal comes only from someone chatty who is grazing at the kitchen end, and a team falls for no more than one a day. Each morning starts quiet. | When clients open their fridges, that anyone does squeal, where the door is, and that the team gets there in time. |
-| Clients pay for the exact count of squares at their height. | Within a day, the clock changes the cash only at inspection, and by each contract's rate times the count of squares at the height that this client asks for. No client is signed twice, and none pays in winter. Cash always equals what the books add up to. | That a fresh lawn has its garden's squares. |
-| A client is refunded for exactly the missing squares, once, and never ahead of breakfast or with borrowed money. | Each inspection adds its count to the season's, which starts from nothing each season, and no order changes it. What's owed grows only at a review, and by each contract's rate times the squares short of seven promises. The season of signing isn't reviewed. What's owed falls only in the morning, outside winter, by as much as the cash after breakfast covers, and the cash falls by the same. No order pays or forgives any. | That what's owed blocks no order, the winter forecast, and the past counts that the renewals show. |
-| Terms change only in winter, and a contract ends only by two complaints running or by choice in winter. | A client who is signed starts on Trial with no complaint, and a Trial becomes Tidy as winter begins. Otherwise only a renewal changes terms, in winter, and neither to Trial nor from it. Only a review brings or clears a complaint. A night ends just the contracts that have had two running, and no order ends one but giving it up in winter. | That a renewal or giving up is allowed when it should be, that the page asks first, how long a former client stays away, and how Rose Cottage and an older save's clients start. |
+| They come running for the fridge, and for a squeal. | While either is heard at a lawn, nothing is grazed there, and everyone there is at the door or gets nearer to it with each tick. The order to open the fridge opens it, and each noise lasts its full time, unless the day ends or the fridge is opened afresh. A squeal comes only from someone chatty who is grazing at the kitchen end, and a lawn has at most one a day. Each morning starts quiet. | When clients open their fridges, that anyone does squeal, where the door is, and that the team gets there in time. |
+| Clients pay for the exact count of squares at their height. | Within a day, the clock changes the cash only at the evening's inspection, and by each contract's rate times the count of squares at the height that this client asks for. No client is signed twice, and none pays in winter. Cash always equals what the books add up to. | That a fresh lawn has its garden's squares. |
+| A client is refunded for exactly the missing squares, once, and never ahead of breakfast or with borrowed money. | Each inspection adds its count to the season's, which starts from nothing each season, and no order changes it. What's owed grows only at a review, and by each contract's rate times the squares by which the season fell short of its promise. The season of signing isn't reviewed. What's owed falls only in the morning, outside winter, by as much as the cash after breakfast covers, and the cash falls by the same. No order pays or forgives any. | That what's owed blocks no order, the winter forecast, and the past counts that the renewals show. |
+| Terms change only in winter, and a contract ends only by two complaints running or by choice in winter. | A client who is signed starts on Trial with no complaint, and a Trial becomes Tidy as winter begins. Otherwise only a renewal changes terms, in winter, and neither to Trial nor from it. Only a review brings or clears a complaint. A contract ends on the night of its second complaint running, and otherwise only if it's given up in winter. | That the page asks before giving up a client, how long a former client stays away, and how Rose Cottage and an older save's clients start. |
 | Losing a client never loses a guinea pig, parts companions or skips a meal. | The rules above on companions and breakfast hold through it. The client's whole team goes to the shed, which has room for all, and nobody else moves. A lost client's shelters bring in half their price. | What the shelters bring in when a client is given up, and that reputation and the Warrant outlast a lost client. |
-| A standing order cuts only squares that the Shear button would, and exactly those are paid for. | In the morning a lawn is either just as the night's growth left it, or has every tall square in reach at 6 cm and the rest untouched, which is also what the button does. Its count is of the squares that were cut. The new day's page has 50 cents for each under Other, and the cash falls by the same. Nothing is paid on credit, while a refund is owed, or in winter. A lawn whose switch is on keeps tall squares in reach only if the cash that's left wouldn't cover them. | Which lawn goes first when cash is short, and what the panel and Clients show. |
-| A standing order shears a lawn at most once a day, and never one whose switch is off. | It shears only between one day and the next, and only where the switch was on as the night began. Only the switch's own order moves it, and that cuts nothing. A client who is signed starts with it off. The morning's count stays the same all day. | That the switch is free and allowed in any season, that the shed has none, that it's saved, and that it's off for the first Rose Cottage and in an older save. |
+| A standing order cuts only squares that the Shear button would, and exactly those are paid for. | In the morning a lawn is either just as the night's growth left it, or has every tall square in reach at 6 cm and the rest untouched, which is also what the button does. The books have 50 cents under Other that day for each square that was cut, and the cash falls by the same. A standing order never spends on credit, while a refund is owed, or in winter. A lawn whose switch is on starts the day with tall squares in reach only if the cash that's left wouldn't cover them. | Which lawn goes first when cash is short, and what the panel and Clients show. |
+| A standing order shears a lawn at most once a day, and never one whose switch is off. | It shears only between one day and the next, and only where the switch was on as the night began. Only the player moves the switch, and doing so cuts nothing. A client who is signed starts with it off. The count of squares sheared that morning stays the same all day. | That the switch is free and allowed in any season, that the shed has none, that it's saved, and that it's off for the first Rose Cottage and in an older save. |
 
 It's also proved that:
 
-- An order costs exactly its price, and a refused one changes nothing. No order changes the count of anyone's bites, and only buying hay adds to the loft.
-- Everyone has a position, and is posted to the shed or to a client who has been signed. No team is larger than its pens.
+- An order takes exactly its price from the cash, and a refused one changes nothing. No order changes who counts as having grazed, and only buying hay adds to the loft.
+- Everyone belongs to the shed or to a current client's team. No team is larger than its pens hold.
 - Nobody is let go. Once a company has folded, the clock changes nothing.
-- The books have one page for each day.
-- On the page, orders go through one function, which passes on what it's given and then asks for a save. Only the clock's task plays ticks.
-- The page gives up a company for a new one only after the player has said yes to a question, and goes back to last spring only once the company has folded.
+- The books have one line for each day.
+- The page asks for a save after every order that's carried out, and only its clock plays ticks.
+- **Start a new company** erases the game only after the player has said yes to a question. It isn't proved that the question was about that game, and with two tabs open it may not be (see REVIEWS.md).
+- **Go back to last spring** works only once the company has folded.
 
 **Where the proofs stop.** These are only tested:
 
-- The prices, which orders are refused, how many a pen holds, and the debt at which a company folds.
+- That each button, switch and drag gives the right order, for the right lawn.
+- Which orders are allowed and which are refused. The proofs say what an order does once it's allowed.
+- The prices of food and of each order, including what the Shear button charges, and each client's usual rate and height.
+- How many a pen holds, and the debt at which a company folds.
 - That a shelter or a pen that's paid for arrives and stays, and that a shelter that's sold goes.
 - How fast grass regrows, the weather, the calendar, reputation and the Royal Warrant.
-- That a save is really written, and never over a game that this tab hasn't seen.
+- That a save is really written, and never over a game that this tab hasn't seen, and that going back restores the right spring.
 
-A proof covers calls that return, and says nothing about one that panics. No other module can change a company in a third way, but a new plain function in company.stet could. In the same way, game.stet can replace the whole company, as it does to take up a save, and no claim says when. The page's claims rest on Stet's experimental model of a page.
+The page also replaces the whole company without asking, when another tab saves or a save can't be read, and no proof says when that's right. The proofs say nothing about a tick or an order that crashes, and those about the page rest on Stet's experimental model of one. A new plain function in company.stet could change a company in a third way, though no other module can.
 
 **Checked at run time.** A save is tested against the claims on the company, its roster and its books as it's read. One that breaks any is set aside, and the player is told so and gets a new company. So a lawn set to the wrong height, a missing position or a posting to an unsigned client is refused, but a save that's been edited within the rules, say to mow a lawn, is taken up. Guards check that each garden fits in 99 squares a side, and that no count or sum overflows, which only an edited save could bring about.
 
