@@ -1,6 +1,6 @@
 // Saving and replacing the game, when the storage is shared with other tabs or can't be relied on.
 import json
-import test_tabs { BrowserTab, wait }
+import test_tabs { BrowserTab, open_tab, wait }
 import ../driver { click_square, folded_company, open_game, play_until, saved_company, text_of }
 import ../rules/helpers { run_until }
 import ./endings { win_the_warrant }
@@ -118,4 +118,47 @@ test "once a company is replaced, the page shows just what it would after a relo
   }
 
   expect replaced == tab.screen()
+}
+
+fn open_second_tab() -> BrowserTab {
+  tab = open_tab("/")
+  tab.set_frame_rate(4)
+  tab
+}
+
+test "the handbook's question goes when another tab starts afresh, and can be asked again" {
+  set_time_limit(120s)
+  first = open_game(company: company_on(12))
+  for label in ["Handbook", "Start a new company"] { first.click(label) }
+  expect first.is_visible("Start a new company?")
+
+  second = open_second_tab()
+  for label in ["Handbook", "Start a new company", "Start over"] { second.click(label) }
+  play_until(second, "Spring 4, year 1")
+  expect not first.is_visible("Start a new company?") and first.is_visible("Back to work")
+  expect text_of(first, "#date") == "Spring 4, year 1"
+
+  if each(false, true) {
+    for tab in [first, second] {
+      tab.reload()
+      expect text_of(tab, "#date") == "Spring 4, year 1"
+    }
+
+    first.click("Handbook")
+  }
+
+  for label in ["Start a new company", "Start over"] { first.click(label) }
+  for tab in [first, second] {
+    expect text_of(tab, "#date, #cash") == "Spring 1, year 1|$60"
+  }
+}
+
+test "the notice's question goes when another tab goes back to spring" {
+  first = open_game(company: folded_company())
+  first.click("Start a new company")
+  expect first.is_visible("Start a new company?")
+
+  open_second_tab().click("Go back to last spring")
+  expect not first.is_visible("Start a new company?")
+  expect saved_company(first) == Company(1) and text_of(first, "#date") == "Spring 1, year 1"
 }
