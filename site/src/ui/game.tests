@@ -2,6 +2,7 @@
 import json
 import test_tabs { BrowserTab, open_tab, wait }
 import ../driver { click_square, folded_company, open_game, play_until, saved_company, text_of }
+import ../rules/company { rig_cash }
 import ../rules/helpers { run_until }
 import ./endings { win_the_warrant }
 
@@ -161,4 +162,39 @@ test "the notice's question goes when another tab goes back to spring" {
   open_second_tab().click("Go back to last spring")
   expect not first.is_visible("Start a new company?")
   expect saved_company(first) == Company(1) and text_of(first, "#date") == "Spring 1, year 1"
+}
+
+// Everywhere that the page asks before it does something that can't be undone.
+type Question = from_handbook | from_notice | giving_up
+
+// Returns the tab, and the label of the button that says yes.
+fn open_and_ask(question: Question) -> (BrowserTab, Text) {
+  (asked_about, presses, yes): (Company, List<Text>, Text) = match question {
+    :from_handbook => (company_on(12), ["Handbook", "Start a new company"], "Start over")
+    :from_notice => (folded_company(), ["Start a new company"], "Start over")
+    :giving_up => (company_on(21), ["Give up Rose Cottage"], "Give it up")
+  }
+
+  tab = open_game(company: asked_about)
+  for label in presses { tab.click(label) }
+  (tab, yes)
+}
+
+test "no answer touches a game that another tab saved after the question was asked" {
+  set_time_limit(120s)
+  (tab, yes) = open_and_ask(Question.all[each(0..Question.all.size)])
+  expect tab.is_visible(yes)
+
+  // A game that has been played on, or has folded too, could be asked the same question.
+  var newer = company_on(22)
+  if each(false, true) {
+    rig_cash(edit newer, 0)
+    run_until(edit newer, 28)
+  }
+
+  is_heard = each(true, false)
+  tab.store(:local, "company", json.encode(Saved { company: newer }), is_heard: is_heard)
+  if not is_heard { tab.click(yes) }
+  expect not tab.is_visible(yes)
+  expect saved_company(tab) == newer and text_of(tab, "#date") == calendar.date(newer.day())
 }
