@@ -20,7 +20,7 @@ Press **Play**. A day takes twenty seconds, a season seven days, and you can giv
 - Keep each client's promise, and choose next year's terms in winter, under **Clients**.
 - Buy hay in summer, and keep enough cash for the **Winter** bill.
 
-The game is saved in the browser each morning and evening, and at every order and pause. If it's open in two tabs, the one that saved last takes over, and the other pauses and follows it. A tab that missed that save catches up when it would next have saved, and drops whatever it did meanwhile.
+The game is saved in the browser each morning and evening, and at every order and pause. If it's open in two tabs, the one that saved last takes over, and the other pauses and follows it. A tab that missed that save catches up when it would next have saved, and drops whatever it did meanwhile. When a tab takes up another's save, any question that it was asking goes away unanswered.
 
 ## Contracts
 
@@ -86,7 +86,7 @@ It's also proved that:
 - Nobody is let go. Once a company has folded, the clock changes nothing.
 - The books have one line for each day.
 - The page asks for a save after every order that's carried out, and only its clock plays ticks.
-- **Start a new company** erases the game only after the player has said yes to a question. It isn't proved that the question was about that game, and with two tabs open it may not be (see REVIEWS.md).
+- **Start a new company** erases the game only after the player has said yes to a question. That the question goes when another tab's game takes this one's place is only tested.
 - **Go back to last spring** works only once the company has folded.
 
 **Where the proofs stop.** These are only tested:

@@ -23,7 +23,8 @@ claim never uses Company.advance except [game.run_clock]
 claim never uses Company.new except [game.opening_company, game.start_afresh, game.retry_year]
 claim never uses game.replace_company except [game.take_over, game.follow_other_tab]
 claim never uses game.take_over except [game.start_afresh, game.retry_year]
-claim never uses game.start_afresh except [Closure, HandbookButton]
+claim never uses game.start_afresh except [game.ask_to_start_afresh]
+claim never uses game.offer_fresh_start except [Closure, HandbookButton]
 claim never uses game.retry_year except [Closure]
 claim before game.start_afresh() { dialog.confirm returned true }
 claim before game.retry_year() { Company.has_folded returned true }

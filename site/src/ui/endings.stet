@@ -22,7 +22,7 @@ pub view Closure() {
       </p>
       <div class="row">
         <button class="primary" on.click={game.retry_year()}>"Go back to last spring"</button>
-        <button on.click={await game.offer_fresh_start()}>"Start a new company"</button>
+        <button on.click={game.offer_fresh_start()}>"Start a new company"</button>
       </div>
     </section>
   </div>

@@ -8,6 +8,7 @@ import ../rules/company { Company }
 import ../rules/orders { Order, Refusal }
 import ../rules/places { Place }
 import ./hand
+import ./handbook
 import ./promise
 
 // At ordinary speed, a day takes about twenty seconds.
@@ -28,6 +29,7 @@ live saved = storage.slot("company", Saved {}, on.outside_change: follow_other_t
 pub var company = opening_company()
 var last_spring = @saved.value.last_spring
 var needs_saving = false
+var is_offering_fresh_start = false
 pub var is_celebrating = false
 pub var is_renewing = is_renewal_morning()
 pub var is_running = false
@@ -80,11 +82,16 @@ fn replace_company(take next: Company) {
   @is_running = false
   @is_celebrating = false
   @is_renewing = false
+  @is_offering_fresh_start = false
   hand.let_go()
 }
 
-// Returns whether the player agreed to it.
-pub fn offer_fresh_start() -> ignorable Bool {
+pub fn offer_fresh_start() { @is_offering_fresh_start = true }
+
+// If the company is replaced meanwhile, this stops, and its question goes unanswered.
+task ask_to_start_afresh {
+  run while @is_offering_fresh_start
+
   is_agreed = await dialog.confirm(
     "Start a new company?",
     detail: "This company and its books will be lost.",
@@ -92,13 +99,14 @@ pub fn offer_fresh_start() -> ignorable Bool {
     is_destructive: true,
   )
 
+  @is_offering_fresh_start = false
   if is_agreed { start_afresh() }
-  is_agreed
 }
 
 fn start_afresh() {
   @last_spring = none
   take_over(new_company())
+  handbook.close()
 }
 
 pub fn retry_year() { take_over(@last_spring else Company(@company.seed)) }

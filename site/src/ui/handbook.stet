@@ -10,9 +10,11 @@ import ./game
 import ./keys
 import ./portrait { Portrait }
 
-pub view HandbookButton() {
-  var is_open = false
+var is_open = false
 
+pub fn close() { @is_open = false }
+
+pub view HandbookButton() {
   fn open() {
     if game.is_running { game.toggle_clock() }
     @is_open = true
@@ -21,17 +23,11 @@ pub view HandbookButton() {
   <button class="ghost icon" aria-label="Handbook" on.click={open()}>
     <Icon name={icons.circle_question_mark}/>
   </button>
-  if @is_open { <Handbook on.close={@is_open = false}/> }
+  if @is_open { <Handbook/> }
 }
 
-view Handbook(on.close) {
-  action start_over() {
-    skip if running
-
-    if await game.offer_fresh_start() { await on.close() }
-  }
-
-  <dialog.Dialog class="handbook" aria-label="Staff handbook" on.close={on.close()}>
+view Handbook() {
+  <dialog.Dialog class="handbook" aria-label="Staff handbook" on.close={close()}>
     <h2 tabindex="-1" autofocus>"Staff handbook"</h2>
     <p>"Mow your way up to the Palace, and don't go broke in the snow."</p>
     <Rules/>
@@ -49,8 +45,8 @@ view Handbook(on.close) {
     <h3>"Keys"</h3>
     <shortcuts.Sheet class="keys" commands={keys.commands}/>
     <footer>
-      <button on.click={start_over()}>"Start a new company"</button>
-      <button class="primary" on.click={on.close()}>"Back to work"</button>
+      <button on.click={game.offer_fresh_start()}>"Start a new company"</button>
+      <button class="primary" on.click={close()}>"Back to work"</button>
     </footer>
   </dialog.Dialog>
 }
