@@ -1,8 +1,9 @@
 import json
-import ./company { rig_cash, rig_cottage, rig_hire, rig_site }
+import ./company { rig_cash, rig_cottage, rig_hire, rig_morning, rig_site }
 import ./contracts { Contract, count_evenings, renewed_company }
 import ./helpers { run_until }
 import ./lawn { Shelter }
+import ./orders { Order }
 import ./pigs { Character }
 import ./grass
 
@@ -93,4 +94,46 @@ test "the warning begins with a client who could be lost, and leaves out a seaso
     "Number 14 is falling behind, and needs 20 an evening, or we'll lose it. Rose Cottage is "
       + "behind too. Nobody"
   )
+}
+
+// The two founders, with their igloo and an empty loft.
+fn company_with(day: Int, cash: Int) -> Company {
+  var company = Company(1)
+  rig_cash(edit company, 1_000_000)
+  rig_morning(edit company, day)
+  rig_cash(edit company, cash)
+  company
+}
+
+const sell_the_igloo: Order = :at(:cottage, :sell_shelter(grass.Spot { x: 5, y: 3 }))
+
+test "in winter he gives the shortfall, and says if it will fold us" {
+  expect advice(company_with(23, 8280)).starts_with("Nothing to do but eat.")
+  expect advice(company_with(23, 4280))
+    == "We're $40 short of the winter bill. Shelters can be sold."
+
+  var company = company_with(23, 4279)
+  expect advice(company)
+    == "We're $40.01 short of the winter bill. As things stand, we will fold. Shelters can be sold."
+  company.carry_out(sell_the_igloo)
+  expect advice(company) == "We're $33.01 short of the winter bill."
+}
+
+test "with a tab and no shelter, he doesn't suggest selling one" {
+  var company = company_with(22, 780)
+  company.carry_out(sell_the_igloo)
+  run_until(edit company, 23)
+  expect advice(company) == "We owe $5.20 for food, and can't buy anything else. Past $40, we fold."
+}
+
+test "in autumn he gives the shortfall as well as stopped work and a client who's behind" {
+  idle = "Nobody is working at Rose Cottage. Hire a pair, or send one over."
+  short = "We're $102.80 short of the winter bill."
+  var company = company_with(15, 4000)
+  company.carry_out(:post(0, :shed))
+  rig_cottage(edit company).contract.count = 13
+  expect advice(company).starts_with("{idle} {short}")
+  rig_cottage(edit company).contract.count = 0
+  expect advice(company)
+    .starts_with("Rose Cottage is falling behind, and needs 16 an evening. {idle} {short}")
 }
