@@ -7,6 +7,16 @@ import ./pigs
 import ./site { Site }
 
 pub fn advice(company: Company) -> Text {
+  // Until the company folds, he never keeps quiet about a tab, or a shortfall once summer is over.
+  spec cash = company.books.cash
+  claim if not company.has_folded() and company.day() % 28 >= 14 {
+    if cash < 0 {
+      result.contains("We owe {dollars(-cash)} for food")
+    } else if company.winter_spare() < 0 {
+      result.contains("We're {dollars(-company.winter_spare())} short")
+    }
+  }
+
   if company.has_folded() {
     return "It was a good job while it lasted. I ate a great deal of it."
   }

@@ -1,5 +1,7 @@
 import json
-import ./company { rig_cash, rig_cottage, rig_hire, rig_morning, rig_site }
+import ./company {
+  rig_cash, rig_client, rig_cottage, rig_hire, rig_loft, rig_morning, rig_owed, rig_site,
+}
 import ./contracts { Contract, count_evenings, renewed_company }
 import ./helpers { run_until }
 import ./lawn { Shelter }
@@ -136,4 +138,71 @@ test "in autumn he gives the shortfall as well as stopped work and a client who'
   rig_cottage(edit company).contract.count = 0
   expect advice(company)
     .starts_with("Rose Cottage is falling behind, and needs 16 an evening. {idle} {short}")
+}
+
+type Few = Int where 0 <= it <= 5
+type Weekday = Int where 0 <= it < 7
+
+// What may set one company apart from another, on any day. `hired` stay in the shed.
+data Plight {
+  weekday: Weekday,
+  cash: u16,
+  owed: u8,
+  loft: u8,
+  hired: Few,
+  is_idle: Bool,
+  is_evening: Bool,
+  has_igloo: Bool,
+  has_box_elsewhere: Bool,
+}
+
+// Seasons are counted from the first spring, which is 0.
+fn Plight.company_in(self, season: Int) -> Company {
+  var company = company_with(7 * season + @weekday, 1_000_000)
+  rig_site(edit company, Site(:semi, company.day()))
+  rig_hire(edit company, List.filled(2, Character { name: "Ivy", temper: :mellow, coat: 0 }), :semi)
+  for _ in 0..@hired {
+    rig_hire(edit company, [Character { name: "Maud", temper: :mellow, coat: 0 }], :shed)
+  }
+
+  if @is_idle { company.carry_out(:post(0, :shed)) }
+  if not @has_igloo { company.carry_out(sell_the_igloo) }
+  if @has_box_elsewhere {
+    rig_client(edit company, :semi).lawn.shelters
+      .push(Shelter { design: :box, spot: grass.Spot { x: 2, y: 2 } })
+  }
+
+  if @is_evening { helpers.run_until_evening(edit company) }
+  rig_cash(edit company, @cash)
+  rig_owed(edit company, @owed)
+  rig_loft(edit company, @loft % 80)
+  company
+}
+
+test "in any autumn, he gives the shortfall and whatever else is going wrong" (plight: Plight) {
+  company = plight.company_in(2)
+  (said, spare) = (advice(company), company.winter_spare())
+  expect said.contains("We're {dollars(-spare)} short") == (spare < 0)
+  expect said.contains("Nobody is working") == plight.is_idle
+  expect said.contains("needs a shelter")
+    == (not plight.is_idle and not (plight.has_igloo and plight.has_box_elsewhere))
+  expect said.contains("falling behind")
+    == (company.evenings_left() > 0 and company.is_behind_at(company.sites[1]))
+}
+
+test "in any winter, what he says of each day is borne out" (plight: Plight) {
+  var company = plight.company_in(3), left_alone = copy company
+  run_until(edit left_alone, 28)
+  while company.day() < 28 and not company.has_folded() {
+    (said, cash, spare) = (advice(company), company.books.cash, company.winter_spare())
+    if cash < 0 {
+      expect said.starts_with("We owe {dollars(-cash)} for food")
+    } else {
+      expect said.contains("We're {dollars(-spare)} short") == (spare < 0)
+      expect said.contains("fold") == left_alone.has_folded()
+    }
+
+    expect said.contains("helter") == (spare < 0 and (plight.has_igloo or plight.has_box_elsewhere))
+    run_until(edit company, company.day() + 1)
+  }
 }
