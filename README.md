@@ -61,6 +61,12 @@ The ticket didn't say what happens when cash is short, so the older rules decide
 - Lawns take their turns in the order of their tabs, which is the order of signing. One that's left doesn't hold up a cheaper one after it.
 - The winter bill is still just food, and leaves out any shearing at the thaw.
 
+## The foreman and winter
+
+- **A shortfall.** Throughout autumn and winter, if the Winter desk shows one, he gives that figure. In autumn it follows any client who is falling behind and any stopped work, of which he names the first lawn, as he does in other seasons. In winter he adds that shelters can be sold and, if it's over $40, that the company will fold.
+- **A tab.** His warning about a tab takes the place of both the shortfall and the stopped work.
+- **Selling shelters** is suggested only if there's one to sell, on any lawn.
+
 ## The rules, and how each is checked
 
 A company changes in just two ways. A *tick* is one step of the clock (`Company.advance`), and an *order* is something that the player does, such as hiring or shearing (`Company.carry_out`). The proofs below are about those two, and so cover every lawn and every team. The gaps that several rules share are listed after the table.
@@ -85,6 +91,7 @@ It's also proved that:
 - Everyone belongs to the shed or to a current client's team. No team is larger than its pens hold.
 - Nobody is let go. Once a company has folded, the clock changes nothing.
 - The books have one line for each day.
+- In autumn and winter, until the company folds, the foreman's words give any tab, or else any shortfall in the winter forecast. The forecast itself, the way that dollars are written, the rest of his advice and that the page shows it are only tested.
 - The page asks for a save after every order that's carried out, and only its clock plays ticks.
 - **Start a new company** erases the game only after the player has said yes to a question. That the question goes when another tab's game takes this one's place is only tested.
 - **Go back to last spring** works only once the company has folded.

@@ -34,21 +34,31 @@ pub fn advice(company: Company) -> Text {
 fn chief_concern(company: Company) -> Text? {
   if company.books.cash < 0 {
     return "We owe {dollars(-company.books.cash)} for food, and can't buy anything else. "
-      + "Past {dollars(tab_limit)}, we fold. Shelters can be sold{cost_of_selling(company)}."
+      + "Past {dollars(tab_limit)}, we fold.{way_to_raise_cash(company)}"
   }
 
   if company.season() == :winter {
-    return "Nothing to do but eat. It's the time for renewals, under Clients, and to rearrange the teams."
+    return winter_warning(company)
+      else "Nothing to do but eat. It's the time for renewals, under Clients, and to rearrange the teams."
+  }
+
+  stopped = first_found(company, site => stoppage(company, site))
+  if winter_warning(company) is some(warning) {
+    return if stopped is some(first) { "{first} {warning}" } else { warning }
   }
 
   // Hay comes first just as summer begins and ends, and otherwise waits for a quiet moment.
   is_hay_day = calendar.day_of_season(company.day()) is 1 | 7
-  first_found(company, site => stoppage(company, site))
+  stopped
     else (if is_hay_day { hay_reminder(company) } else { none })
-    else winter_warning(company)
     else first_found(company, site => inefficiency(company, site))
     else opportunity(company)
     else hay_reminder(company)
+}
+
+fn way_to_raise_cash(company: Company) -> Text {
+  if company.sites.all(site => site.lawn.shelters.is_empty()) { return "" }
+  " Shelters can be sold{cost_of_selling(company)}."
 }
 
 // This ends any sentence that suggests selling a shelter.
@@ -104,8 +114,15 @@ fn hay_reminder(company: Company) -> Text? {
 
 fn winter_warning(company: Company) -> Text? {
   shortfall = -company.winter_spare()
-  if company.season() != :autumn or shortfall <= 0 { return none }
-  "We're {dollars(shortfall)} short of the winter bill. Hay would shrink it, and new mouths would swell it."
+  if company.season() is :spring | :summer or shortfall <= 0 { return none }
+  warning = "We're {dollars(shortfall)} short of the winter bill."
+  if company.season() == :autumn {
+    return "{warning} Hay would shrink it, and new mouths would swell it."
+  }
+
+  // No more fees come in before the thaw, so the whole shortfall will go on the tab.
+  fate = if shortfall > tab_limit { " As things stand, we will fold." } else { "" }
+  "{warning}{fate}{way_to_raise_cash(company)}"
 }
 
 fn inefficiency(company: Company, site: Site) -> Text? {

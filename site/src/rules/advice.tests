@@ -3,7 +3,7 @@ import ./company {
   rig_cash, rig_client, rig_cottage, rig_hire, rig_loft, rig_morning, rig_owed, rig_site,
 }
 import ./contracts { Contract, count_evenings, renewed_company }
-import ./helpers { run_until }
+import ./helpers { run_until, run_until_evening }
 import ./lawn { Shelter }
 import ./orders { Order }
 import ./pigs { Character }
@@ -64,10 +64,10 @@ test "in midsummer, hay is mentioned when there's nothing else to say" {
 
 test "outside winter, the advice to sell shelters says that it costs grazing" {
   var company = Company(1)
-  rig_cottage(edit company).lawn.shelters.clear()
   (day, ending) = each((3, "can be sold, but that costs grazing."), (21, "can be sold."))
   rig_cash(edit company, 100_000)
   run_until(edit company, day - 1)
+  run_until_evening(edit company)
   rig_cash(edit company, 0)
   run_until(edit company, day)
   expect advice(company).starts_with("We owe") and advice(company).ends_with(ending)
@@ -99,7 +99,7 @@ test "the warning begins with a client who could be lost, and leaves out a seaso
 }
 
 // The two founders, with their igloo and an empty loft.
-fn company_with(day: Int, cash: Int) -> Company {
+pub fn company_with(day: Int, cash: Int) -> Company {
   var company = Company(1)
   rig_cash(edit company, 1_000_000)
   rig_morning(edit company, day)
@@ -172,7 +172,7 @@ fn Plight.company_in(self, season: Int) -> Company {
       .push(Shelter { design: :box, spot: grass.Spot { x: 2, y: 2 } })
   }
 
-  if @is_evening { helpers.run_until_evening(edit company) }
+  if @is_evening { run_until_evening(edit company) }
   rig_cash(edit company, @cash)
   rig_owed(edit company, @owed)
   rig_loft(edit company, @loft % 80)
