@@ -206,3 +206,24 @@ test "in any winter, what he says of each day is borne out" (plight: Plight) {
     run_until(edit company, company.day() + 1)
   }
 }
+
+fn advice_with_hay(day: Int, cash: Int, loft: Size) -> Text {
+  var company = company_with(day, cash)
+  rig_cottage(edit company).contract.count = 91
+  rig_loft(edit company, loft)
+  advice(company)
+}
+
+test "in autumn he suggests a $13 bale that would save $14, and not one that would save $8 or nothing" {
+  expect advice_with_hay(15, 4000, 12)
+    == "We're $30.80 short of the winter bill. Hay would shrink it, and new mouths would swell it."
+  expect advice_with_hay(15, 4000, 13)
+    == "We're $24.80 short of the winter bill. New mouths would swell it."
+  expect advice_with_hay(15, 4000, 16)
+    == "We're $16.80 short of the winter bill. New mouths would swell it."
+}
+
+test "in summer he suggests a $6 bale that would save $8, and not one that would save $2" {
+  expect advice_with_hay(7, 4000, 13).starts_with("Hay is never cheaper")
+  expect advice_with_hay(7, 4000, 14).starts_with("22 squares at Rose Cottage")
+}
