@@ -227,3 +227,32 @@ test "in summer he suggests a $6 bale that would save $8, and not one that would
   expect advice_with_hay(7, 4000, 13).starts_with("Hay is never cheaper")
   expect advice_with_hay(7, 4000, 14).starts_with("22 squares at Rose Cottage")
 }
+
+// The last few helpings are the ones that aren't worth a bale, so the loft is nearly full.
+test "in any season, taking his advice on hay leaves more for winter" (plight: Plight) {
+  season = each(0..4)
+  var company = plight.company_in(season)
+  needed = company.staff.pigs.size * larder.lean_days(company.day()).size
+  rig_loft(edit company, max(needed - plight.loft % 12, 0))
+  (said, is_short) = (advice(company), company.winter_spare() < 0)
+
+  rig_cash(edit company, 1_000_000)
+  spare = company.winter_spare()
+  company.carry_out(:buy_hay(1))
+  has_paid = company.winter_spare() > spare
+  if said.contains("Hay") { expect has_paid }
+  if season == 2 and is_short { expect said.contains("Hay") == has_paid }
+}
+
+test "a bale that would save just what it costs isn't suggested" {
+  var company = company_with(7, 4000)
+  for _ in 0..2 {
+    rig_hire(edit company, List.filled(2, Character { name: "Ivy", temper: :shy, coat: 0 }), :shed)
+  }
+
+  // Six staff need 48 helpings, of which the last six are the thaw's, at $1 each.
+  rig_loft(edit company, 41)
+  expect advice(company).contains("Hay")
+  rig_loft(edit company, 42)
+  expect not advice(company).contains("Hay")
+}
