@@ -65,6 +65,7 @@ The ticket didn't say what happens when cash is short, so the older rules decide
 
 - **A shortfall.** Throughout autumn and winter, if the Winter desk shows one, he gives that figure. In autumn it follows any client who is falling behind and any stopped work, of which he names the first lawn, as he does in other seasons. In winter he adds that shelters can be sold and, if it's over $40, that the company will fold.
 - **A tab.** His warning about a tab takes the place of both the shortfall and the stopped work.
+- **Hay** is suggested only if one more bale would take more off the winter bill than it costs. Any amount can still be bought.
 - **Selling shelters** is suggested only if there's one to sell, on any lawn.
 
 ## The rules, and how each is checked

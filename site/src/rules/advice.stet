@@ -106,9 +106,15 @@ fn stoppage(company: Company, site: Site) -> Text? {
   "{lonely.character.name} has no friend at {title}, and won't eat a blade without one."
 }
 
+// Whether one more bale would take more off the winter bill than it costs.
+fn is_hay_worth_buying(company: Company) -> Bool {
+  (day, loft) = (company.day(), company.loft + larder.helpings_a_bale)
+  saving = company.winter_bill() - larder.winter_bill(day, company.staff.pigs.size, loft)
+  saving > larder.bale_price(day)
+}
+
 fn hay_reminder(company: Company) -> Text? {
-  needed = company.staff.pigs.size * larder.lean_days(company.day()).size
-  if company.season() != :summer or company.loft >= needed { return none }
+  if company.season() != :summer or not is_hay_worth_buying(company) { return none }
   "Hay is never cheaper than in summer. It's ten times the price once the snow comes."
 }
 
@@ -117,6 +123,7 @@ fn winter_warning(company: Company) -> Text? {
   if company.season() is :spring | :summer or shortfall <= 0 { return none }
   warning = "We're {dollars(shortfall)} short of the winter bill."
   if company.season() == :autumn {
+    if not is_hay_worth_buying(company) { return "{warning} New mouths would swell it." }
     return "{warning} Hay would shrink it, and new mouths would swell it."
   }
 
