@@ -1,14 +1,23 @@
 // What the page tests share: opening a prepared company, and letting its days go by.
 import json
-import test_tabs { BrowserTab, TestColor, becomes_true, css, open_tab }
+import test_tabs { BrowserTab, TestColor, becomes_true, css, open_blank_tab, open_tab }
 import ./rules/company { Company, rig_cash, rig_cottage }
 import ./rules/helpers { run_until }
 import ./rules/pigs { Character, Temper }
 import ./ui/game { Saved }
 
+pub fn open_game(company: Company = Company(1)) -> BrowserTab { load(open_tab("/"), company) }
+
+pub fn open_on_touch_screen(width: Int, height: Int, company: Company = Company(1)) -> BrowserTab {
+  tab = open_blank_tab()
+  tab.add_touch_screen()
+  tab.resize(width, height)
+  tab.visit("/")
+  load(tab, company)
+}
+
 // Four frames a second is the fewest at which the clock keeps time.
-pub fn open_game(company: Company = Company(1)) -> BrowserTab {
-  tab = open_tab("/")
+fn load(tab: BrowserTab, company: Company) -> BrowserTab {
   tab.set_frame_rate(4)
   tab.store(:local, "company", json.encode(Saved { company }))
   tab.reload()
@@ -74,6 +83,17 @@ pub fn click_square(tab: BrowserTab, x: Int, y: Int) {
 pub fn touch_square(tab: BrowserTab, x: Int, y: Int) {
   (left, top) = on_canvas(tab, F64(x) + 0.5, F64(y) + 0.5)
   tab.finger_down(css("canvas"), left, top)
+}
+
+pub fn tap_square(tab: BrowserTab, x: Int, y: Int) {
+  touch_square(tab, x, y)
+  tab.finger_up()
+}
+
+// Slides a finger that's down to the middle of a square, which may be outside the garden.
+pub fn slide_to_square(tab: BrowserTab, x: Int, y: Int) {
+  (left, top) = on_canvas(tab, F64(x) + 0.5, F64(y) + 0.5)
+  tab.finger_move(css("canvas"), left, top)
 }
 
 pub fn color_at(tab: BrowserTab, x: F64, y: F64) -> TestColor {

@@ -1,5 +1,8 @@
 import test_tabs { BrowserTab, css, wait }
-import ../driver { click_square, open_game, point_at_square, saved_company, text_of, touch_square }
+import ../driver {
+  click_square, open_game, open_on_touch_screen, point_at_square, saved_company, slide_to_square,
+  tap_square, text_of, touch_square,
+}
 import ../rules/company { Company, rig_cottage }
 
 with test_tabs
@@ -127,4 +130,39 @@ test "a finger moves a shelter by two taps, and one that scrolls the page leaves
   touch_square(tab, 2, 2)
   tab.finger_up()
   expect shelters(tab) == "igloo 2,2"
+}
+
+// Swipes along a column of the grass, and returns how far down the screen that moved the page.
+fn swipe(tab: BrowserTab, from_row: Int, to_row: Int) -> F64 {
+  touch_square(tab, 3, from_row)
+  top = tab.bounding_box(css("canvas")).y
+  slide_to_square(tab, 3, to_row)
+  tab.finger_up()
+  tab.bounding_box(css("canvas")).y - top
+}
+
+test "with a shelter in hand, a swipe scrolls the page, and a tap puts it down" {
+  set_time_limit(120s)
+  (width, height) = each((844, 390), (390, 600))
+  tab = open_on_touch_screen(width, height)
+  tab.tap("Buy hutch")
+  _ = swipe(tab, 1, 3)
+  expect text_of(tab, "#cash") == "$60"
+  expect swipe(tab, 3, 1) < 0.0 and swipe(tab, 1, 3) > 0.0
+  expect text_of(tab, "#cash") == "$60" and tab.attribute("Buy hutch", "aria-pressed") == "true"
+  tap_square(tab, 2, 2)
+  expect text_of(tab, "#cash") == "$30" and shelters(tab) == "igloo 5,3 hutch 2,2"
+
+  tap_square(tab, 5, 3)
+  expect swipe(tab, 3, 1) < 0.0
+  expect shelters(tab) == "igloo 5,3 hutch 2,2" and tab.is_visible("Sell for $7")
+}
+
+test "the whole garden fits the screen, and keeps its shape" {
+  set_time_limit(120s)
+  (width, height) = each((844, 390), (390, 600), (568, 320), (932, 330))
+  picture = open_on_touch_screen(width, height).bounding_box(css("canvas"))
+  expect picture.height <= F64(height) and picture.width <= F64(width)
+  expect picture.width.is_near(1.6 * picture.height, 1.0)
+  expect picture.height > 0.9 * F64(height) or picture.width > 0.9 * F64(width)
 }
