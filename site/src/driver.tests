@@ -80,9 +80,9 @@ pub fn click_square(tab: BrowserTab, x: Int, y: Int) {
   tab.pointer_up()
 }
 
-pub fn touch_square(tab: BrowserTab, x: Int, y: Int) {
+pub fn touch_square(tab: BrowserTab, x: Int, y: Int, finger: Int = 1) {
   (left, top) = on_canvas(tab, F64(x) + 0.5, F64(y) + 0.5)
-  tab.finger_down(css("canvas"), left, top)
+  tab.finger_down(css("canvas"), left, top, finger: finger)
 }
 
 pub fn tap_square(tab: BrowserTab, x: Int, y: Int) {
@@ -91,9 +91,9 @@ pub fn tap_square(tab: BrowserTab, x: Int, y: Int) {
 }
 
 // Slides a finger that's down to the middle of a square, which may be outside the garden.
-pub fn slide_to_square(tab: BrowserTab, x: Int, y: Int) {
+pub fn slide_to_square(tab: BrowserTab, x: Int, y: Int, finger: Int = 1) {
   (left, top) = on_canvas(tab, F64(x) + 0.5, F64(y) + 0.5)
-  tab.finger_move(css("canvas"), left, top)
+  tab.finger_move(css("canvas"), left, top, finger: finger)
 }
 
 pub fn color_at(tab: BrowserTab, x: F64, y: F64) -> TestColor {

@@ -166,3 +166,56 @@ test "the whole garden fits the screen, and keeps its shape" {
   expect picture.width.is_near(1.6 * picture.height, 1.0)
   expect picture.height > 0.9 * F64(height) or picture.width > 0.9 * F64(width)
 }
+
+// A thumb may set off sideways, which the browser doesn't take for scrolling, or end where it
+// began.
+table Gesture | path: List<(Int, Int)> {
+  up          | [(0, -2)]
+  down        | [(0, 2)]
+  slanting    | [(1, -2)]
+  hooked      | [(-1, 0), (-1, -2)]
+  round_trip  | [(-1, 0), (-1, -2), (0, 0)]
+  two_fingers | [(0, -2)]
+}
+
+fn make(tab: BrowserTab, gesture: Gesture, x: Int, y: Int) {
+  if gesture == :two_fingers { touch_square(tab, x - 2, y, finger: 2) }
+  touch_square(tab, x, y)
+  for (across, down) in gesture.path {
+    if gesture == :two_fingers { slide_to_square(tab, x - 2 + across, y + down, finger: 2) }
+    slide_to_square(tab, x + across, y + down)
+  }
+
+  if gesture == :two_fingers { tab.finger_up(finger: 2) }
+  tab.finger_up()
+}
+
+test "whatever is in hand, no swipe changes it or the company, and a tap then puts it down" {
+  set_time_limit(120s)
+  tab = open_on_touch_screen(844, 390)
+  is_buying = each(true, false)
+  if is_buying { tab.tap("Buy hutch") } else { tap_square(tab, 5, 3) }
+  for gesture in Gesture.all {
+    // It starts on free grass, and then on the igloo.
+    for x in [4, 5] {
+      make(tab, gesture, x, 3)
+      expect (gesture, shelters(tab)) == (gesture, "igloo 5,3")
+      expect saved_company(tab) == Company(1) and text_of(tab, "#caption").starts_with("Choose a")
+    }
+  }
+
+  tap_square(tab, 2, 2)
+  expect shelters(tab) == (if is_buying { "igloo 5,3 hutch 2,2" } else { "igloo 2,2" })
+}
+
+test "an empty hand that scrolls from a shelter leaves it, though it can drag one sideways" {
+  set_time_limit(120s)
+  tab = open_on_touch_screen(844, 390)
+  for gesture in [Gesture.up, Gesture.down, Gesture.slanting, Gesture.two_fingers] {
+    make(tab, gesture, 5, 3)
+    expect (gesture, shelters(tab)) == (gesture, "igloo 5,3") and not tab.is_visible("Put it back")
+  }
+
+  make(tab, :hooked, 5, 3)
+  expect shelters(tab) == "igloo 4,1"
+}
