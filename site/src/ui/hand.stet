@@ -10,8 +10,9 @@ import ./game
 // A new shelter isn't paid for until it's put down, and a lifted one works from where it was.
 type Grip = empty | buying(Design) | lifted(Spot)
 
-// A press that lifts a shelter may turn out to be a drag, or the first of two clicks.
-type Press = released | lifting | plain
+// A press that lifts a shelter may turn out to be a drag, or the first of two clicks. A finger
+// that has come up may have tapped or swiped.
+type Press = released | lifting | plain | finger_up
 
 var grip = Grip.empty
 var press = Press.released
@@ -74,8 +75,8 @@ pub fn press_down(event: PointerEvent) {
 pub fn release(event: PointerEvent) {
   follow(event)
   match replace(edit @press, Press.released) {
-    :released => {}
-    :plain => act()
+    :released | :finger_up => {}
+    :plain => if event.touch { @press = :finger_up } else { act() }
     :lifting => if @pointer?.spot() != @lifted?.spot {
       act()
       let_go()
@@ -83,10 +84,17 @@ pub fn release(event: PointerEvent) {
   }
 }
 
-// The browser has taken the gesture over, as it does to scroll.
+// The browser sends a click after a tap, but not after a swipe or a touch that stops the page.
+pub fn tap() {
+  if replace(edit @press, Press.released) == :finger_up { act() }
+}
+
+// The browser has taken the gesture over, as it does to scroll. The shelter in hand mustn't look as
+// if it had been left where the finger landed.
 pub fn cancel() {
   if @press == :lifting { let_go() }
   @press = :released
+  leave()
 }
 
 pub fn press_key(event: KeyEvent) {

@@ -102,6 +102,7 @@ pub view Stage() {
     on.pointerdown={hand.press_down(event)}
     on.pointermove={hand.follow(event)}
     on.pointerup={hand.release(event)}
+    on.click={hand.tap()}
     on.pointercancel={hand.cancel()}
     on.pointerleave={if not event.touch { hand.leave() }}
     on.keydown={hand.press_key(event)}
