@@ -1,8 +1,10 @@
-// The switch that has a lawn sheared every morning, and what the page says of it.
-import test_tabs { css, role }
-import ../driver { folded_company, open_game, play_until, saved_company, text_of }
-import ../rules/company { rig_cash }
-import ../rules/helpers { run_until }
+// The switch that has a lawn sheared every morning, and the buttons for shelters.
+import test_tabs { BrowserTab, css, role, wait }
+import ../driver { click_square, folded_company, open_game, play_until, saved_company, text_of }
+import ../rules/company { Company, rig_cash, rig_cottage }
+import ../rules/grass { Spot }
+import ../rules/helpers { run_until, run_until_evening }
+import ../rules/lawn { Shelter }
 import ../rules/standing_orders { company_with_standing_order, overgrown_company }
 
 with test_tabs
@@ -102,4 +104,68 @@ test "the handbook explains the switch" {
   tab.click("Handbook")
   expect tab.texts(css(".handbook li"))
     .any(line => line.starts_with(label) and line.contains("$0.50 a square"))
+}
+
+// A negative sum is a tab, which is at most the 80 cents of the second day's breakfast.
+fn company_with(cash: Int, shelters: Int) -> Company {
+  var company = Company(1)
+  run_until_evening(edit company)
+  rig_cash(edit company, cash + 80)
+  run_until(edit company, 1)
+  for x in 1..shelters {
+    rig_cottage(edit company).lawn.shelters.push(Shelter { design: :box, spot: Spot { x, y: 1 } })
+  }
+
+  company
+}
+
+type Means = finger | mouse | key
+
+// These press a button as a person would, even if it's marked as disabled.
+fn press_by(tab: BrowserTab, means: Means, button: Str) {
+  match means {
+    :finger => {
+      tab.finger_down(button, 20.0, 20.0)
+      tab.finger_up()
+    }
+    :mouse => {
+      tab.point_at(button, 20.0, 20.0)
+      tab.pointer_down()
+      tab.pointer_up()
+    }
+    :key => tab.press_in(button, "enter")
+  }
+}
+
+test "a grayed shelter button says why when it's pressed, and puts nothing in hand" {
+  set_time_limit(120s)
+  no_more = "The client won't have another shelter on the lawn."
+  (cash, shelters, button, reason): (Int, Int, Text, Text) = each(
+    (1000, 1, "Buy hutch", "You need $20 more."),
+    (-50, 1, "Buy hutch", "The feed merchant has to be paid first."),
+    (7540, 3, "Buy box", no_more),
+    (100, 3, "Buy box", no_more),
+  )
+
+  company = company_with(cash, shelters)
+  tab = open_game(company: company)
+  for means in Means.all {
+    press_by(tab, means, button)
+    expect text_of(tab, ".toast").starts_with(reason)
+    expect tab.attribute(button, "aria-pressed") == "false"
+    tab.click("Dismiss")
+    wait(1s)
+    click_square(tab, 3, 3)
+    expect saved_company(tab) == company and tab.count(css(".toast")) == 0
+  }
+}
+
+test "the tip of a shelter that costs too much says so" {
+  tab = open_game(company: company_with(1000, 1))
+  for (button, tip) in [
+    ("Buy box", "Reaches up to 9 squares"),
+    ("Buy hutch", "Reaches up to 37 squares. You need $20 more."),
+  ] {
+    expect tab.attribute(button, "data-tip") == tip
+  }
 }
