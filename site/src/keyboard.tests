@@ -54,6 +54,40 @@ test "pressing a button that's marked as disabled buys nothing" {
   expect saved_company(tab) == before and tab.is_visible("You need $10 more.")
 }
 
+// Tabs through a part of the page from where the focus is, and presses each grayed button in it.
+fn expect_reasons_in(tab: BrowserTab, part: Str) {
+  grayed = "{part} [aria-disabled='true']"
+  for _ in 0..tab.count(css(grayed)) {
+    tab.press("tab")
+    for _ in 0..20 {
+      if tab.count(css("{grayed}:focus")) == 0 { tab.press("tab") }
+    }
+
+    name = tab.name_of(css("{grayed}:focus"))
+    tab.press("enter")
+    expect (name, tab.count(css(".toast"))) == (name, 1)
+    wait(6s)
+  }
+}
+
+test "every grayed button gives a reason when it's pressed" {
+  set_time_limit(120s)
+  tab = open_stuck_company()
+  before = saved_company(tab)
+  tab.focus(css("canvas"))
+  expect tab.count(css(".toolbar [aria-disabled='true']")) == 4
+  expect_reasons_in(tab, ".outdoors")
+  for desk in 1..=6 {
+    tab.click(css(".desk-tabs [role=tab]:nth-of-type({desk})"))
+    expect_reasons_in(tab, ".office")
+  }
+
+  tab.click(css(".desk-tabs [role=tab]:nth-of-type(4)"))
+  tab.click("Renewals")
+  expect_reasons_in(tab, ".renewals")
+  expect saved_company(tab) == before
+}
+
 // The cursor is a white frame, just inside the edge of its square.
 fn shows_cursor_at(tab: BrowserTab, x: Int, y: Int) -> Bool {
   wait(250ms)
