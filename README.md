@@ -13,7 +13,7 @@ It's written in Stet, whose pages are experimental. It has only been tried in Ch
 
 Press **Play**. A day takes twenty seconds, a season seven days, and you can give orders at any time. Pip, the foreman, says what's most worth doing next, and the **?** opens the handbook.
 
-- **Shelters** are bought under the canvas. Drag one to move it, or click it to pick it up or sell it. The arrow keys and Enter do the same. On a touch screen, a swipe up or down scrolls the page, and only a tap puts down the shelter in hand. A finger drags one by setting off sideways.
+- **Shelters** are bought under the canvas, where a grayed button says why when it's pressed. Drag one to move it, or click it to pick it up or sell it. The arrow keys and Enter do the same. On a touch screen, a swipe up or down scrolls the page, and only a tap puts down the shelter in hand. A finger drags one by setting off sideways.
 - **Shear** the tall patches, or switch on **Shear every morning** to have it done for you.
 - **Hire** staff who get along, and drag them between **Teams**. A pen holds four.
 - New **Clients** call as your count of squares grows.

@@ -1,10 +1,11 @@
 // What the player is holding, and what a click, a drag or a key does on the canvas.
+import widgets/toasts
 import ../art/camera { Camera, Point, center_of }
 import ../art/house
 import ../rules/gardens
 import ../rules/grass { Spot }
 import ../rules/lawn { Design, Shelter }
-import ../rules/orders { Chore }
+import ../rules/orders { Chore, Refusal }
 import ./game
 
 // A new shelter isn't paid for until it's put down, and a lifted one works from where it was.
@@ -44,8 +45,20 @@ pub fn let_go() {
 
 fn give(chore: Chore) -> ignorable Bool { game.give(:at(game.site.place, chore)) }
 
+// Why this shelter couldn't be bought, even for a square of grass that's free.
+pub fn objection(design: Design) -> Text? {
+  lawn = game.site.lawn
+  free = lawn.squares.first_where(square => lawn.has_room_at(square.spot))
+  spot = free?.spot else return Refusal.not_on_grass.explanation()
+  game.objection(:at(game.site.place, :buy_shelter(Shelter { design, spot })))
+}
+
+// A second press puts the shelter back, even if the cash for it has gone meanwhile.
 pub fn choose(design: Design) {
+  refusal = objection(design)
+  if refusal is some(reason) { toasts.show(reason, kind: :warning) }
   if @buying == design { return let_go() }
+  if refusal is not none { return }
   @grip = :buying(design)
   Window.focus("lawn")
 }

@@ -38,10 +38,12 @@ pub view Toolbar() {
 
 view ShelterButton(design: Design) {
   live is_full = game.site.lawn.shelters.size >= game.site.place.shelters
-  live is_available = not @is_full and game.company.books.can_afford(design.price)
+  live objection = hand.objection(design)
   live tip = if @is_full {
     "This client allows {game.site.place.shelters} shelters. Pick one up to sell it"
       + "{cost_of_selling(game.company)}."
+  } else if @objection is some(reason) {
+    "Reaches up to {design.squares_reached()} squares. {reason}"
   } else {
     "Reaches up to {design.squares_reached()} squares"
   }
@@ -49,9 +51,9 @@ view ShelterButton(design: Design) {
   <button
     aria-label="Buy {design.name}"
     aria-pressed={hand.buying == design}
-    aria-disabled={not @is_available}
+    aria-disabled={@objection is not none}
     data-tip={@tip}
-    on.click={if @is_available { hand.choose(design) }}
+    on.click={hand.choose(design)}
   >
     <Picture class="shelter" shapes={props.shelter(design)} frame="-58 -92 116 104"/>
     <span>{design.label}<small>{dollars(design.price)}</small></span>

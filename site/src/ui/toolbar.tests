@@ -169,3 +169,12 @@ test "the tip of a shelter that costs too much says so" {
     expect tab.attribute(button, "data-tip") == tip
   }
 }
+
+test "a shelter in hand can be put back once the cash for it has gone" {
+  tab = open_game(company: company_with(3000, 1))
+  for button in ["Buy hutch", "Winter", "Buy a bale of 10 $10"] { tab.click(button) }
+  expect tab.attribute("Buy hutch", "aria-pressed") == "true"
+  press_by(tab, :finger, "Buy hutch")
+  expect tab.is_visible("You need $10 more.")
+    and tab.attribute("Buy hutch", "aria-pressed") == "false"
+}
