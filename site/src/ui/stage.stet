@@ -91,6 +91,7 @@ fn describe(square: Square, lawn: Lawn) -> Text {
 }
 
 pub view Stage() {
+  // allow(a11y): Enter does what a click does.
   <canvas
     id="lawn"
     tabindex="0"
