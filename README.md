@@ -99,7 +99,7 @@ It's also proved that:
 
 **Where the proofs stop.** These are only tested:
 
-- That each button, switch and drag gives the right order, for the right lawn.
+- That each button, switch and drag gives the right order, for the right lawn, that scrolling gives none, and that a grayed button gives its reason. Touch has been tried only on Chromium's emulated screen.
 - Which orders are allowed and which are refused. The proofs say what an order does once it's allowed.
 - The prices of food and of each order, including what the Shear button charges, and each client's usual rate and height.
 - How many a pen holds, and the debt at which a company folds.
