@@ -12,7 +12,7 @@ import ./game
 type Grip = empty | buying(Design) | lifted(Spot)
 
 // A press that lifts a shelter may turn out to be a drag, or the first of two clicks. A finger
-// that has come up may have tapped or swiped.
+// or a pen that has come up may have tapped or swiped.
 type Press = released | lifting | plain | finger_up
 
 var grip = Grip.empty
@@ -89,7 +89,7 @@ pub fn release(event: PointerEvent) {
   follow(event)
   match replace(edit @press, Press.released) {
     :released | :finger_up => {}
-    :plain => if event.touch { @press = :finger_up } else { act() }
+    :plain => if event.touch or event.pen { @press = :finger_up } else { act() }
     :lifting => if @pointer?.spot() != @lifted?.spot {
       act()
       let_go()
