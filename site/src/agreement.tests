@@ -1,14 +1,15 @@
 // The claims are about the rules, but a page runs those as JavaScript. Here the same orders are
 // given in the browser and to the native rules, and the two companies have to stay the same.
 import test_tabs { BrowserTab, css, wait }
-import ./driver { character, click_square, famous_company, open_game, saved_company, text_of }
+import ./driver { click_square, open_game, saved_company, text_of }
 import ./rules/books { dollars }
 import ./rules/company { Company, rig_applicants }
 import ./rules/grass { Spot }
-import ./rules/helpers { run_until }
+import ./rules/helpers { character, played_to }
 import ./rules/lawn { Shelter }
 import ./rules/orders { Order, Refusal }
 import ./rules/rescue { Applicant }
+import ./rules/scenes { famous_company }
 
 with test_tabs
 
@@ -36,15 +37,9 @@ fn mirror_refusal(tab: BrowserTab, edit native: Company, order: Order, reason: R
   catch_up(tab, edit native)
 }
 
-fn company_on(day: Int) -> Company {
-  var company = famous_company(90_000)
-  run_until(edit company, day)
-  company
-}
-
 test "each chore at a lawn comes out in the browser exactly as it does in the rules" {
   set_time_limit(120s)
-  var native = company_on(12)
+  var native = played_to(famous_company(90_000), 12)
   tab = open_game(company: native)
   (near, far) = (Spot { x: 1, y: 2 }, Spot { x: 7, y: 1 })
 
@@ -87,7 +82,7 @@ test "each order from the office comes out in the browser exactly as it does in 
 
   // From the later day, the hay is bought in autumn and the last orders are given in winter.
   start = each(0, 20)
-  var native = company_on(start)
+  var native = played_to(famous_company(90_000), start)
   rig_applicants(edit native, [
     Applicant { characters: [character("Fish", :chatty), character("Chips", :shy)] },
     Applicant { characters: [character("Clive", :bossy)] },

@@ -1,12 +1,13 @@
 import json
 import test_tabs { css, open_tab, wait }
-import ./driver { character, open_game, play_until, saved_company, text_of }
+import ./driver { open_game, play_until, saved_company, text_of }
 import ./rules/books { dollars }
-import ./rules/company { Company, rig_hire }
+import ./rules/company { rig_hire }
 import ./rules/grass { Spot }
-import ./rules/helpers { run_until }
+import ./rules/helpers { character, played_to }
 import ./rules/lawn { Shelter }
 import ./rules/places { Place }
+import ./rules/scenes { famous_company }
 
 with test_tabs
 
@@ -36,8 +37,7 @@ test "a day takes twenty seconds, and Pause stops it" {
 
 // Two more lawns, one with a quarrel and a squealer at the kitchen end, and one with a lonely pig.
 fn busy_company(day: Int) -> Company {
-  var company = driver.famous_company(90_000)
-  run_until(edit company, day)
+  var company = played_to(famous_company(90_000), day)
   for place in [Place.semi, Place.bistro] {
     company.carry_out(:sign(place))
     hutch = Shelter { design: :hutch, spot: Spot { x: 1, y: 2 } }
@@ -87,7 +87,7 @@ test "a second tab takes over, and the first one pauses and follows" {
 
 test "a save that can't be read, or breaks a rule, is set aside, and the player is told" {
   notice = "The saved game couldn't be read, and has been set aside."
-  tab = open_game(company: driver.famous_company(9900))
+  tab = open_game(company: famous_company(9900))
   saved = tab.stored(:local, "company") else ""
   expect text_of(tab, "#cash") == "$99" and not tab.is_visible(notice)
   damaged: Text = each(
@@ -146,7 +146,7 @@ test "the handbook gives each of the terms" {
 }
 
 test "every part of the office fits a phone" {
-  tab = open_game(company: driver.famous_company(123_456))
+  tab = open_game(company: famous_company(123_456))
   tab.resize(375, 740)
   for desk in 1..=6 {
     tab.click(css(".desk-tabs [role=tab]:nth-of-type({desk})"))
@@ -159,6 +159,6 @@ test "every part of the office fits a phone" {
 
 test "random clicking breaks nothing" {
   set_time_limit(120s)
-  tab = open_game(company: driver.famous_company(50_000))
+  tab = open_game(company: famous_company(50_000))
   tab.run_random_steps(60)
 }

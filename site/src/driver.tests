@@ -1,9 +1,7 @@
 // What the page tests share: opening a prepared company, and letting its days go by.
 import json
 import test_tabs { BrowserTab, TestColor, becomes_true, css, open_blank_tab, open_tab }
-import ./rules/company { Company, rig_cash, rig_cottage }
-import ./rules/helpers { run_until }
-import ./rules/pigs { Character, Temper }
+import ./rules/company { Company }
 import ./ui/game { Saved }
 
 pub fn open_game(company: Company = Company(1)) -> BrowserTab { load(open_tab("/"), company) }
@@ -45,23 +43,6 @@ pub fn play_until_renewals(tab: BrowserTab) {
   tab.click("Done")
 }
 
-// A company that's famous enough for any client, and has `cash` cents.
-pub fn famous_company(cash: Int) -> Company {
-  text = json.encode(Company(1)).replace(`"reputation":0`, `"reputation":9000`)
-  var company = json.try_decode<Company>(text) else panic("only the reputation was changed")
-  rig_cash(edit company, cash)
-  company
-}
-
-// With no cash and no shelter, it folds in its first autumn.
-pub fn folded_company() -> Company {
-  var company = Company(1)
-  rig_cash(edit company, 0)
-  rig_cottage(edit company).lawn.shelters.clear()
-  run_until(edit company, 28)
-  company
-}
-
 // Where a point of Rose Cottage's garden is on the canvas, in squares from its top left corner. The
 // canvas shows 12.6 squares across, of which 3.2 are to the left of the grass and 1.1375 above it.
 fn on_canvas(tab: BrowserTab, x: F64, y: F64) -> (F64, F64) {
@@ -100,5 +81,3 @@ pub fn color_at(tab: BrowserTab, x: F64, y: F64) -> TestColor {
   (left, top) = on_canvas(tab, x, y)
   tab.color_at(css("canvas"), left, top)
 }
-
-pub fn character(name: Str, temper: Temper) -> Character { Character { name, temper, coat: 2 } }

@@ -1,19 +1,15 @@
 // What someone with only a keyboard can find out.
 import test_tabs { BrowserTab, css, role, wait }
-import ./driver { color_at, famous_company, open_game, saved_company }
-import ./rules/company { rig_cottage }
-import ./rules/grass { Spot }
-import ./rules/lawn { Shelter }
+import ./driver { color_at, open_game, saved_company }
+import ./rules/helpers { add_boxes }
+import ./rules/scenes { famous_company }
 
 with test_tabs
 
 // It has no cash and no room for another shelter, so whatever costs money is refused.
 fn open_stuck_company() -> BrowserTab {
   var company = famous_company(0)
-  for x in 1..=2 {
-    rig_cottage(edit company).lawn.shelters.push(Shelter { design: :box, spot: Spot { x, y: 1 } })
-  }
-
+  add_boxes(edit company, 2)
   open_game(company: company)
 }
 

@@ -1,14 +1,12 @@
 import ../rules/company { rig_hire }
 import ../rules/gardens
-import ../rules/pigs { Character }
+import ../rules/helpers { character }
 import ./camera { Camera }
 
 test "a crowd of any size at the fridge is all in view, with nobody over another's face" {
   var company = Company(1)
   company.carry_out(:post(0, :shed))
-  for _ in 0..each(0..=58) {
-    rig_hire(edit company, [Character { name: "", temper: :mellow, coat: 0 }], :shed)
-  }
+  for _ in 0..each(0..=58) { rig_hire(edit company, [character("", :mellow)], :shed) }
 
   company.carry_out(:at(:shed, :open_fridge))
   for _ in 0..5 { company.advance() }

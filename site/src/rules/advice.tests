@@ -1,13 +1,12 @@
-import json
 import ./company {
-  rig_cash, rig_client, rig_cottage, rig_hire, rig_loft, rig_morning, rig_owed, rig_site,
+  rig_cash, rig_client, rig_cottage, rig_fame, rig_hire, rig_loft, rig_owed, rig_site,
 }
-import ./contracts { Contract, count_evenings, renewed_company }
-import ./helpers { run_until, run_until_evening }
+import ./contracts { Contract }
+import ./grass
+import ./helpers { character, count_evenings, run_until, run_until_evening }
 import ./lawn { Shelter }
 import ./orders { Order }
-import ./pigs { Character }
-import ./grass
+import ./scenes { company_skipped_to, renewed_company }
 
 test "the foreman's advice follows a new company through its first troubles" {
   var company = Company(1)
@@ -19,10 +18,10 @@ test "the foreman's advice follows a new company through its first troubles" {
     .push(Shelter { design: :hutch, spot: grass.Spot { x: 2, y: 2 } })
   expect advice(company).starts_with("Rose Cottage is a lot of lawn for 2.")
 
-  rig_hire(edit company, [Character { name: "Fern", temper: :shy, coat: 0 }], :cottage)
+  rig_hire(edit company, [character("Fern", :shy)], :cottage)
   expect advice(company).starts_with("Fern has no friend at Rose Cottage")
 
-  rig_hire(edit company, [Character { name: "Maud", temper: :mellow, coat: 0 }], :cottage)
+  rig_hire(edit company, [character("Maud", :mellow)], :cottage)
   expect advice(company).starts_with("There's a quarrel at Rose Cottage")
 
   company.carry_out(:post(2, :shed))
@@ -51,12 +50,10 @@ test "in midsummer, hay is mentioned when there's nothing else to say" {
   var company = Company(1)
   rig_cottage(edit company).lawn.shelters
     .push(Shelter { design: :hutch, spot: grass.Spot { x: 2, y: 2 } })
-  rig_hire(edit company, [Character { name: "Maud", temper: :mellow, coat: 0 }], :cottage)
+  rig_hire(edit company, [character("Maud", :mellow)], :cottage)
   run_until(edit company, 9)
   expect advice(company) == "Number 14 would like a word. See Clients."
-  company = json.decode<Company>(
-    json.encode(company).replace(`"reputation":` + "{company.reputation}", `"reputation":0`)
-  )
+  rig_fame(edit company, reputation: 0)
   expect advice(company).starts_with("Hay is never cheaper")
   company.carry_out(:buy_hay(3))
   expect advice(company).starts_with("All is well")
@@ -98,23 +95,14 @@ test "the warning begins with a client who could be lost, and leaves out a seaso
   )
 }
 
-// The two founders, with their igloo and an empty loft.
-pub fn company_with(day: Int, cash: Int) -> Company {
-  var company = Company(1)
-  rig_cash(edit company, 1_000_000)
-  rig_morning(edit company, day)
-  rig_cash(edit company, cash)
-  company
-}
-
 const sell_the_igloo: Order = :at(:cottage, :sell_shelter(grass.Spot { x: 5, y: 3 }))
 
 test "in winter he gives the shortfall, and says if it will fold us" {
-  expect advice(company_with(23, 8280)).starts_with("Nothing to do but eat.")
-  expect advice(company_with(23, 4280))
+  expect advice(company_skipped_to(23, 8280)).starts_with("Nothing to do but eat.")
+  expect advice(company_skipped_to(23, 4280))
     == "We're $40 short of the winter bill. Shelters can be sold."
 
-  var company = company_with(23, 4279)
+  var company = company_skipped_to(23, 4279)
   expect advice(company)
     == "We're $40.01 short of the winter bill. As things stand, we will fold. Shelters can be sold."
   company.carry_out(sell_the_igloo)
@@ -122,7 +110,7 @@ test "in winter he gives the shortfall, and says if it will fold us" {
 }
 
 test "with a tab and no shelter, he doesn't suggest selling one" {
-  var company = company_with(22, 780)
+  var company = company_skipped_to(22, 780)
   company.carry_out(sell_the_igloo)
   run_until(edit company, 23)
   expect advice(company) == "We owe $5.20 for food, and can't buy anything else. Past $40, we fold."
@@ -131,7 +119,7 @@ test "with a tab and no shelter, he doesn't suggest selling one" {
 test "in autumn he gives the shortfall as well as stopped work and a client who's behind" {
   idle = "Nobody is working at Rose Cottage. Hire a pair, or send one over."
   short = "We're $102.80 short of the winter bill."
-  var company = company_with(15, 4000)
+  var company = company_skipped_to(15, 4000)
   company.carry_out(:post(0, :shed))
   rig_cottage(edit company).contract.count = 13
   expect advice(company).starts_with("{idle} {short}")
@@ -158,12 +146,10 @@ data Plight {
 
 // Seasons are counted from the first spring, which is 0.
 fn Plight.company_in(self, season: Int) -> Company {
-  var company = company_with(7 * season + @weekday, 1_000_000)
+  var company = company_skipped_to(7 * season + @weekday, 1_000_000)
   rig_site(edit company, Site(:semi, company.day()))
-  rig_hire(edit company, List.filled(2, Character { name: "Ivy", temper: :mellow, coat: 0 }), :semi)
-  for _ in 0..@hired {
-    rig_hire(edit company, [Character { name: "Maud", temper: :mellow, coat: 0 }], :shed)
-  }
+  rig_hire(edit company, List.filled(2, character("Ivy", :mellow)), :semi)
+  for _ in 0..@hired { rig_hire(edit company, [character("Maud", :mellow)], :shed) }
 
   if @is_idle { company.carry_out(:post(0, :shed)) }
   if not @has_igloo { company.carry_out(sell_the_igloo) }
@@ -208,7 +194,7 @@ test "in any winter, what he says of each day is borne out" (plight: Plight) {
 }
 
 fn advice_with_hay(day: Int, cash: Int, loft: Size) -> Text {
-  var company = company_with(day, cash)
+  var company = company_skipped_to(day, cash)
   rig_cottage(edit company).contract.count = 91
   rig_loft(edit company, loft)
   advice(company)
@@ -245,9 +231,9 @@ test "in any season, taking his advice on hay leaves more for winter" (plight: P
 }
 
 test "a bale that would save just what it costs isn't suggested" {
-  var company = company_with(7, 4000)
+  var company = company_skipped_to(7, 4000)
   for _ in 0..2 {
-    rig_hire(edit company, List.filled(2, Character { name: "Ivy", temper: :shy, coat: 0 }), :shed)
+    rig_hire(edit company, List.filled(2, character("Ivy", :shy)), :shed)
   }
 
   // Six staff need 48 helpings, of which the last six are the thaw's, at $1 each.

@@ -1,4 +1,4 @@
-import ./helpers { run_until, run_until_evening }
+import ./helpers { character, run_until, run_until_evening }
 import ./pigs { Temper }
 import ./site { Inspection }
 
@@ -7,7 +7,8 @@ pub fn rig_cash(edit company: Company, cash: Int) { company.books.spend(company.
 
 pub fn rig_owed(edit company: Company, refund: Int) { company.books.owe(refund) }
 
-pub fn rig_fame(edit company: Company) { company.reputation = 9000 }
+// The usual figure is enough for any client.
+pub fn rig_fame(edit company: Company, reputation: Int = 9000) { company.reputation = reputation }
 
 pub fn rig_loft(edit company: Company, helpings: Size) { company.loft = helpings }
 
@@ -32,7 +33,7 @@ pub fn rig_client(company: Company, place: Place) -> edit Site {
   company.sites[company.sites.find_where(site => site.place == place) else panic("not a client")]
 }
 
-fn heights(company: Company) -> List<Int> {
+fn cottage_heights(company: Company) -> List<Int> {
   company.sites[1].lawn.squares.map(square => Int(square.height))
 }
 
@@ -42,14 +43,14 @@ test "the client pays 60 cents for each square at 3 cm, once, in the evening" (s
   expect company.books.cash == 6000
 
   company.advance()
-  squares = heights(company).count(height => height == 3)
+  squares = cottage_heights(company).count(height => height == 3)
   expect squares >= 10 and company.reputation == squares
   expect company.sites[1].inspection == Inspection { day: 0, squares, fee: squares * 60 }
 
-  at_inspection = heights(company)
+  at_inspection = cottage_heights(company)
   for _ in 0..15 { company.advance() }
   expect company.day() == 0 and company.books.cash == 6000 + squares * 60
-  expect heights(company) == at_inspection
+  expect cottage_heights(company) == at_inspection
 }
 
 test "those who grazed need only cucumber, and those who didn't need hay too" {
@@ -92,7 +93,7 @@ test "on any evening from the last of autumn, the bill is what the rest of winte
   rig_cash(edit company, 100_000)
   for _ in 0..20 { company.begin_next_day() }
   for at, temper in singles {
-    company.hire([Character { name: "", temper, coat: 0 }], if at < 2 { :cottage } else { :shed })
+    company.hire([character("", temper)], if at < 2 { :cottage } else { :shed })
   }
 
   company.loft = loft / 4

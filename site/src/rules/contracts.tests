@@ -1,44 +1,10 @@
 // Contracts, as a whole company lives through them.
-import json
-import ./company { Company, rig_cash, rig_client, rig_cottage, rig_fame, rig_hire, rig_owed }
+import ./company { Company, rig_cash, rig_client, rig_cottage, rig_hire, rig_owed }
 import ./gardens
-import ./grass { Spot }
-import ./helpers { run_until, run_until_evening }
-import ./lawn { Shelter }
+import ./helpers { character, count_evenings, please_until, run_until, run_until_evening }
 import ./orders { Refusal }
-import ./pigs { Character }
+import ./scenes { company_losing_its_client, idle_company, renewed_company }
 import ./site { Site }
-
-// Everyone has heard of it, and it can afford anything. Its founders are in the shed, so that no
-// grass is eaten but what a test says.
-fn idle_company() -> Company {
-  var company = Company(1)
-  company.carry_out(:post(0, :shed))
-  rig_cash(edit company, 1_000_000)
-  rig_fame(edit company)
-  company
-}
-
-// Plays a day for each count, on which Rose Cottage has just that many squares right, and stops on
-// the last evening.
-pub fn count_evenings(edit company: Company, counts: [Int]) {
-  for count in counts {
-    if company.is_evening() { run_until(edit company, company.day() + 1) }
-    for at, edit square in rig_cottage(edit company).lawn.squares {
-      square.height = if at < count { 3 } else { 8 }
-    }
-
-    run_until_evening(edit company)
-  }
-}
-
-// Keeps Rose Cottage perfect until the morning of `day`.
-fn please_until(edit company: Company, day: Int) {
-  while company.day() < day {
-    if company.season() != :winter { count_evenings(edit company, [43]) }
-    run_until(edit company, company.day() + 1)
-  }
-}
 
 fn contract(company: Company, place: Place) -> Contract {
   company.site(place)?.contract else panic("{place.title} isn't a client")
@@ -107,15 +73,6 @@ test "a client who is signed in winter is on Trial until the next" {
   expect contract(company, :semi).terms == :trial
   please_until(edit company, 49)
   company.carry_out(:at(:semi, :renew(:smart)))
-}
-
-// Rose Cottage is on these terms, on the morning of Spring 1, year 2.
-pub fn renewed_company(terms: Terms) -> Company {
-  var company = idle_company()
-  please_until(edit company, 21)
-  company.carry_out(:at(:cottage, :renew(terms)))
-  run_until(edit company, 28)
-  company
 }
 
 test "a promise is kept by the season's total, and each missing square is refunded" {
@@ -261,30 +218,6 @@ test "a client who is given up in winter, on any terms, can be signed again in s
   expect_return_on(edit company, place, 35)
 }
 
-// It's the last evening of spring, and Rose Cottage, the only client, has just complained again.
-// It has two pairs, a single, two pens, a hutch and an igloo.
-pub fn company_losing_its_client() -> Company {
-  var company = renewed_company(:immaculate)
-  rig_cottage(edit company).contract.standing = :complaining
-  count_evenings(edit company, [0; 6])
-  run_until(edit company, 34)
-  company.carry_out(:at(:cottage, :buy_pen))
-  hutch = Shelter { design: :hutch, spot: Spot { x: 2, y: 2 } }
-  company.carry_out(:at(:cottage, :buy_shelter(hutch)))
-  company.carry_out(:at(:cottage, :shear))
-  company.carry_out(:post(0, :cottage))
-  for size in [2, 1] {
-    rig_hire(
-      edit company,
-      List.filled(size, Character { name: "Maud", temper: :mellow, coat: 3 }),
-      :cottage,
-    )
-  }
-
-  run_until_evening(edit company)
-  company
-}
-
 test "a lost lawn's team is in the shed and fed next morning, and its shelters are sold" {
   var company = company_losing_its_client()
   before = company
@@ -317,10 +250,10 @@ test "several clients can leave in one night, and the others keep their teams" {
   var company = idle_company()
   for place in [Place.semi, Place.students, Place.vicarage] {
     company.carry_out(:sign(place))
-    rig_hire(edit company, [Character { name: "Maud", temper: :mellow, coat: 3 }], place)
+    rig_hire(edit company, [character("Maud", :mellow)], place)
   }
 
-  rig_hire(edit company, [Character { name: "Clive", temper: :bossy, coat: 3 }], :cottage)
+  rig_hire(edit company, [character("Clive", :bossy)], :cottage)
   please_until(edit company, 21)
   expect company.sites.map(site => site.place) == [:shed, :cottage]
   expect company.staff.pigs.map(pig => pig.posting) == [:shed, :shed, :shed, :shed, :shed, :cottage]
@@ -335,7 +268,7 @@ test "the largest company can lose every client at once, and keeps its staff and
       company.carry_out(:at(place, :buy_pen))
     }
 
-    rig_hire(edit company, List.filled(2, Character { name: "", temper: :shy, coat: 0 }), place)
+    rig_hire(edit company, List.filled(2, character("", :shy)), place)
   }
 
   rig_cottage(edit company).lawn.shelters.clear()

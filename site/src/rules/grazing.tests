@@ -1,7 +1,7 @@
-import ./gardens
 import ./grass { Square }
+import ./helpers { character }
 import ./lawn { Design, Shelter }
-import ./pigs { Character, Temper }
+import ./pigs { Temper }
 import ./places { Place }
 import ./staff { Staff }
 
@@ -13,7 +13,7 @@ const cottage = gardens.garden(:cottage)
 fn scene(households: List<List<Temper>>, hutch: Spot = Spot { x: 5, y: 2 }) -> Scene {
   var staff = Staff()
   for tempers in households {
-    staff.hire(tempers.map(temper => Character { name: "", temper, coat: 0 }), :cottage, 0)
+    staff.hire(tempers.map(temper => character("", temper)), :cottage, 0)
   }
 
   shelters: List<Shelter> = [Shelter { design: :hutch, spot: hutch }]

@@ -3,8 +3,7 @@ import json
 import ./advice { advice }
 import ./company { Company, rig_hire }
 import ./contracts { Contract }
-import ./helpers { run_until, run_until_evening }
-import ./pigs { Character }
+import ./helpers { character, run_until, run_until_evening }
 import ./orders { Order }
 
 const no_standing_order = `,"shears_every_morning":false,"sheared_this_morning":0`
@@ -121,7 +120,7 @@ test "a save with any one number changed is refused, or else can be played" {
 
 test "a save that puts five in a pen for four is refused" {
   var company = Company(1)
-  rig_hire(edit company, List.filled(3, Character { name: "", temper: :shy, coat: 0 }), :shed)
+  rig_hire(edit company, List.filled(3, character("", :shy)), :shed)
   saved = json.encode(company)
   expect json.try_decode<Company>(saved) == company
   expect json.try_decode<Company>(saved.replace(`"posting":"shed"`, `"posting":"cottage"`)) is none

@@ -1,11 +1,13 @@
+import ./helpers { character }
 import ./pigs { Mood, Temper }
-
-fn character(temper: Temper) -> Character { Character { name: temper.label, temper, coat: 0 } }
 
 // Hires one household for each list, and returns everyone's mood when they're put together.
 fn moods(households: List<List<Temper>>) -> List<Mood> {
   var staff = Staff()
-  for tempers in households { staff.hire(tempers.map(it => character(it)), :cottage, 0) }
+  for tempers in households {
+    staff.hire(tempers.map(it => character("", it)), :cottage, 0)
+  }
+
   staff.pigs.map(pig => pig.mood_in(staff.pigs))
 }
 
@@ -27,8 +29,8 @@ test "a rival on the team upsets just the two who quarrel" {
 
 test "posting a household moves both companions and nobody else" {
   var staff = Staff()
-  staff.hire([character(:shy)], :shed, 0)
-  staff.hire([character(:bossy), character(:chatty)], :shed, 0)
+  staff.hire([character("", :shy)], :shed, 0)
+  staff.hire([character("", :bossy), character("", :chatty)], :shed, 0)
   staff.post(1, :semi)
   expect staff.team(:semi).map(pig => pig.id) == [1, 2]
   expect staff.team(:shed).map(pig => pig.id) == [0]
@@ -36,7 +38,7 @@ test "posting a household moves both companions and nobody else" {
 
 test "a saved roster that parts two companions is refused" {
   var staff = Staff()
-  staff.hire([character(:bossy), character(:chatty)], :semi, 0)
+  staff.hire([character("", :bossy), character("", :chatty)], :semi, 0)
   saved = json.encode(staff)
   expect json.try_decode<Staff>(saved) == staff
 

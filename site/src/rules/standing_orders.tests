@@ -2,15 +2,14 @@
 import json
 import ./company { Company, rig_cash, rig_client, rig_cottage, rig_fame, rig_morning, rig_owed }
 import ./grass { Spot }
-import ./helpers { run_until, run_until_evening }
+import ./helpers { make_tall, row, run_until, run_until_evening, set_standing_order }
 import ./lawn { Shelter }
 import ./orders { Refusal }
 import ./places { Place }
-import ./site { Site }
-
-pub fn switch(edit company: Company, place: Place, is_on: Bool) {
-  company.carry_out(:at(place, :shear_every_morning(is_on)))
+import ./scenes {
+  company_with_standing_order, far_from_the_igloo, near_the_igloo, overgrown_company,
 }
+import ./site { Site }
 
 test "the switch starts off, is free in any season, and changes nothing else" {
   var company = Company(1)
@@ -19,10 +18,10 @@ test "the switch starts off, is free in any season, and changes nothing else" {
   before = company
   expect not company.sites[1].shears_every_morning
 
-  switch(edit company, :cottage, true)
+  set_standing_order(edit company, :cottage, true)
   expect company.sites[1].shears_every_morning and company.sites[1].lawn == before.sites[1].lawn
   expect json.try_decode<Company>(json.encode(company)) == company
-  switch(edit company, :cottage, false)
+  set_standing_order(edit company, :cottage, false)
   expect company == before
 }
 
@@ -30,31 +29,20 @@ test "the switch works while there's food on the tab" {
   var company = Company(1)
   rig_cash(edit company, 0)
   rig_morning(edit company, 1)
-  switch(edit company, :cottage, true)
+  set_standing_order(edit company, :cottage, true)
   expect company.sites[1].shears_every_morning and company.books.cash == -280
 }
 
 test "only a client's lawn has a switch" {
   var company = Company(1)
-  expect switch(edit company, each(Place.shed, Place.semi), true) fails Refusal.unavailable
+  expect set_standing_order(
+    edit company,
+    each(Place.shed, Place.semi),
+    true,
+  ) fails Refusal.unavailable
 }
 
-// These squares are tall, and no other will be after a night's growth.
-fn rig_tall(edit site: Site, spots: [Spot]) {
-  for edit square in site.lawn.squares {
-    square.height = if spots.has(square.spot) { 8 } else { 4 }
-  }
-}
-
-fn row(y: Int, from: Int, to: Int) -> List<Spot> {
-  List.filled_by(to - from + 1, at => Spot { x: from + at, y })
-}
-
-// The igloo at Rose Cottage reaches the first of these rows, and not the second.
-const near: List<Spot> = row(3, 3, 7)
-const far: List<Spot> = row(1, 0, 2)
-
-fn heights(company: Company, spots: [Spot]) -> List<Int> {
+fn heights_at(company: Company, spots: [Spot]) -> List<Int> {
   spots.filter_map(spot => company.sites[1].lawn.square_at(spot)).map(it => Int(it.height))
 }
 
@@ -62,23 +50,12 @@ fn sheared(company: Company) -> List<Int> {
   company.clients().map(site => Int(site.sheared_this_morning))
 }
 
-// It's the evening of Spring 5, and there's $100. Rose Cottage's switch is on, both staff have
-// grazed, and five squares are tall within reach and three beyond it.
-pub fn company_with_standing_order() -> Company {
-  var company = Company(1)
-  run_until(edit company, 4)
-  switch(edit company, :cottage, true)
-  run_until_evening(edit company)
-  rig_tall(edit rig_cottage(edit company), near + far)
-  rig_cash(edit company, 10_000)
-  company
-}
-
 test "the day opens with the tall squares in reach at 6 cm, and paid for on that day's page" {
   var company = company_with_standing_order()
   yesterday = company.books.today
   run_until(edit company, 5)
-  expect heights(company, near) == [6; 5] and heights(company, far) == [8; 3]
+  expect heights_at(company, near_the_igloo) == [6; 5]
+    and heights_at(company, far_from_the_igloo) == [8; 3]
   expect company.books.cash == 9670 and sheared(company) == [5]
   expect (company.books.today.food, company.books.today.purchases) == (80, 250)
   expect company.books.past[4] == yesterday
@@ -87,13 +64,13 @@ test "the day opens with the tall squares in reach at 6 cm, and paid for on that
 test "a square is sheared if the night makes it tall, and left if it makes it 7 cm" {
   (height, morning, cost) = each((7, 6, 50), (6, 7, 0))
   var company = company_with_standing_order()
-  rig_tall(edit rig_cottage(edit company), far)
+  make_tall(edit rig_cottage(edit company), far_from_the_igloo)
   for edit square in rig_cottage(edit company).lawn.squares {
-    if square.spot == near[0] { (square.height, square.sprout) = (height, 99) }
+    if square.spot == near_the_igloo[0] { (square.height, square.sprout) = (height, 99) }
   }
 
   run_until(edit company, 5)
-  expect heights(company, near[..1]) == [morning] and company.books.cash == 9920 - cost
+  expect heights_at(company, near_the_igloo[..1]) == [morning] and company.books.cash == 9920 - cost
   expect sheared(company) == [cost / 50]
 }
 
@@ -102,7 +79,7 @@ test "a square is sheared if the night makes it tall, and left if it makes it 7 
 fn company_with_three_lawns() -> Company {
   var company = company_with_standing_order()
   rig_fame(edit company)
-  rig_tall(edit rig_cottage(edit company), near[..4])
+  make_tall(edit rig_cottage(edit company), near_the_igloo[..4])
   for (place, spots) in [
     (Place.semi, row(3, 2, 7)),
     (Place.students, row(3, 2, 7) + row(2, 4, 6)),
@@ -111,10 +88,10 @@ fn company_with_three_lawns() -> Company {
     rig_cash(edit company, 5000)
     company.carry_out(:sign(place))
     company.carry_out(:at(place, :buy_shelter(hutch)))
-    rig_tall(edit rig_client(edit company, place), spots)
+    make_tall(edit rig_client(edit company, place), spots)
   }
 
-  switch(edit company, :students, true)
+  set_standing_order(edit company, :students, true)
   rig_cash(edit company, 10_000)
   company
 }
@@ -134,14 +111,14 @@ test "turning the switch on cuts nothing that day, and only the evening's settin
   is_left_on = each(false, true)
   var company = Company(1)
   for _ in 0..50 { company.advance() }
-  rig_tall(edit rig_cottage(edit company), near)
-  switch(edit company, :cottage, true)
+  make_tall(edit rig_cottage(edit company), near_the_igloo)
+  set_standing_order(edit company, :cottage, true)
   run_until_evening(edit company)
-  expect heights(company, near) == [8; 5] and company.books.today.purchases == 0
+  expect heights_at(company, near_the_igloo) == [8; 5] and company.books.today.purchases == 0
 
-  switch(edit company, :cottage, is_left_on)
+  set_standing_order(edit company, :cottage, is_left_on)
   run_until(edit company, 1)
-  expect heights(company, near) == [if is_left_on { 6 } else { 8 }; 5]
+  expect heights_at(company, near_the_igloo) == [if is_left_on { 6 } else { 8 }; 5]
   expect company.books.today.purchases == (if is_left_on { 250 } else { 0 })
 }
 
@@ -150,8 +127,8 @@ test "squares that come into reach wait for the next morning, or for the button"
   var company = company_with_standing_order()
   run_until(edit company, 5)
   company = json.decode<Company>(json.encode(company))
-  company.carry_out(:at(:cottage, :move_shelter(Spot { x: 5, y: 3 }, far[1])))
-  for is_on in [false, true] { switch(edit company, :cottage, is_on) }
+  company.carry_out(:at(:cottage, :move_shelter(Spot { x: 5, y: 3 }, far_from_the_igloo[1])))
+  for is_on in [false, true] { set_standing_order(edit company, :cottage, is_on) }
   if is_pressed { company.carry_out(:at(:cottage, :shear)) }
   expect company.books.cash == (if is_pressed { 9520 } else { 9670 })
   run_until_evening(edit company)
@@ -171,7 +148,7 @@ test "the switch lasts through winter and new terms, costs nothing there, and wo
     company.carry_out(:at(:students, :buy_shelter(Shelter { design: :hutch, spot })))
   }
 
-  switch(edit company, :students, true)
+  set_standing_order(edit company, :students, true)
   run_until(edit company, 21)
   company.carry_out(:at(:students, :renew(:smart)))
   run_until(edit company, 28)
@@ -188,9 +165,9 @@ test "a lost client's lawn isn't sheared, and its next contract starts with the 
   rig_cash(edit company, 100_000)
   rig_morning(edit company, 13)
   rig_cottage(edit company).contract.standing = :complaining
-  switch(edit company, :cottage, true)
+  set_standing_order(edit company, :cottage, true)
   run_until_evening(edit company)
-  rig_tall(edit rig_cottage(edit company), near)
+  make_tall(edit rig_cottage(edit company), near_the_igloo)
   rig_cash(edit company, 10_000)
   run_until(edit company, 14)
   expect company.clients().is_empty() and company.books.today.purchases == 0
@@ -221,7 +198,7 @@ test "a lawn that couldn't be paid for waits until the next morning, whatever co
   run_until(edit company, 5)
   rig_cash(edit company, 10_000)
   run_until_evening(edit company)
-  expect heights(company, near) == [8; 5]
+  expect heights_at(company, near_the_igloo) == [8; 5]
   run_until(edit company, 6)
   expect sheared(company) == [5]
 }
@@ -230,30 +207,12 @@ test "when cash is short the older client goes first, and one that's left holds 
   (spare, squares): (Int, List<Int>) =
     each((750, [5, 6, 4]), (749, [5, 6, 0]), (549, [5, 0, 4]), (249, [0, 0, 4]), (199, [0, 0, 0]))
   var company = company_with_three_lawns()
-  switch(edit company, :semi, true)
-  rig_tall(edit rig_cottage(edit company), near)
-  rig_tall(edit rig_client(edit company, :students), near[..4])
+  set_standing_order(edit company, :semi, true)
+  make_tall(edit rig_cottage(edit company), near_the_igloo)
+  make_tall(edit rig_client(edit company, :students), near_the_igloo[..4])
   rig_cash(edit company, 80 + spare)
   run_until(edit company, 5)
   expect sheared(company) == squares and company.books.cash == spare - 50 * squares.sum()
-}
-
-// It's the evening of Spring 5, with all eight clients. Each has as many hutches as it allows, and
-// grass of every height from 5 cm up.
-pub fn overgrown_company() -> Company {
-  var company = company_with_standing_order()
-  rig_fame(edit company)
-  rig_cash(edit company, 1_000_000)
-  for place in Place.all[2..] { company.carry_out(:sign(place)) }
-  for place in Place.all[1..] {
-    edit lawn = rig_client(edit company, place).lawn
-    for at, edit square in lawn.squares { square.height = 5 + at % 4 }
-    lawn.shelters = List.filled_by(place.shelters, at => {
-      Shelter { design: :hutch, spot: lawn.squares[10 + at * 13].spot }
-    })
-  }
-
-  company
 }
 
 test "a morning comes out as if the button had been pressed at each lawn that's switched on" (
@@ -265,8 +224,8 @@ test "a morning comes out as if the button had been pressed at each lawn that's 
   rig_cash(edit by_hand, cash / 8)
   rig_owed(edit by_hand, owed)
   var by_order = copy by_hand
-  switch(edit by_hand, :cottage, false)
-  for at, place in Place.all[1..] { switch(edit by_order, place, switches[at]) }
+  set_standing_order(edit by_hand, :cottage, false)
+  for at, place in Place.all[1..] { set_standing_order(edit by_order, place, switches[at]) }
   run_until(edit by_hand, 5)
   run_until(edit by_order, 5)
 
@@ -283,7 +242,7 @@ test "a morning comes out as if the button had been pressed at each lawn that's 
 test "the largest morning there can be shears every square in reach at all eight lawns" {
   var company = overgrown_company()
   for place in Place.all[1..] {
-    switch(edit company, place, true)
+    set_standing_order(edit company, place, true)
     for edit square in rig_client(edit company, place).lawn.squares { square.height = 8 }
   }
 

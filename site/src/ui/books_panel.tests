@@ -1,7 +1,7 @@
 import test_tabs { css }
 import ../driver { open_game, text_of }
 import ../rules/company { Company, rig_cash, rig_cottage, rig_owed }
-import ../rules/helpers { run_until, run_until_evening }
+import ../rules/helpers { played_to, run_until, run_until_evening }
 
 with test_tabs
 
@@ -36,8 +36,7 @@ test "the books list each day, newest first, and the chart shows the same cash" 
 }
 
 test "refunds have a column of their own, and the books say what's still owed" {
-  var company = Company(1)
-  run_until(edit company, 13)
+  var company = played_to(Company(1), 13)
   run_until_evening(edit company)
   rig_cash(edit company, 5000)
   rig_owed(edit company, 8330)

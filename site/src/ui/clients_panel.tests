@@ -1,9 +1,9 @@
 import test_tabs { css, wait }
-import ../driver { famous_company, open_game, text_of }
+import ../driver { open_game, text_of }
 import ../rules/company { Company }
-import ../rules/contracts { company_losing_its_client }
-import ../rules/helpers { run_until }
+import ../rules/helpers { played_to, run_until }
 import ../rules/saves
+import ../rules/scenes { company_losing_its_client, famous_company }
 
 with test_tabs
 
@@ -50,8 +50,7 @@ test "a client's call is announced once, on the evening that they hear of the co
 
 test "a former client is listed with a date, and from that day is an offer again" {
   day = each(41, 42)
-  var company = company_losing_its_client()
-  run_until(edit company, day)
+  var company = played_to(company_losing_its_client(), day)
   tab = open_game(company: company)
   tab.click(css(".news"))
   expect tab.is_visible("You have no clients.")

@@ -1,25 +1,14 @@
 import json
 import test_tabs { BrowserTab, css, wait }
-import ../driver {
-  famous_company, open_game, play_until, play_until_renewals, saved_company, text_of,
-}
-import ../rules/company { Company, rig_cash, rig_site }
-import ../rules/helpers { run_until, run_until_evening }
-import ../rules/site { Site }
+import ../driver { open_game, play_until, play_until_renewals, saved_company, text_of }
+import ../rules/helpers { run_until }
+import ../rules/scenes { company_about_to_win, company_on_the_eve_of }
 
 with test_tabs
 
-fn on_the_eve_of(morning: Int, cash: Int) -> Company {
-  var company = famous_company(100_000)
-  run_until(edit company, morning - 1)
-  run_until_evening(edit company)
-  rig_cash(edit company, cash)
-  company
-}
-
 // Three winter breakfasts at $20 leave a penniless company owing too much.
 fn fold() -> BrowserTab {
-  tab = open_game(company: on_the_eve_of(21, 0))
+  tab = open_game(company: company_on_the_eve_of(21, 0))
   play_until_renewals(tab)
   tab.click("8×")
   wait(3s)
@@ -59,12 +48,12 @@ test "in the first year, going back to spring replays the same game" {
 
 test "in a later year, going back to spring restores that year's first morning" {
   set_time_limit(120s)
-  tab = open_game(company: on_the_eve_of(28, 1000))
+  tab = open_game(company: company_on_the_eve_of(28, 1000))
   play_until(tab, "Spring 1, year 2")
 
   // Another tab plays on until the company folds, and keeps the same spring.
   saved = json.try_decode<game.Saved>(tab.stored(:local, "company") else "") else panic("no save")
-  var doomed = on_the_eve_of(49, 0)
+  var doomed = company_on_the_eve_of(49, 0)
   run_until(edit doomed, 56)
   tab.store(:local, "company", json.encode(game.Saved { ..saved, company: doomed }))
   tab.click("Go back to last spring")
@@ -72,7 +61,7 @@ test "in a later year, going back to spring restores that year's first morning" 
 }
 
 test "the view follows the staff into the shed when winter comes" {
-  tab = open_game(company: on_the_eve_of(21, 50_000))
+  tab = open_game(company: company_on_the_eve_of(21, 50_000))
   play_until_renewals(tab)
   expect text_of(tab, "#date") == "Winter 1, year 1"
   expect text_of(tab, ".desk h2") == "The Shed" and text_of(tab, ".crew strong") == "Pip|Wheek"
@@ -80,13 +69,7 @@ test "the view follows the staff into the shed when winter comes" {
 }
 
 pub fn win_the_warrant() -> BrowserTab {
-  var company = famous_company(6000), palace = Site(:palace, 0)
-  for edit square in palace.lawn.squares {
-    (square.plant, square.height, square.sprout) = (:fescue, 3, 0)
-  }
-
-  rig_site(edit company, palace)
-  tab = open_game(company: company)
+  tab = open_game(company: company_about_to_win())
   tab.click("8×")
   wait(3s)
   tab

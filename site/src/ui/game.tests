@@ -1,18 +1,12 @@
 // Saving and replacing the game, when the storage is shared with other tabs or can't be relied on.
-import json
 import test_tabs { BrowserTab, open_tab, wait }
-import ../driver { click_square, folded_company, open_game, play_until, saved_company, text_of }
+import ../driver { click_square, open_game, play_until, saved_company, text_of }
 import ../rules/company { rig_cash }
-import ../rules/helpers { run_until }
+import ../rules/helpers { played_to, run_until }
+import ../rules/scenes { folded_company }
 import ./endings { win_the_warrant }
 
 with test_tabs
-
-fn company_on(day: Int) -> Company {
-  var played = Company(1)
-  run_until(edit played, day)
-  played
-}
 
 // A tab that's frozen, or in the back/forward cache, may never hear of another tab's save.
 fn save_unheard(tab: BrowserTab, newer: Company) {
@@ -21,7 +15,7 @@ fn save_unheard(tab: BrowserTab, newer: Company) {
 
 test "Play in a tab that missed a save takes up the newer game" {
   tab = open_game()
-  save_unheard(tab, company_on(12))
+  save_unheard(tab, played_to(Company(1), 12))
   tab.click("Play")
   expect saved_company(tab).day() == 12
   expect text_of(tab, "#date") == "Summer 6, year 1" and tab.is_visible("Play")
@@ -59,7 +53,7 @@ test "whatever makes it save, a tab replaces only a game that it has seen" {
   tab = open_game(
     company: if occasion is :fresh_start | :retry { folded_company() } else { Company(1) }
   )
-  newer = company_on(12)
+  newer = played_to(Company(1), 12)
   save_unheard(tab, newer)
   bring_about(tab, occasion)
   expect saved_company(tab) == newer and text_of(tab, "#date") == "Summer 6, year 1"
@@ -77,7 +71,7 @@ test "a game goes on while the storage is full, and is saved once there's room" 
 }
 
 test "if the save has been erased or spoiled meanwhile, the next order saves the game in play" {
-  tab = open_game(company: company_on(12))
+  tab = open_game(company: played_to(Company(1), 12))
   left: Text? = each(none, "spoiled")
   tab.store(:local, "company", left, is_heard: false)
   tab.click("Winter")
@@ -129,7 +123,7 @@ fn open_second_tab() -> BrowserTab {
 
 test "the handbook's question goes when another tab starts afresh, and can be asked again" {
   set_time_limit(120s)
-  first = open_game(company: company_on(12))
+  first = open_game(company: played_to(Company(1), 12))
   for label in ["Handbook", "Start a new company"] { first.click(label) }
   expect first.is_visible("Start a new company?")
 
@@ -170,9 +164,9 @@ type Question = from_handbook | from_notice | giving_up
 // Returns the tab, and the label of the button that says yes.
 fn open_and_ask(question: Question) -> (BrowserTab, Text) {
   (asked_about, presses, yes): (Company, List<Text>, Text) = match question {
-    :from_handbook => (company_on(12), ["Handbook", "Start a new company"], "Start over")
+    :from_handbook => (played_to(Company(1), 12), ["Handbook", "Start a new company"], "Start over")
     :from_notice => (folded_company(), ["Start a new company"], "Start over")
-    :giving_up => (company_on(21), ["Give up Rose Cottage"], "Give it up")
+    :giving_up => (played_to(Company(1), 21), ["Give up Rose Cottage"], "Give it up")
   }
 
   tab = open_game(company: asked_about)
@@ -186,7 +180,7 @@ test "no answer touches a game that another tab saved after the question was ask
   expect tab.is_visible(yes)
 
   // A game that has been played on, or has folded too, could be asked the same question.
-  var newer = company_on(22)
+  var newer = played_to(Company(1), 22)
   if each(false, true) {
     rig_cash(edit newer, 0)
     run_until(edit newer, 28)

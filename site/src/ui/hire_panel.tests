@@ -1,6 +1,8 @@
 import test_tabs { BrowserTab, css }
-import ../driver { character, famous_company, open_game, saved_company, text_of }
+import ../driver { open_game, saved_company, text_of }
 import ../rules/company { rig_applicants, rig_loft, rig_site }
+import ../rules/helpers { character }
+import ../rules/scenes { famous_company }
 import ../rules/site { Site }
 
 with test_tabs

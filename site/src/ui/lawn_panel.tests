@@ -1,7 +1,7 @@
 import test_tabs { css }
 import ../driver { open_game, play_until, text_of }
 import ../rules/company { Company, rig_cottage }
-import ../rules/helpers { run_until }
+import ../rules/helpers { played_to }
 
 with test_tabs
 
@@ -34,8 +34,7 @@ test "each place lists who is there" {
 }
 
 test "in winter the lawn is under snow, and the staff are in the shed" {
-  var company = Company(1)
-  run_until(edit company, 21)
+  var company = played_to(Company(1), 21)
   tab = open_game(company: company)
   for label in ["Done", "Rose Cottage"] { tab.click(label) }
   expect text_of(tab, "#fee") == "Under snow until spring" and tab.count(css(".crew li")) == 0

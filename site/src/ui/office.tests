@@ -1,11 +1,11 @@
 import test_tabs { css }
 import ../driver { click_square, open_game, text_of }
-import ../rules/advice { company_with }
+import ../rules/scenes { company_skipped_to }
 
 with test_tabs
 
 test "the foreman's three warnings can all be read, on a phone and a laptop" {
-  var company = company_with(15, 4000)
+  var company = company_skipped_to(15, 4000)
   company.carry_out(:post(0, :shed))
   tab = open_game(company: company)
   (width, height) = each((390, 844), (1024, 768), (1366, 768))

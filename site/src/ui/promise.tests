@@ -1,9 +1,10 @@
 import test_tabs { css }
 import ../driver { click_square, open_game, play_until, saved_company, text_of }
 import ../rules/company { Company, rig_cottage }
-import ../rules/contracts { Standing, company_losing_its_client, count_evenings, renewed_company }
-import ../rules/helpers { run_until }
+import ../rules/contracts { Standing }
+import ../rules/helpers { count_evenings, run_until }
 import ../rules/orders { Order }
+import ../rules/scenes { company_losing_its_client, renewed_company }
 
 with test_tabs
 

@@ -2,13 +2,13 @@ import json
 import test_tabs { BrowserTab, css, wait }
 import ../driver { open_game, play_until, saved_company, text_of }
 import ../rules/company { Company }
-import ../rules/contracts { count_evenings, renewed_company }
-import ../rules/helpers { run_until }
+import ../rules/helpers { count_evenings, played_to }
+import ../rules/scenes { renewed_company }
 
 with test_tabs
 
 // Rose Cottage is on Smart and has just complained, and Number 14 was signed this evening.
-fn on_the_eve_of_winter() -> Company {
+fn company_with_renewals_due() -> Company {
   var company = renewed_company(:smart)
   for count in [30, 27, 20] { count_evenings(edit company, [count; 7]) }
   company.carry_out(:sign(:semi))
@@ -16,8 +16,7 @@ fn on_the_eve_of_winter() -> Company {
 }
 
 fn open_on(day: Int) -> BrowserTab {
-  var company = on_the_eve_of_winter()
-  run_until(edit company, day)
+  var company = played_to(company_with_renewals_due(), day)
   open_game(company: company)
 }
 
@@ -28,7 +27,7 @@ fn open_renewals(tab: BrowserTab) {
 
 test "on winter's first morning the clock pauses, and the renewals show counts beside choices" {
   set_time_limit(120s)
-  tab = open_game(company: on_the_eve_of_winter())
+  tab = open_game(company: company_with_renewals_due())
   tab.click("8×")
   wait(5s)
   expect (saved_company(tab).day(), saved_company(tab).tick) == (49, 0)
@@ -53,8 +52,7 @@ test "on winter's first morning the clock pauses, and the renewals show counts b
 
 test "terms can be changed on Winter 7, and on Spring 1 the page says why not" {
   set_time_limit(120s)
-  var expected = on_the_eve_of_winter()
-  run_until(edit expected, 55)
+  var expected = played_to(company_with_renewals_due(), 55)
   tab = open_game(company: expected)
   open_renewals(tab)
   tab.click(css("#renewal-semi .immaculate"))
@@ -99,8 +97,7 @@ test "a question about giving up doesn't outlast the company that it was about" 
   tab = open_on(49)
   tab.click("Give up Rose Cottage")
   expect tab.is_visible("Give it up")
-  var other = Company(2)
-  run_until(edit other, 22)
+  var other = played_to(Company(2), 22)
   tab.store(:local, "company", json.encode(game.Saved { company: other }))
   expect tab.count(css("dialog")) == 0 and saved_company(tab) == other
 }

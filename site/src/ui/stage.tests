@@ -1,7 +1,8 @@
 import test_tabs { BrowserTab, TestColor, css, wait }
-import ../driver { color_at, famous_company, open_game }
+import ../driver { color_at, open_game }
 import ../rules/company { Company, rig_cottage, rig_loft }
-import ../rules/helpers { run_until, run_until_evening }
+import ../rules/helpers { played_to, run_until_evening }
+import ../rules/scenes { famous_company }
 
 with test_tabs
 
@@ -51,8 +52,7 @@ test "the igloo is painted where it stands, and the fridge lights up only when i
 }
 
 test "the shed shows a bale for every ten helpings" {
-  var company = Company(1)
-  run_until(edit company, 1)
+  var company = played_to(Company(1), 1)
   rig_loft(edit company, 20)
   tab = open_and_paint(company)
   tab.click("The Shed")

@@ -1,7 +1,8 @@
 import test_tabs { BrowserTab, css, wait }
-import ../driver { character, famous_company, open_game, saved_company, text_of }
+import ../driver { open_game, saved_company, text_of }
 import ../rules/company { rig_hire, rig_site }
-import ../rules/contracts { company_losing_its_client }
+import ../rules/helpers { character }
+import ../rules/scenes { company_losing_its_client, famous_company }
 
 with test_tabs
 

@@ -1,11 +1,11 @@
 // The switch that has a lawn sheared every morning, and the buttons for shelters.
 import test_tabs { BrowserTab, css, role, wait }
-import ../driver { click_square, folded_company, open_game, play_until, saved_company, text_of }
-import ../rules/company { Company, rig_cash, rig_cottage }
-import ../rules/grass { Spot }
-import ../rules/helpers { run_until, run_until_evening }
-import ../rules/lawn { Shelter }
-import ../rules/standing_orders { company_with_standing_order, overgrown_company }
+import ../driver { click_square, open_game, play_until, saved_company, text_of }
+import ../rules/company { rig_cash }
+import ../rules/helpers { add_boxes, run_until }
+import ../rules/scenes {
+  company_on_spring_2, company_with_standing_order, folded_company, overgrown_company,
+}
 
 with test_tabs
 
@@ -106,19 +106,6 @@ test "the handbook explains the switch" {
     .any(line => line.starts_with(label) and line.contains("$0.50 a square"))
 }
 
-// A negative sum is a tab, which is at most the 80 cents of the second day's breakfast.
-fn company_with(cash: Int, shelters: Int) -> Company {
-  var company = Company(1)
-  run_until_evening(edit company)
-  rig_cash(edit company, cash + 80)
-  run_until(edit company, 1)
-  for x in 1..shelters {
-    rig_cottage(edit company).lawn.shelters.push(Shelter { design: :box, spot: Spot { x, y: 1 } })
-  }
-
-  company
-}
-
 type Means = finger | mouse | key
 
 // These press a button as a person would, even if it's marked as disabled.
@@ -147,7 +134,8 @@ test "a grayed shelter button says why when it's pressed, and puts nothing in ha
     (100, 3, "Buy box", no_more),
   )
 
-  company = company_with(cash, shelters)
+  var company = company_on_spring_2(cash)
+  add_boxes(edit company, shelters - 1)
   tab = open_game(company: company)
   for means in Means.all {
     press_by(tab, means, button)
@@ -161,7 +149,7 @@ test "a grayed shelter button says why when it's pressed, and puts nothing in ha
 }
 
 test "the tip of a shelter that costs too much says so" {
-  tab = open_game(company: company_with(1000, 1))
+  tab = open_game(company: company_on_spring_2(1000))
   for (button, tip) in [
     ("Buy box", "Reaches up to 9 squares"),
     ("Buy hutch", "Reaches up to 37 squares. You need $20 more."),
@@ -171,7 +159,7 @@ test "the tip of a shelter that costs too much says so" {
 }
 
 test "a shelter in hand can be put back once the cash for it has gone" {
-  tab = open_game(company: company_with(3000, 1))
+  tab = open_game(company: company_on_spring_2(3000))
   for button in ["Buy hutch", "Winter", "Buy a bale of 10 $10"] { tab.click(button) }
   expect tab.attribute("Buy hutch", "aria-pressed") == "true"
   press_by(tab, :finger, "Buy hutch")

@@ -1,7 +1,8 @@
 import test_tabs { css }
-import ../driver { famous_company, open_game, text_of }
+import ../driver { open_game, text_of }
 import ../rules/company { rig_cash, rig_owed }
-import ../rules/helpers { run_until }
+import ../rules/helpers { played_to, run_until }
+import ../rules/scenes { famous_company }
 
 with test_tabs
 
@@ -25,8 +26,7 @@ test "hay that's bought in spring comes off the winter bill" {
 }
 
 test "in winter only the mornings that are left are counted" {
-  var company = famous_company(50_000)
-  run_until(edit company, 25)
+  var company = played_to(famous_company(50_000), 25)
   tab = open_game(company: company)
   tab.click("Winter")
   expect text_of(tab, ".desk h2") == "The thaw comes in 3 days"
