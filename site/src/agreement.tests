@@ -1,7 +1,7 @@
 // The claims are about the rules, but a page runs those as JavaScript. Here the same orders are
 // given in the browser and to the native rules, and the two companies have to stay the same.
 import test_tabs { BrowserTab, css, wait }
-import ./driver { click_square, open_game, saved_company, text_of }
+import ./driver { catch_up, click_square, open_desk, open_game, send }
 import ./rules/books { dollars }
 import ./rules/company { Company, rig_applicants }
 import ./rules/grass { Spot }
@@ -12,16 +12,6 @@ import ./rules/rescue { Applicant }
 import ./rules/scenes { famous_company }
 
 with test_tabs
-
-// Stops the browser's clock, and runs the native one up to the same tick.
-fn catch_up(tab: BrowserTab, edit native: Company) {
-  if tab.is_visible("Done") { tab.click("Done") }
-  if tab.is_visible("Pause") { tab.click("Pause") }
-  played = saved_company(tab)
-  while (native.day(), native.tick) < (played.day(), played.tick) { native.advance() }
-  expect played == native
-  expect text_of(tab, "#cash") == dollars(native.books.cash)
-}
 
 // The order has just been given in the browser. Time passes before the next.
 fn mirror(tab: BrowserTab, edit native: Company, order: Order) {
@@ -69,14 +59,6 @@ test "each chore at a lawn comes out in the browser exactly as it does in the ru
   expect native.day() > 12
 }
 
-fn send_to_number_14(tab: BrowserTab, names: Str) {
-  tab.set_frame_rate(20)
-  tab.click("Teams")
-  tab.drag(css(".face strong", text: names), css("#team-semi .cards"))
-  wait(300ms)
-  tab.set_frame_rate(4)
-}
-
 test "each order from the office comes out in the browser exactly as it does in the rules" {
   set_time_limit(120s)
 
@@ -91,15 +73,15 @@ test "each order from the office comes out in the browser exactly as it does in 
   ])
   tab = open_game(company: native)
 
-  tab.click("Winter")
+  open_desk(tab, :winter)
   tab.click("Buy a bale of 10 {dollars(orders.price(native, :buy_hay(1)))}")
   mirror(tab, edit native, :buy_hay(1))
 
-  tab.click(css(".news"))
+  open_desk(tab, :clients)
   tab.click("Sign Number 14")
   mirror(tab, edit native, :sign(:semi))
 
-  tab.click("Hire")
+  open_desk(tab, :hire)
   for hutch, names in ["Fish & Chips", "Clive"] {
     tab.type("Hire for", "Number 14")
     tab.click("Hire {names}")
@@ -109,11 +91,12 @@ test "each order from the office comes out in the browser exactly as it does in 
   tab.click("Advertise for others $2")
   mirror(tab, edit native, :advertise)
 
-  send_to_number_14(tab, "Pip & Wheek")
+  open_desk(tab, :teams)
+  send(tab, "Pip & Wheek", :semi)
   mirror_refusal(tab, edit native, :post(0, :semi), :pens_full)
   tab.click("Add a pen at Number 14")
   mirror(tab, edit native, :at(:semi, :buy_pen))
-  send_to_number_14(tab, "Pip & Wheek")
+  send(tab, "Pip & Wheek", :semi)
   mirror(tab, edit native, :post(0, :semi))
   expect native.day() > start
 }

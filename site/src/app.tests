@@ -1,13 +1,15 @@
 import json
-import test_tabs { css, open_tab, wait }
-import ./driver { open_game, play_until, saved_company, text_of }
-import ./rules/books { dollars }
+import test_tabs { css, wait }
+import ./driver {
+  catch_up, open_desk, open_game, open_second_tab, play_until, play_until_renewals, text_of,
+}
 import ./rules/company { rig_hire }
 import ./rules/grass { Spot }
 import ./rules/helpers { character, played_to }
 import ./rules/lawn { Shelter }
 import ./rules/places { Place }
 import ./rules/scenes { famous_company }
+import ./ui/office { Desk }
 
 with test_tabs
 
@@ -56,12 +58,9 @@ test "days go by in the browser exactly as they do in the rules" {
   (start, end) = each((0, "Spring 4, year 1"), (20, "Spring 2, year 2"))
   var expected = busy_company(start)
   tab = open_game(company: expected)
-  if start == 20 { driver.play_until_renewals(tab) }
+  if start == 20 { play_until_renewals(tab) }
   play_until(tab, end)
-  played = saved_company(tab)
-  while (expected.day(), expected.tick) < (played.day(), played.tick) { expected.advance() }
-  expect played == expected
-  expect text_of(tab, "#cash") == dollars(expected.books.cash)
+  catch_up(tab, edit expected)
 }
 
 test "a reload picks up where the game was, paused" {
@@ -77,8 +76,7 @@ test "a second tab takes over, and the first one pauses and follows" {
   set_time_limit(120s)
   first = open_game()
   first.click("Play")
-  second = open_tab("/")
-  second.set_frame_rate(4)
+  second = open_second_tab()
   play_until(second, "Spring 3, year 1")
   wait(1s)
   expect first.is_visible("Play")
@@ -148,8 +146,8 @@ test "the handbook gives each of the terms" {
 test "every part of the office fits a phone" {
   tab = open_game(company: famous_company(123_456))
   tab.resize(375, 740)
-  for desk in 1..=6 {
-    tab.click(css(".desk-tabs [role=tab]:nth-of-type({desk})"))
+  for desk in Desk.all {
+    open_desk(tab, desk)
     expect not tab.overflows_horizontally(css("html"))
       and not tab.overflows_horizontally(css(".desk"))
   }

@@ -1,8 +1,15 @@
-// What the page tests share: opening a prepared company, and letting its days go by.
+// The steps that page tests take in a browser tab. The companies are in rules/scenes.tests.
 import json
-import test_tabs { BrowserTab, TestColor, becomes_true, css, open_blank_tab, open_tab }
+import test_tabs { BrowserTab, TestColor, becomes_true, css, open_blank_tab, open_tab, wait }
+import ./rules/books { dollars }
 import ./rules/company { Company }
+import ./rules/places { Place }
+import ./rules/scenes { company_about_to_win }
 import ./ui/game { Saved }
+import ./ui/office { Desk }
+
+// This is the fewest frames a second at which the clock keeps time.
+const frame_rate = 4
 
 pub fn open_game(company: Company = Company(1)) -> BrowserTab { load(open_tab("/"), company) }
 
@@ -14,12 +21,30 @@ pub fn open_on_touch_screen(width: Int, height: Int, company: Company = Company(
   load(tab, company)
 }
 
-// Four frames a second is the fewest at which the clock keeps time.
+// It shares the first tab's storage.
+pub fn open_second_tab() -> BrowserTab {
+  tab = open_tab("/")
+  tab.set_frame_rate(frame_rate)
+  tab
+}
+
+pub fn open_and_win_the_warrant() -> BrowserTab {
+  tab = open_game(company: company_about_to_win())
+  tab.click("8×")
+  wait(3s)
+  tab
+}
+
 fn load(tab: BrowserTab, company: Company) -> BrowserTab {
-  tab.set_frame_rate(4)
-  tab.store(:local, "company", json.encode(Saved { company }))
+  tab.set_frame_rate(frame_rate)
+  save_from_elsewhere(tab, company)
   tab.reload()
   tab
+}
+
+// A tab that's frozen, or in the back/forward cache, may never hear of another tab's save.
+pub fn save_from_elsewhere(tab: BrowserTab, company: Company, is_heard: Bool = true) {
+  tab.store(:local, "company", json.encode(Saved { company }), is_heard: is_heard)
 }
 
 pub fn saved_company(tab: BrowserTab) -> Company {
@@ -41,6 +66,38 @@ pub fn play_until_renewals(tab: BrowserTab) {
   tab.click("8×")
   if not becomes_true(60s, () => tab.is_visible("Done")) { panic("the renewals never came") }
   tab.click("Done")
+}
+
+// Stops the browser's clock, and runs the native one up to the same tick, where the two must agree.
+pub fn catch_up(tab: BrowserTab, edit native: Company) {
+  if tab.is_visible("Done") { tab.click("Done") }
+  if tab.is_visible("Pause") { tab.click("Pause") }
+  played = saved_company(tab)
+  while (native.day(), native.tick) < (played.day(), played.tick) { native.advance() }
+  expect played == native
+  expect text_of(tab, "#cash") == dollars(native.books.cash)
+}
+
+// This goes by the tab's text, since Clients has a longer label while there's an offer.
+pub fn open_desk(tab: BrowserTab, desk: Desk) {
+  tab.click(css(".desk-tabs [role=tab]", text: desk.label))
+}
+
+pub fn open_renewals(tab: BrowserTab) {
+  open_desk(tab, :clients)
+  tab.click("Renewals")
+}
+
+pub fn start_over(tab: BrowserTab) {
+  for label in ["Handbook", "Start a new company", "Start over"] { tab.click(label) }
+}
+
+// Drags a household to another team, at the Teams desk. A drag needs more frames than the clock.
+pub fn send(tab: BrowserTab, names: Str, place: Place) {
+  tab.set_frame_rate(20)
+  tab.drag(css(".face strong", text: names), css("#team-{place.name} .cards"))
+  wait(300ms)
+  tab.set_frame_rate(frame_rate)
 }
 
 // Where a point of Rose Cottage's garden is on the canvas, in squares from its top left corner. The

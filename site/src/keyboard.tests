@@ -1,8 +1,9 @@
 // What someone with only a keyboard can find out.
 import test_tabs { BrowserTab, css, role, wait }
-import ./driver { color_at, open_game, saved_company }
+import ./driver { color_at, open_desk, open_game, open_renewals, saved_company }
 import ./rules/helpers { add_boxes }
 import ./rules/scenes { famous_company }
+import ./ui/office { Desk }
 
 with test_tabs
 
@@ -33,8 +34,8 @@ test "at every desk, whatever has a tip can take the focus" {
 
   // The handbook says the same of each temper, which spares the Hire desk eight stops.
   out_of_reach = css("[data-tip]:not(button:enabled, [tabindex='0'], .temper)")
-  for desk in 1..=6 {
-    tab.click(css(".desk-tabs [role=tab]:nth-of-type({desk})"))
+  for desk in Desk.all {
+    open_desk(tab, desk)
     expect tab.count(css("[data-tip]")) > 0
     expect tab.texts(out_of_reach) == []
   }
@@ -45,7 +46,7 @@ test "pressing a button that's marked as disabled buys nothing" {
   before = saved_company(tab)
   tab.press_in("Buy box", "enter")
   expect tab.attribute("Buy box", "aria-pressed") == "false"
-  tab.click("Winter")
+  open_desk(tab, :winter)
   tab.press_in("Buy a bale of 10 $10", "enter")
   expect saved_company(tab) == before and tab.is_visible("You need $10 more.")
 }
@@ -73,13 +74,12 @@ test "every grayed button gives a reason when it's pressed" {
   tab.focus(css("canvas"))
   expect tab.count(css(".toolbar [aria-disabled='true']")) == 4
   expect_reasons_in(tab, ".outdoors")
-  for desk in 1..=6 {
-    tab.click(css(".desk-tabs [role=tab]:nth-of-type({desk})"))
+  for desk in Desk.all {
+    open_desk(tab, desk)
     expect_reasons_in(tab, ".office")
   }
 
-  tab.click(css(".desk-tabs [role=tab]:nth-of-type(4)"))
-  tab.click("Renewals")
+  open_renewals(tab)
   expect_reasons_in(tab, ".renewals")
   expect saved_company(tab) == before
 }

@@ -1,5 +1,5 @@
 import test_tabs { css }
-import ../driver { open_game, text_of }
+import ../driver { open_desk, open_game, text_of }
 import ../rules/company { Company, rig_cash, rig_cottage, rig_owed }
 import ../rules/helpers { played_to, run_until, run_until_evening }
 
@@ -19,7 +19,7 @@ test "the books list each day, newest first, and the chart shows the same cash" 
   run_until(edit company, 2)
 
   tab = open_game(company: company)
-  tab.click("Books")
+  open_desk(tab, :books)
   expect tab.texts(css(".ledger td")).chunks(6).list().map(row => row.join(" ")) == [
     "Spring 3, Y1 $2.80 $0 $0 $0 −$1.80",
     "Spring 2, Y1 $2.80 $0 $0.60 $0 $1",
@@ -42,7 +42,7 @@ test "refunds have a column of their own, and the books say what's still owed" {
   rig_owed(edit company, 8330)
   run_until(edit company, 14)
   tab = open_game(company: company)
-  tab.click("Books")
+  open_desk(tab, :books)
   expect text_of(tab, ".ledger th") == "Day|Food|Other|Fees|Refunds|Cash"
   expect tab.texts(css(".ledger td"))[..6].join(" ") == "Autumn 1, Y1 $1 $0 $0 $49 $0"
   expect text_of(tab, "#owed").starts_with("$34.30 is still owed in refunds.")

@@ -1,5 +1,5 @@
 import test_tabs { css, wait }
-import ../driver { open_game, text_of }
+import ../driver { open_desk, open_game, text_of }
 import ../rules/company { Company }
 import ../rules/helpers { played_to, run_until }
 import ../rules/saves
@@ -9,14 +9,14 @@ with test_tabs
 
 test "an unknown company has no offers" {
   tab = open_game()
-  tab.click("Clients")
+  open_desk(tab, :clients)
   expect tab.count(css(".offer, .news")) == 0
   expect tab.is_visible("Word is spreading. Number 14 will call at 100.")
 }
 
 test "an offer gives its terms, and signing it goes to the new lawn" {
   tab = open_game(company: famous_company(3000))
-  tab.click(css(".news"))
+  open_desk(tab, :clients)
   expect tab.texts(css(".offer dd"))[..5] == [
     "56 squares at 4 cm",
     "$0.70 a square, up to $39.20 a day",
@@ -29,7 +29,7 @@ test "an offer gives its terms, and signing it goes to the new lawn" {
   expect text_of(tab, "#cash, .desk h2") == "$10|Number 14"
   expect text_of(tab, ".place-tabs [aria-selected=true]") == "Number 14"
 
-  tab.click(css(".news"))
+  open_desk(tab, :clients)
   expect tab.count(css(".offer")) == 6 and tab.is_disabled("Sign Student House")
   expect tab.texts(css(".offer small"))[0] == "You need $10 more."
 }
@@ -52,7 +52,7 @@ test "a former client is listed with a date, and from that day is an offer again
   day = each(41, 42)
   var company = played_to(company_losing_its_client(), day)
   tab = open_game(company: company)
-  tab.click(css(".news"))
+  open_desk(tab, :clients)
   expect tab.is_visible("You have no clients.")
   expect tab.is_visible("Sign Rose Cottage") == (day == 42)
   expect text_of(tab, ".former")
@@ -63,7 +63,7 @@ test "the page takes up an older save, with every client on Trial" {
   tab = open_game()
   tab.store(:local, "company", `{"company":` + saves.before_contracts.utf8_lossy() + "}")
   tab.reload()
-  tab.click(css(".news"))
+  open_desk(tab, :clients)
   expect text_of(tab, "#date, #cash") == "Summer 4, year 3|$1,466.20"
   expect text_of(tab, ".contract :is(h4, .badge)") == "Rose Cottage|Trial|Number 14|Trial"
   expect tab.texts(css(".outlook"))

@@ -1,8 +1,11 @@
 import json
 import test_tabs { BrowserTab, css, wait }
-import ../driver { open_game, play_until, play_until_renewals, saved_company, text_of }
+import ../driver {
+  open_and_win_the_warrant, open_desk, open_game, play_until, play_until_renewals,
+  save_from_elsewhere, saved_company, text_of,
+}
 import ../rules/helpers { run_until }
-import ../rules/scenes { company_about_to_win, company_on_the_eve_of }
+import ../rules/scenes { company_on_the_eve_of }
 
 with test_tabs
 
@@ -68,27 +71,20 @@ test "the view follows the staff into the shed when winter comes" {
   expect tab.is_visible("Winter. The lawns are asleep, and the staff are not.")
 }
 
-pub fn win_the_warrant() -> BrowserTab {
-  tab = open_game(company: company_about_to_win())
-  tab.click("8×")
-  wait(3s)
-  tab
-}
-
 test "a perfect palace wins the warrant, once, and the game goes on" {
-  tab = win_the_warrant()
+  tab = open_and_win_the_warrant()
   expect tab.is_visible("By Royal Appointment") and text_of(tab, "#date") == "Spring 1, year 1"
 
   tab.click("Keep on mowing")
   play_until(tab, "Spring 3, year 1")
   expect not tab.is_visible("By Royal Appointment")
-  tab.click(css(".news"))
+  open_desk(tab, :clients)
   expect tab.is_visible("By Royal Warrant since Spring 1, year 1")
 }
 
 test "the warrant isn't shown for a company that another tab has started since" {
-  tab = win_the_warrant()
+  tab = open_and_win_the_warrant()
   expect tab.is_visible("By Royal Appointment")
-  tab.store(:local, "company", json.encode(game.Saved { company: Company(2) }))
+  save_from_elsewhere(tab, Company(2))
   expect not tab.is_visible("By Royal Appointment")
 }

@@ -1,21 +1,18 @@
 // Saving and replacing the game, when the storage is shared with other tabs or can't be relied on.
-import test_tabs { BrowserTab, open_tab, wait }
-import ../driver { click_square, open_game, play_until, saved_company, text_of }
+import test_tabs { BrowserTab, wait }
+import ../driver {
+  click_square, open_and_win_the_warrant, open_desk, open_game, open_second_tab, play_until,
+  save_from_elsewhere, saved_company, start_over, text_of,
+}
 import ../rules/company { rig_cash }
 import ../rules/helpers { played_to, run_until }
 import ../rules/scenes { folded_company }
-import ./endings { win_the_warrant }
 
 with test_tabs
 
-// A tab that's frozen, or in the back/forward cache, may never hear of another tab's save.
-fn save_unheard(tab: BrowserTab, newer: Company) {
-  tab.store(:local, "company", json.encode(Saved { company: newer }), is_heard: false)
-}
-
 test "Play in a tab that missed a save takes up the newer game" {
   tab = open_game()
-  save_unheard(tab, played_to(Company(1), 12))
+  save_from_elsewhere(tab, played_to(Company(1), 12), is_heard: false)
   tab.click("Play")
   expect saved_company(tab).day() == 12
   expect text_of(tab, "#date") == "Summer 6, year 1" and tab.is_visible("Play")
@@ -35,7 +32,7 @@ fn bring_about(tab: BrowserTab, occasion: Occasion) {
       tab.click("Pause")
     }
     :order => {
-      tab.click("Winter")
+      open_desk(tab, :winter)
       tab.click("Buy a bale of 10 $10")
     }
     :fridge => tab.click("Open the fridge")
@@ -54,7 +51,7 @@ test "whatever makes it save, a tab replaces only a game that it has seen" {
     company: if occasion is :fresh_start | :retry { folded_company() } else { Company(1) }
   )
   newer = played_to(Company(1), 12)
-  save_unheard(tab, newer)
+  save_from_elsewhere(tab, newer, is_heard: false)
   bring_about(tab, occasion)
   expect saved_company(tab) == newer and text_of(tab, "#date") == "Summer 6, year 1"
 }
@@ -74,7 +71,7 @@ test "if the save has been erased or spoiled meanwhile, the next order saves the
   tab = open_game(company: played_to(Company(1), 12))
   left: Text? = each(none, "spoiled")
   tab.store(:local, "company", left, is_heard: false)
-  tab.click("Winter")
+  open_desk(tab, :winter)
   tab.click("Buy a bale of 10 $6")
   expect saved_company(tab).day() == 12 and saved_company(tab).loft == 10
 }
@@ -83,7 +80,7 @@ test "if the save has been erased or spoiled meanwhile, the next order saves the
 type Unfinished = playing | buying | lifting | celebrating
 
 fn open_in_the_middle_of(unfinished: Unfinished) -> BrowserTab {
-  if unfinished == :celebrating { return win_the_warrant() }
+  if unfinished == :celebrating { return open_and_win_the_warrant() }
   tab = open_game()
   if unfinished == :playing { tab.click("Play") }
   if unfinished == :buying { tab.click("Buy hutch") }
@@ -99,9 +96,9 @@ test "once a company is replaced, the page shows just what it would after a relo
 
   // The warrant's dialog covers the handbook's button.
   if unfinished == :celebrating or each(false, true) {
-    tab.store(:local, "company", json.encode(Saved { company: Company(2) }))
+    save_from_elsewhere(tab, Company(2))
   } else {
-    for label in ["Handbook", "Start a new company", "Start over"] { tab.click(label) }
+    start_over(tab)
   }
 
   replaced = tab.screen()
@@ -115,12 +112,6 @@ test "once a company is replaced, the page shows just what it would after a relo
   expect replaced == tab.screen()
 }
 
-fn open_second_tab() -> BrowserTab {
-  tab = open_tab("/")
-  tab.set_frame_rate(4)
-  tab
-}
-
 test "the handbook's question goes when another tab starts afresh, and can be asked again" {
   set_time_limit(120s)
   first = open_game(company: played_to(Company(1), 12))
@@ -128,7 +119,7 @@ test "the handbook's question goes when another tab starts afresh, and can be as
   expect first.is_visible("Start a new company?")
 
   second = open_second_tab()
-  for label in ["Handbook", "Start a new company", "Start over"] { second.click(label) }
+  start_over(second)
   play_until(second, "Spring 4, year 1")
   expect not first.is_visible("Start a new company?") and first.is_visible("Back to work")
   expect text_of(first, "#date") == "Spring 4, year 1"
@@ -187,7 +178,7 @@ test "no answer touches a game that another tab saved after the question was ask
   }
 
   is_heard = each(true, false)
-  tab.store(:local, "company", json.encode(Saved { company: newer }), is_heard: is_heard)
+  save_from_elsewhere(tab, newer, is_heard: is_heard)
   if not is_heard { tab.click(yes) }
   expect not tab.is_visible(yes)
   expect saved_company(tab) == newer and text_of(tab, "#date") == calendar.date(newer.day())

@@ -1,7 +1,7 @@
 import test_tabs { BrowserTab, css, wait }
 import ../driver {
   click_square, open_game, open_on_touch_screen, point_at_square, saved_company, slide_to_square,
-  tap_square, text_of, touch_square,
+  start_over, tap_square, text_of, touch_square,
 }
 import ../rules/company { Company, rig_cottage }
 
@@ -45,9 +45,7 @@ test "Escape, a second press or a change of place gives up buying" {
 test "a hutch that the old company had chosen isn't sold to the new one" {
   tab = open_game()
   tab.click("Buy hutch")
-  tab.click("Handbook")
-  tab.click("Start a new company")
-  tab.click("Start over")
+  start_over(tab)
   click_square(tab, 1, 2)
   expect text_of(tab, "#cash") == "$60"
 }

@@ -1,5 +1,5 @@
 import test_tabs { BrowserTab, css }
-import ../driver { open_game, saved_company, text_of }
+import ../driver { open_desk, open_game, saved_company, text_of }
 import ../rules/company { rig_applicants, rig_loft, rig_site }
 import ../rules/helpers { character }
 import ../rules/scenes { famous_company }
@@ -19,7 +19,7 @@ fn open_rescue(cash: Int) -> BrowserTab {
     none,
   ])
   tab = open_game(company: company)
-  tab.click("Hire")
+  open_desk(tab, :hire)
   tab
 }
 

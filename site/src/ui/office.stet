@@ -11,13 +11,13 @@ import ./portrait { Portrait }
 import ./teams_panel { TeamsPanel }
 import ./winter_panel { WinterPanel }
 
-table Desk | label: Str | icon: icons.Drawing {
-  lawn     | "Lawn"     | icons.sprout
-  teams    | "Teams"    | icons.users
-  hire     | "Hire"     | icons.heart_handshake
-  clients  | "Clients"  | icons.mail
-  winter   | "Winter"   | icons.snowflake
-  books    | "Books"    | icons.book_open
+pub table Desk | label: Str | icon: icons.Drawing {
+  lawn         | "Lawn"     | icons.sprout
+  teams        | "Teams"    | icons.users
+  hire         | "Hire"     | icons.heart_handshake
+  clients      | "Clients"  | icons.mail
+  winter       | "Winter"   | icons.snowflake
+  books        | "Books"    | icons.book_open
 }
 
 var desk = Desk.lawn

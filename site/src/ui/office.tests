@@ -1,6 +1,7 @@
-import test_tabs { css }
+import test_tabs { css, role }
 import ../driver { click_square, open_game, text_of }
-import ../rules/scenes { company_skipped_to }
+import ../rules/company { Company }
+import ../rules/scenes { company_skipped_to, famous_company }
 
 with test_tabs
 
@@ -23,5 +24,16 @@ test "the foreman's three warnings can all be read, on a phone and a laptop" {
     tab.click("Buy box")
     click_square(tab, 0, 0)
     expect not tab.bounding_box(css(".toast")).overlaps(words)
+  }
+}
+
+test "the desks are in order, and Clients has a dot only while there's an offer" {
+  (company, dots, label): (Company, Int, Text) =
+    each((Company(1), 0, "Clients"), (famous_company(0), 1, "Clients with an offer"))
+  tab = open_game(company: company)
+  expect text_of(tab, ".desk-tabs [role=tab]") == "Lawn|Teams|Hire|Clients|Winter|Books"
+  expect tab.count(css(".desk-tabs :nth-of-type(4) > .news")) == dots
+  for name in ["Lawn", "Teams", "Hire", label, "Winter", "Books"] {
+    expect tab.count(role(:tab, name)) == 1
   }
 }

@@ -1,10 +1,11 @@
 import test_tabs { css }
-import ../driver { click_square, open_game, play_until, saved_company, text_of }
+import ../driver { catch_up, click_square, open_desk, open_game, play_until, text_of }
 import ../rules/company { Company, rig_cottage }
 import ../rules/contracts { Standing }
 import ../rules/helpers { count_evenings, run_until }
 import ../rules/orders { Order }
 import ../rules/scenes { company_losing_its_client, renewed_company }
+import ./office { Desk }
 
 with test_tabs
 
@@ -13,7 +14,7 @@ fn promise_shown(company: Company) -> Text {
   tab = open_game(company: company)
   parts = ".promise :is(.badge, .tally, .outlook, .complaint)"
   at_the_lawn = text_of(tab, parts)
-  tab.click(css(".desk-tabs [role=tab]:nth-of-type(4)"))
+  open_desk(tab, :clients)
   expect text_of(tab, parts) == at_the_lawn
   at_the_lawn
 }
@@ -95,11 +96,9 @@ test "when the only client is lost, the page shows the shed, and plays, saves an
   tab.reload()
   expect text_of(tab, ".place-tabs [role=tab], .desk h2") == "The Shed|The Shed"
   expect text_of(tab, ".crew strong") == "Pip|Wheek|Maud|Maud|Maud"
-  played = saved_company(tab)
-  while (expected.day(), expected.tick) < (played.day(), played.tick) { expected.advance() }
-  expect played == expected
-  for desk in 2..=6 {
-    tab.click(css(".desk-tabs [role=tab]:nth-of-type({desk})"))
+  catch_up(tab, edit expected)
+  for desk in Desk.all {
+    open_desk(tab, desk)
     expect not text_of(tab, ".desk").is_empty()
   }
 }

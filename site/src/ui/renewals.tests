@@ -1,6 +1,7 @@
-import json
 import test_tabs { BrowserTab, css, wait }
-import ../driver { open_game, play_until, saved_company, text_of }
+import ../driver {
+  open_desk, open_game, open_renewals, play_until, save_from_elsewhere, saved_company, text_of,
+}
 import ../rules/company { Company }
 import ../rules/helpers { count_evenings, played_to }
 import ../rules/scenes { renewed_company }
@@ -18,11 +19,6 @@ fn company_with_renewals_due() -> Company {
 fn open_on(day: Int) -> BrowserTab {
   var company = played_to(company_with_renewals_due(), day)
   open_game(company: company)
-}
-
-fn open_renewals(tab: BrowserTab) {
-  tab.click(css(".news"))
-  tab.click("Renewals")
 }
 
 test "on winter's first morning the clock pauses, and the renewals show counts beside choices" {
@@ -72,7 +68,7 @@ test "terms can be changed on Winter 7, and on Spring 1 the page says why not" {
 test "giving up a client has to be confirmed, and one who's signed in winter stays on Trial" {
   set_time_limit(120s)
   tab = open_on(51)
-  tab.click(css(".news"))
+  open_desk(tab, :clients)
   tab.click("Sign Student House")
   open_renewals(tab)
   var expected = saved_company(tab)
@@ -98,7 +94,7 @@ test "a question about giving up doesn't outlast the company that it was about" 
   tab.click("Give up Rose Cottage")
   expect tab.is_visible("Give it up")
   var other = played_to(Company(2), 22)
-  tab.store(:local, "company", json.encode(game.Saved { company: other }))
+  save_from_elsewhere(tab, other)
   expect tab.count(css("dialog")) == 0 and saved_company(tab) == other
 }
 

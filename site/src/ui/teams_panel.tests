@@ -1,5 +1,5 @@
 import test_tabs { BrowserTab, css, wait }
-import ../driver { open_game, saved_company, text_of }
+import ../driver { open_desk, open_game, saved_company, send, text_of }
 import ../rules/company { rig_hire, rig_site }
 import ../rules/helpers { character }
 import ../rules/scenes { company_losing_its_client, famous_company }
@@ -13,14 +13,8 @@ fn open_board() -> BrowserTab {
   rig_hire(edit company, [character("Fern", :shy)], :shed)
   rig_hire(edit company, [character("Bits", :mellow), character("Bobs", :mellow)], :shed)
   tab = open_game(company: company)
-  tab.set_frame_rate(20)
-  tab.click("Teams")
+  open_desk(tab, :teams)
   tab
-}
-
-fn send(tab: BrowserTab, names: Str, place: Place) {
-  tab.drag(css(".face strong", text: names), css("#team-{place.name} .cards"))
-  wait(300ms)
 }
 
 test "a bonded pair moves as one, and turns up on the new lawn" {
@@ -28,7 +22,7 @@ test "a bonded pair moves as one, and turns up on the new lawn" {
   send(tab, "Pip & Wheek", :semi)
   expect text_of(tab, ".team header small") == "0 of 4 places|2 of 4 places|3 eating hay"
   expect saved_company(tab).staff.team(:semi).map(pig => pig.id) == [0, 1]
-  tab.click("Lawn")
+  open_desk(tab, :lawn)
   tab.click("Number 14")
   expect text_of(tab, ".crew strong") == "Pip|Wheek"
 }
@@ -67,7 +61,7 @@ test "a card that's in the air when a client is lost isn't sent to some other te
   for place in [Place.semi, Place.students, Place.bowls] { company.carry_out(:sign(place)) }
   rig_hire(edit company, [character("Fern", :shy)], :semi)
   tab = open_game(company: company)
-  tab.click("Teams")
+  open_desk(tab, :teams)
   tab.click("Play")
   tab.press_in(css("#team-semi li button"), "space")
   tab.press("down")

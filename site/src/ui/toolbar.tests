@@ -1,6 +1,8 @@
 // The switch that has a lawn sheared every morning, and the buttons for shelters.
 import test_tabs { BrowserTab, css, role, wait }
-import ../driver { click_square, open_game, play_until, saved_company, text_of }
+import ../driver {
+  catch_up, click_square, open_desk, open_game, play_until, saved_company, text_of,
+}
 import ../rules/company { rig_cash }
 import ../rules/helpers { add_boxes, run_until }
 import ../rules/scenes {
@@ -24,7 +26,7 @@ test "each client's lawn has a switch of its own, and Clients shows those that a
   expect tab.count(role(:switch)) == 0
 
   tab.reload()
-  tab.click("Clients")
+  open_desk(tab, :clients)
   expect text_of(tab, ".contract:has(.standing-order) h4") == "Rose Cottage|The Palace"
   tab.click(role(:switch, label))
   expect text_of(tab, ".contract:has(.standing-order) :is(h4, .standing-order)")
@@ -39,16 +41,14 @@ test "the panel and the books show the morning's shearing, for that day and afte
   tab = open_game(company: native)
   play_until(tab, "Spring 6, year 1")
   expect text_of(tab, "#cash, #sheared") == "$96.70|{report}" and tab.count(css(".toast")) == 0
-  played = saved_company(tab)
-  while (native.day(), native.tick) < (played.day(), played.tick) { native.advance() }
-  expect played == native
+  catch_up(tab, edit native)
 
   tab.reload()
   expect text_of(tab, "#cash, #sheared") == "$96.70|{report}"
   expect tab.is_checked(role(:switch, label))
-  tab.click("Books")
+  open_desk(tab, :books)
   expect tab.texts(css(".ledger td"))[..6].join(" ") == "Spring 6, Y1 $0.80 $2.50 $0 $0 $96.70"
-  tab.click("Lawn")
+  open_desk(tab, :lawn)
   tab.click(role(:switch, label))
   expect text_of(tab, "#sheared") == report
 
@@ -94,7 +94,7 @@ test "the switch is beside Shear, and the whole toolbar in view, on a phone and 
   expect switch.y == button.y and 0.0 < switch.x - button.x - button.width < 10.0
   toolbar = tab.bounding_box(css(".toolbar"))
   expect toolbar.y + toolbar.height <= F64(height)
-  tab.click("Clients")
+  open_desk(tab, :clients)
   expect not tab.overflows_horizontally(css(".toolbar"))
     and not tab.overflows_horizontally(css(".desk"))
 }
@@ -160,7 +160,9 @@ test "the tip of a shelter that costs too much says so" {
 
 test "a shelter in hand can be put back once the cash for it has gone" {
   tab = open_game(company: company_on_spring_2(3000))
-  for button in ["Buy hutch", "Winter", "Buy a bale of 10 $10"] { tab.click(button) }
+  tab.click("Buy hutch")
+  open_desk(tab, :winter)
+  tab.click("Buy a bale of 10 $10")
   expect tab.attribute("Buy hutch", "aria-pressed") == "true"
   press_by(tab, :finger, "Buy hutch")
   expect tab.is_visible("You need $10 more.")

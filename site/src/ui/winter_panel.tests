@@ -1,5 +1,5 @@
 import test_tabs { css }
-import ../driver { open_game, text_of }
+import ../driver { open_desk, open_game, text_of }
 import ../rules/company { rig_cash, rig_owed }
 import ../rules/helpers { played_to, run_until }
 import ../rules/scenes { famous_company }
@@ -8,7 +8,7 @@ with test_tabs
 
 test "hay that's bought in spring comes off the winter bill" {
   tab = open_game(company: famous_company(8000))
-  tab.click("Winter")
+  open_desk(tab, :winter)
   expect text_of(tab, ".desk h2") == "Winter comes in 21 days"
   expect text_of(tab, ".sums dd") == "$56.80|$86|$142.80"
   expect text_of(tab, "#verdict").starts_with("You're $62.80 short.")
@@ -28,7 +28,7 @@ test "hay that's bought in spring comes off the winter bill" {
 test "in winter only the mornings that are left are counted" {
   var company = played_to(famous_company(50_000), 25)
   tab = open_game(company: company)
-  tab.click("Winter")
+  open_desk(tab, :winter)
   expect text_of(tab, ".desk h2") == "The thaw comes in 3 days"
   expect text_of(tab, ".sums dd") == "$16.80|$26|$42.80"
   expect tab.count(css(".loft button")) == 0
@@ -45,7 +45,7 @@ test "the forecast allows for refunds that are owed before winter, and not in it
   rig_cash(edit company, 15_000)
   rig_owed(edit company, 8330)
   tab = open_game(company: company)
-  tab.click("Winter")
+  open_desk(tab, :winter)
   expect text_of(tab, ".sums dd") == sums and text_of(tab, "#verdict").starts_with(verdict)
   expect tab.count(css("#winter-bill.covered")) == Int(today == 25)
   expect text_of(tab, "#advice").contains("$76.10 short") == (today == 15)
