@@ -1,13 +1,16 @@
 // The claims are about the rules, but a page runs those as JavaScript. Here the same orders are
 // given in the browser and to the native rules, and the two companies have to stay the same.
 import test_tabs { BrowserTab, css, wait }
-import ./driver { catch_up, click_square, open_desk, open_game, send }
+import ./driver {
+  catch_up, click_square, open_desk, open_game, play_until, play_until_renewals, send,
+}
 import ./rules/books { dollars }
-import ./rules/company { Company, rig_applicants }
+import ./rules/company { Company, rig_applicants, rig_hire }
 import ./rules/grass { Spot }
 import ./rules/helpers { character, played_to }
 import ./rules/lawn { Shelter }
 import ./rules/orders { Order, Refusal }
+import ./rules/places { Place }
 import ./rules/rescue { Applicant }
 import ./rules/scenes { famous_company }
 
@@ -99,4 +102,29 @@ test "each order from the office comes out in the browser exactly as it does in 
   send(tab, "Pip & Wheek", :semi)
   mirror(tab, edit native, :post(0, :semi))
   expect native.day() > start
+}
+
+// Two more lawns, one with a quarrel and a squealer at the kitchen end, and one with a lonely pig.
+fn busy_company(day: Int) -> Company {
+  var company = played_to(famous_company(90_000), day)
+  for place in [Place.semi, Place.bistro] {
+    company.carry_out(:sign(place))
+    hutch = Shelter { design: :hutch, spot: Spot { x: 1, y: 2 } }
+    company.carry_out(:at(place, :buy_shelter(hutch)))
+  }
+
+  rig_hire(edit company, [character("Fish", :chatty), character("Chips", :chatty)], :semi)
+  rig_hire(edit company, [character("Nook", :shy), character("Cranny", :mellow)], :semi)
+  rig_hire(edit company, [character("Clive", :bossy)], :bistro)
+  company
+}
+
+test "days go by in the browser exactly as they do in the rules" {
+  set_time_limit(120s)
+  (start, end) = each((0, "Spring 4, year 1"), (20, "Spring 2, year 2"))
+  var expected = busy_company(start)
+  tab = open_game(company: expected)
+  if start == 20 { play_until_renewals(tab) }
+  play_until(tab, end)
+  catch_up(tab, edit expected)
 }

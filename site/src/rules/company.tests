@@ -170,15 +170,6 @@ test "the warrant takes nine squares in ten at the palace" {
   expect company.warrant_day == (if short_by == 0 { some(0) } else { none })
 }
 
-test "a saved company carries on just as it would have" {
-  var company = Company(3)
-  for _ in 0..150 { company.advance() }
-  var restored = json.decode<Company>(json.encode(company))
-  run_until(edit company, 3)
-  run_until(edit restored, 3)
-  expect restored == company
-}
-
 test "each client counts their own height, and pays their own rate" {
   var company = Company(1)
   company.carry_out(:post(0, :shed))

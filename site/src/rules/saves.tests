@@ -145,3 +145,12 @@ test "a save is taken up just if its books have a page for each day, in order" (
   renumbered = json.encode(company).replace(`"day":0,`, `"day":` + "{day},")
   expect (json.try_decode<Company>(renumbered) is not none) == (day == 0)
 }
+
+test "a saved company carries on just as it would have" {
+  var company = Company(3)
+  for _ in 0..150 { company.advance() }
+  var restored = json.decode<Company>(json.encode(company))
+  run_until(edit company, 3)
+  run_until(edit restored, 3)
+  expect restored == company
+}

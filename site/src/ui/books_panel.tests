@@ -1,7 +1,8 @@
 import test_tabs { css }
-import ../driver { open_desk, open_game, text_of }
+import ../driver { open_desk, open_game, play_until, text_of }
 import ../rules/company { Company, rig_cash, rig_cottage, rig_owed }
 import ../rules/helpers { played_to, run_until, run_until_evening }
+import ../rules/scenes { company_with_standing_order }
 
 with test_tabs
 
@@ -46,4 +47,12 @@ test "refunds have a column of their own, and the books say what's still owed" {
   expect text_of(tab, ".ledger th") == "Day|Food|Other|Fees|Refunds|Cash"
   expect tab.texts(css(".ledger td"))[..6].join(" ") == "Autumn 1, Y1 $1 $0 $0 $49 $0"
   expect text_of(tab, "#owed").starts_with("$34.30 is still owed in refunds.")
+}
+
+test "the morning's shearing goes under Other" {
+  tab = open_game(company: company_with_standing_order())
+  play_until(tab, "Spring 6, year 1")
+  tab.reload()
+  open_desk(tab, :books)
+  expect tab.texts(css(".ledger td"))[..6].join(" ") == "Spring 6, Y1 $0.80 $2.50 $0 $0 $96.70"
 }

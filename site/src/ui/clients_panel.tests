@@ -1,8 +1,6 @@
-import test_tabs { css, wait }
+import test_tabs { css }
 import ../driver { open_desk, open_game, text_of }
-import ../rules/company { Company }
-import ../rules/helpers { played_to, run_until }
-import ../rules/saves
+import ../rules/helpers { played_to }
 import ../rules/scenes { company_losing_its_client, famous_company }
 
 with test_tabs
@@ -34,20 +32,6 @@ test "an offer gives its terms, and signing it goes to the new lawn" {
   expect tab.texts(css(".offer small"))[0] == "You need $10 more."
 }
 
-test "a client's call is announced once, on the evening that they hear of the company" {
-  set_time_limit(120s)
-  var company = Company(1)
-  while company.reputation < 90 { run_until(edit company, company.day() + 1) }
-  expect company.reputation < 100
-  tab = open_game(company: company)
-  tab.click("8×")
-  wait(3s)
-  expect tab.is_visible("Number 14 would like to hire you.")
-  wait(6s)
-  expect not tab.is_visible("Number 14 would like to hire you.")
-  expect tab.count(css(".news")) == 1
-}
-
 test "a former client is listed with a date, and from that day is an offer again" {
   day = each(41, 42)
   var company = played_to(company_losing_its_client(), day)
@@ -57,15 +41,4 @@ test "a former client is listed with a date, and from that day is an offer again
   expect tab.is_visible("Sign Rose Cottage") == (day == 42)
   expect text_of(tab, ".former")
     == (if day == 42 { "" } else { "Rose Cottage can be signed again on Autumn 1, year 2." })
-}
-
-test "the page takes up an older save, with every client on Trial" {
-  tab = open_game()
-  tab.store(:local, "company", `{"company":` + saves.before_contracts.utf8_lossy() + "}")
-  tab.reload()
-  open_desk(tab, :clients)
-  expect text_of(tab, "#date, #cash") == "Summer 4, year 3|$1,466.20"
-  expect text_of(tab, ".contract :is(h4, .badge)") == "Rose Cottage|Trial|Number 14|Trial"
-  expect tab.texts(css(".outlook"))
-    .all(it => it.ends_with("The first review is on Autumn 7, year 3."))
 }

@@ -63,14 +63,6 @@ test "in a later year, going back to spring restores that year's first morning" 
   expect text_of(tab, "#date, #cash") == "Spring 1, year 2|$7.20"
 }
 
-test "the view follows the staff into the shed when winter comes" {
-  tab = open_game(company: company_on_the_eve_of(21, 50_000))
-  play_until_renewals(tab)
-  expect text_of(tab, "#date") == "Winter 1, year 1"
-  expect text_of(tab, ".desk h2") == "The Shed" and text_of(tab, ".crew strong") == "Pip|Wheek"
-  expect tab.is_visible("Winter. The lawns are asleep, and the staff are not.")
-}
-
 test "a perfect palace wins the warrant, once, and the game goes on" {
   tab = open_and_win_the_warrant()
   expect tab.is_visible("By Royal Appointment") and text_of(tab, "#date") == "Spring 1, year 1"

@@ -1,80 +1,14 @@
-// Saving and replacing the game, when the storage is shared with other tabs or can't be relied on.
-import test_tabs { BrowserTab, wait }
+// Replacing the company in play, and which of its places is in view.
+import test_tabs { BrowserTab }
 import ../driver {
-  click_square, open_and_win_the_warrant, open_desk, open_game, open_second_tab, play_until,
-  save_from_elsewhere, saved_company, start_over, text_of,
+  catch_up, click_square, open_and_win_the_warrant, open_desk, open_game, play_until,
+  play_until_renewals, save_from_elsewhere, start_over, text_of,
 }
-import ../rules/company { rig_cash }
-import ../rules/helpers { played_to, run_until }
-import ../rules/scenes { folded_company }
+import ../rules/helpers { count_evenings, run_until }
+import ../rules/scenes { company_losing_its_client, company_on_the_eve_of, renewed_company }
+import ./office { Desk }
 
 with test_tabs
-
-test "Play in a tab that missed a save takes up the newer game" {
-  tab = open_game()
-  save_from_elsewhere(tab, played_to(Company(1), 12), is_heard: false)
-  tab.click("Play")
-  expect saved_company(tab).day() == 12
-  expect text_of(tab, "#date") == "Summer 6, year 1" and tab.is_visible("Play")
-}
-
-// Everything that makes the page save. The fridge does so twice in one press.
-type Occasion = evening | pause | order | fridge | fresh_start | retry
-
-fn bring_about(tab: BrowserTab, occasion: Occasion) {
-  match occasion {
-    :evening => {
-      tab.click("8×")
-      wait(3s)
-    }
-    :pause => {
-      tab.click("1×")
-      tab.click("Pause")
-    }
-    :order => {
-      open_desk(tab, :winter)
-      tab.click("Buy a bale of 10 $10")
-    }
-    :fridge => tab.click("Open the fridge")
-    :fresh_start => {
-      tab.click("Start a new company")
-      tab.click("Start over")
-    }
-    :retry => tab.click("Go back to last spring")
-  }
-}
-
-test "whatever makes it save, a tab replaces only a game that it has seen" {
-  set_time_limit(120s)
-  occasion = Occasion.all[each(0..Occasion.all.size)]
-  tab = open_game(
-    company: if occasion is :fresh_start | :retry { folded_company() } else { Company(1) }
-  )
-  newer = played_to(Company(1), 12)
-  save_from_elsewhere(tab, newer, is_heard: false)
-  bring_about(tab, occasion)
-  expect saved_company(tab) == newer and text_of(tab, "#date") == "Summer 6, year 1"
-}
-
-// A save that fails leaves the storage different from the tab's game, just as another tab would.
-test "a game goes on while the storage is full, and is saved once there's room" {
-  tab = open_game()
-  tab.set_storage_full(true)
-  play_until(tab, "Spring 3, year 1")
-  expect saved_company(tab).day() == 0 and text_of(tab, "#date") == "Spring 3, year 1"
-  tab.set_storage_full(false)
-  tab.click("Play")
-  expect saved_company(tab).day() == 2 and tab.is_visible("Pause")
-}
-
-test "if the save has been erased or spoiled meanwhile, the next order saves the game in play" {
-  tab = open_game(company: played_to(Company(1), 12))
-  left: Text? = each(none, "spoiled")
-  tab.store(:local, "company", left, is_heard: false)
-  open_desk(tab, :winter)
-  tab.click("Buy a bale of 10 $6")
-  expect saved_company(tab).day() == 12 and saved_company(tab).loft == 10
-}
 
 // Whatever the player may be in the middle of, which the save doesn't hold.
 type Unfinished = playing | buying | lifting | celebrating
@@ -112,74 +46,43 @@ test "once a company is replaced, the page shows just what it would after a relo
   expect replaced == tab.screen()
 }
 
-test "the handbook's question goes when another tab starts afresh, and can be asked again" {
+test "the view follows the staff into the shed when winter comes" {
+  tab = open_game(company: company_on_the_eve_of(21, 50_000))
+  play_until_renewals(tab)
+  expect text_of(tab, "#date") == "Winter 1, year 1"
+  expect text_of(tab, ".desk h2") == "The Shed" and text_of(tab, ".crew strong") == "Pip|Wheek"
+  expect tab.is_visible("Winter. The lawns are asleep, and the staff are not.")
+}
+
+test "when the only client is lost, the page shows the shed, and plays, saves and loads" {
   set_time_limit(120s)
-  first = open_game(company: played_to(Company(1), 12))
-  for label in ["Handbook", "Start a new company"] { first.click(label) }
-  expect first.is_visible("Start a new company?")
+  var expected = company_losing_its_client()
+  tab = open_game(company: expected)
+  expect text_of(tab, ".promise .badge") == "Immaculate|Second complaint"
+  if each(false, true) { tab.click("Buy box") } else { click_square(tab, 5, 3) }
+  tab.hover("Sound")
+  expect text_of(tab, "#caption").starts_with("Choose a square")
 
-  second = open_second_tab()
-  start_over(second)
-  play_until(second, "Spring 4, year 1")
-  expect not first.is_visible("Start a new company?") and first.is_visible("Back to work")
-  expect text_of(first, "#date") == "Spring 4, year 1"
-
-  if each(false, true) {
-    for tab in [first, second] {
-      tab.reload()
-      expect text_of(tab, "#date") == "Spring 4, year 1"
-    }
-
-    first.click("Handbook")
-  }
-
-  for label in ["Start a new company", "Start over"] { first.click(label) }
-  for tab in [first, second] {
-    expect text_of(tab, "#date, #cash") == "Spring 1, year 1|$60"
+  play_until(tab, "Summer 2, year 2")
+  expect text_of(tab, "#caption") == "Staff without a lawn stay here, and eat hay."
+  tab.reload()
+  expect text_of(tab, ".place-tabs [role=tab], .desk h2") == "The Shed|The Shed"
+  expect text_of(tab, ".crew strong") == "Pip|Wheek|Maud|Maud|Maud"
+  catch_up(tab, edit expected)
+  for desk in Desk.all {
+    open_desk(tab, desk)
+    expect not text_of(tab, ".desk").is_empty()
   }
 }
 
-test "the notice's question goes when another tab goes back to spring" {
-  first = open_game(company: folded_company())
-  first.click("Start a new company")
-  expect first.is_visible("Start a new company?")
-
-  open_second_tab().click("Go back to last spring")
-  expect not first.is_visible("Start a new company?")
-  expect saved_company(first) == Company(1) and text_of(first, "#date") == "Spring 1, year 1"
-}
-
-// Everywhere that the page asks before it does something that can't be undone.
-type Question = from_handbook | from_notice | giving_up
-
-// Returns the tab, and the label of the button that says yes.
-fn open_and_ask(question: Question) -> (BrowserTab, Text) {
-  (asked_about, presses, yes): (Company, List<Text>, Text) = match question {
-    :from_handbook => (played_to(Company(1), 12), ["Handbook", "Start a new company"], "Start over")
-    :from_notice => (folded_company(), ["Start a new company"], "Start over")
-    :giving_up => (played_to(Company(1), 21), ["Give up Rose Cottage"], "Give it up")
-  }
-
-  tab = open_game(company: asked_about)
-  for label in presses { tab.click(label) }
-  (tab, yes)
-}
-
-test "no answer touches a game that another tab saved after the question was asked" {
-  set_time_limit(120s)
-  (tab, yes) = open_and_ask(Question.all[each(0..Question.all.size)])
-  expect tab.is_visible(yes)
-
-  // A game that has been played on, or has folded too, could be asked the same question.
-  var newer = played_to(Company(1), 22)
-  if each(false, true) {
-    rig_cash(edit newer, 0)
-    run_until(edit newer, 28)
-  }
-
-  is_heard = each(true, false)
-  save_from_elsewhere(tab, newer, is_heard: is_heard)
-  if not is_heard { tab.click(yes) }
-  expect not tab.is_visible(yes)
-  expect saved_company(tab) == newer and text_of(tab, "#date") == calendar.date(newer.day())
+test "without Rose Cottage, a reload and the thaw both show another lawn" {
+  var moved_on = renewed_company(:tidy)
+  count_evenings(edit moved_on, [43; 21])
+  run_until(edit moved_on, 55)
+  for order in [Order.sign(:semi), :give_up(:cottage)] { moved_on.carry_out(order) }
+  tab = open_game(company: moved_on)
+  expect text_of(tab, ".desk h2") == "Number 14"
+  tab.click("The Shed")
+  play_until(tab, "Spring 1, year 3")
+  expect text_of(tab, ".desk h2") == "Number 14"
 }

@@ -1,7 +1,8 @@
-import test_tabs { css }
-import ../driver { open_game, play_until, text_of }
-import ../rules/company { Company, rig_cottage }
-import ../rules/helpers { played_to }
+import test_tabs { css, role }
+import ../driver { catch_up, open_game, play_until, saved_company, text_of }
+import ../rules/company { Company, rig_cash, rig_cottage }
+import ../rules/helpers { played_to, run_until }
+import ../rules/scenes { company_with_standing_order }
 
 with test_tabs
 
@@ -49,4 +50,34 @@ test "the lawn's pay is at the contract's rate" {
   tab = open_game(company: company)
   expect text_of(tab, "#terms") == "Pays $0.72 each evening for every square at exactly 3 cm."
   expect text_of(tab, "#fee") == "35 squares × $0.72 = $25.20"
+}
+
+test "the panel shows the morning's shearing, for that day and after a reload" {
+  set_time_limit(120s)
+  switch = role(:switch, "Shear every morning")
+  report = "The standing order sheared 5 squares this morning, for $2.50."
+  var native = company_with_standing_order()
+  tab = open_game(company: native)
+  play_until(tab, "Spring 6, year 1")
+  expect text_of(tab, "#cash, #sheared") == "$96.70|{report}" and tab.count(css(".toast")) == 0
+  catch_up(tab, edit native)
+
+  tab.reload()
+  expect text_of(tab, "#cash, #sheared") == "$96.70|{report}"
+  expect tab.is_checked(switch)
+  tab.click(switch)
+  expect text_of(tab, "#sheared") == report
+
+  tab.click(switch)
+  play_until(tab, "Spring 7, year 1")
+  expect tab.count(css("#sheared")) == 0 and saved_company(tab).books.today.purchases == 0
+}
+
+test "the panel says nothing of a lawn that couldn't be paid for" {
+  var company = company_with_standing_order()
+  rig_cash(edit company, 300)
+  run_until(edit company, 5)
+  tab = open_game(company: company)
+  expect text_of(tab, "#cash, #sheared") == "$2.20"
+    and tab.is_checked(role(:switch, "Shear every morning"))
 }

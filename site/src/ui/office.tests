@@ -1,5 +1,5 @@
 import test_tabs { css, role }
-import ../driver { click_square, open_game, text_of }
+import ../driver { click_square, open_desk, open_game, text_of }
 import ../rules/company { Company }
 import ../rules/scenes { company_skipped_to, famous_company }
 
@@ -36,4 +36,16 @@ test "the desks are in order, and Clients has a dot only while there's an offer"
   for name in ["Lawn", "Teams", "Hire", label, "Winter", "Books"] {
     expect tab.count(role(:tab, name)) == 1
   }
+}
+
+test "every part of the office fits a phone" {
+  tab = open_game(company: famous_company(123_456))
+  tab.resize(375, 740)
+  for desk in Desk.all {
+    open_desk(tab, desk)
+    expect not tab.overflows_horizontally(css("html"))
+      and not tab.overflows_horizontally(css(".desk"))
+  }
+
+  expect not tab.overflows_horizontally(css(".ledger"))
 }

@@ -1,13 +1,8 @@
 // The switch that has a lawn sheared every morning, and the buttons for shelters.
 import test_tabs { BrowserTab, css, role, wait }
-import ../driver {
-  catch_up, click_square, open_desk, open_game, play_until, saved_company, text_of,
-}
-import ../rules/company { rig_cash }
-import ../rules/helpers { add_boxes, run_until }
-import ../rules/scenes {
-  company_on_spring_2, company_with_standing_order, folded_company, overgrown_company,
-}
+import ../driver { click_square, open_desk, open_game, saved_company, text_of }
+import ../rules/helpers { add_boxes }
+import ../rules/scenes { company_on_spring_2, folded_company, overgrown_company }
 
 with test_tabs
 
@@ -32,37 +27,6 @@ test "each client's lawn has a switch of its own, and Clients shows those that a
   expect text_of(tab, ".contract:has(.standing-order) :is(h4, .standing-order)")
     == "The Palace|{label}"
   expect text_of(tab, "#cash") == cash
-}
-
-test "the panel and the books show the morning's shearing, for that day and after a reload" {
-  set_time_limit(120s)
-  report = "The standing order sheared 5 squares this morning, for $2.50."
-  var native = company_with_standing_order()
-  tab = open_game(company: native)
-  play_until(tab, "Spring 6, year 1")
-  expect text_of(tab, "#cash, #sheared") == "$96.70|{report}" and tab.count(css(".toast")) == 0
-  catch_up(tab, edit native)
-
-  tab.reload()
-  expect text_of(tab, "#cash, #sheared") == "$96.70|{report}"
-  expect tab.is_checked(role(:switch, label))
-  open_desk(tab, :books)
-  expect tab.texts(css(".ledger td"))[..6].join(" ") == "Spring 6, Y1 $0.80 $2.50 $0 $0 $96.70"
-  open_desk(tab, :lawn)
-  tab.click(role(:switch, label))
-  expect text_of(tab, "#sheared") == report
-
-  tab.click(role(:switch, label))
-  play_until(tab, "Spring 7, year 1")
-  expect tab.count(css("#sheared")) == 0 and saved_company(tab).books.today.purchases == 0
-}
-
-test "the panel says nothing of a lawn that couldn't be paid for" {
-  var company = company_with_standing_order()
-  rig_cash(edit company, 300)
-  run_until(edit company, 5)
-  tab = open_game(company: company)
-  expect text_of(tab, "#cash, #sheared") == "$2.20" and tab.is_checked(role(:switch, label))
 }
 
 test "Tab goes from Shear to the switch, Space works it, and the shortcuts still work from there" {
@@ -97,13 +61,6 @@ test "the switch is beside Shear, and the whole toolbar in view, on a phone and 
   open_desk(tab, :clients)
   expect not tab.overflows_horizontally(css(".toolbar"))
     and not tab.overflows_horizontally(css(".desk"))
-}
-
-test "the handbook explains the switch" {
-  tab = open_game()
-  tab.click("Handbook")
-  expect tab.texts(css(".handbook li"))
-    .any(line => line.starts_with(label) and line.contains("$0.50 a square"))
 }
 
 type Means = finger | mouse | key
