@@ -107,9 +107,14 @@ fn on_canvas(tab: BrowserTab, x: F64, y: F64) -> (F64, F64) {
   ((x + 3.2) * square, (y + 1.1375) * square)
 }
 
-pub fn point_at_square(tab: BrowserTab, x: Int, y: Int) {
-  (left, top) = on_canvas(tab, F64(x) + 0.5, F64(y) + 0.2)
+pub fn point_in_garden(tab: BrowserTab, x: F64, y: F64) {
+  (left, top) = on_canvas(tab, x, y)
   tab.point_at(css("canvas"), left, top)
+}
+
+// This aims near the top of the square, clear of any guinea pig who is standing on it.
+pub fn point_at_square(tab: BrowserTab, x: Int, y: Int) {
+  point_in_garden(tab, F64(x) + 0.5, F64(y) + 0.2)
 }
 
 pub fn click_square(tab: BrowserTab, x: Int, y: Int) {

@@ -3,10 +3,12 @@ import ./company {
 }
 import ./contracts { Contract }
 import ./grass
-import ./helpers { character, count_evenings, run_until, run_until_evening }
+import ./helpers { character, count_evenings, make_tall, run_until, run_until_evening }
 import ./lawn { Shelter }
 import ./orders { Order }
-import ./scenes { company_skipped_to, renewed_company }
+import ./scenes {
+  company_on_spring_2, company_skipped_to, folded_company, near_the_igloo, renewed_company,
+}
 
 test "the foreman's advice follows a new company through its first troubles" {
   var company = Company(1)
@@ -241,4 +243,21 @@ test "a bale that would save just what it costs isn't suggested" {
   expect advice(company).contains("Hay")
   rig_loft(edit company, 42)
   expect not advice(company).contains("Hay")
+}
+
+test "he calls for the shears at four tall squares in reach, and not at three" {
+  (tall, said): (Int, Text) = each(
+    (4, "Some of Rose Cottage has grown too tall for us. Fetch the shears!"),
+    (3, "Rose Cottage is a lot of lawn for 2. About 3 of us could keep up with it."),
+  )
+
+  var company = company_on_spring_2(6000)
+  hutch = Shelter { design: :hutch, spot: grass.Spot { x: 2, y: 2 } }
+  company.carry_out(:at(:cottage, :buy_shelter(hutch)))
+  make_tall(edit rig_cottage(edit company), near_the_igloo[..tall])
+  expect advice(company) == said
+}
+
+test "once the company has folded, he has no more advice" {
+  expect advice(folded_company()) == "It was a good job while it lasted. I ate a great deal of it."
 }

@@ -1,7 +1,8 @@
 import test_tabs { css }
 import ../driver { open_desk, open_game, text_of }
+import ../rules/company { rig_fame }
 import ../rules/helpers { played_to }
-import ../rules/scenes { company_losing_its_client, famous_company }
+import ../rules/scenes { company_losing_its_client, company_on_spring_2, famous_company }
 
 with test_tabs
 
@@ -41,4 +42,14 @@ test "a former client is listed with a date, and from that day is an offer again
   expect tab.is_visible("Sign Rose Cottage") == (day == 42)
   expect text_of(tab, ".former")
     == (if day == 42 { "" } else { "Rose Cottage can be signed again on Autumn 1, year 2." })
+}
+
+test "with a tab, an offer can't be signed, and says why underneath" {
+  var company = company_on_spring_2(-50)
+  rig_fame(edit company, reputation: 100)
+  tab = open_game(company: company)
+  open_desk(tab, :clients)
+  expect tab.attribute("Sign Number 14", "disabled") is not none
+  expect tab.attribute("Sign Number 14", "data-tip") is none
+  expect text_of(tab, ".offer small") == "The feed merchant has to be paid first."
 }

@@ -86,3 +86,12 @@ test "without Rose Cottage, a reload and the thaw both show another lawn" {
   play_until(tab, "Spring 1, year 3")
   expect text_of(tab, ".desk h2") == "Number 14"
 }
+
+test "a new company starts at its first lawn, but another tab's save leaves the view alone" {
+  tab = open_game()
+  tab.click("The Shed")
+  save_from_elsewhere(tab, Company(2))
+  expect text_of(tab, ".desk h2") == "The Shed"
+  start_over(tab)
+  expect text_of(tab, ".desk h2") == "Rose Cottage"
+}

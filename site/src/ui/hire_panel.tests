@@ -1,6 +1,6 @@
 import test_tabs { BrowserTab, css }
 import ../driver { open_desk, open_game, saved_company, text_of }
-import ../rules/company { rig_applicants, rig_loft, rig_site }
+import ../rules/company { Company, rig_applicants, rig_hire, rig_loft, rig_site }
 import ../rules/helpers { character }
 import ../rules/scenes { famous_company }
 import ../rules/site { Site }
@@ -55,4 +55,22 @@ test "an advert fills every hutch" {
   tab.click("Advertise for others $2")
   expect tab.count(css(".vacant")) == 0 and text_of(tab, "#cash") == "$1"
   expect tab.is_disabled("Advertise for others $2")
+}
+
+test "with 59 staff, a pair is refused and a single is hired" {
+  var company = Company(1)
+  for _ in 0..57 { rig_hire(edit company, [character("Ivy", :mellow)], :shed) }
+  rig_applicants(edit company, [
+    Applicant { characters: [character("Fish", :chatty), character("Chips", :mellow)] },
+    Applicant { characters: [character("Maud", :mellow)] },
+    none,
+    none,
+  ])
+  tab = open_game(company: company)
+  open_desk(tab, :hire)
+  tab.press_in("Hire Fish & Chips", "enter")
+  expect text_of(tab, ".toast").starts_with("The shed can't sleep any more than 60.")
+  expect text_of(tab, "#cash") == "$60" and saved_company(tab) == company
+  tab.click("Hire Maud")
+  expect text_of(tab, "#cash, #vacancies") == "$50|3 of 4 places"
 }

@@ -1,8 +1,8 @@
 import test_tabs { css, role }
 import ../driver { catch_up, open_game, play_until, saved_company, text_of }
 import ../rules/company { Company, rig_cash, rig_cottage }
-import ../rules/helpers { played_to, run_until }
-import ../rules/scenes { company_with_standing_order }
+import ../rules/helpers { make_tall, played_to, run_until, run_until_evening, set_standing_order }
+import ../rules/scenes { company_with_standing_order, idle_company, near_the_igloo }
 
 with test_tabs
 
@@ -80,4 +80,16 @@ test "the panel says nothing of a lawn that couldn't be paid for" {
   tab = open_game(company: company)
   expect text_of(tab, "#cash, #sheared") == "$2.20"
     and tab.is_checked(role(:switch, "Shear every morning"))
+}
+
+test "a standing order shears a lawn where nobody works" {
+  var company = played_to(idle_company(), 4)
+  set_standing_order(edit company, :cottage, true)
+  run_until_evening(edit company)
+  make_tall(edit rig_cottage(edit company), near_the_igloo)
+  rig_cash(edit company, 10_000)
+  tab = open_game(company: company)
+  play_until(tab, "Spring 6, year 1")
+  expect text_of(tab, "#cash, #sheared")
+    == "$94.70|The standing order sheared 5 squares this morning, for $2.50."
 }

@@ -115,3 +115,21 @@ test "the renewals fit a phone, and say so once there's no contract left" {
 
   expect tab.is_visible("You have no contracts to renew.")
 }
+
+test "in summer the renewals show spring's count, and summer's so far" {
+  var company = renewed_company(:smart)
+  count_evenings(edit company, [30; 7])
+  count_evenings(edit company, [27; 3])
+  tab = open_game(company: played_to(company, 38))
+  open_renewals(tab)
+  expect text_of(tab, "#date") == "Summer 4, year 2"
+  expect text_of(tab, ".counts span") == "Spring 210|Summer 81 so far|Autumn none"
+}
+
+test "another tab's save on winter's first morning doesn't show the renewals here" {
+  tab = open_on(each(49, 50))
+  save_from_elsewhere(tab, played_to(Company(2), 21))
+  expect text_of(tab, "#date") == "Winter 1, year 1" and tab.count(css("dialog")) == 0
+  open_renewals(tab)
+  expect tab.count(css("dialog")) == 1
+}

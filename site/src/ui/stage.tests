@@ -1,5 +1,5 @@
 import test_tabs { BrowserTab, TestColor, css, wait }
-import ../driver { color_at, open_game }
+import ../driver { color_at, open_game, point_in_garden, text_of }
 import ../rules/company { Company, rig_cottage, rig_loft }
 import ../rules/helpers { played_to, run_until_evening }
 import ../rules/scenes { famous_company }
@@ -95,4 +95,16 @@ test "the Palace has a red carpet from its door" {
   // Its canvas is 17.6 squares across, with the door halfway down the garden's nine rows.
   side = tab.bounding_box(css("canvas")).width / 17.6
   expect is_near(tab.color_at(css("canvas"), 3.7 * side, 5.7 * side), 168, 31, 53)
+}
+
+test "the caption names the fridge, a guinea pig or a shelter that's pointed at" {
+  tab = open_and_paint(Company(1))
+  for (x, y, said) in [
+    (-1.5, 2.5, "The refrigerator. Open it, and see who comes."),
+    (3.5, 3.5, "Pip, who is bossy. The fastest eater. Quarrels with the bossy and the shy."),
+    (5.5, 3.5, "A shelter. Drag it to another square, or click to pick it up."),
+  ] {
+    point_in_garden(tab, x, y)
+    expect text_of(tab, "#caption") == said
+  }
 }

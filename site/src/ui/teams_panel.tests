@@ -1,8 +1,9 @@
 import test_tabs { BrowserTab, css, wait }
 import ../driver { open_desk, open_game, saved_company, send, text_of }
-import ../rules/company { rig_hire, rig_site }
+import ../rules/company { Company, rig_cottage, rig_hire, rig_site }
 import ../rules/helpers { character }
 import ../rules/scenes { company_losing_its_client, famous_company }
+import ./office { Desk }
 
 with test_tabs
 
@@ -71,4 +72,19 @@ test "a card that's in the air when a client is lost isn't sent to some other te
   wait(500ms)
   expect tab.count(css("#team-cottage")) == Int(not is_lost)
   expect saved_company(tab).staff.pigs[5].posting == (if is_lost { :semi } else { :students })
+}
+
+test "once a lawn has its third pen, neither Teams nor Hire offers another" {
+  var company = Company(1)
+  rig_cottage(edit company).pens = 2
+  tab = open_game(company: company)
+  open_desk(tab, :hire)
+  expect tab.is_visible("Add a pen $20")
+  open_desk(tab, :teams)
+  tab.click("Add a pen at Rose Cottage")
+  expect text_of(tab, "#cash, #team-cottage header small") == "$40|2 of 12 places"
+  for desk in [Desk.teams, Desk.hire] {
+    open_desk(tab, desk)
+    expect not tab.has_text(css(".desk"), "Add a pen")
+  }
 }

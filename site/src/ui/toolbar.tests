@@ -1,8 +1,11 @@
 // The switch that has a lawn sheared every morning, and the buttons for shelters.
 import test_tabs { BrowserTab, css, role, wait }
 import ../driver { click_square, open_desk, open_game, saved_company, text_of }
+import ../rules/company { Company }
 import ../rules/helpers { add_boxes }
-import ../rules/scenes { company_on_spring_2, folded_company, overgrown_company }
+import ../rules/scenes {
+  company_on_spring_2, company_skipped_to, folded_company, overgrown_company,
+}
 
 with test_tabs
 
@@ -124,4 +127,26 @@ test "a shelter in hand can be put back once the cash for it has gone" {
   press_by(tab, :finger, "Buy hutch")
   expect tab.is_visible("You need $10 more.")
     and tab.attribute("Buy hutch", "aria-pressed") == "false"
+}
+
+test "a grayed Shear says why when it's pressed, and its tip still says what it's for" {
+  tab = open_game()
+  expect tab.attribute("Shear", "aria-disabled") == "true"
+  press_by(tab, :mouse, "Shear")
+  expect tab.is_visible("That can't be done now.") and text_of(tab, "#cash") == "$60"
+  expect tab.attribute("Shear", "data-tip")
+    == "Cuts the tall patches within reach of shelter, so that they'll be eaten"
+}
+
+test "a full lawn's tip says to sell a shelter, which costs grazing except in winter" {
+  advice = "This client allows 3 shelters. Pick one up to sell it"
+  (start, ending): (Company, Text) = each(
+    (Company(1), ", but that costs grazing."),
+    (company_skipped_to(22, 0), "."),
+    (folded_company(), ", but that costs grazing."),
+  )
+
+  var company = start
+  add_boxes(edit company, 3 - company.sites[1].lawn.shelters.size)
+  expect open_game(company: company).attribute("Buy box", "data-tip") == advice + ending
 }

@@ -1,8 +1,8 @@
 import test_tabs { css }
-import ../driver { open_desk, open_game, text_of }
+import ../driver { open_desk, open_game, play_until, text_of }
 import ../rules/company { rig_cash, rig_owed }
 import ../rules/helpers { played_to, run_until }
-import ../rules/scenes { famous_company }
+import ../rules/scenes { company_skipped_to, famous_company }
 
 with test_tabs
 
@@ -49,4 +49,16 @@ test "the forecast allows for refunds that are owed before winter, and not in it
   expect text_of(tab, ".sums dd") == sums and text_of(tab, "#verdict").starts_with(verdict)
   expect tab.count(css("#winter-bill.covered")) == Int(today == 25)
   expect text_of(tab, "#advice").contains("$76.10 short") == (today == 15)
+}
+
+test "on Winter 7 the forecast leaves out refunds, which take all that's spare at the thaw" {
+  var company = company_skipped_to(27, 5000)
+  rig_owed(edit company, 8330)
+  tab = open_game(company: company)
+  open_desk(tab, :winter)
+  expect text_of(tab, "#verdict") == "Your cash covers it, with $47.20 to spare."
+  play_until(tab, "Spring 1, year 2")
+  expect tab.is_visible("The thaw! Every lawn starts afresh, and every team is back at work.")
+  open_desk(tab, :books)
+  expect text_of(tab, "#cash, #owed strong") == "$0|$36.10"
 }
