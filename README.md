@@ -158,7 +158,7 @@ The proofs are about the source, and players get JavaScript, which Stet 56 can g
 
 | Folder | What it has |
 |-|-|
-| site/src/rules | The game, with no vars or views. Start at company.stet, then grazing.stet and orders.stet. The five files of promises state the rules for the prover, apart from the code. |
+| site/src/rules | The game, with no vars or views. Start at company.stet, then grazing.stet and orders.stet. The files in specs/ state the rules for the prover, apart from the code that they check. |
 | site/src/art | Painting on the canvas. Start at scene.stet. |
 | site/src/ui | The state and the views. Start at game.stet. |
 | test | The script that tries the rules as JavaScript, which `stet test --scripts` runs. |

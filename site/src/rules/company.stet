@@ -2,7 +2,6 @@
 import json { Json }
 import ./books { Books, tab_limit }
 import ./calendar { Day, Season, Weather }
-import ./contract_promises { is_lost, resale_tonight }
 import ./contracts { Absence }
 import ./gardens
 import ./grass { Spot }
@@ -10,14 +9,15 @@ import ./grazing { Motion, Shift }
 import ./kitchen
 import ./larder { Breakfast, helpings_a_bale }
 import ./lawn { Shelter }
-import ./order_promises
 import ./orders { Order }
 import ./pigs { Character, Pig }
 import ./places { Place }
-import ./promises
 import ./rescue { Applicant }
-import ./shearing_promises { is_seen_to, leaves_standing_orders, shearing_bill }
 import ./site { Site, most_staff }
+import ./specs/contract_spec { is_lost, resale_tonight }
+import ./specs/day_spec
+import ./specs/order_spec
+import ./specs/shearing_spec { is_seen_to, leaves_standing_orders, shearing_bill }
 import ./staff { Staff }
 
 // The evening comes after the working day, and lasts long enough to see what the clients paid.
@@ -82,11 +82,11 @@ pub type Company {
     if old @has_folded() {
       identical(self, old self)
     } else {
-      promises.is_a_tick_later(old self, self)
+      day_spec.is_a_tick_later(old self, self)
     }
   }
-  claim every pub method { promises.keeps_its_commitments(old self, self) }
-  claim every pub method { contract_promises.honors_its_contracts(old self, self) }
+  claim every pub method { day_spec.keeps_its_commitments(old self, self) }
+  claim every pub method { contract_spec.honors_its_contracts(old self, self) }
 
 pub Company is Json
 
@@ -190,11 +190,11 @@ pub fn Company.advance(edit self) {
   spec is_daytime = not old @has_folded() and not is_last_tick
   spec sold = if is_night { resale_tonight(old self) } else { 0 }
   claim if is_night {
-    promises.serves_breakfast(old self, self, sold, shearing_bill(@sites))
+    day_spec.serves_breakfast(old self, self, sold, shearing_bill(@sites))
   }
 
   claim if is_night {
-    promises.passes_night((old @sites).filter(site => not is_lost(site)), self)
+    day_spec.passes_night((old @sites).filter(site => not is_lost(site)), self)
   }
 
   claim if is_night {
@@ -202,23 +202,23 @@ pub fn Company.advance(edit self) {
   }
 
   claim if is_daytime { leaves_standing_orders(old @sites, @sites) }
-  claim if is_daytime { promises.collects_fees(old self, self) }
+  claim if is_daytime { day_spec.collects_fees(old self, self) }
   claim if is_daytime {
-    contract_promises.holds_reviews(old self, self, @tick == calendar.ticks_in(@day()))
+    contract_spec.holds_reviews(old self, self, @tick == calendar.ticks_in(@day()))
   }
 
   claim if is_daytime {
     @sites.size == old @sites.size
-      and every at, site in @sites { promises.is_worked(old self, at, site, @motions) }
+      and every at, site in @sites { day_spec.is_worked(old self, at, site, @motions) }
   }
 
   claim if is_daytime {
-    promises.grass_and_bites(self) == promises.grass_and_bites(old self)
+    day_spec.grass_and_bites(self) == day_spec.grass_and_bites(old self)
   }
 
   // The clock moves nobody but the team of a client who is lost, and those go to the shed.
   claim if is_night {
-    contract_promises.recalls_lost_teams(old self, self)
+    contract_spec.recalls_lost_teams(old self, self)
   } else {
     @staff == old @staff
   }
@@ -241,8 +241,8 @@ pub fn Company.advance(edit self) {
   @tick += 1
   spec worked = @sites
   if @tick == calendar.ticks_in(@day()) { @inspect() }
-  prove every at, site in @sites { promises.is_worked(old self, at, site, @motions) } by {
-    promises.inspections_dont_matter(old self, at, worked[at], site, @motions)
+  prove every at, site in @sites { day_spec.is_worked(old self, at, site, @motions) } by {
+    day_spec.inspections_dont_matter(old self, at, worked[at], site, @motions)
   }
 
   prove every at, was in old @sites {
@@ -254,32 +254,32 @@ fn Company.work_everywhere(edit self) {
   claim @sites.size == old @sites.size
   claim leaves_standing_orders(old @sites, @sites)
   claim every at, site in @sites {
-    site.place == (old @sites)[at].place and promises.is_worked(old self, at, site, @motions)
+    site.place == (old @sites)[at].place and day_spec.is_worked(old self, at, site, @motions)
   }
 
-  claim promises.grass_and_bites(self) == promises.grass_and_bites(old self)
+  claim day_spec.grass_and_bites(self) == day_spec.grass_and_bites(old self)
 
   for at in 0..@sites.size {
     invariant @sites.size == old @sites.size
     invariant every done in 0..at {
       @sites[done].place == (old @sites)[done].place
-        and promises.is_worked(old self, done, @sites[done], @motions)
+        and day_spec.is_worked(old self, done, @sites[done], @motions)
     }
 
     invariant every later in at..@sites.size { @sites[later] == (old @sites)[later] }
     invariant every later in at..@sites.size {
-      every pig in promises.team_at(old self, @sites[later].place) {
+      every pig in day_spec.team_at(old self, @sites[later].place) {
         @motions[pig.id] == (old @motions)[pig.id]
       }
     }
 
-    invariant promises.grass_and_bites(self) == promises.grass_and_bites(old self)
+    invariant day_spec.grass_and_bites(self) == day_spec.grass_and_bites(old self)
 
     spec meanwhile = self
     @work_at(at)
-    proof promises.other_teams_dont_matter(old self, meanwhile, at, @sites[at], @motions, @motions)
-    prove every done in 0..at { promises.is_worked(old self, done, @sites[done], @motions) } by {
-      promises.other_teams_dont_matter(
+    proof day_spec.other_teams_dont_matter(old self, meanwhile, at, @sites[at], @motions, @motions)
+    prove every done in 0..at { day_spec.is_worked(old self, done, @sites[done], @motions) } by {
+      day_spec.other_teams_dont_matter(
         old self,
         old self,
         done,
@@ -299,8 +299,8 @@ fn Company.work_at(edit self, at: Int) {
     @whereabouts(pig) == @sites[at].place or @motions[pig.id] == (old @motions)[pig.id]
   }
 
-  claim promises.is_worked(old self, at, @sites[at], @motions)
-  claim promises.grass_and_bites(self) == promises.grass_and_bites(old self)
+  claim day_spec.is_worked(old self, at, @sites[at], @motions)
+  claim day_spec.grass_and_bites(self) == day_spec.grass_and_bites(old self)
 
   place = @sites[at].place
   shift = Shift {
@@ -324,9 +324,9 @@ fn Company.snack_times(self, place: Place) -> List<Int> {
 }
 
 fn Company.inspect(edit self) {
-  claim @books.cash == old @books.cash + promises.fees_due(@sites)
+  claim @books.cash == old @books.cash + day_spec.fees_due(@sites)
   claim if @season() == :winter { @books.cash == old @books.cash }
-  claim contract_promises.holds_reviews(old self, self, true)
+  claim contract_spec.holds_reviews(old self, self, true)
   claim leaves_standing_orders(old @sites, @sites)
   claim every at, site in @sites {
     was = (old @sites)[at]
@@ -335,14 +335,14 @@ fn Company.inspect(edit self) {
       and site.contract.terms == was.contract.terms
   }
 
-  claim promises.grass_and_bites(self) == promises.grass_and_bites(old self)
+  claim day_spec.grass_and_bites(self) == day_spec.grass_and_bites(old self)
 
   day = @day()
   @sites = @sites.map(site => site.inspected(day))
   prove @sites.sum(site => site.refund_on(day))
-    == @sites.sum(site => contract_promises.refund_due(day, site))
+    == @sites.sum(site => contract_spec.refund_due(day, site))
   prove if @season() == :winter {
-    every site in @sites { contract_promises.count_at(site) == 0 }
+    every site in @sites { contract_spec.count_at(site) == 0 }
   }
 
   @books.collect(@sites.sum(site => site.fee()))
@@ -353,13 +353,13 @@ fn Company.inspect(edit self) {
 
 fn Company.pass_night(edit self) {
   claim @day() == old @day() + 1 and @tick == 0
-  claim promises.serves_breakfast(old self, self, resale_tonight(old self), shearing_bill(@sites))
+  claim day_spec.serves_breakfast(old self, self, resale_tonight(old self), shearing_bill(@sites))
   claim every site in @sites { is_seen_to(site, @books.cash) }
   claim if @season() == :winter { shearing_bill(@sites) == 0 }
-  claim promises.passes_night((old @sites).filter(site => not is_lost(site)), self)
-  claim contract_promises.recalls_lost_teams(old self, self)
-  claim promises.keeps_its_commitments(old self, self)
-  claim contract_promises.honors_its_contracts(old self, self)
+  claim day_spec.passes_night((old @sites).filter(site => not is_lost(site)), self)
+  claim contract_spec.recalls_lost_teams(old self, self)
+  claim day_spec.keeps_its_commitments(old self, self)
+  claim contract_spec.honors_its_contracts(old self, self)
 
   @lose_clients()
   spec kept = @sites
@@ -369,7 +369,7 @@ fn Company.pass_night(edit self) {
       and (@sites[at].contract.terms == was.contract.terms or @day() % 28 >= 21)
   }
 
-  prove contract_promises.honors_its_contracts(old self, self)
+  prove contract_spec.honors_its_contracts(old self, self)
   spec dawn = @sites
   @follow_standing_orders()
   prove every at, was in dawn {
@@ -379,8 +379,8 @@ fn Company.pass_night(edit self) {
 
 fn Company.begin_next_day(edit self) {
   claim @day() == old @day() + 1 and @tick == 0
-  claim promises.keeps_its_commitments(old self, self)
-  claim promises.serves_breakfast(old self, self, 0, 0) and promises.passes_night(old @sites, self)
+  claim day_spec.keeps_its_commitments(old self, self)
+  claim day_spec.serves_breakfast(old self, self, 0, 0) and day_spec.passes_night(old @sites, self)
   claim every site in @sites { site.sheared_this_morning == 0 }
   claim @staff.pigs.size == old @staff.pigs.size
   claim every id, pig in @staff.pigs { pig.posting == (old @staff).pigs[id].posting }
@@ -394,7 +394,7 @@ fn Company.begin_next_day(edit self) {
   if calendar.season(day) != :winter { @books.pay_refunds() }
   for at, edit site in @sites {
     invariant every done in 0..at {
-      promises.wakes_on(seed, day, (old @sites)[done], @sites[done])
+      day_spec.wakes_on(seed, day, (old @sites)[done], @sites[done])
         and @sites[done].sheared_this_morning == 0
     }
 
@@ -413,19 +413,19 @@ fn Company.begin_next_day(edit self) {
 fn Company.follow_standing_orders(edit self) {
   proved require every site in @sites { site.sheared_this_morning == 0 }
   claim @sites.size == old @sites.size
-  claim every at, site in @sites { shearing_promises.follows_its_order((old @sites)[at], site) }
+  claim every at, site in @sites { shearing_spec.follows_its_order((old @sites)[at], site) }
   claim every site in @sites { is_seen_to(site, @books.cash) }
-  claim shearing_promises.pays(shearing_bill(@sites), old @books, @books)
+  claim shearing_spec.pays(shearing_bill(@sites), old @books, @books)
   claim if @season() == :winter { shearing_bill(@sites) == 0 }
 
   for at, edit site in @sites {
     invariant every done in 0..at {
-      shearing_promises.follows_its_order((old @sites)[done], @sites[done])
+      shearing_spec.follows_its_order((old @sites)[done], @sites[done])
     }
 
     invariant every done in 0..at { is_seen_to(@sites[done], @books.cash) }
     invariant every later in at..@sites.size { @sites[later] == (old @sites)[later] }
-    invariant shearing_promises.pays(shearing_bill(@sites), old @books, @books)
+    invariant shearing_spec.pays(shearing_bill(@sites), old @books, @books)
 
     orders.follow_standing_order(edit site, edit @books)
   }
@@ -435,14 +435,14 @@ fn Company.follow_standing_orders(edit self) {
 fn Company.lose_clients(edit self) {
   claim @sites == (old @sites).filter(site => not is_lost(site))
   claim @books.cash == old @books.cash + resale_tonight(old self)
-  claim contract_promises.recalls_lost_teams(old self, self)
-  claim promises.keeps_its_commitments(old self, self)
+  claim contract_spec.recalls_lost_teams(old self, self)
+  claim day_spec.keeps_its_commitments(old self, self)
 
   leaving = @sites.filter(site => site.is_leaving())
   (places, resale) = (leaving.map(site => site.place), leaving.sum(site => site.lawn.resale()))
   prove every site in @sites { places.has(site.place) == is_lost(site) }
   prove every pig in @staff.pigs {
-    places.has(pig.posting) == contract_promises.loses(self, pig.posting)
+    places.has(pig.posting) == contract_spec.loses(self, pig.posting)
   }
 
   proof filter_same(@sites, site => not places.has(site.place), site => not is_lost(site))
@@ -488,10 +488,10 @@ pub fn Company.carry_out(edit self, order: Order) {
     @books.cash == old @books.cash - orders.price(old self, order)
   }
 
-  claim order_promises.leaves_the_day_alone(old self, self)
-  claim if succeeds { order_promises.stocks_the_loft(order, old self, self) }
-  claim if succeeds { order_promises.moves_the_staff(order, old self, self) }
-  claim if succeeds { order_promises.tends_the_sites(order, old self, self) }
+  claim order_spec.leaves_the_day_alone(old self, self)
+  claim if succeeds { order_spec.stocks_the_loft(order, old self, self) }
+  claim if succeeds { order_spec.moves_the_staff(order, old self, self) }
+  claim if succeeds { order_spec.tends_the_sites(order, old self, self) }
 
   // Terms are switched only in winter, and neither to Trial nor from it.
   claim if succeeds and order is :at(place, :renew(terms)) {
@@ -511,10 +511,10 @@ pub fn Company.carry_out(edit self, order: Order) {
 fn Company.apply(edit self, order: Order) {
   proved require orders.obstacle(self, order) is none
   claim @books == old @books
-  claim order_promises.leaves_the_day_alone(old self, self)
-  claim order_promises.stocks_the_loft(order, old self, self)
-  claim order_promises.moves_the_staff(order, old self, self)
-  claim order_promises.tends_the_sites(order, old self, self)
+  claim order_spec.leaves_the_day_alone(old self, self)
+  claim order_spec.stocks_the_loft(order, old self, self)
+  claim order_spec.moves_the_staff(order, old self, self)
+  claim order_spec.tends_the_sites(order, old self, self)
 
   match order {
     :sign(place) => @sites.push(Site(place, @day()))
@@ -527,9 +527,7 @@ fn Company.apply(edit self, order: Order) {
     :advertise => @advertise()
     :post(bond, posting) => @post(bond, posting)
     :at(place, chore) => for at, edit site in @sites {
-      invariant every done in 0..at {
-        order_promises.tends(order, (old @sites)[done], @sites[done])
-      }
+      invariant every done in 0..at { order_spec.tends(order, (old @sites)[done], @sites[done]) }
 
       invariant every later in at..@sites.size { @sites[later] == (old @sites)[later] }
 

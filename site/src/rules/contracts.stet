@@ -1,8 +1,8 @@
 // What the company has promised a client, and what the client pays for it.
 import json { Json }
 import ./calendar { Day, Season }
-import ./contract_promises
 import ./places { Place }
+import ./specs/contract_spec
 
 // `share` is the percentage of the lawn's squares that's promised each evening, and `pay` is the
 // percentage of the client's usual rate that a square earns.
@@ -53,7 +53,7 @@ pub table standing_after(before: Standing, is_kept: Bool) -> Standing {
 // Gets the contract ready for the morning of `day`.
 pub fn Contract.pass_night(edit self, day: Day) {
   require day > 0
-  claim contract_promises.carries_over(day, old self, self)
+  claim contract_spec.carries_over(day, old self, self)
 
   if calendar.day_of_season(day) != 1 { return }
   ended = calendar.season(day - 1)

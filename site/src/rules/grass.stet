@@ -1,6 +1,6 @@
 // A square of grass: how it grows, and how good it tastes.
 import json { Json }
-import ./grazing_promises
+import ./specs/grazing_spec
 
 // Heights are in centimeters. Grass that reaches this one is too tough to eat, and stops growing.
 pub const tall = 8
@@ -18,7 +18,7 @@ pub spec fn Spot.is_in_range(self) -> Bool { -99 <= @x <= 99 and -99 <= @y <= 99
 
 // How many steps apart two spots are, for someone who can also walk diagonally.
 pub fn Spot.steps_to(self, other: Spot) -> Int {
-  claim result == grazing_promises.steps(self, other)
+  claim result == grazing_spec.steps(self, other)
 
   max((@x - other.x).abs(), (@y - other.y).abs())
 }
@@ -47,7 +47,7 @@ pub fn Square.is_tall(self) -> Bool { @height == tall }
 // Zero means that nobody will eat it. The staff are trained to stop at the height that the client
 // wants, but when there's nothing better they can't resist one more bite of clover.
 pub fn Square.taste(self, wanted: Height) -> Int {
-  claim result == grazing_promises.taste(@plant, @height, wanted)
+  claim result == grazing_spec.taste(@plant, @height, wanted)
   claim result >= 0
   claim if @height == tall or @height < wanted or @height == 0 { result == 0 }
   claim if wanted < @height < tall { result == @plant.flavor and result > 1 }

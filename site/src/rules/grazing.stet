@@ -2,14 +2,14 @@
 import json { Json }
 import ./gardens { Garden }
 import ./grass { Coordinate, Spot }
-import ./grazing_promises {
-  Sight, are_friends, bites_beside_a_friend, bites_of, comes_nearer, grass_on, has_food,
-  is_a_squeal, is_a_team, is_eaten_by, keeps_busy, loses_only_the_tastiest, makes_for, steps, works,
-}
 import ./kitchen { Kitchen }
 import ./lawn { Lawn }
 import ./luck
 import ./pigs { Pig }
+import ./specs/grazing_spec {
+  Sight, are_friends, bites_beside_a_friend, bites_of, comes_nearer, grass_on, has_food,
+  is_a_squeal, is_a_team, is_eaten_by, keeps_busy, loses_only_the_tastiest, makes_for, steps, works,
+}
 
 // It takes this much chewing to get through a centimeter of one square.
 const chews_a_bite = 56

@@ -1,8 +1,8 @@
 // A client's lawn: its squares, the shelters that stand on it, and what it's worth at inspection.
 import json { Json }
 import ./grass { Height, Spot, Square, Vigor, tall }
-import ./grazing_promises { has_food, is_best_on, is_in_reach }
-import ./order_promises { is_sheared }
+import ./specs/grazing_spec { has_food, is_best_on, is_in_reach }
+import ./specs/order_spec { is_sheared }
 
 // Shears leave a tall patch at this height, which the staff will eat.
 pub const sheared_height = 6

@@ -6,10 +6,10 @@ import ./contracts { Terms }
 import ./grass { Spot }
 import ./larder { bale_price }
 import ./lawn { Shelter }
-import ./order_promises
 import ./places { Place }
-import ./shearing_promises
 import ./site { Site, most_pens, most_staff }
+import ./specs/order_spec
+import ./specs/shearing_spec
 
 pub const pen_price = 2000
 pub const shearing_price = 50
@@ -150,7 +150,7 @@ fn lack_of_room(company: Company, place: Place, arrivals: Int) -> Refusal? {
 }
 
 pub fn Chore.apply(self, edit site: Site) {
-  claim order_promises.tends(:at(site.place, self), old site, site)
+  claim order_spec.tends(:at(site.place, self), old site, site)
 
   match self {
     :buy_pen => site.pens += 1
@@ -169,9 +169,9 @@ pub fn Chore.apply(self, edit site: Site) {
 // Does what the Shear button would, so the whole lawn is left if the cash won't cover it.
 pub fn follow_standing_order(edit site: Site, edit books: Books) {
   proved require site.sheared_this_morning == 0
-  claim shearing_promises.follows_its_order(old site, site)
-  claim shearing_promises.is_seen_to(site, books.cash)
-  claim shearing_promises.pays(50 * site.sheared_this_morning, old books, books)
+  claim shearing_spec.follows_its_order(old site, site)
+  claim shearing_spec.is_seen_to(site, books.cash)
+  claim shearing_spec.pays(50 * site.sheared_this_morning, old books, books)
 
   cost = price_at(site, :shear)
   if not site.shears_every_morning or not books.can_afford(cost) { return }

@@ -1,8 +1,8 @@
 // A guinea pig, and whom it gets along with.
 import json { Json }
 import ./calendar { Day }
-import ./grazing_promises { are_friends }
 import ./places { Place }
+import ./specs/grazing_spec { are_friends }
 
 // `jaws` is how much chewing a guinea pig gets done in a tick.
 pub table Temper | label: Str | jaws: Int | summary: Str {

@@ -1,13 +1,13 @@
 // A place where the company has set up, with its pens and the state of its lawn.
 import json { Json }
 import ./calendar { Day, days_a_season, season }
-import ./contract_promises
 import ./contracts { Contract, standing_after }
 import ./gardens
 import ./kitchen { Kitchen, fridge_ticks }
 import ./lawn { Lawn }
 import ./places { Place }
-import ./promises
+import ./specs/contract_spec
+import ./specs/day_spec
 
 pub const places_a_pen = 4
 pub const most_pens = 3
@@ -51,7 +51,7 @@ pub fn Site.capacity(self) -> Int {
 }
 
 pub fn Site.rate(self) -> Int {
-  claim result == contract_promises.rate_of(self) and result >= 0
+  claim result == contract_spec.rate_of(self) and result >= 0
 
   @contract.terms.rate(@place)
 }
@@ -65,7 +65,7 @@ pub fn Site.best_fee(self) -> Int { @lawn.squares.size * @rate() }
 pub fn Site.promise(self) -> Int { @contract.terms.promise(@lawn.squares.size) }
 
 pub fn Site.promised_total(self) -> Int {
-  claim result == contract_promises.promised_at(self)
+  claim result == contract_spec.promised_at(self)
 
   days_a_season * @promise()
 }
@@ -84,7 +84,7 @@ pub fn Site.needed_over(self, evenings: Int) -> Int {
 // The client counts the squares on the evening of `day`, and may go on to review the season.
 pub fn Site.inspected(self, day: Day) -> Site {
   proved require @lawn.wanted == @place.wanted
-  claim contract_promises.is_inspected(day, @contract, result)
+  claim contract_spec.is_inspected(day, @contract, result)
   claim result == Site { ..self, inspection: result.inspection, contract: result.contract }
   claim result.contract.terms == @contract.terms
 
@@ -104,7 +104,7 @@ pub fn Site.has_review_on(self, day: Day) -> Bool {
 
 // What the client is to be refunded for the review of `day`, once that evening's count is in.
 pub fn Site.refund_on(self, day: Day) -> Int {
-  claim result == contract_promises.refund_due(day, self)
+  claim result == contract_spec.refund_due(day, self)
 
   if @has_review_on(day) { @missing() * @rate() } else { 0 }
 }
@@ -118,7 +118,7 @@ pub fn Site.earns_warrant(self) -> Bool {
 // Gets the site ready for the morning of `day`.
 pub fn Site.pass_night(edit self, seed: Int, day: Day) {
   require day > 0
-  claim promises.wakes_on(seed, day, old self, self) and @sheared_this_morning == 0
+  claim day_spec.wakes_on(seed, day, old self, self) and @sheared_this_morning == 0
 
   @kitchen = Kitchen {}
   @sheared_this_morning = 0

@@ -1,9 +1,9 @@
 // The rules of README.md about contracts. These are only for proofs. They say each rule afresh, so
 // that a slip in the code isn't also here.
-import ./company { Company }
-import ./contracts { Contract }
-import ./places { Place }
-import ./site { Site }
+import ../company { Company }
+import ../contracts { Contract }
+import ../places { Place }
+import ../site { Site }
 
 pub spec fn count_at(site: Site) -> Int {
   site.lawn.squares.count(square => square.height == site.place.wanted)

@@ -1,19 +1,19 @@
 // The rules of README.md, as what has to be true of a company just before and just after a tick.
 // These are only for proofs. They say each rule afresh, so that a slip in the code isn't also here.
-import ./books { Page }
-import ./calendar { season, ticks_in }
-import ./company { Company, evening_ticks }
-import ./contract_promises { carries_over, count_at, rate_of }
-import ./gardens
-import ./grazing { Motion }
-import ./grazing_promises {
+import ../books { Page }
+import ../calendar { season, ticks_in }
+import ../company { Company, evening_ticks }
+import ../gardens
+import ../grazing { Motion }
+import ../kitchen { Kitchen, fridge_ticks }
+import ../pigs { Pig }
+import ../places { Place }
+import ../site { Site }
+import ./contract_spec { carries_over, count_at, rate_of }
+import ./grazing_spec {
   Sight, bites_beside_a_friend, is_eaten_by, keeps_busy, bites_of, grass_on, is_a_squeal, works,
 }
-import ./kitchen { Kitchen, fridge_ticks }
-import ./pigs { Pig }
-import ./places { Place }
-import ./shearing_promises { grass_at_dawn, is_left_or_sheared }
-import ./site { Site }
+import ./shearing_spec { grass_at_dawn, is_left_or_sheared }
 
 pub spec fn is_a_tick_later(before: Company, after: Company) -> Bool {
   if before.tick + 1 < ticks_in(before.day()) + evening_ticks {

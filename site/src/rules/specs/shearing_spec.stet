@@ -1,13 +1,13 @@
 // The rules of README.md about standing orders. These are only for proofs. They say each rule
 // afresh, so that a slip in the code isn't also here.
-import ./books { Books, Page }
-import ./calendar
-import ./gardens
-import ./grass { Square, Vigor }
-import ./grazing_promises { is_in_reach }
-import ./lawn { Lawn }
-import ./order_promises { is_sheared }
-import ./site { Site }
+import ../books { Books, Page }
+import ../calendar
+import ../gardens
+import ../grass { Square, Vigor }
+import ../lawn { Lawn }
+import ../site { Site }
+import ./grazing_spec { is_in_reach }
+import ./order_spec { is_sheared }
 
 // The grass that the shears find on the morning of `day`. It dies back in winter, starts afresh at
 // the thaw, and on other nights grows.

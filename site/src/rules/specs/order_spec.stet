@@ -1,15 +1,15 @@
 // What an order may and may not change, so that none can get around a rule that the clock keeps.
 // These are only for proofs.
-import ./company { Company }
-import ./contracts { Contract }
-import ./gardens
-import ./grass { Square }
-import ./grazing_promises { is_in_reach }
-import ./kitchen { Kitchen, fridge_ticks }
-import ./lawn { Lawn }
-import ./orders { Order }
-import ./places { Place }
-import ./site { Site }
+import ../company { Company }
+import ../contracts { Contract }
+import ../gardens
+import ../grass { Square }
+import ../kitchen { Kitchen, fridge_ticks }
+import ../lawn { Lawn }
+import ../orders { Order }
+import ../places { Place }
+import ../site { Site }
+import ./grazing_spec { is_in_reach }
 
 // Food isn't refunded, fees aren't made up, no refund is paid or forgiven, and nobody is made to
 // look as if they had grazed.

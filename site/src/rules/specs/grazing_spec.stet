@@ -1,10 +1,10 @@
 // The rules of README.md about one team and one lawn, over a tick. These are only for proofs. They
 // say each rule afresh, so that a slip in the code isn't also here.
-import ./grass { Plant, Spot, Square }
-import ./grazing { Motion }
-import ./kitchen { Call, Kitchen, squeal_ticks }
-import ./lawn { Lawn }
-import ./pigs { Pig, Temper }
+import ../grass { Plant, Spot, Square }
+import ../grazing { Motion }
+import ../kitchen { Call, Kitchen, squeal_ticks }
+import ../lawn { Lawn }
+import ../pigs { Pig, Temper }
 
 pub spec fn steps(from: Spot, to: Spot) -> Int {
   max(max(from.x - to.x, to.x - from.x), max(from.y - to.y, to.y - from.y))
