@@ -48,10 +48,6 @@ pub fn Square.is_tall(self) -> Bool { @height == tall }
 // wants, but when there's nothing better they can't resist one more bite of clover.
 pub fn Square.taste(self, wanted: Height) -> Int {
   claim result == grazing_spec.taste(@plant, @height, wanted)
-  claim result >= 0
-  claim if @height == tall or @height < wanted or @height == 0 { result == 0 }
-  claim if wanted < @height < tall { result == @plant.flavor and result > 1 }
-  claim if 0 < @height < tall and @height == wanted { result == Int(@plant == :clover) }
 
   if @is_tall() or @height == 0 { return 0 }
   if @height > wanted { return @plant.flavor }

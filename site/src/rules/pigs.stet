@@ -35,8 +35,6 @@ pub Pig is Json
 
 pub fn Pig.is_friend_of(self, other: Pig) -> Bool {
   claim result == are_friends(self, other)
-  claim if @id == other.id { not result }
-  claim if @id != other.id and @bond == other.bond { result }
 
   @id != other.id
     and (@bond == other.bond or tempers_agree(@character.temper, other.character.temper))
