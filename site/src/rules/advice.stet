@@ -26,44 +26,33 @@ pub fn advice(company: Company) -> Text {
   }
 
   // A client who's falling behind is no reason to keep quiet about anything else.
-  found = [falling_behind(company), chief_concern(company)].filter_map(it => it)
-  if not found.is_empty() { return found.join(" ") }
-  "All is well. If we finish early and start on the clover, you could always open the fridge."
+  both(falling_behind(company), chief_concern(company))
+    else "All is well. If we finish early and start on the clover, you could always open the fridge."
 }
 
+// His priorities in each season, of which he gives the first that applies.
 fn chief_concern(company: Company) -> Text? {
-  if company.books.cash < 0 {
-    return "We owe {dollars(-company.books.cash)} for food, and can't buy anything else. "
-      + "Past {dollars(tab_limit)}, we fold.{way_to_raise_cash(company)}"
-  }
-
-  if company.season() == :winter {
-    return winter_warning(company)
+  if company.books.cash < 0 { return tab_warning(company) }
+  match company.season() {
+    :spring => stopped_work(company) else slow_work(company) else opportunity(company)
+    :summer => stopped_work(company)
+      else pressing_hay_reminder(company)
+      else slow_work(company)
+      else opportunity(company)
+      else hay_reminder(company)
+    :autumn => both(stopped_work(company), autumn_shortfall(company))
+      else slow_work(company)
+      else opportunity(company)
+    :winter => winter_shortfall(company)
       else "Nothing to do but eat. It's the time for renewals, under Clients, and to rearrange the teams."
   }
-
-  stopped = first_found(company, site => stoppage(company, site))
-  if winter_warning(company) is some(warning) {
-    return if stopped is some(first) { "{first} {warning}" } else { warning }
-  }
-
-  // Hay comes first just as summer begins and ends, and otherwise waits for a quiet moment.
-  is_hay_day = calendar.day_of_season(company.day()) is 1 | 7
-  stopped
-    else (if is_hay_day { hay_reminder(company) } else { none })
-    else first_found(company, site => inefficiency(company, site))
-    else opportunity(company)
-    else hay_reminder(company)
 }
 
-fn way_to_raise_cash(company: Company) -> Text {
-  if company.sites.all(site => site.lawn.shelters.is_empty()) { return "" }
-  " Shelters can be sold{cost_of_selling(company)}."
-}
-
-// This ends any sentence that suggests selling a shelter.
-pub fn cost_of_selling(company: Company) -> Str {
-  if company.season() == :winter { "" } else { ", but that costs grazing" }
+// Whichever of two remarks there are to make, one after the other.
+fn both(first: Text?, second: Text?) -> Text? {
+  opening = first else return second
+  closing = second else return opening
+  "{opening} {closing}"
 }
 
 // Once the last count is in, it's too late for a warning.
@@ -83,9 +72,62 @@ fn falling_behind(company: Company) -> Text? {
   "{worst.place.title} is falling behind, and needs {worst.needed_over(evenings)} an evening{risk}.{also}"
 }
 
+fn tab_warning(company: Company) -> Text {
+  "We owe {dollars(-company.books.cash)} for food, and can't buy anything else. "
+    + "Past {dollars(tab_limit)}, we fold.{way_to_raise_cash(company)}"
+}
+
+fn way_to_raise_cash(company: Company) -> Str {
+  if company.sites.all(site => site.lawn.shelters.is_empty()) { return "" }
+  if company.season() == :winter { return " Shelters can be sold." }
+  " Shelters can be sold, but that costs grazing."
+}
+
+fn shortfall(company: Company) -> Text? {
+  spare = company.winter_spare()
+  if spare >= 0 { none } else { "We're {dollars(-spare)} short of the winter bill." }
+}
+
+fn autumn_shortfall(company: Company) -> Text? {
+  warning = try shortfall(company)
+  if not is_hay_worth_buying(company) { return "{warning} New mouths would swell it." }
+  "{warning} Hay would shrink it, and new mouths would swell it."
+}
+
+fn winter_shortfall(company: Company) -> Text? {
+  warning = try shortfall(company)
+
+  // No more fees come in before the thaw, so the whole shortfall will go on the tab.
+  fate = if company.winter_spare() < -tab_limit { " As things stand, we will fold." } else { "" }
+  "{warning}{fate}{way_to_raise_cash(company)}"
+}
+
+// Hay is pressing just as summer begins and ends.
+fn pressing_hay_reminder(company: Company) -> Text? {
+  if calendar.day_of_season(company.day()) is 1 | 7 { hay_reminder(company) } else { none }
+}
+
+fn hay_reminder(company: Company) -> Text? {
+  if not is_hay_worth_buying(company) { return none }
+  "Hay is never cheaper than in summer. It's ten times the price once the snow comes."
+}
+
+// Whether one more bale would take more off the winter bill than it costs.
+fn is_hay_worth_buying(company: Company) -> Bool {
+  (day, loft) = (company.day(), company.loft + larder.helpings_a_bale)
+  saving = company.winter_bill() - larder.winter_bill(day, company.staff.pigs.size, loft)
+  saving > larder.bale_price(day)
+}
+
+fn stopped_work(company: Company) -> Text? { first_found(company, site => stoppage(company, site)) }
+
+fn slow_work(company: Company) -> Text? {
+  first_found(company, site => inefficiency(company, site))
+}
+
 fn first_found(company: Company, look: fn(Site) -> Text?) -> Text? {
-  for site in company.sites {
-    if site.place != :shed and look(site) is some(found) { return found }
+  for site in company.clients() {
+    if look(site) is some(found) { return found }
   }
 
   none
@@ -104,32 +146,6 @@ fn stoppage(company: Company, site: Site) -> Text? {
 
   lonely = try team.first_where(pig => pig.mood_in(team) == :lonely)
   "{lonely.character.name} has no friend at {title}, and won't eat a blade without one."
-}
-
-// Whether one more bale would take more off the winter bill than it costs.
-fn is_hay_worth_buying(company: Company) -> Bool {
-  (day, loft) = (company.day(), company.loft + larder.helpings_a_bale)
-  saving = company.winter_bill() - larder.winter_bill(day, company.staff.pigs.size, loft)
-  saving > larder.bale_price(day)
-}
-
-fn hay_reminder(company: Company) -> Text? {
-  if company.season() != :summer or not is_hay_worth_buying(company) { return none }
-  "Hay is never cheaper than in summer. It's ten times the price once the snow comes."
-}
-
-fn winter_warning(company: Company) -> Text? {
-  shortfall = -company.winter_spare()
-  if company.season() is :spring | :summer or shortfall <= 0 { return none }
-  warning = "We're {dollars(shortfall)} short of the winter bill."
-  if company.season() == :autumn {
-    if not is_hay_worth_buying(company) { return "{warning} New mouths would swell it." }
-    return "{warning} Hay would shrink it, and new mouths would swell it."
-  }
-
-  // No more fees come in before the thaw, so the whole shortfall will go on the tab.
-  fate = if shortfall > tab_limit { " As things stand, we will fold." } else { "" }
-  "{warning}{fate}{way_to_raise_cash(company)}"
 }
 
 fn inefficiency(company: Company, site: Site) -> Text? {

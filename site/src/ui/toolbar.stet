@@ -2,7 +2,6 @@
 import icons { Icon }
 import ../art/props
 import ../art/shapes { Picture }
-import ../rules/advice { cost_of_selling }
 import ../rules/books { dollars }
 import ../rules/lawn { Design }
 import ../rules/orders { Order }
@@ -40,8 +39,7 @@ view ShelterButton(design: Design) {
   live is_full = game.site.lawn.shelters.size >= game.site.place.shelters
   live objection = hand.objection(design)
   live tip = if @is_full {
-    "This client allows {game.site.place.shelters} shelters. Pick one up to sell it"
-      + "{cost_of_selling(game.company)}."
+    "This client allows {game.site.place.shelters} shelters. {selling_tip()}"
   } else if @objection is some(reason) {
     "Reaches up to {design.squares_reached()} squares. {reason}"
   } else {
@@ -58,6 +56,11 @@ view ShelterButton(design: Design) {
     <Picture class="shelter" shapes={props.shelter(design)} frame="-58 -92 116 104"/>
     <span>{design.label}<small>{dollars(design.price)}</small></span>
   </button>
+}
+
+fn selling_tip() -> Str {
+  if game.company.season() == :winter { return "Pick one up to sell it." }
+  "Pick one up to sell it, but that costs grazing."
 }
 
 view ShearsButton() {
