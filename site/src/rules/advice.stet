@@ -2,6 +2,7 @@
 import ./books { dollars, tab_limit }
 import ./calendar
 import ./company { Company }
+import ./forecast
 import ./larder
 import ./pigs
 import ./site { Site }
@@ -12,8 +13,8 @@ pub fn advice(company: Company) -> Text {
   claim if not company.has_folded() and company.day() % 28 >= 14 {
     if cash < 0 {
       result.contains("We owe {dollars(-cash)} for food")
-    } else if company.winter_spare() < 0 {
-      result.contains("We're {dollars(-company.winter_spare())} short")
+    } else if forecast.winter_spare(company) < 0 {
+      result.contains("We're {dollars(-forecast.winter_spare(company))} short")
     }
   }
 
@@ -57,9 +58,9 @@ fn both(first: Text?, second: Text?) -> Text? {
 
 // Once the last count is in, it's too late for a warning.
 fn falling_behind(company: Company) -> Text? {
-  evenings = company.evenings_left()
+  evenings = forecast.evenings_left(company)
   if evenings == 0 { return none }
-  behind = company.clients().filter(site => company.is_behind_at(site))
+  behind = company.clients().filter(site => forecast.is_behind_at(company, site))
   worst = try behind.min_by(site => site.contract.standing == :content)
   risk = if worst.contract.standing == :content { "" } else { ", or we'll lose it" }
   others = behind.filter(site => site.place != worst.place).map(site => site.place.title)
@@ -84,7 +85,7 @@ fn way_to_raise_cash(company: Company) -> Str {
 }
 
 fn shortfall(company: Company) -> Text? {
-  spare = company.winter_spare()
+  spare = forecast.winter_spare(company)
   if spare >= 0 { none } else { "We're {dollars(-spare)} short of the winter bill." }
 }
 
@@ -98,7 +99,12 @@ fn winter_shortfall(company: Company) -> Text? {
   warning = try shortfall(company)
 
   // No more fees come in before the thaw, so the whole shortfall will go on the tab.
-  fate = if company.winter_spare() < -tab_limit { " As things stand, we will fold." } else { "" }
+  fate = if forecast.winter_spare(company) < -tab_limit {
+    " As things stand, we will fold."
+  } else {
+    ""
+  }
+
   "{warning}{fate}{way_to_raise_cash(company)}"
 }
 
@@ -115,7 +121,7 @@ fn hay_reminder(company: Company) -> Text? {
 // Whether one more bale would take more off the winter bill than it costs.
 fn is_hay_worth_buying(company: Company) -> Bool {
   (day, loft) = (company.day(), company.loft + larder.helpings_a_bale)
-  saving = company.winter_bill() - larder.winter_bill(day, company.staff.pigs.size, loft)
+  saving = forecast.winter_bill(company) - larder.winter_bill(day, company.staff.pigs.size, loft)
   saving > larder.bale_price(day)
 }
 

@@ -169,20 +169,20 @@ fn Plight.company_in(self, season: Int) -> Company {
 
 test "in any autumn, he gives the shortfall and whatever else is going wrong" (plight: Plight) {
   company = plight.company_in(2)
-  (said, spare) = (advice(company), company.winter_spare())
+  (said, spare) = (advice(company), forecast.winter_spare(company))
   expect said.contains("We're {dollars(-spare)} short") == (spare < 0)
   expect said.contains("Nobody is working") == plight.is_idle
   expect said.contains("needs a shelter")
     == (not plight.is_idle and not (plight.has_igloo and plight.has_box_elsewhere))
   expect said.contains("falling behind")
-    == (company.evenings_left() > 0 and company.is_behind_at(company.sites[1]))
+    == (forecast.evenings_left(company) > 0 and forecast.is_behind_at(company, company.sites[1]))
 }
 
 test "in any winter, what he says of each day is borne out" (plight: Plight) {
   var company = plight.company_in(3), left_alone = copy company
   run_until(edit left_alone, 28)
   while company.day() < 28 and not company.has_folded() {
-    (said, cash, spare) = (advice(company), company.books.cash, company.winter_spare())
+    (said, cash, spare) = (advice(company), company.books.cash, forecast.winter_spare(company))
     if cash < 0 {
       expect said.starts_with("We owe {dollars(-cash)} for food")
     } else {
@@ -222,12 +222,12 @@ test "in any season, taking his advice on hay leaves more for winter" (plight: P
   var company = plight.company_in(season)
   needed = company.staff.pigs.size * larder.lean_days(company.day()).size
   rig_loft(edit company, max(needed - plight.loft % 12, 0))
-  (said, is_short) = (advice(company), company.winter_spare() < 0)
+  (said, is_short) = (advice(company), forecast.winter_spare(company) < 0)
 
   rig_cash(edit company, 1_000_000)
-  spare = company.winter_spare()
+  spare = forecast.winter_spare(company)
   company.carry_out(:buy_hay(1))
-  has_paid = company.winter_spare() > spare
+  has_paid = forecast.winter_spare(company) > spare
   if said.contains("Hay") { expect has_paid }
   if season == 2 and is_short { expect said.contains("Hay") == has_paid }
 }

@@ -1,6 +1,7 @@
 // Whole games, played by a simple manager, to check that thrift pays and that the game can be won.
 import ./company { Company }
 import ./contracts { Terms }
+import ./forecast
 import ./grass { Spot }
 import ./helpers { run_until }
 import ./lawn { Design, Lawn, Shelter }
@@ -14,7 +15,7 @@ type Manager = thrifty | shrewd | reckless
 
 fn try_order(edit company: Company, manager: Manager, order: Order) -> ignorable Bool {
   is_saving = manager != :reckless and company.day() % 28 >= 14
-  reserve = if is_saving { company.winter_bill() } else { 0 }
+  reserve = if is_saving { forecast.winter_bill(company) } else { 0 }
   if orders.refusal(company, order) is not none { return false }
   if company.books.cash - orders.price(company, order) < reserve { return false }
   company.carry_out(order)

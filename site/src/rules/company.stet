@@ -23,8 +23,6 @@ import ./staff { Staff }
 // The evening comes after the working day, and lasts long enough to see what the clients paid.
 pub const evening_ticks = 16
 
-const empty_hutches: List<Applicant?> = [none, none, none, none]
-
 // `motions` is indexed by id. `loft` counts helpings of hay, and `reputation` counts every square
 // that a client has ever paid for. A hutch at the rescue is empty until the morning after a hire.
 pub type Company {
@@ -107,7 +105,7 @@ pub fn Company.new(seed: Int) -> Company {
     staff,
     motions: [Motion { at: Spot { x: 3, y: 3 } }, Motion { at: Spot { x: 4, y: 4 } }],
     sites: [Site(:shed, 0), cottage],
-    applicants: refilled(empty_hutches, staff, [seed]),
+    applicants: rescue.fresh_applicants(staff.pigs, [seed]),
   }
 }
 
@@ -127,18 +125,6 @@ pub fn Company.site(self, place: Place) -> read Site? {
 
 pub fn Company.clients(self) -> [Site] { @sites[1..] }
 
-// The inspections that are still to come this season.
-pub fn Company.evenings_left(self) -> Int {
-  calendar.days_a_season - calendar.day_of_season(@day()) + Int(not @is_evening())
-}
-
-// Whether the promised count, on each evening that's left, would no longer satisfy the review.
-pub fn Company.is_behind_at(self, site: Site) -> Bool {
-  @season() != :winter
-    and not site.contract.is_first_season
-    and site.missing() > @evenings_left() * site.promise()
-}
-
 pub fn Company.applicant(self, hutch: Int) -> Applicant? { try @applicants.get(hutch) }
 
 // The day from which a former client will sign again, if that's still to come.
@@ -152,16 +138,6 @@ pub fn Company.offers(self) -> List<Place> {
     place.reputation <= @reputation and @site(place) is none and @absent_until(place) is none
   })
 }
-
-pub fn Company.winter_bill(self) -> Int { larder.winter_bill(@day(), @staff.pigs.size, @loft) }
-
-// Refunds come out of the cash that's being saved for winter, but once it has begun they wait.
-pub fn Company.refunds_before_winter(self) -> Int {
-  if @season() == :winter { 0 } else { @books.owed }
-}
-
-// What the cash leaves over once winter is provided for, which is negative if it falls short.
-pub fn Company.winter_spare(self) -> Int { @books.cash - @refunds_before_winter() - @winter_bill() }
 
 // Teams keep their postings through the winter, but spend it in the shed.
 fn Company.quarters(self, posting: Place) -> Place {
@@ -406,7 +382,7 @@ fn Company.begin_next_day(edit self) {
     @motions = @staff.pigs.map(pig => @arrival(pig.posting))
   }
 
-  @applicants = refilled(@applicants, @staff, [seed, day, @adverts])
+  @applicants = rescue.restocked(@applicants, @staff.pigs, [seed, day, @adverts])
 }
 
 // The shears get only what breakfast and refunds have left, and the oldest client goes first.
@@ -576,16 +552,5 @@ fn Company.arrival(self, posting: Place) -> Motion {
 // Brings a new applicant to every hutch at the rescue.
 fn Company.advertise(edit self) {
   @adverts = Size(@adverts + 1)
-  @applicants = refilled(empty_hutches, @staff, [@seed, @day(), @adverts])
-}
-
-fn refilled(take applicants: List<Applicant?>, staff: Staff, keys: List<Int>) -> List<Applicant?> {
-  for hutch in 0..applicants.size {
-    if applicants[hutch] is not none { continue }
-    waiting = applicants.filter_map(it => it).flat_map(it => it.characters)
-    taken = (staff.pigs.map(pig => pig.character) + waiting).map(it => it.name)
-    applicants[hutch] = rescue.applicant(copy keys + [hutch], taken)
-  }
-
-  applicants
+  @applicants = rescue.fresh_applicants(@staff.pigs, [@seed, @day(), @adverts])
 }

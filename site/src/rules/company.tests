@@ -1,5 +1,4 @@
-import ./helpers { character, run_until, run_until_evening }
-import ./pigs { Temper }
+import ./helpers { run_until, run_until_evening }
 import ./site { Inspection }
 
 // Only this module may write a company's fields, so other tests set their scenes through these.
@@ -67,45 +66,6 @@ test "grass that's out of reach grows tall" {
   run_until(edit company, 14)
   lawn = company.sites[1].lawn
   expect lawn.squares.all(square => square.is_tall() != lawn.is_sheltered(square.spot))
-}
-
-test "winter earns nothing, and costs exactly what was forecast" {
-  loft = each(0, 5, 40)
-  var company = Company(2)
-  run_until(edit company, 20)
-  run_until_evening(edit company)
-  company.loft = loft
-  (cash, forecast) = (company.books.cash, company.winter_bill())
-
-  run_until(edit company, 24)
-  expect company.present_at(:shed).size == 2 and company.present_at(:cottage).is_empty()
-  run_until(edit company, 28)
-  expect company.books.cash == cash - forecast and company.loft == max(loft - 16, 0)
-  expect company.present_at(:cottage).size == 2
-  expect company.sites[1].lawn.squares == gardens.fresh_grass(:cottage)
-}
-
-test "on any evening from the last of autumn, the bill is what the rest of winter costs" (
-  singles: [Temper; 5],
-  loft: u8,
-) {
-  var company = Company(2)
-  rig_cash(edit company, 100_000)
-  for _ in 0..20 { company.begin_next_day() }
-  for at, temper in singles {
-    company.hire([character("", temper)], if at < 2 { :cottage } else { :shed })
-  }
-
-  company.loft = loft / 4
-  var expected = List<Int>()
-  for morning in 21..=28 {
-    run_until_evening(edit company)
-    expected.push(company.books.cash - company.winter_bill())
-    run_until(edit company, morning)
-  }
-
-  // Autumn was skipped, and the refund for that is paid at the thaw. It's no part of the bill.
-  expect expected == List.filled(8, company.books.cash + company.books.today.refunds)
 }
 
 test "a company with no money still feeds everyone, until it owes too much and folds" {

@@ -30,8 +30,31 @@ const singles = """
   Sprout Clive Pickle Toffee Gnocchi Maud Radish Wheeker Conker Bernard Marmalade Tuft
   """
 
+const empty_hutches: List<Applicant?> = [none, none, none, none]
+
+// Someone new in every hutch.
+pub fn fresh_applicants(staff: [Pig], keys: List<Int>) -> List<Applicant?> {
+  restocked(empty_hutches, staff, keys)
+}
+
+// Fills each empty hutch, with names that none of the staff or the other applicants have.
+pub fn restocked(
+  take hutches: List<Applicant?>,
+  staff: [Pig],
+  keys: List<Int>,
+) -> List<Applicant?> {
+  for hutch in 0..hutches.size {
+    if hutches[hutch] is not none { continue }
+    waiting = hutches.filter_map(it => it).flat_map(it => it.characters)
+    taken = (staff.map(pig => pig.character) + waiting).map(it => it.name)
+    hutches[hutch] = applicant(copy keys + [hutch], taken)
+  }
+
+  hutches
+}
+
 // Finds someone whose name isn't `taken`. Three in four applicants are pairs, while those last.
-pub fn applicant(keys: List<Int>, taken: [Text]) -> Applicant? {
+fn applicant(keys: List<Int>, taken: [Text]) -> Applicant? {
   (free_pairs, free_singles) = (free_names(pairs, taken), free_names(singles, taken))
   is_pair = free_singles.is_empty() or luck.roll(keys + [0], 4) > 0
   pool = if is_pair and not free_pairs.is_empty() { free_pairs } else { free_singles }

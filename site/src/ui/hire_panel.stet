@@ -1,5 +1,6 @@
 // The applicants at the rescue center, and how each would fit in with a team.
 import ../rules/books { dollars }
+import ../rules/forecast
 import ../rules/larder
 import ../rules/orders { Order }
 import ../rules/rescue { Applicant }
@@ -44,7 +45,7 @@ view Application(hutch: Int, applicant: Applicant) {
   order: Order = :hire(hutch, @place)
   company = game.company
   mouths = company.staff.pigs.size + applicant.characters.size
-  extra = larder.winter_bill(company.day(), mouths, company.loft) - company.winter_bill()
+  extra = larder.winter_bill(company.day(), mouths, company.loft) - forecast.winter_bill(company)
 
   <li>
     <div class="huddle">

@@ -2,6 +2,7 @@
 import icons { Icon }
 import ../rules/books { dollars }
 import ../rules/calendar { Weather, days_a_year }
+import ../rules/forecast
 import ./game { Speed }
 import ./portrait { Portrait }
 
@@ -46,7 +47,7 @@ view Almanac() {
 
 view Accounts() {
   live cash = game.company.books.cash
-  live bill = game.company.winter_bill()
+  live bill = forecast.winter_bill(game.company)
 
   <dl class="accounts">
     <div>
@@ -58,7 +59,9 @@ view Accounts() {
       data-tip="What breakfasts will cost from the first snow to the thaw, with today's staff and hay"
     >
       <dt>"Winter bill"</dt>
-      <dd id="winter-bill" class.covered={game.company.winter_spare() >= 0}>{dollars(@bill)}</dd>
+      <dd id="winter-bill" class.covered={forecast.winter_spare(game.company) >= 0}>
+        {dollars(@bill)}
+      </dd>
     </div>
   </dl>
 }

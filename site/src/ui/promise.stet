@@ -2,6 +2,7 @@
 import ../rules/books { dollars }
 import ../rules/calendar
 import ../rules/contracts { Contract }
+import ../rules/forecast
 import ../rules/site { Site }
 import ./game
 
@@ -18,7 +19,7 @@ pub view Promise(site: Site) {
     if game.company.season() != :winter {
       <progress aria-label="This season's count" value={min(count, total)} max={total}></progress>
     }
-    <p class="outlook" class.behind={game.company.is_behind_at(site)}>{outlook(site)}</p>
+    <p class="outlook" class.behind={forecast.is_behind_at(game.company, site)}>{outlook(site)}</p>
     if site.contract.standing == :complaining {
       <p class="complaint">"They've complained once. Another short season ends the contract."</p>
     }
@@ -35,7 +36,7 @@ pub view Badges(contract: Contract) {
 }
 
 fn outlook(site: Site) -> Text {
-  (day, evenings) = (game.company.day(), game.company.evenings_left())
+  (day, evenings) = (game.company.day(), forecast.evenings_left(game.company))
   if game.company.season() == :winter {
     return "From the thaw, {site.promise()} an evening are needed, or {site.promised_total()} a season."
   }

@@ -1,6 +1,7 @@
 // What the winter will cost, and the hay that makes it cheaper.
 import ../rules/books { dollars, tab_limit }
 import ../rules/calendar { Season }
+import ../rules/forecast
 import ../rules/larder { helpings_a_bale }
 import ./game
 import ./order_button { OrderButton }
@@ -30,9 +31,10 @@ fn countdown() -> Text {
 }
 
 view Forecast() {
-  bill = game.company.winter_bill()
+  bill = forecast.winter_bill(game.company)
   cucumbers = larder.winter_bill(@day, @mouths, @helpings_needed)
-  (refunds, spare) = (game.company.refunds_before_winter(), game.company.winter_spare())
+  (refunds, spare) =
+    (forecast.refunds_before_winter(game.company), forecast.winter_spare(game.company))
 
   <dl class="sums">
     <dt>"Cucumbers for {@mouths}"</dt>
