@@ -158,12 +158,12 @@ The proofs are about the source, and players get JavaScript, which Stet 56 can g
 
 | Folder | What it has |
 |-|-|
-| site/src/rules | The game, with no vars or views. Start at company.stet, then grazing.stet and orders.stet. The files in specs/ state the rules for the prover, apart from the code that they check. |
+| site/src/rules | The game, with no vars or views. Start at company.stet, then read a day in company_day.stet, and go on to grazing.stet and orders.stet. The files in specs/ state the rules for the prover, apart from the code that they check. |
 | site/src/art | Painting on the canvas. Start at scene.stet. |
 | site/src/ui | The state and the views. Start at game.stet. |
 | test | The script that tries the rules as JavaScript, which `stet test --scripts` runs. |
 | saved | The layout of a saved game. Run `stet accept` after changing it. |
 
-A new plain function in company.stet could change a company in a third way, though no other module can.
+A new plain function in company.stet or one of its two parts could change a company in a third way, though no other module can.
 
 The page uses Stet's look, icons, tabs, dialogs, toasts, tooltips, shortcuts, extra/sortable and extra/data_table. It leaves out extra/zoomable, since a garden always fits and a drag on it moves a shelter; extra/panes, since the canvas has a fixed shape and the office takes the rest; and menus, since its one choice is a short plain list. The renewals aren't a data table, since each choice of terms is one button.

@@ -82,7 +82,7 @@ pub fn price(company: Company, order: Order) -> Int {
   }
 }
 
-fn price_at(site: Site, chore: Chore) -> Int {
+pub fn price_at(site: Site, chore: Chore) -> Int {
   match chore {
     :buy_pen => pen_price
     :buy_shelter(shelter) => shelter.design.price
@@ -164,18 +164,4 @@ pub fn Chore.apply(self, edit site: Site) {
     :open_fridge => site.kitchen.open_fridge()
     :renew(terms) => site.contract.terms = terms
   }
-}
-
-// Does what the Shear button would, so the whole lawn is left if the cash won't cover it.
-pub fn follow_standing_order(edit site: Site, edit books: Books) {
-  proved require site.sheared_this_morning == 0
-  claim shearing_spec.follows_its_order(old site, site)
-  claim shearing_spec.is_seen_to(site, books.cash)
-  claim shearing_spec.pays(50 * site.sheared_this_morning, old books, books)
-
-  cost = price_at(site, :shear)
-  if not site.shears_every_morning or not books.can_afford(cost) { return }
-  books.spend(cost)
-  site.sheared_this_morning = site.lawn.patches_to_shear()
-  site.lawn.shear()
 }
