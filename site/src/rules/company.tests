@@ -1,4 +1,5 @@
 // Only this module may write a company's fields, so other tests set their scenes through these.
+
 pub fn rig_cash(edit company: Company, cash: Int) { company.books.spend(company.books.cash - cash) }
 
 pub fn rig_owed(edit company: Company, refund: Int) { company.books.owe(refund) }

@@ -1,57 +1,15 @@
-// How a company's days go by. The functions are in the order that things happen.
+// How a company's days go by, in the order that things happen:
+//   1. At each tick, every team works.
+//   2. As the working day ends, the clients inspect and pay, and may review the season.
+//   3. In the night, any client with a second complaint is lost.
+//   4. The next day begins with breakfast and refunds, on lawns that have grown.
+//   5. The standing orders are followed.
 part of company
 
 // Plays one tick. Money moves only at the inspection, and between one day and the next.
 pub fn Company.advance(edit self) {
-  spec is_last_tick = old @tick + 1 == calendar.ticks_in(old @day()) + evening_ticks
-  spec is_night = not old @has_folded() and is_last_tick
-  spec is_daytime = not old @has_folded() and not is_last_tick
-  spec sold = if is_night { resale_tonight(old self) } else { 0 }
-  claim if is_night {
-    day_spec.serves_breakfast(old self, self, sold, shearing_bill(@sites))
-  }
-
-  claim if is_night {
-    day_spec.passes_night((old @sites).filter(site => not is_lost(site)), self)
-  }
-
-  claim if is_night {
-    every site in @sites { is_seen_to(site, @books.cash) }
-  }
-
-  claim if is_daytime { leaves_standing_orders(old @sites, @sites) }
-  claim if is_daytime { day_spec.collects_fees(old self, self) }
-  claim if is_daytime {
-    contract_spec.holds_reviews(old self, self, @tick == calendar.ticks_in(@day()))
-  }
-
-  claim if is_daytime {
-    @sites.size == old @sites.size
-      and every at, site in @sites { day_spec.is_worked(old self, at, site, @motions) }
-  }
-
-  claim if is_daytime {
-    day_spec.grass_and_bites(self) == day_spec.grass_and_bites(old self)
-  }
-
-  // The clock moves nobody but the team of a client who is lost, and those go to the shed.
-  claim if is_night {
-    contract_spec.recalls_lost_teams(old self, self)
-  } else {
-    @staff == old @staff
-  }
-
-  // Nobody goes hungry, whatever the company owes, and no client pays for a lawn under snow.
-  claim if is_night { @books.today.food >= @staff.pigs.size * @season().cucumber }
-  claim if @season() == :winter { @books.cash <= old @books.cash + sold }
-
-  // No refund is paid with borrowed money, or out of what's been saved for a winter under way.
-  claim if @books.owed < old @books.owed { @books.cash >= 0 and @season() != :winter }
-
-  // No standing order folds the company, gets ahead of a refund, or costs anything in winter.
-  claim if is_night and @books.today.purchases != 0 {
-    @books.cash >= 0 and @books.owed == 0 and @season() != :winter
-  }
+  claim day_spec.plays_a_tick(old self, self)
+  claim day_spec.does_no_harm(old self, self)
 
   if @has_folded() { return }
   if @tick + 1 >= calendar.ticks_in(@day()) + evening_ticks { return @pass_night() }
@@ -59,43 +17,26 @@ pub fn Company.advance(edit self) {
   @tick += 1
   spec worked = @sites
   if @tick == calendar.ticks_in(@day()) { @inspect() }
+
+  // An inspection replaces every site, so what's known of the teams' work has to be carried over.
   prove every at, site in @sites { day_spec.is_worked(old self, at, site, @motions) } by {
     day_spec.inspections_dont_matter(old self, at, worked[at], site, @motions)
-  }
-
-  prove every at, was in old @sites {
-    @sites[at].place == was.place and @sites[at].contract.terms == was.contract.terms
   }
 }
 
 fn Company.work_everywhere(edit self) {
-  claim @sites.size == old @sites.size
-  claim leaves_standing_orders(old @sites, @sites)
-  claim every at, site in @sites {
-    site.place == (old @sites)[at].place and day_spec.is_worked(old self, at, site, @motions)
-  }
-
-  claim day_spec.grass_and_bites(self) == day_spec.grass_and_bites(old self)
+  claim day_spec.is_all_worked(old self, self)
 
   for at in 0..@sites.size {
-    invariant @sites.size == old @sites.size
-    invariant every done in 0..at {
-      @sites[done].place == (old @sites)[done].place
-        and day_spec.is_worked(old self, done, @sites[done], @motions)
-    }
-
-    invariant every later in at..@sites.size { @sites[later] == (old @sites)[later] }
-    invariant every later in at..@sites.size {
-      every pig in day_spec.team_at(old self, @sites[later].place) {
-        @motions[pig.id] == (old @motions)[pig.id]
-      }
-    }
-
-    invariant day_spec.grass_and_bites(self) == day_spec.grass_and_bites(old self)
+    invariant day_spec.is_worked_up_to(at, old self, self)
 
     spec meanwhile = self
     @work_at(at)
+
+    // work_at speaks of the company as this turn began, and the invariant of it as the tick began.
     proof day_spec.other_teams_dont_matter(old self, meanwhile, at, @sites[at], @motions, @motions)
+
+    // This turn has changed `motions`, but not those of the teams that have had theirs.
     prove every done in 0..at { day_spec.is_worked(old self, done, @sites[done], @motions) } by {
       day_spec.other_teams_dont_matter(
         old self,
@@ -157,8 +98,8 @@ fn Company.inspect(edit self) {
 
   day = @day()
   @sites = @sites.map(site => site.inspected(day))
-  prove @sites.sum(site => site.refund_on(day))
-    == @sites.sum(site => contract_spec.refund_due(day, site))
+
+  // A bare lawn has no square at any client's height, which is why winter's fees come to nothing.
   prove if @season() == :winter {
     every site in @sites { contract_spec.count_at(site) == 0 }
   }
@@ -171,28 +112,17 @@ fn Company.inspect(edit self) {
 
 fn Company.pass_night(edit self) {
   claim @day() == old @day() + 1 and @tick == 0
-  claim day_spec.serves_breakfast(old self, self, resale_tonight(old self), shearing_bill(@sites))
-  claim every site in @sites { is_seen_to(site, @books.cash) }
+  claim day_spec.is_night_passed(old self, self)
   claim if @season() == :winter { shearing_bill(@sites) == 0 }
-  claim day_spec.passes_night((old @sites).filter(site => not is_lost(site)), self)
-  claim contract_spec.recalls_lost_teams(old self, self)
   claim day_spec.keeps_its_commitments(old self, self)
   claim contract_spec.honors_its_contracts(old self, self)
 
   @lose_clients()
-  spec kept = @sites
   @begin_next_day()
-  prove every at, was in kept {
-    @sites[at].place == was.place
-      and (@sites[at].contract.terms == was.contract.terms or @day() % 28 >= 21)
-  }
 
-  prove contract_spec.honors_its_contracts(old self, self)
-  spec dawn = @sites
+  // The sale, breakfast and the shears are too much to add up at once, so this is the sum so far.
+  prove day_spec.serves_breakfast(old self, self, resale_tonight(old self), 0)
   @follow_standing_orders()
-  prove every at, was in dawn {
-    @sites[at].place == was.place and @sites[at].contract == was.contract
-  }
 }
 
 // The shelters are sold before the day's page is closed, so the next still opens with breakfast.
@@ -204,12 +134,11 @@ fn Company.lose_clients(edit self) {
 
   leaving = @sites.filter(site => site.is_leaving())
   (places, resale) = (leaving.map(site => site.place), leaving.sum(site => site.lawn.resale()))
-  prove every site in @sites { places.has(site.place) == is_lost(site) }
-  prove every pig in @staff.pigs {
-    places.has(pig.posting) == contract_spec.loses(self, pig.posting)
-  }
 
-  proof filter_same(@sites, site => not places.has(site.place), site => not is_lost(site))
+  // The code goes by place and the claims by site, which agree since no client is signed twice.
+  prove every site in @sites { places.has(site.place) == is_lost(site) }
+
+  // The code and the spec each add up the sale in their own way.
   prove resale == resale_tonight(self)
   @books.spend(-resale)
   @end_contracts(places)
@@ -230,6 +159,7 @@ fn Company.begin_next_day(edit self) {
   @books.open_next_day(meal.cost)
   @staff.mark_fed(day)
   if calendar.season(day) != :winter { @books.pay_refunds() }
+
   for at, edit site in @sites {
     invariant every done in 0..at {
       day_spec.wakes_on(seed, day, (old @sites)[done], @sites[done])
@@ -240,6 +170,8 @@ fn Company.begin_next_day(edit self) {
   }
 
   for edit motion in @motions { motion.bites = 0 }
+
+  // The staff move into the shed as winter begins, and out again at the thaw.
   if was_winter != (@season() == :winter) {
     @motions = @staff.pigs.map(pig => @arrival(pig.posting))
   }

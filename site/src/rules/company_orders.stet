@@ -31,6 +31,7 @@ pub fn Company.carry_out(edit self, order: Order) {
 fn Company.apply(edit self, order: Order) {
   proved require orders.obstacle(self, order) is none
   claim @books == old @books
+  claim day_spec.keeps_its_commitments(old self, self)
   claim order_spec.leaves_the_day_alone(old self, self)
   claim order_spec.stocks_the_loft(order, old self, self)
   claim order_spec.moves_the_staff(order, old self, self)

@@ -9,11 +9,15 @@ import ../kitchen { Kitchen, fridge_ticks }
 import ../pigs { Pig }
 import ../places { Place }
 import ../site { Site }
-import ./contract_spec { carries_over, count_at, rate_of }
+import ./contract_spec {
+  carries_over, count_at, holds_reviews, is_lost, rate_of, recalls_lost_teams, resale_tonight,
+}
 import ./grazing_spec {
   Sight, bites_beside_a_friend, is_eaten_by, keeps_busy, bites_of, grass_on, is_a_squeal, works,
 }
-import ./shearing_spec { grass_at_dawn, is_left_or_sheared }
+import ./shearing_spec {
+  grass_at_dawn, is_left_or_sheared, is_seen_to, leaves_standing_orders, shearing_bill,
+}
 
 pub spec fn is_a_tick_later(before: Company, after: Company) -> Bool {
   if before.tick + 1 < ticks_in(before.day()) + evening_ticks {
@@ -21,6 +25,50 @@ pub spec fn is_a_tick_later(before: Company, after: Company) -> Bool {
   } else {
     after.day() == before.day() + 1 and after.tick == 0
   }
+}
+
+// A day's last tick is its night, and nothing happens to a company that has folded.
+pub spec fn plays_a_tick(before: Company, after: Company) -> Bool {
+  if before.has_folded() { return after.staff == before.staff }
+  if is_night(before) { is_night_passed(before, after) } else { is_daytime_passed(before, after) }
+}
+
+spec fn is_night(company: Company) -> Bool {
+  not company.has_folded() and company.tick + 1 == ticks_in(company.day()) + evening_ticks
+}
+
+// Within a day the teams work where they are, and at its inspection the clients pay and review.
+pub spec fn is_daytime_passed(before: Company, after: Company) -> Bool {
+  after.staff == before.staff
+    and is_all_worked(before, after)
+    and collects_fees(before, after)
+    and holds_reviews(before, after, after.tick == ticks_in(after.day()))
+}
+
+// The night moves nobody but the team of a client who is lost. The morning brings breakfast,
+// refunds and the standing orders.
+pub spec fn is_night_passed(before: Company, after: Company) -> Bool {
+  recalls_lost_teams(before, after)
+    and serves_breakfast(before, after, resale_tonight(before), shearing_bill(after.sites))
+    and passes_night(before.sites.filter(site => not is_lost(site)), after)
+    and every site in after.sites { is_seen_to(site, after.books.cash) }
+}
+
+// What must never happen in a tick, whatever the rules above allow.
+pub spec fn does_no_harm(before: Company, after: Company) -> Bool {
+  (was, books, is_winter) = (before.books, after.books, after.season() == :winter)
+  sold = if is_night(before) { resale_tonight(before) } else { 0 }
+
+  // Nobody goes hungry, whatever the company owes.
+  (not is_night(before) or books.today.food >= after.staff.pigs.size * after.season().cucumber)
+    // No client pays for a lawn under snow.
+    and (not is_winter or books.cash <= was.cash + sold)
+    // No refund is paid with borrowed money, or out of what's been saved for a winter under way.
+    and (books.owed >= was.owed or (books.cash >= 0 and not is_winter))
+    // No standing order folds the company, gets ahead of a refund, or costs anything in winter.
+    and (not is_night(before)
+      or books.today.purchases == 0
+      or (books.cash >= 0 and books.owed == 0 and not is_winter))
 }
 
 // Nobody is let go or given another companion.
@@ -98,6 +146,31 @@ pub spec fn team_at(company: Company, place: Place) -> [Pig] {
   company.staff.pigs.filter(
     pig => place == (if company.day() % 28 >= 21 { :shed } else { pig.posting })
   )
+}
+
+// Every site has had its turn, and every bite has been counted.
+pub spec fn is_all_worked(before: Company, after: Company) -> Bool {
+  after.sites.size == before.sites.size
+    and leaves_standing_orders(before.sites, after.sites)
+    and grass_and_bites(after) == grass_and_bites(before)
+    and every at, site in after.sites {
+      site.place == before.sites[at].place and is_worked(before, at, site, after.motions)
+    }
+}
+
+// The sites before `next` have had their turns. The others, and their teams, are as they were.
+pub spec fn is_worked_up_to(next: Int, before: Company, after: Company) -> Bool {
+  after.sites.size == before.sites.size
+    and grass_and_bites(after) == grass_and_bites(before)
+    and every at, site in after.sites {
+      if at < next {
+        site.place == before.sites[at].place and is_worked(before, at, site, after.motions)
+      } else {
+        site == before.sites[at] and every pig in team_at(before, site.place) {
+          after.motions[pig.id] == before.motions[pig.id]
+        }
+      }
+    }
 }
 
 // What goes on at a site is the work of those who are there, and of nobody else.
