@@ -7,7 +7,7 @@ import ./grass { Spot }
 import ./larder { bale_price }
 import ./lawn { Shelter }
 import ./places { Place }
-import ./site { Site, most_pens, most_staff }
+import ./site { Site, most_staff }
 import ./specs/order_spec
 import ./specs/shearing_spec
 
@@ -131,8 +131,8 @@ pub fn obstacle(company: Company, order: Order) -> Refusal? {
 fn obstacle_at(site: Site, chore: Chore) -> Refusal? {
   lawn = site.lawn
   match chore {
-    :buy_pen if site.place == :shed or site.pens >= most_pens => :no_room_for_pen
-    :buy_shelter(_) if lawn.shelters.size >= site.place.shelters => :no_room_for_shelter
+    :buy_pen if not site.allows_another_pen() => :no_room_for_pen
+    :buy_shelter(_) if not site.allows_another_shelter() => :no_room_for_shelter
     :buy_shelter(shelter) if not lawn.has_room_at(shelter.spot) => :not_on_grass
     :move_shelter(from, _) | :sell_shelter(from) if lawn.shelter_at(from) is none => :unavailable
     :move_shelter(from, to) if from != to and not lawn.has_room_at(to) => :not_on_grass

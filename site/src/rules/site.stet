@@ -10,7 +10,7 @@ import ./specs/contract_spec
 import ./specs/day_spec
 
 pub const places_a_pen = 4
-pub const most_pens = 3
+const most_pens = 3
 pub const most_staff = 60
 
 // What the client counted and paid at the end of a day.
@@ -49,6 +49,10 @@ pub fn Site.new(place: Place, day: Day) -> Site {
 pub fn Site.capacity(self) -> Int {
   if @place == :shed { most_staff } else { @pens * places_a_pen }
 }
+
+pub fn Site.allows_another_pen(self) -> Bool { @place != :shed and @pens < most_pens }
+
+pub fn Site.allows_another_shelter(self) -> Bool { @lawn.shelters.size < @place.shelters }
 
 pub fn Site.rate(self) -> Int {
   claim result == contract_spec.rate_of(self) and result >= 0

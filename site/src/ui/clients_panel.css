@@ -7,7 +7,6 @@ h4 { margin: 0; }
 .offer dl { display: grid; grid-template-columns: auto 1fr; gap: 0.15rem 0.8rem; margin: 0; }
 .offer dt { color: var(--muted-foreground); }
 .offer dd { margin: 0; }
-.offer small { color: var(--alarm); text-align: center; }
 
 .standing-order { display: flex; align-items: center; gap: 0.3rem; color: var(--lawn); }
 

@@ -8,6 +8,7 @@ import ../rules/larder
 import ../rules/places { Place }
 import ./game
 import ./promise { Promise }
+import ./refusals { DisablingButton }
 
 pub view ClientsPanel(on.sign) {
   live reputation = game.company.reputation
@@ -71,7 +72,6 @@ view Contracts() {
 
 view Offer(place: Place, on.sign) {
   squares = gardens.fresh_grass(place).size
-  objection = game.objection(:sign(place))
 
   fn sign() {
     if not game.give(:sign(place)) { return }
@@ -98,15 +98,14 @@ view Offer(place: Place, on.sign) {
         "{Terms.trial.promise(squares)} squares an evening, on Trial until winter next begins"
       </dd>
     </dl>
-    <button
+    <DisablingButton
       class="primary"
       aria-label="Sign {place.title}"
-      disabled={objection is not none}
+      objection={game.objection(:sign(place))}
       on.click={sign()}
     >
       "Sign, and buy a pen " <span class="price">{dollars(game.price(:sign(place)))}</span>
-    </button>
-    if objection is some(reason) { <small>{reason}</small> }
+    </DisablingButton>
   </article>
 }
 

@@ -10,6 +10,7 @@ import ../rules/places { Place }
 import ./hand
 import ./handbook
 import ./promise
+import ./refusals
 
 // At ordinary speed, a day takes about twenty seconds.
 const tick_ms = 170.0
@@ -141,7 +142,7 @@ pub fn give(order: Order) -> ignorable Bool {
   claim after Company.carry_out returned _ { save called }
 
   @company.carry_out(order) catch Refusal(reason) {
-    toasts.show(reason.explanation(), kind: :warning)
+    refusals.explain(reason.explanation())
     return false
   }
 

@@ -1,5 +1,4 @@
 // What the player is holding, and what a click, a drag or a key does on the canvas.
-import widgets/toasts
 import ../art/camera { Camera, Point, center_of }
 import ../art/house
 import ../rules/gardens
@@ -7,6 +6,7 @@ import ../rules/grass { Spot }
 import ../rules/lawn { Design, Shelter }
 import ../rules/orders { Chore, Refusal }
 import ./game
+import ./refusals
 
 // A new shelter isn't paid for until it's put down, and a lifted one works from where it was.
 type Grip = empty | buying(Design) | lifted(Spot)
@@ -55,12 +55,13 @@ pub fn objection(design: Design) -> Text? {
 
 // A second press puts the shelter back, even if the cash for it has gone meanwhile.
 pub fn choose(design: Design) {
-  refusal = objection(design)
-  if refusal is some(reason) { toasts.show(reason, kind: :warning) }
-  if @buying == design { return let_go() }
-  if refusal is not none { return }
-  @grip = :buying(design)
-  Window.focus("lawn")
+  is_allowed = refusals.may_go_ahead(objection(design))
+  if @buying == design {
+    let_go()
+  } else if is_allowed {
+    @grip = :buying(design)
+    Window.focus("lawn")
+  }
 }
 
 pub fn sell() {

@@ -4,7 +4,6 @@ import ../rules/forecast
 import ../rules/larder
 import ../rules/orders { Order }
 import ../rules/rescue { Applicant }
-import ../rules/site { most_pens }
 import ./game
 import ./order_button { OrderButton }
 import ./portrait { Portrait }
@@ -24,7 +23,7 @@ pub view HirePanel() {
     </label>
     if @place != :shed {
       <small id="vacancies">"{@team.size} of {game.site.capacity()} places"</small>
-      if game.site.pens < most_pens {
+      if game.site.allows_another_pen() {
         <OrderButton class="small" order={:at(@place, :buy_pen)}>"Add a pen "</OrderButton>
       }
     }

@@ -1,6 +1,5 @@
 // Winter's decisions: the terms that each contract goes on with, or whether it goes on at all.
 import widgets/dialog
-import widgets/toasts
 import ../rules/books { dollars }
 import ../rules/calendar { Season, days_a_season }
 import ../rules/contracts { Terms }
@@ -8,6 +7,7 @@ import ../rules/orders { Order }
 import ../rules/site { Site }
 import ./game
 import ./promise { Badges }
+import ./refusals { RefusableButton }
 
 // In other seasons this can be read, but its orders are refused.
 pub view Renewals() {
@@ -26,7 +26,6 @@ pub view Renewals() {
 view Renewal(site: Site) {
   var is_asking = false
   place = site.place
-  objection = game.objection(:give_up(place))
 
   // A task ends with its view, so the question goes if the company is replaced meanwhile.
   task ask {
@@ -40,15 +39,14 @@ view Renewal(site: Site) {
     <header class="row">
       <h3>{place.title}</h3>
       <Badges contract={site.contract}/>
-      <button
+      <RefusableButton
         class="small end"
         aria-label="Give up {place.title}"
-        aria-disabled={objection is not none}
-        data-tip={objection}
+        objection={game.objection(:give_up(place))}
         on.click={@is_asking = true}
       >
         "Give up"
-      </button>
+      </RefusableButton>
     </header>
     <p class="counts row">
       "This year's counts:"
@@ -77,14 +75,12 @@ fn count_in(site: Site, season: Season) -> Text {
 
 view Choice(site: Site, terms: Terms) {
   order: Order = :at(site.place, :renew(terms))
-  objection = game.objection(order)
   (each_evening, rate) = (terms.promise(site.lawn.squares.size), terms.rate(site.place))
 
-  <button
+  <RefusableButton
     class="choice {terms.name}"
     aria-pressed={site.contract.terms == terms}
-    aria-disabled={objection is not none}
-    data-tip={objection}
+    objection={game.objection(order)}
     on.click={game.give(order)}
   >
     <strong>{terms.label}</strong>
@@ -92,12 +88,12 @@ view Choice(site: Site, terms: Terms) {
     <small>"{each_evening} an evening"</small>
     <span>"{dollars(rate)} a square"</span>
     <small>"{dollars(days_a_season * each_evening * rate)} if just kept"</small>
-  </button>
+  </RefusableButton>
 }
 
 fn give_up(site: Site) {
   order: Order = :give_up(site.place)
-  if game.objection(order) is some(reason) { return toasts.show(reason, kind: :warning) }
+  if not refusals.may_go_ahead(game.objection(order)) { return }
   back_on = calendar.date(contracts.return_day(game.company.day()))
   is_agreed = await dialog.confirm(
     "Give up {site.place.title}?",

@@ -2,7 +2,7 @@
 import extra/sortable
 import ../rules/pigs { Pig, quarrels }
 import ../rules/places { Place }
-import ../rules/site { Site, most_pens }
+import ../rules/site { Site }
 import ./game
 import ./order_button { OrderButton }
 import ./portrait { Portrait }
@@ -62,7 +62,7 @@ view TeamHeading(site: Site, size: Int) {
       <small>"{size} eating hay"</small>
     } else {
       <small>"{size} of {site.capacity()} places"</small>
-      if site.pens < most_pens {
+      if site.allows_another_pen() {
         <OrderButton
           class="small"
           aria-label="Add a pen at {site.place.title}"

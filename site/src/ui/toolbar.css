@@ -1,5 +1,6 @@
 .toolbar { display: flex; flex-wrap: wrap; gap: 0.4rem; }
 
+/* These rules reach a RefusableButton only because it's given a class here, which is `tool`. */
 button { height: 2.8rem; padding: 0 0.7rem; border: 1px solid var(--rule); background: var(--sheet); }
 button:hover:not([aria-disabled="true"]) { border-color: var(--lawn); }
 button[aria-pressed="true"] { border-color: var(--lawn); background: #e2f1cc; }

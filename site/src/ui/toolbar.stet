@@ -7,6 +7,7 @@ import ../rules/lawn { Design }
 import ../rules/orders { Order }
 import ./game
 import ./hand
+import ./refusals { RefusableButton }
 
 pub var shows_heights = false
 
@@ -36,9 +37,8 @@ pub view Toolbar() {
 }
 
 view ShelterButton(design: Design) {
-  live is_full = game.site.lawn.shelters.size >= game.site.place.shelters
   live objection = hand.objection(design)
-  live tip = if @is_full {
+  live tip = if not game.site.allows_another_shelter() {
     "This client allows {game.site.place.shelters} shelters. {selling_tip()}"
   } else if @objection is some(reason) {
     "Reaches up to {design.squares_reached()} squares. {reason}"
@@ -46,16 +46,17 @@ view ShelterButton(design: Design) {
     "Reaches up to {design.squares_reached()} squares"
   }
 
-  <button
+  <RefusableButton
+    class="tool"
     aria-label="Buy {design.name}"
     aria-pressed={hand.buying == design}
-    aria-disabled={@objection is not none}
-    data-tip={@tip}
+    objection={@objection}
+    tip={@tip}
     on.click={hand.choose(design)}
   >
     <Picture class="shelter" shapes={props.shelter(design)} frame="-58 -92 116 104"/>
     <span>{design.label}<small>{dollars(design.price)}</small></span>
-  </button>
+  </RefusableButton>
 }
 
 fn selling_tip() -> Str {
@@ -67,10 +68,11 @@ view ShearsButton() {
   live order: Order = :at(game.site.place, :shear)
   live patches = game.site.lawn.patches_to_shear()
 
-  <button
+  <RefusableButton
     id="shears"
-    aria-disabled={game.objection(@order) is not none}
-    data-tip="Cuts the tall patches within reach of shelter, so that they'll be eaten"
+    class="tool"
+    objection={game.objection(@order)}
+    tip="Cuts the tall patches within reach of shelter, so that they'll be eaten"
     on.click={game.give(@order)}
   >
     <Icon name={icons.scissors}/>
@@ -79,7 +81,7 @@ view ShearsButton() {
     } else {
       <span>"Shear {@patches} " <small>{dollars(game.price(@order))}</small></span>
     }
-  </button>
+  </RefusableButton>
 }
 
 view StandingOrderSwitch() {

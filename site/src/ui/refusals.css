@@ -1,0 +1,1 @@
+small { color: var(--alarm); text-align: center; }
