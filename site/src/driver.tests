@@ -5,8 +5,8 @@ import ./rules/books { dollars }
 import ./rules/company { Company }
 import ./rules/places { Place }
 import ./rules/scenes { company_about_to_win }
-import ./ui/game { Saved }
 import ./ui/office { Desk }
+import ./ui/save { Saved }
 
 // This is the fewest frames a second at which the clock keeps time.
 const frame_rate = 4

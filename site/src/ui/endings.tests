@@ -6,6 +6,7 @@ import ../driver {
 }
 import ../rules/helpers { run_until }
 import ../rules/scenes { company_on_the_eve_of }
+import ./save { Saved }
 
 with test_tabs
 
@@ -55,10 +56,10 @@ test "in a later year, going back to spring restores that year's first morning" 
   play_until(tab, "Spring 1, year 2")
 
   // Another tab plays on until the company folds, and keeps the same spring.
-  saved = json.try_decode<game.Saved>(tab.stored(:local, "company") else "") else panic("no save")
+  saved = json.try_decode<Saved>(tab.stored(:local, "company") else "") else panic("no save")
   var doomed = company_on_the_eve_of(49, 0)
   run_until(edit doomed, 56)
-  tab.store(:local, "company", json.encode(game.Saved { ..saved, company: doomed }))
+  tab.store(:local, "company", json.encode(Saved { ..saved, company: doomed }))
   tab.click("Go back to last spring")
   expect text_of(tab, "#date, #cash") == "Spring 1, year 2|$7.20"
 }

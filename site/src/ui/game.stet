@@ -1,6 +1,4 @@
 // The game that's being played, its clock, and its copy in the browser's storage.
-import json { Json }
-import storage
 import widgets/dialog
 import widgets/toasts
 import ../rules/calendar { Season }
@@ -11,6 +9,7 @@ import ./hand
 import ./handbook
 import ./promise
 import ./refusals
+import ./save { Saved }
 
 // At ordinary speed, a day takes about twenty seconds.
 const tick_ms = 170.0
@@ -21,14 +20,8 @@ pub table Speed | label: Str | times: F64 {
   zoom          | "8×"       | 8.0
 }
 
-// `last_spring` is the company as it was on the first morning of this year.
-pub data Saved { company: Company? = none, last_spring: Company? = none }
-pub Saved is Json
-
-live saved = storage.slot("company", Saved {}, on.outside_change: follow_other_tab())
-
 pub var company = opening_company()
-var last_spring = @saved.value.last_spring
+var last_spring = save.load().last_spring
 var needs_saving = false
 var is_offering_fresh_start = false
 pub var is_celebrating = false
@@ -40,41 +33,29 @@ var viewing = first_lawn()
 // If the client in view is lost, the view follows its team to the shed.
 pub live site = @company.site(@viewing) else @company.sites[0]
 
-fn opening_company() -> Company { @saved.value.company else new_company() }
+fn opening_company() -> Company { save.load().company else new_company() }
 
 fn first_lawn() -> Place { @company.clients().first()?.place else :shed }
 
-// The slot keeps the old text under another key, from the next save on.
-task report_unreadable_save {
-  run while @saved.is_unreadable
-
-  toasts.show(
-    "The saved game couldn't be read, and has been set aside.",
-    kind: :error,
-    duration: 0s,
-  )
-}
-
 fn new_company() -> Company { Company(Random.below(1_000_000)) }
 
-// The write comes just after the handler that asks for it, since it may replace the company.
-fn save() { @needs_saving = true }
+// The write comes just after the handler that asks for it, and so has all that it changed.
+fn request_save() { @needs_saving = true }
 
-// A tab that was frozen or cached may have missed another tab's save, and mustn't overwrite it.
 task write_save {
   run while @needs_saving
 
   @needs_saving = false
-  known = @saved.value
-  @saved.read_again()
-  if @saved.value != known and @saved.value.company is not none { return follow_other_tab() }
-  @saved.set(Saved { company: @company, last_spring: @last_spring })
+  save.write(Saved { company: @company, last_spring: @last_spring })
 }
 
 // Two clocks would keep overwriting each other's days, so the tab that saved last takes over.
-fn follow_other_tab() {
-  replace_company(@saved.value.company else return)
-  @last_spring = @saved.value.last_spring
+task follow_other_tab {
+  run while save.from_other_tab is some(newer) and newer.company is some(theirs)
+
+  replace_company(theirs)
+  @last_spring = newer.last_spring
+  save.mark_taken_up()
 }
 
 // Whatever the player was in the middle of was about the old company, and ends with it.
@@ -115,12 +96,12 @@ pub fn retry_year() { take_over(@last_spring else Company(@company.seed)) }
 fn take_over(take next: Company) {
   replace_company(next)
   @viewing = first_lawn()
-  save()
+  request_save()
 }
 
 pub fn toggle_clock() {
   @is_running = not @is_running and not @company.has_folded()
-  save()
+  request_save()
 }
 
 pub fn set_speed(chosen: Speed) {
@@ -139,14 +120,14 @@ pub fn objection(order: Order) -> Text? { orders.refusal(@company, order)?.expla
 pub fn give(order: Order) -> ignorable Bool {
   claim Company.carry_out.calls.size == 1
   claim before Company.carry_out(_, given) { given == order }
-  claim after Company.carry_out returned _ { save called }
+  claim after Company.carry_out returned _ { request_save called }
 
   @company.carry_out(order) catch Refusal(reason) {
     refusals.explain(reason.explanation())
     return false
   }
 
-  save()
+  request_save()
   true
 }
 
@@ -183,7 +164,7 @@ fn play_tick() {
   if not had_warrant and @company.warrant_day is not none { @is_celebrating = true }
   if is_renewal_morning() { open_renewals() }
   if @is_celebrating or @company.has_folded() { @is_running = false }
-  save()
+  request_save()
 }
 
 pub fn stop_celebrating() { @is_celebrating = false }

@@ -1,10 +1,8 @@
 // Saving the game, when the storage is shared with other tabs or can't be relied on.
-import json
 import test_tabs { BrowserTab, css, wait }
 import ../driver {
   open_desk, open_game, open_second_tab, play_until, save_from_elsewhere, saved_company, text_of,
 }
-import ../rules/company { Company }
 import ../rules/helpers { played_to }
 import ../rules/saves
 import ../rules/scenes { famous_company, folded_company }
