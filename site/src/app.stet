@@ -3,6 +3,7 @@ import widgets/tabs
 import widgets/toasts
 import widgets/tooltips
 import ./rules/company { Company }
+import ./ui/clock
 import ./ui/endings { Closure, Warrant }
 import ./ui/game
 import ./ui/handbook { HandbookButton }
@@ -17,7 +18,7 @@ import ./ui/toolbar { Toolbar }
 
 // A company changes only by an order or a tick (company.stet), and each has one way in.
 claim never uses Company.carry_out except [game.give]
-claim never uses Company.advance except [game.run_clock]
+claim never uses Company.advance except [clock.keep_time]
 
 // A game is given up only by going back once it has folded, or if the player agrees to start over.
 claim never uses Company.new except [game.opening_company, game.start_afresh, game.retry_year]
@@ -39,8 +40,8 @@ view Page() {
       </section>
       <Office/>
     </main>
-    if game.is_celebrating { <Warrant/> }
-    if game.is_renewing { <Renewals/> }
+    if endings.is_celebrating { <Warrant/> }
+    if renewals.are_open { <Renewals/> }
     <dialog.ConfirmDialog/>
     <toasts.ToastList/>
     <tooltips.Tooltips/>

@@ -6,9 +6,11 @@ import ../rules/contracts { Terms }
 import ../rules/gardens
 import ../rules/larder
 import ../rules/places { Place }
+import ./clock
 import ./game
 import ./promise { Promise }
 import ./refusals { DisablingButton }
+import ./renewals
 
 pub view ClientsPanel(on.sign) {
   live reputation = game.company.reputation
@@ -36,13 +38,18 @@ pub view ClientsPanel(on.sign) {
 }
 
 view Contracts() {
+  fn show_renewals() {
+    clock.pause()
+    renewals.open()
+  }
+
   <section class="contracts">
     <header class="row">
       <h3>"Contracts"</h3>
       <button
         class="small end"
         class.primary={game.company.season() == :winter}
-        on.click={game.open_renewals()}
+        on.click={show_renewals()}
       >
         "Renewals"
       </button>

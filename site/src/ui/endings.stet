@@ -4,8 +4,13 @@ import widgets/dialog
 import ../rules/books { dollars }
 import ../rules/calendar
 import ../rules/company { Company }
-import ./game
+import ./game { company_flag }
 import ./portrait { Portrait }
+
+live celebrating = company_flag()
+pub live is_celebrating = @celebrating.is_set
+
+pub fn celebrate() { @celebrating.set(true) }
 
 // This covers only the canvas, so that the books can still be read.
 pub view Closure() {
@@ -31,7 +36,7 @@ pub view Closure() {
 pub view Warrant() {
   company = game.company
 
-  <dialog.Dialog aria-label="The Royal Warrant" on.close={game.stop_celebrating()}>
+  <dialog.Dialog aria-label="The Royal Warrant" on.close={@celebrating.set(false)}>
     <div class="notice warrant">
       <Icon name={icons.crown}/>
       <h2>"By Royal Appointment"</h2>
@@ -42,7 +47,7 @@ pub view Warrant() {
       <div class="staff-photo" role="img" aria-label="All {company.staff.pigs.size} staff">
         for pig in company.staff.pigs { <Portrait coat={pig.character.coat}/> }
       </div>
-      <button class="primary" on.click={game.stop_celebrating()}>"Keep on mowing"</button>
+      <button class="primary" on.click={@celebrating.set(false)}>"Keep on mowing"</button>
     </div>
   </dialog.Dialog>
 }

@@ -5,6 +5,7 @@ import ../rules/gardens
 import ../rules/grass { Spot }
 import ../rules/lawn { Design, Shelter }
 import ../rules/orders { Chore, Refusal }
+import ./clock
 import ./game
 import ./refusals
 
@@ -33,7 +34,7 @@ pub live held: Design? = if @lifted is some(shelter) { shelter.design } else { @
 pub live is_over_fridge = @pointer is some(point) and house.is_on_fridge(@garden, point)
 
 task let_go_on_leaving {
-  restart on game.site.place
+  restart on game.site.place, game.replacements
 
   let_go()
 }
@@ -71,7 +72,7 @@ pub fn sell() {
 
 // Nobody can come running while the clock is stopped.
 pub fn open_fridge() {
-  if give(:open_fridge) and not game.is_running { game.toggle_clock() }
+  if give(:open_fridge) and not clock.is_running { clock.toggle() }
 }
 
 pub fn follow(event: PointerEvent) {

@@ -6,6 +6,7 @@ import ../rules/books { dollars, tab_limit }
 import ../rules/contracts { Terms }
 import ../rules/orders { shearing_price }
 import ../rules/pigs { Temper }
+import ./clock
 import ./game
 import ./keys
 import ./portrait { Portrait }
@@ -16,7 +17,7 @@ pub fn close() { @is_open = false }
 
 pub view HandbookButton() {
   fn open() {
-    if game.is_running { game.toggle_clock() }
+    clock.pause()
     @is_open = true
   }
 

@@ -1,6 +1,6 @@
 // The keyboard shortcuts that work anywhere on the page.
 import widgets/shortcuts { Command }
-import ./game { Speed }
+import ./clock { Speed }
 import ./hand
 import ./sounds
 import ./toolbar
@@ -24,8 +24,8 @@ var listener = shortcuts.Listener()
 pub fn press(event: KeyEvent) {
   action = @listener.press(event, @commands) else return
   match action {
-    :play => game.toggle_clock()
-    :speed(speed) => game.set_speed(speed)
+    :play => clock.toggle()
+    :speed(speed) => clock.set_speed(speed)
     :fridge => hand.open_fridge()
     :heights => toolbar.toggle_heights()
     :sound => sounds.toggle()

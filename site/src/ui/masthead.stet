@@ -3,7 +3,8 @@ import icons { Icon }
 import ../rules/books { dollars }
 import ../rules/calendar { Weather, days_a_year }
 import ../rules/forecast
-import ./game { Speed }
+import ./clock { Speed }
+import ./game
 import ./portrait { Portrait }
 
 pub view Masthead(children: view()) {
@@ -68,17 +69,13 @@ view Accounts() {
 
 view Clock() {
   <div class="clock">
-    <button
-      class="primary play"
-      disabled={game.company.has_folded()}
-      on.click={game.toggle_clock()}
-    >
-      <Icon name={if game.is_running { icons.pause } else { icons.play }}/>
-      if game.is_running { "Pause" } else { "Play" }
+    <button class="primary play" disabled={game.company.has_folded()} on.click={clock.toggle()}>
+      <Icon name={if clock.is_running { icons.pause } else { icons.play }}/>
+      if clock.is_running { "Pause" } else { "Play" }
     </button>
     <div class="segmented" role="group" aria-label="Speed">
       for speed in Speed.all {
-        <button aria-pressed={speed == game.speed} on.click={game.set_speed(speed)}>
+        <button aria-pressed={speed == clock.speed} on.click={clock.set_speed(speed)}>
           {speed.label}
         </button>
       }

@@ -1,6 +1,6 @@
 import test_tabs { css, wait }
 import ../driver { open_game, play_until }
-import ../rules/company { Company, rig_cottage }
+import ../rules/company { rig_cottage }
 import ../rules/contracts { Standing }
 import ../rules/helpers { count_evenings, run_until }
 import ../rules/scenes { renewed_company }

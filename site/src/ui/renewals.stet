@@ -5,13 +5,20 @@ import ../rules/calendar { Season, days_a_season }
 import ../rules/contracts { Terms }
 import ../rules/orders { Order }
 import ../rules/site { Site }
-import ./game
+import ./game { company_flag }
 import ./promise { Badges }
 import ./refusals { RefusableButton }
 
+pub live are_due = game.new_season is some(:winter)
+
+live showing = company_flag(is_set_at_first: @are_due)
+pub live are_open = @showing.is_set
+
+pub fn open() { @showing.set(true) }
+
 // In other seasons this can be read, but its orders are refused.
 pub view Renewals() {
-  <dialog.Dialog class="renewals" aria-label="Renewals" on.close={game.close_renewals()}>
+  <dialog.Dialog class="renewals" aria-label="Renewals" on.close={@showing.set(false)}>
     <h2 tabindex="-1" autofocus>"Renewals"</h2>
     <p class="muted">
       "Terms can be changed in winter, and only then. Otherwise they carry on. A season that falls "
@@ -19,7 +26,7 @@ pub view Renewals() {
     </p>
     if game.company.clients().is_empty() { <p>"You have no contracts to renew."</p> }
     for site in game.company.clients() { <Renewal site={site}/> }
-    <footer><button class="primary" on.click={game.close_renewals()}>"Done"</button></footer>
+    <footer><button class="primary" on.click={@showing.set(false)}>"Done"</button></footer>
   </dialog.Dialog>
 }
 

@@ -2,10 +2,11 @@
 import browser
 import icons { Icon }
 import storage
+import ./clock
 import ./game
 
 live is_wanted = storage.slot("sound", true)
-live is_audible = @is_wanted.value and game.is_running
+live is_audible = @is_wanted.value and clock.is_running
 
 // A browser allows sound only after a click or a key press, so this is made for the first note.
 var audio: AudioContext? = none
@@ -36,7 +37,7 @@ fn chirp(delay: F64, length: F64, from: F64, to: F64, loudness: F64) {
 task wheek {
   run while @is_audible and @is_called
 
-  calls = if game.speed == :stroll { 3 } else { 1 }
+  calls = if clock.speed == :stroll { 3 } else { 1 }
   for voice in 0..min(@present.size, 4) {
     for call in 0..calls {
       pitch = 900.0 + F64(Random.below(350))
@@ -46,7 +47,7 @@ task wheek {
 }
 
 task nibble {
-  run while @is_audible and game.speed == :stroll
+  run while @is_audible and clock.speed == :stroll
   restart on @bites
 
   if @bites == 0 { return }

@@ -7,6 +7,7 @@ import ../art/overlay { Overlay }
 import ../art/scene
 import ../rules/grass { Square }
 import ../rules/lawn { Lawn, Shelter }
+import ./clock
 import ./game
 import ./hand
 import ./toolbar
@@ -36,7 +37,7 @@ fn animate(canvas: HTMLCanvasElement) {
   var backdrop = Backdrop(), last_frame = 0.0
   loop {
     now = await Window.next_frame()
-    share = 1.0 - (-(now - last_frame) / 120.0 * game.speed.times).exp()
+    share = 1.0 - (-(now - last_frame) / 120.0 * clock.speed.times).exp()
     last_frame = now
     @figures = herd.follow(@figures, game.company, game.site, share)
     fit(canvas)
