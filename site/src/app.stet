@@ -14,6 +14,7 @@ import ./ui/place_tabs { PlaceTabs }
 import ./ui/renewals { Renewals }
 import ./ui/sounds { SoundButton }
 import ./ui/stage { Stage }
+import ./ui/start_over { StartOverButton }
 import ./ui/toolbar { Toolbar }
 
 // A company changes only by an order or a tick (company.stet), and each has one way in.
@@ -24,8 +25,8 @@ claim never uses Company.advance except [clock.keep_time]
 claim never uses Company.new except [game.opening_company, game.start_afresh, game.retry_year]
 claim never uses game.replace_company except [game.take_over, game.follow_other_tab]
 claim never uses game.take_over except [game.start_afresh, game.retry_year]
-claim never uses game.start_afresh except [game.ask_to_start_afresh]
-claim never uses game.offer_fresh_start except [Closure, HandbookButton]
+claim never uses game.start_afresh except [StartOverButton]
+claim never uses StartOverButton except [Closure, HandbookButton]
 claim never uses game.retry_year except [Closure]
 claim before game.start_afresh() { dialog.confirm returned true }
 claim before game.retry_year() { Company.has_folded returned true }

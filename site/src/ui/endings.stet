@@ -6,6 +6,7 @@ import ../rules/calendar
 import ../rules/company { Company }
 import ./game { company_flag }
 import ./portrait { Portrait }
+import ./start_over { StartOverButton }
 
 live celebrating = company_flag()
 pub live is_celebrating = @celebrating.is_set
@@ -27,7 +28,7 @@ pub view Closure() {
       </p>
       <div class="row">
         <button class="primary" on.click={game.retry_year()}>"Go back to last spring"</button>
-        <button on.click={game.offer_fresh_start()}>"Start a new company"</button>
+        <StartOverButton/>
       </div>
     </section>
   </div>

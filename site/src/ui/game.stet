@@ -1,10 +1,8 @@
 // The company that's being played, every way to change or replace it, and its place that's in view.
-import widgets/dialog
 import ../rules/calendar { Season }
 import ../rules/company { Company }
 import ../rules/orders { Order, Refusal }
 import ../rules/places { Place }
-import ./handbook
 import ./refusals
 import ./save { Saved }
 
@@ -97,29 +95,9 @@ task follow_other_tab {
   save.mark_taken_up()
 }
 
-live offering_fresh_start = company_flag()
-
-pub fn offer_fresh_start() { @offering_fresh_start.set(true) }
-
-// If the company is replaced meanwhile, this stops, and its question goes unanswered.
-task ask_to_start_afresh {
-  run while @offering_fresh_start.is_set
-
-  is_agreed = await dialog.confirm(
-    "Start a new company?",
-    detail: "This company and its books will be lost.",
-    accept: "Start over",
-    is_destructive: true,
-  )
-
-  @offering_fresh_start.set(false)
-  if is_agreed { start_afresh() }
-}
-
-fn start_afresh() {
+pub fn start_afresh() {
   @last_spring = none
   take_over(new_company())
-  handbook.close()
 }
 
 pub fn retry_year() { take_over(@last_spring else Company(@company.seed)) }

@@ -7,13 +7,13 @@ import ../rules/contracts { Terms }
 import ../rules/orders { shearing_price }
 import ../rules/pigs { Temper }
 import ./clock
-import ./game
 import ./keys
 import ./portrait { Portrait }
+import ./start_over { StartOverButton }
 
 var is_open = false
 
-pub fn close() { @is_open = false }
+fn close() { @is_open = false }
 
 pub view HandbookButton() {
   fn open() {
@@ -46,7 +46,7 @@ view Handbook() {
     <h3>"Keys"</h3>
     <shortcuts.Sheet class="keys" commands={keys.commands}/>
     <footer>
-      <button on.click={game.offer_fresh_start()}>"Start a new company"</button>
+      <StartOverButton on.start={close()}/>
       <button class="primary" on.click={close()}>"Back to work"</button>
     </footer>
   </dialog.Dialog>

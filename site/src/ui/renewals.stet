@@ -7,6 +7,7 @@ import ../rules/orders { Order }
 import ../rules/site { Site }
 import ./game { company_flag }
 import ./promise { Badges }
+import ./question
 import ./refusals { RefusableButton }
 
 pub live are_due = game.new_season is some(:winter)
@@ -31,16 +32,7 @@ pub view Renewals() {
 }
 
 view Renewal(site: Site) {
-  var is_asking = false
   place = site.place
-
-  // A task ends with its view, so the question goes if the company is replaced meanwhile.
-  task ask {
-    run while @is_asking
-
-    await give_up(site)
-    @is_asking = false
-  }
 
   <section id="renewal-{place.name}">
     <header class="row">
@@ -50,7 +42,7 @@ view Renewal(site: Site) {
         class="small end"
         aria-label="Give up {place.title}"
         objection={game.objection(:give_up(place))}
-        on.click={@is_asking = true}
+        on.click={give_up(site)}
       >
         "Give up"
       </RefusableButton>
@@ -98,17 +90,17 @@ view Choice(site: Site, terms: Terms) {
   </RefusableButton>
 }
 
-fn give_up(site: Site) {
+action give_up(site: Site) {
+  skip if running
+
   order: Order = :give_up(site.place)
   if not refusals.may_go_ahead(game.objection(order)) { return }
   back_on = calendar.date(contracts.return_day(game.company.day()))
-  is_agreed = await dialog.confirm(
+  await question.ask(
     "Give up {site.place.title}?",
-    detail: "Its team goes to the shed, its shelters sell for {dollars(-game.price(order))}, and its "
+    "Its team goes to the shed, its shelters sell for {dollars(-game.price(order))}, and its "
       + "pens are lost. It can't be signed again until {back_on}.",
-    accept: "Give it up",
-    is_destructive: true,
+    "Give it up",
+    () => { game.give(order) },
   )
-
-  if is_agreed { game.give(order) }
 }
