@@ -11,7 +11,7 @@ import ./save { Saved }
 with test_tabs
 
 // Three winter breakfasts at $20 leave a penniless company owing too much.
-fn fold() -> BrowserTab {
+fn open_and_fold() -> BrowserTab {
   tab = open_game(company: company_on_the_eve_of(21, 0))
   play_until_renewals(tab)
   tab.click("8×")
@@ -20,7 +20,7 @@ fn fold() -> BrowserTab {
 }
 
 test "a company that can't pay for the winter folds, and then nothing more happens" {
-  tab = fold()
+  tab = open_and_fold()
   expect text_of(tab, ".closure p")
     == "Breakfast on Winter 3, year 1 took the tab to $60. All 2 staff were fed, and have been "
       + "adopted by your clients."
@@ -36,7 +36,7 @@ test "a company that can't pay for the winter folds, and then nothing more happe
 }
 
 test "the notice asks before it starts a new company, and Cancel keeps the old one" {
-  tab = fold()
+  tab = open_and_fold()
   folded = saved_company(tab)
   tab.click("Start a new company")
   expect saved_company(tab) == folded
@@ -45,7 +45,7 @@ test "the notice asks before it starts a new company, and Cancel keeps the old o
 }
 
 test "in the first year, going back to spring replays the same game" {
-  tab = fold()
+  tab = open_and_fold()
   tab.click("Go back to last spring")
   expect saved_company(tab) == Company(1)
 }

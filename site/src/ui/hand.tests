@@ -3,7 +3,7 @@ import ../driver {
   click_square, open_game, open_on_touch_screen, point_at_square, saved_company, slide_to_square,
   start_over, tap_square, text_of, touch_square,
 }
-import ../rules/company { Company, rig_cottage }
+import ../rules/company { Company }
 
 with test_tabs
 
@@ -99,21 +99,6 @@ test "clicking the fridge brings the team to the door" {
   expect text_of(tab, ".crew small") == "Busy|Busy"
 }
 
-test "the caption describes a square, and shears cut the tall ones in reach" {
-  var company = Company(1)
-  for edit square in rig_cottage(edit company).lawn.squares {
-    if square.plant == :dandelion { square.height = 8 }
-  }
-
-  tab = open_game(company: company)
-  point_at_square(tab, 2, 2)
-  expect text_of(tab, "#caption").starts_with("Dandelion, 8 cm: too tall to eat, and out of reach.")
-  tab.click("Shear 1 $0.50")
-  point_at_square(tab, 7, 4)
-  expect text_of(tab, "#caption").starts_with("Dandelion, 6 cm: 3 cm too long. ")
-  expect text_of(tab, "#cash") == "$59.50" and tab.is_disabled("Shear")
-}
-
 test "a finger moves a shelter by two taps, and one that scrolls the page leaves it alone" {
   tab = open_game()
   tab.resize(390, 600)
@@ -176,7 +161,7 @@ table Gesture | path: List<(Int, Int)> {
   two_fingers | [(0, -2)]
 }
 
-fn make(tab: BrowserTab, gesture: Gesture, x: Int, y: Int) {
+fn make_gesture(tab: BrowserTab, gesture: Gesture, x: Int, y: Int) {
   if gesture == :two_fingers { touch_square(tab, x - 2, y, finger: 2) }
   touch_square(tab, x, y)
   for (across, down) in gesture.path {
@@ -196,7 +181,7 @@ test "whatever is in hand, no swipe changes it or the company, and a tap then pu
   for gesture in Gesture.all {
     // It starts on free grass, and then on the igloo.
     for x in [4, 5] {
-      make(tab, gesture, x, 3)
+      make_gesture(tab, gesture, x, 3)
       expect (gesture, shelters(tab)) == (gesture, "igloo 5,3")
       expect saved_company(tab) == Company(1) and text_of(tab, "#caption").starts_with("Choose a")
     }
@@ -210,10 +195,10 @@ test "an empty hand that scrolls from a shelter leaves it, though it can drag on
   set_time_limit(120s)
   tab = open_on_touch_screen(844, 390)
   for gesture in [Gesture.up, Gesture.down, Gesture.slanting, Gesture.two_fingers] {
-    make(tab, gesture, 5, 3)
+    make_gesture(tab, gesture, 5, 3)
     expect (gesture, shelters(tab)) == (gesture, "igloo 5,3") and not tab.is_visible("Put it back")
   }
 
-  make(tab, :hooked, 5, 3)
+  make_gesture(tab, :hooked, 5, 3)
   expect shelters(tab) == "igloo 4,1"
 }

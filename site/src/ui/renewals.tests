@@ -16,7 +16,7 @@ fn company_with_renewals_due() -> Company {
   company
 }
 
-fn open_on(day: Int) -> BrowserTab {
+fn open_in_second_winter(day: Int) -> BrowserTab {
   var company = played_to(company_with_renewals_due(), day)
   open_game(company: company)
 }
@@ -67,7 +67,7 @@ test "terms can be changed on Winter 7, and on Spring 1 the page says why not" {
 
 test "giving up a client has to be confirmed, and one who's signed in winter stays on Trial" {
   set_time_limit(120s)
-  tab = open_on(51)
+  tab = open_in_second_winter(51)
   open_desk(tab, :clients)
   tab.click("Sign Student House")
   open_renewals(tab)
@@ -90,7 +90,7 @@ test "giving up a client has to be confirmed, and one who's signed in winter sta
 }
 
 test "a question about giving up doesn't outlast the company that it was about" {
-  tab = open_on(49)
+  tab = open_in_second_winter(49)
   tab.click("Give up Rose Cottage")
   expect tab.is_visible("Give it up")
   var other = played_to(Company(2), 22)
@@ -99,14 +99,14 @@ test "a question about giving up doesn't outlast the company that it was about" 
 }
 
 test "opening the renewals stops the clock" {
-  tab = open_on(50)
+  tab = open_in_second_winter(50)
   tab.click("Play")
   open_renewals(tab)
   expect text_of(tab, ".play") == "Play"
 }
 
 test "the renewals fit a phone, and say so once there's no contract left" {
-  tab = open_on(49)
+  tab = open_in_second_winter(49)
   tab.resize(375, 740)
   expect not tab.overflows_horizontally(css(".renewals"))
   for label in ["Give up Rose Cottage", "Give it up", "Give up Number 14", "Give it up"] {
@@ -127,7 +127,7 @@ test "in summer the renewals show spring's count, and summer's so far" {
 }
 
 test "another tab's save on winter's first morning doesn't show the renewals here" {
-  tab = open_on(each(49, 50))
+  tab = open_in_second_winter(each(49, 50))
   save_from_elsewhere(tab, played_to(Company(2), 21))
   expect text_of(tab, "#date") == "Winter 1, year 1" and tab.count(css("dialog")) == 0
   open_renewals(tab)

@@ -1,5 +1,5 @@
 import test_tabs { BrowserTab, TestColor, css, wait }
-import ../driver { color_at, open_game, point_in_garden, text_of }
+import ../driver { color_at, open_game, point_at_square, point_in_garden, text_of }
 import ../rules/company { Company, rig_cottage, rig_loft }
 import ../rules/helpers { played_to, run_until_evening }
 import ../rules/scenes { famous_company }
@@ -95,6 +95,21 @@ test "the Palace has a red carpet from its door" {
   // Its canvas is 17.6 squares across, with the door halfway down the garden's nine rows.
   side = tab.bounding_box(css("canvas")).width / 17.6
   expect is_near(tab.color_at(css("canvas"), 3.7 * side, 5.7 * side), 168, 31, 53)
+}
+
+test "the caption describes a square, and shears cut the tall ones in reach" {
+  var company = Company(1)
+  for edit square in rig_cottage(edit company).lawn.squares {
+    if square.plant == :dandelion { square.height = 8 }
+  }
+
+  tab = open_game(company: company)
+  point_at_square(tab, 2, 2)
+  expect text_of(tab, "#caption").starts_with("Dandelion, 8 cm: too tall to eat, and out of reach.")
+  tab.click("Shear 1 $0.50")
+  point_at_square(tab, 7, 4)
+  expect text_of(tab, "#caption").starts_with("Dandelion, 6 cm: 3 cm too long. ")
+  expect text_of(tab, "#cash") == "$59.50" and tab.is_disabled("Shear")
 }
 
 test "the caption names the fridge, a guinea pig or a shelter that's pointed at" {
