@@ -85,14 +85,15 @@ These rules are proved.
 - A client who is signed starts on Trial, with no complaint. A Trial becomes Tidy when the next winter begins.
 - Otherwise terms change only by a renewal, in winter, and neither to Trial nor from it.
 - Each evening's count is added to the season's, which starts from nothing, and which no order changes.
-- After the last count of spring, summer and autumn, the client reviews the season, unless it's the season of signing. A total of seven times the promise clears any complaint. Less brings a complaint, and a refund of the contract's rate for each missing square. Nothing else does either.
+- After the last count of spring, summer and autumn, the client reviews the season, unless it's the season of signing. A total of seven times the promise clears any complaint. Less brings a complaint, and a refund of the contract's rate for each missing square.
+- Only a review brings or clears a complaint, or adds to the refunds that are owed.
 - Refunds are paid each morning, as far as the cash goes, and never in winter. The rest stays owed, even to a former client, and no order pays or forgives any.
-- A contract ends on the night of its second complaint running, and otherwise only if it's given up in winter. Its whole team goes to the shed, and nobody else moves.
+- A contract ends on the night of its second complaint running, and otherwise only if it's given up in winter. Its whole team goes to the shed, which has room for all, and nobody else moves.
 - A lost client's shelters are sold for half on the old day's page, so the money is there for breakfast.
 
 These rules are only tested.
 
-- New clients call as your reputation grows, which counts every square that's been paid for.
+- Rose Cottage starts on Trial too. Other clients call as your reputation grows, which counts every square that's been paid for. Nine squares in ten at the Palace win the Royal Warrant.
 - On winter's first morning the clock pauses and the renewals are shown, with the year's counts. They come back on a reload until that day has begun to play, and can be read under **Clients** in any season.
 - The page asks before it gives up a client, whose shelters are then sold for half too.
 - What's owed in refunds is no part of the tab, and blocks no order.
@@ -103,10 +104,10 @@ These rules are only tested.
 Each client's lawn has a **Shear** button, and a switch for a standing order, **Shear every morning**. These rules are proved.
 
 - Shearing brings every tall square in reach to 6 cm, and touches no other.
-- A standing order shears only between one day and the next, after the night's growth, and only if its switch was on as the night began. It shears the whole lawn or none of it.
+- A standing order shears at most once a day, between the night's growth and the first bite, and only if its switch was on as the night began. It shears the whole lawn or none of it.
 - It costs 50 cents for each square that's cut, under Other in that day's books. It never spends on credit, while a refund is owed, or in winter.
 - A lawn whose switch is on is left only if the cash won't cover it, so a standing order goes on shearing where nobody works.
-- The switch is off when a client is signed, and only the player moves it. Doing so cuts nothing.
+- The switch is off when a client is signed, and only the player moves it, so it outlasts winter and any change of terms. Moving it cuts nothing.
 - The count of squares that were sheared that morning stays the same all day.
 
 These rules are only tested.
@@ -122,7 +123,7 @@ It's proved that in autumn and winter, until the company folds, his words give a
 - He begins with any client who is falling behind, and goes on to his other advice. A client is behind if the promised count, on each evening that's left, would no longer satisfy the review.
 - A warning about a tab takes the place of that other advice. Otherwise he names the first lawn where work has stopped, and in autumn follows that with any shortfall. In winter he says if the shortfall will fold the company.
 - His reminder about hay comes next on Summer 1 and Summer 7. On summer's other days it waits until there's nothing else to say.
-- He suggests hay only if one more bale would take more off the winter bill than it costs, though any amount can be bought. He suggests selling a shelter only for a tab or a shortfall in winter, and only if there's one to sell.
+- He suggests hay only if one more bale would take more off the winter bill than it costs, though any amount can be bought. He suggests selling a shelter only to meet a tab or a shortfall that's left in winter, and only if there's one to sell.
 
 ### Controls
 
@@ -148,7 +149,7 @@ Each save is checked as it's read, against the claims on the company, its roster
 
 The proofs say what an order does once it's allowed. Which orders are refused, and that each control gives the right order, are only tested. So are the prices, each client's rate and height, the weather, the calendar, the Royal Warrant, and that a shelter or a pen that's bought or sold really comes or goes.
 
-It's proved that only the page's clock plays ticks. The proofs about the page rest on Stet's experimental model of one, and none says what it draws. The tests read back its figures, its lists and some of the canvas's colors. They run the sound, but nobody has listened to it. They also play whole games, in which a thrifty manager wins within four years and a reckless one folds.
+It's proved that only the page's clock plays ticks. The page replaces the company without asking when another tab saves or a save can't be read, and no proof says when that's right. The proofs about the page rest on Stet's experimental model of one, and none says what it draws. The tests read back its figures, its lists and some of the canvas's colors. They run the sound, but nobody has listened to it. They also play whole games, in which a thrifty manager wins within four years, with or without better terms, and a reckless one folds.
 
 No proof covers a tick or an order that crashes. Checks at run time see that each garden fits in 99 squares a side and that no sum overflows, which only an edited save could bring about.
 
@@ -158,12 +159,15 @@ The proofs are about the source, and players get JavaScript, which Stet 56 can g
 
 | Folder | What it has |
 |-|-|
-| site/src/rules | The game, with no vars or views. Start at company.stet, then read a day in company_day.stet, and go on to grazing.stet and orders.stet. The files in specs/ state the rules for the prover, apart from the code that they check. |
-| site/src/art | Painting on the canvas. Start at scene.stet. |
-| site/src/ui | The state and the views. Start at game.stet. |
-| test | The script that tries the rules as JavaScript, which `stet test --scripts` runs. |
-| saved | The layout of a saved game. Run `stet accept` after changing it. |
+| site/src/rules | This is the game, with no vars or views. Start at company.stet, read a day in company_day.stet, and go on to grazing.stet and orders.stet. |
+| site/src/rules/specs | These state the rules for the prover. They're kept apart from the code that they check, so that one slip can't be in both. |
+| site/src/art | This paints the canvas. Start at scene.stet. |
+| site/src/ui | This has the page's state and views. Start at game.stet, which holds the company in play. save.stet guards its save, and clock.stet runs it. |
+| test | This has the script that tries the rules as JavaScript, which `stet test --scripts` runs. |
+| saved | This records the layout of a saved game. Run `stet accept` after changing it. |
 
 A new plain function in company.stet or one of its two parts could change a company in a third way, though no other module can.
+
+Each test is in the .tests file that's named for its subject. In site/src/rules, scenes.tests has the companies that tests start from, helpers.tests has the steps that they take, and company.tests sets a company's fields directly. The steps in a browser tab are in site/src/driver.tests.
 
 The page uses Stet's look, icons, tabs, dialogs, toasts, tooltips, shortcuts, extra/sortable and extra/data_table. It leaves out extra/zoomable, since a garden always fits and a drag on it moves a shelter; extra/panes, since the canvas has a fixed shape and the office takes the rest; and menus, since its one choice is a short plain list. The renewals aren't a data table, since each choice of terms is one button.
